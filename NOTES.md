@@ -1,0 +1,39 @@
+# Notes
+
+## Open questions
+The brief doesn't settle these. Each has the answer that the app gives today.
+
+- **What if the supervisor is away too?** Their own conversations follow their stand-in, like anyone's. Work whose chain loops or runs out still falls to them, as the brief says, so it could sit. The Team screen warns of that, and an admin can appoint another supervisor.
+- **What if the stand-in is the one who asked?** The chain is followed all the same, so they're responsible for their own request.
+- **May the supervisor read everything?** No. They read only the work that has fallen to them.
+- **Who counts as a colleague?** Anyone who confirms an email address, unless share/joining.stet says that people have to be invited. So a colleague is told only what an out-of-office reply would tell them.
+
+## Rules that must always hold
+1. Every open work conversation has exactly one responsible person. That's the staff member it was sent to, or if they're away, the first person along their chain of stand-ins who is here.
+2. If the chain loops or runs out, the supervisor is responsible.
+3. A team never loses its supervisor.
+4. Nobody but its two people ever sees a personal conversation, or learns that it exists. That includes stand-ins, the supervisor and admins.
+5. Once an absence ends, the stand-in can't read, reply or settle, even from a screen that's still open.
+6. A conversation never changes its two people or its kind. Nothing that was said is edited or removed, and nobody writes in another's name.
+7. Nobody settles a conversation that has a message they haven't been shown.
+8. Nobody has two absences at once, or stands in for themselves.
+9. Only the person themselves, or the supervisor, enters or changes an absence. Time that has passed is never rewritten.
+10. The account of an absence lists every conversation that was open during it exactly once: as settled, as still open, or as held. Only the person who was away sees it.
+
+| Who | May see | May do |
+|-|-|-|
+| A colleague | The conversations that they started. Who is on the team, who is away today and until when, and who answers for them | Start a conversation with a staff member, reply in it, and reopen it |
+| Staff | Also the conversations sent to them, the team's absences, and how much open work each person has | Also settle their conversations, enter their absences, and invite or disable colleagues |
+| A stand-in, while the chain ends at them | The absent person's briefing and open work conversations, and those that they've settled in this absence | Reply in those, and settle them |
+| The supervisor | As a stand-in, for the work that falls to them. Everyone's briefings | Also enter, change or end anyone's absence, as when someone calls in sick |
+| An admin | As staff | Also give roles, disable accounts and appoint the supervisor |
+
+## Other rules
+- An absence runs from midnight on its first day to the midnight after its last, in the team's time zone. One that's entered for today begins at once, and none can begin on a day that has passed.
+- An absence can be canceled until it begins. After that it can be changed or ended early, and its first day is fixed.
+- Someone who is away and only passes work along the chain doesn't see it.
+- People can still read and answer their own conversations while they're away. That doesn't make them responsible.
+- A reply to a settled conversation reopens it.
+- The chain runs out at someone who has left the team, by being disabled or made a colleague. Their own open work goes to the supervisor, and their personal conversations go to nobody.
+- Someone who has been invited isn't on the team until they've accepted.
+- The first admin is the supervisor until an admin appoints another.
