@@ -1,0 +1,44 @@
+// These tests break each rule on purpose. The mutations never do, so nothing else would notice if
+// one were weakened or removed.
+import ./state { Person }
+
+const now = Moment.from_ms(1_800_000_000_000)
+
+// Sue is an admin and the supervisor. Ann, Bo and Cy are staff, and Kim is a colleague.
+fn sample() -> State {
+  var db = State { supervisor_id: "sue" }
+  db.people.put("sue", Person { name: "Sue", role: :admin })
+  for id in ["ann", "bo", "cy"] { db.people.put(id, Person { name: "Someone", role: :staff }) }
+  db.people.put("kim", Person { name: "Kim" })
+  db
+}
+
+// Returns the name of the rule that this edit of the sample breaks, or "" if it's allowed.
+fn broken_by(user_id: Str, at: Moment = now, make_edit: fn(edit State)) -> Text {
+  before = sample()
+  role = before.people.get(user_id)?.role else :colleague
+  var after = copy before, tx = saved_state.fake_tx(user_id, at, role.rank())
+  make_edit(edit after)
+  saved_state.run_rules(before, after, edit tx)
+  if tx.broken_rule is some(rule) { "{rule.text()}" } else { "" }
+}
+
+test "only staff change someone else" {
+  renamed = Person { name: "Kimberly" }
+  expect broken_by(each("kim", "ann"), db => db.people.put("kim", renamed)) == ""
+  expect broken_by("kim", db => db.people.put("ann", renamed)) == "only staff change someone else"
+}
+
+test "only an admin appoints the supervisor" {
+  expect broken_by("sue", db => { db.supervisor_id = "ann" }) == ""
+  expect broken_by("ann", db => { db.supervisor_id = "ann" })
+    == "only an admin appoints the supervisor"
+}
+
+test "a team never loses its supervisor" {
+  rule = "a team never loses its supervisor"
+  disabled = Person { name: "Sue", role: :admin, is_disabled: true }
+  expect broken_by("sue", db => { db.supervisor_id = "kim" }) == rule
+  expect broken_by("sue", db => db.people.put("sue", disabled)) == rule
+  expect broken_by("sue", db => db.people.remove("sue")) == rule
+}
