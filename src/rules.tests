@@ -1,16 +1,24 @@
 // These tests break each rule on purpose. The mutations never do, so nothing else would notice if
 // one were weakened or removed.
+import ./cover { Absence }
 import ./state { Person }
 
 const now = Moment.from_ms(1_800_000_000_000)
 
-// Sue is an admin and the supervisor. Ann, Bo and Cy are staff, and Kim is a colleague.
+// Sue is an admin and the supervisor. Ann, Bo and Cy are staff, and Kim is a colleague. Ann is
+// away with Bo standing in, and has been away once before.
 fn sample() -> State {
   var db = State { supervisor_id: "sue" }
   db.people.put("sue", Person { name: "Sue", role: :admin })
   for id in ["ann", "bo", "cy"] { db.people.put(id, Person { name: "Someone", role: :staff }) }
   db.people.put("kim", Person { name: "Kim" })
+  db.absences.put("past", anns_absence(-9h, -5h))
+  db.absences.put("current", anns_absence(-1h, 1h))
   db
+}
+
+fn anns_absence(starts_in: Duration, ends_in: Duration) -> Absence {
+  Absence { person_id: "ann", starts: now + starts_in, ends: now + ends_in, stand_in_id: "bo" }
 }
 
 // Returns the name of the rule that this edit of the sample breaks, or "" if it's allowed.
@@ -41,4 +49,28 @@ test "a team never loses its supervisor" {
   expect broken_by("sue", db => { db.supervisor_id = "kim" }) == rule
   expect broken_by("sue", db => db.people.put("sue", disabled)) == rule
   expect broken_by("sue", db => db.people.remove("sue")) == rule
+}
+
+test "only the person or the supervisor changes an absence" {
+  rule = "only the person or the supervisor changes an absence"
+  expect broken_by(each("ann", "sue"), db => db.absences.put("next", anns_absence(1h, 3h))) == ""
+  expect broken_by("bo", db => db.absences.put("next", anns_absence(2h, 3h))) == rule
+  expect broken_by("bo", db => db.absences.put("current", anns_absence(-1h, 3h))) == rule
+  given_away = Absence { ..anns_absence(-1h, 1h), person_id: "cy" }
+  expect broken_by("ann", db => db.absences.put("current", given_away)) == rule
+}
+
+test "time that has passed isn't rewritten" {
+  rule = "time that has passed isn't rewritten"
+  expect broken_by("ann", db => db.absences.put("current", anns_absence(-1h, 0h))) == ""
+  expect broken_by("ann", db => db.absences.put("current", anns_absence(-1h, -1m))) == rule
+  expect broken_by("ann", db => db.absences.put("current", anns_absence(0h, 1h))) == rule
+  expect broken_by("ann", db => db.absences.put("past", anns_absence(-9h, -4h))) == rule
+  expect broken_by("ann", db => db.absences.put("forgotten", anns_absence(-3h, -2h))) == rule
+  expect broken_by("ann", db => db.absences.remove("current")) == rule
+}
+
+test "nobody has two absences at once" {
+  expect broken_by("ann", db => db.absences.put("next", anns_absence(59m, 3h)))
+    == "nobody has two absences at once"
 }

@@ -3,6 +3,7 @@
 import server/members
 import server/saved_state
 import server/store
+import ./cover { Absence, Rota }
 import ./roles { Role }
 import ./rules
 
@@ -29,8 +30,18 @@ pub PersonIndexes is store.Indexes<Text, Person> {
   fn add_keys(edit self, _id: Text, person: Person) { @is_on_team.add(person.is_on_team()) }
 }
 
+pub data AbsenceIndexes { person: store.Index<Text>, ends: store.Index<Moment> }
+
+pub AbsenceIndexes is store.Indexes<Text, Absence> {
+  fn add_keys(edit self, _id: Text, absence: Absence) {
+    @person.add(absence.person_id)
+    @ends.add(absence.ends)
+  }
+}
+
 pub type State {
   pub people: store.Table<Text, Person, store.InMemory, PersonIndexes> = store.Table(),
+  pub absences: store.Table<Text, Absence, store.InMemory, AbsenceIndexes> = store.Table(),
 
   // This is "" until the first admin is added, and until then there's no team.
   pub supervisor_id: Text = "",
@@ -47,7 +58,7 @@ pub State is saved_state.Stored {
   // `proved require` are also proved for every mutation, including any that's added later.
   fn rules(before: State, after: State, edit tx: saved_state.Tx) {
     // A new table won't compile until it's listed here, as a reminder to give it rules.
-    State { people: _, supervisor_id: _ } = after
+    State { people: _, absences: _, supervisor_id: _ } = after
 
     tx.guard_rule(
       "only staff change someone else",
@@ -62,6 +73,20 @@ pub State is saved_state.Stored {
       after.has_supervisor() or not before.has_supervisor(),
     )
     proved require kept_supervisor
+
+    kept_planners = tx.keeps_rule(
+      "only the person or the supervisor changes an absence",
+      rules.only_planners_change_absences(before, after, tx),
+    )
+    proved require kept_planners
+    kept_past = tx.keeps_rule(
+      "time that has passed isn't rewritten",
+      rules.past_is_fixed(before, after, tx.now),
+    )
+    proved require kept_past
+    kept_apart =
+      tx.keeps_rule("nobody has two absences at once", rules.absences_are_apart(before, after))
+    proved require kept_apart
   }
 }
 
@@ -74,6 +99,22 @@ pub fn State.is_on_team(self, id: Str) -> Bool {
 pub fn State.team_ids(self) -> List<Text> { @people.all_with_key(it => it.is_on_team, true).keys() }
 
 pub fn State.has_supervisor(self) -> Bool { @is_on_team(@supervisor_id) }
+
+// This leaves out the absences that are over, so only ask it about `now` or later.
+pub fn State.rota(self, now: Moment) -> Rota {
+  absences = @absences.all_by(it => it.ends).after(now).values()
+  Rota { supervisor_id: @supervisor_id, team: @team_ids(), absences }
+}
+
+pub fn State.absences_of(self, person_id: Str) -> List<(Text, Absence)> {
+  @absences.all_with_key(it => it.person, person_id).to_list()
+}
+
+// Whether this absence overlaps another of the same person's.
+pub fn State.has_clash(self, id: Str, absence: Absence) -> Bool {
+  @absences_of(absence.person_id)
+    .any(((other_id, other)) => other_id != id and other.overlaps(absence))
+}
 
 pub const database = saved_state.Database<State>.new()
 

@@ -1,0 +1,44 @@
+// The people whom the scenes share, and shorthand for what they do. A scene starts on Monday,
+// March 1, 2027, just after 09:00 UTC.
+import time { Date }
+import server/scenarios { TestClient, wait }
+import ./absences { Booking, Plan }
+import ./account { signed_in }
+import ./people { invited }
+import ./roles { Role }
+
+pub data Actor { client: TestClient, id: Text }
+
+fn actor(name: Str, role: Role) -> Actor {
+  (client, id) = invited(name, role)
+  Actor { client, id }
+}
+
+pub fn staff(name: Str) -> Actor { actor(name, :staff) }
+pub fn colleague(name: Str) -> Actor { actor(name, :colleague) }
+
+// The first admin, whose name is Admin.
+pub fn supervisor() -> Actor {
+  client = signed_in("admin")
+  Actor { id: client.send(Server.account.me()).id, client }
+}
+
+pub fn march(day: Int) -> Date { Date.of(2027, 3, day) else panic("March has no such day") }
+
+// Lets time pass until `offset` after the midnight, in UTC, that begins this day of March.
+pub fn wait_until(day: Int, offset: Duration = 9h) {
+  wait(march(day).start_of_day() + offset - Clock.now())
+}
+
+pub fn plan(first: Int, last: Int, stand_in_id: Text?) -> Plan {
+  Plan { first_day: march(first), last_day: march(last), stand_in_id }
+}
+
+// Enters an absence for those days of March, and returns its id.
+pub fn Actor.goes_away(self, first: Int, last: Int, stand_in_id: Text?) -> Text {
+  @client.send(Server.absences.add(@id, plan(first, last, stand_in_id)))
+}
+
+pub fn Actor.bookings(self) -> List<Booking> {
+  @client.send(Server.absences.schedule(@id)).absences.map(it => it.booking)
+}

@@ -1,0 +1,29 @@
+// A chain of stand-ins as the page shows it, with names in place of ids.
+import ./cover { Chain }
+import ./state { State }
+
+pub data Named { key id: Text, name: Text }
+
+pub fn named(db: State, id: Str) -> Named { Named { id, name: db.name_of(id) } }
+
+// Why the responsible person has the work.
+pub type Reason = own | standing_in | looped | ran_out
+
+// `passed` has the names of those who can't take the work, in the chain's order. In a loop, the
+// last of them is a repeat.
+pub data Route { passed: List<Text>, responsible: Named, reason: Reason }
+
+pub fn route(db: State, chain: Chain) -> Route {
+  (passed_ids, reason) = match chain.ending {
+    :reached if chain.path.size == 1 => (List<Text>(), Reason.own)
+    :reached => (chain.path.filter(id => id != chain.responsible_id), Reason.standing_in)
+    :looped(to_id) => (chain.path + [to_id], Reason.looped)
+    :ran_out => (copy chain.path, Reason.ran_out)
+  }
+
+  Route {
+    passed: passed_ids.map(id => db.name_of(id)),
+    responsible: named(db, chain.responsible_id),
+    reason,
+  }
+}
