@@ -23,10 +23,10 @@ The brief doesn't settle these. Each has the answer that the app gives today.
 | Who | May see | May do |
 |-|-|-|
 | A colleague | The conversations that they started. Who is on the team, who is away today and until when, and who answers for them | Start a conversation with a staff member, reply in it, and reopen it |
-| Staff | Also the conversations sent to them, the team's absences, and how much open work each person has | Also settle their conversations, enter their absences, and invite or disable colleagues |
+| Staff | Also the conversations sent to them, the team's absences, and how much open work each person has | Also settle their conversations, and enter their absences |
 | A stand-in, while the chain ends at them | The absent person's briefing and open work conversations, and those that they've settled in this absence | Reply in those, and settle them |
 | The supervisor | As a stand-in, for the work that falls to them. Everyone's briefings | Also enter, change or end anyone's absence, as when someone calls in sick |
-| An admin | As staff | Also give roles, disable accounts and appoint the supervisor |
+| An admin | As staff | Also invite people, give roles, disable accounts and appoint the supervisor |
 
 ## Other rules
 - An absence runs from midnight on its first day to the midnight after its last, in the team's time zone. One that's entered for today begins at once, and none can begin on a day that has passed.

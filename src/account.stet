@@ -1,5 +1,5 @@
 // Joining, signing in, and a user's own account.
-import calls
+import calls { Edit }
 import server/backend { Password, Session, User }
 import ../share/joining { anyone_may_join }
 import ./account_mail
@@ -18,6 +18,13 @@ export query me(user: User, db: State) -> Me {
     is_admin: person.role is :admin,
     is_supervisor: user.id == db.supervisor_id,
   }
+}
+
+export mutation rename(user: User, edit db: State, name: Edit<UserName>) -> UserName {
+  var person = db.people.get(user.id) else fail calls.not_found()
+  person.name = name.over(person.name)
+  db.people.put(user.id, person)
+  person.name
 }
 
 // The page calls this twice: the first call mails a code, and the second brings it. Without that, a

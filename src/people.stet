@@ -1,16 +1,15 @@
-// What staff and admins do to other people's accounts. Each can change those of a lower rank, and
-// admins can also demote or disable each other. Nobody can change their own, so an admin is always
-// left.
+// What admins do to other people's accounts. They can demote or disable each other, but not
+// themselves, so an admin is always left.
 //
 // Nothing here sets a password or an address, since whoever can do that can sign in as anyone, and
 // read what's private to them. People choose their own passwords, by a link that's mailed to them.
 import calls
+import fields
 import server/backend { After, Staff, Tx }
 import server/members
 import server/password_reset
 import ./account { UserName }
 import ./account_mail
-import ./roles
 import ./roles { Role }
 import ./state { database, State }
 
@@ -36,19 +35,25 @@ pub data Person {
   role: Role,
   is_invited: Bool,
   is_disabled: Bool,
+  is_supervisor: Bool,
+  may_supervise: Bool,
   may_change: Bool,
 }
 
-export query list(staff: Staff) -> List<Person> {
+pub Person is fields.Fields
+
+export query list(admin: Staff) -> List<Person> {
+  db = database.state()
   database.members().list().items.map(member => Person {
     id: member.id,
-    name: database.state().name_of(member.id),
+    name: db.name_of(member.id),
     email: member.name,
     role: roles.with_rank(member.role),
     is_invited: member.invited,
     is_disabled: member.disabled,
-    may_change: member.role < staff.role
-      or (member.role == staff.role and staff.role >= Role.admin.rank() and member.id != staff.id),
+    is_supervisor: member.id == db.supervisor_id,
+    may_supervise: member.id != db.supervisor_id and db.is_on_team(member.id),
+    may_change: member.id != admin.id,
   })
 }
 
@@ -63,10 +68,9 @@ export mutation invite(_: Staff, name: UserName, email: Text, role: Role) -> Aft
 data Invitation { name: UserName, email: Text, role: Role }
 
 Invitation is backend.Change {
-  fn save(self, staff: Staff, edit db: State, edit tx: Tx) {
-    if @role is not :colleague { roles.check_at_least(staff.role, :admin) }
-    member = password_reset.invite(edit tx, @email, members.as_staff(staff), database)
-    members.set_role(edit tx, member.id, @role.rank(), members.as_staff(staff), database)
+  fn save(self, admin: Staff, edit db: State, edit tx: Tx) {
+    member = password_reset.invite(edit tx, @email, members.as_staff(admin), database)
+    members.set_role(edit tx, member.id, @role.rank(), members.as_staff(admin), database)
     check_can_leave(db, member.id)
     db.people.put(member.id, state.Person {
       name: @name,
@@ -78,35 +82,39 @@ Invitation is backend.Change {
 }
 
 // Removes someone who hasn't accepted, which ends their link and frees their address.
-export mutation withdraw(staff: Staff, edit db: State, edit tx: Tx, id: Text) {
-  members.withdraw_invitation(edit tx, id, members.as_staff(staff), database)
+export mutation withdraw(admin: Staff, edit db: State, edit tx: Tx, id: Text) {
+  members.withdraw_invitation(edit tx, id, members.as_staff(admin), database)
   check_can_leave(db, id)
   db.people.remove(id)
 }
 
-export mutation set_role(staff: Staff, edit db: State, edit tx: Tx, id: Text, role: Role) {
-  roles.check_at_least(staff.role, :admin)
-  members.set_role(edit tx, id, role.rank(), members.as_staff(staff), database)
+export mutation set_role(admin: Staff, edit db: State, edit tx: Tx, id: Text, role: Role) {
+  members.set_role(edit tx, id, role.rank(), members.as_staff(admin), database)
   if role is :colleague { check_can_leave(db, id) }
   _ = db.people.update(id, person => { person.role = role })
 }
 
 // For someone who has left. They're signed out and can't sign in, and their rows stay.
 export mutation set_disabled(
-  staff: Staff,
+  admin: Staff,
   edit db: State,
   edit tx: Tx,
   id: Text,
   is_disabled: Bool,
 ) {
   if is_disabled {
-    members.disable(edit tx, id, members.as_staff(staff), database)
+    members.disable(edit tx, id, members.as_staff(admin), database)
     check_can_leave(db, id)
   } else {
-    members.enable(edit tx, id, members.as_staff(staff), database)
+    members.enable(edit tx, id, members.as_staff(admin), database)
   }
 
   _ = db.people.update(id, person => { person.is_disabled = is_disabled })
+}
+
+export mutation appoint_supervisor(_admin: Staff, edit db: State, id: Text) {
+  if not db.is_on_team(id) { fail calls.invalid("The supervisor has to be on the team.") }
+  db.supervisor_id = id
 }
 
 fn check_can_leave(db: State, id: Str) {

@@ -1,10 +1,11 @@
-import test_tabs { open_tab }
+import test_tabs { BrowserTab }
 import server/scenarios { TestClient, anonymous, checkpoint }
 import ./account { mailed_code, signed_in }
 import ./main { play }
 import ./people
 import ./reset
 import ./roles { Role }
+import ./team
 
 // Returns someone whom the admin has invited, and their account's id.
 pub fn invited(name: Str, role: Role = :colleague) -> (TestClient, Text) {
@@ -19,34 +20,59 @@ fn id_of(staff: TestClient, name: Str) -> Text {
   copy (everyone.first_where(it => it.email == "{name}@example.com") else panic("not listed")).id
 }
 
-test "an admin invites someone as staff, demotes them, and disables them"
+fn choose(tab: BrowserTab, name: Str, item: Str) {
+  tab.click("Change {name}@example.com")
+  tab.click(item)
+}
+
+// The supervisor's name has a star.
+fn team_names() -> List<Text> {
+  signed_in("admin")
+    .send(Server.team.directory())
+    .map(it => if it.is_supervisor { "{it.name}*" } else { it.name })
+}
+
+test "someone is on the team from accepting until they're demoted or disabled"
     with scenarios, test_tabs {
   play(() => {
-    (office, since) = (signed_in("admin").open_tab("/account"), checkpoint())
-    office.click("People")
-    office.type("Their name", "ann")
-    office.type("Their email", "ann@example.com")
-    office.type("Their role", "staff")
-    office.click("Invite")
+    (tab, since) = (signed_in("admin").open_tab("/account"), checkpoint())
+    tab.click("People")
+    tab.click("Invite someone")
+    tab.type("Their name", "ann")
+    tab.type("Their email", "ann@example.com")
+    tab.type("Their role", "staff")
+    tab.click("Invite")
+    expect team_names() == ["Admin*"]
     anonymous().send(Server.reset.set_password(mailed_code("ann", since), "a-password"))
-
     ann = signed_in("ann")
-    expect ann.send(Server.people.list()).size == 2
-    office.click("Make ann@example.com colleague")
-    expect ann.send(Server.people.list()) fails e and e.kind is :forbidden
-    office.click("Disable ann@example.com")
-    expect ann.send(Server.people.list()) fails e and e.kind is :signed_out
+    expect team_names() == ["Admin*", "ann"]
+
+    choose(tab, "ann", "Make colleague")
+    expect team_names() == ["Admin*"]
+    choose(tab, "ann", "Make staff")
+    choose(tab, "ann", "Disable")
+    expect team_names() == ["Admin*"]
+    expect ann.send(Server.account.me()) fails e and e.kind is :signed_out
+    choose(tab, "ann", "Enable")
+    choose(tab, "ann", "Appoint as supervisor")
+    expect team_names() == ["Admin", "ann*"]
   })
 }
 
-test "staff can't give a role, or change their equals or an admin" with scenarios {
+test "only an admin manages people, and can't appoint a colleague" with scenarios {
   play(() => {
-    ((ann, _), _) = (invited("ann", :staff), invited("bo", :staff))
-    inviting = Server.people.invite("cy", "cy@example.com", :staff)
-    expect ann.send(inviting) fails e and e.kind is :forbidden
-    for person in ann.send(Server.people.list()) {
-      expect ann.send(Server.people.set_disabled(person.id, true)) fails e and e.kind is :forbidden
+    ((ann, ann_id), (_, kim_id)) = (invited("ann", :staff), invited("kim"))
+    for call in [
+      Server.people.invite("cy", "cy@example.com", :staff),
+      Server.people.set_role(kim_id, :staff),
+      Server.people.set_disabled(kim_id, true),
+      Server.people.appoint_supervisor(ann_id),
+    ] {
+      expect ann.send(call) fails e and e.kind is :forbidden
     }
+
+    expect signed_in("admin").send(Server.people.appoint_supervisor(kim_id)) fails e
+      and e.message == "The supervisor has to be on the team."
   })
 }
 

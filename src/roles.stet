@@ -1,10 +1,9 @@
-// Each account has one role, which is saved as its rank (`user.role`). An export that takes `Staff`
-// in place of `User` refuses anyone whose rank is below the staff's.
-import calls
+// Each account has one role, which is saved as its rank. Staff and admins are the support team, and
+// colleagues write to them. Being the supervisor isn't a role, but `State.supervisor_id`.
 
 pub type Role = colleague | staff | admin
 
-// The gap is for roles that you add later, since a saved rank can't change its meaning.
+// The gap is for roles that are added later, since a saved rank can't change its meaning.
 pub table Role.rank(self) -> Int {
   :colleague => 0
   :staff     => 1
@@ -13,8 +12,4 @@ pub table Role.rank(self) -> Int {
 
 pub fn with_rank(rank: Int) -> Role {
   Role.all.filter(role => role.rank() <= rank).max_by(role => role.rank()) else :colleague
-}
-
-pub fn check_at_least(rank: Int, least: Role) {
-  if rank < least.rank() { fail calls.forbidden("You aren't allowed to do that.") }
 }

@@ -5,9 +5,15 @@ import ./state { State }
 
 // ## People
 
-pub fn only_staff_change_others(before: State, after: State, tx: Tx) -> Bool {
-  tx.role >= Role.staff.rank()
+pub fn only_admins_change_others(before: State, after: State, tx: Tx) -> Bool {
+  tx.role >= Role.admin.rank()
     or after.people.all_changes(before.people, (id, _, _) => id == tx.user_id)
+}
+
+pub fn own_role_is_fixed(before: State, after: State, tx: Tx) -> Bool {
+  was = before.people.get(tx.user_id) else return true
+  person = after.people.get(tx.user_id) else return true
+  person.role == was.role
 }
 
 // The server appoints the first admin by itself, before it takes any requests.

@@ -31,10 +31,16 @@ fn broken_by(user_id: Str, at: Moment = now, make_edit: fn(edit State)) -> Text 
   if tx.broken_rule is some(rule) { "{rule.text()}" } else { "" }
 }
 
-test "only staff change someone else" {
+test "only an admin changes someone else" {
   renamed = Person { name: "Kimberly" }
-  expect broken_by(each("kim", "ann"), db => db.people.put("kim", renamed)) == ""
-  expect broken_by("kim", db => db.people.put("ann", renamed)) == "only staff change someone else"
+  expect broken_by(each("kim", "sue"), db => db.people.put("kim", renamed)) == ""
+  expect broken_by("ann", db => db.people.put("kim", renamed))
+    == "only an admin changes someone else"
+}
+
+test "nobody changes their own role" {
+  promoted = Person { name: "Kim", role: :staff }
+  expect broken_by("kim", db => db.people.put("kim", promoted)) == "nobody changes their own role"
 }
 
 test "only an admin appoints the supervisor" {

@@ -52,7 +52,9 @@ pub State is store.Tables
 pub State is saved_state.Stored {
   keeps_members = true
   keeps_jobs = true
-  staff_role = Role.staff.rank()  // The lowest rank for an export that takes `Staff`.
+
+  // The library's `Staff` are those who manage accounts, which here is only the admins.
+  staff_role = Role.admin.rank()
 
   // This runs after every change, and if a rule is broken, nothing is saved. Those with a
   // `proved require` are also proved for every mutation, including any that's added later.
@@ -61,13 +63,14 @@ pub State is saved_state.Stored {
     State { people: _, absences: _, supervisor_id: _ } = after
 
     tx.guard_rule(
-      "only staff change someone else",
-      rules.only_staff_change_others(before, after, tx),
+      "only an admin changes someone else",
+      rules.only_admins_change_others(before, after, tx),
     )
     tx.guard_rule(
       "only an admin appoints the supervisor",
       rules.only_admins_appoint(before, after, tx),
     )
+    tx.guard_rule("nobody changes their own role", rules.own_role_is_fixed(before, after, tx))
     kept_supervisor = tx.keeps_rule(
       "a team never loses its supervisor",
       after.has_supervisor() or not before.has_supervisor(),
