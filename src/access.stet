@@ -1,9 +1,60 @@
 // Who may see and do what. Queries and mutations get their rows from these functions, and don't
 // test the user themselves.
 import calls
-import server/backend { User }
-import ./cover { Absence }
+import server/backend { Now, User }
+import server/private_rows { Reader }
+import ./conversation { Conversation, Entry, Part }
+import ./cover { Absence, Rota }
 import ./state { State }
+
+// ## Conversations
+
+// Who is asking, and who is away at that moment. Each call makes its own, so what a screen was once
+// allowed to do counts for nothing.
+pub check Viewer { pub readonly id: Text, pub readonly now: Moment, pub readonly rota: Rota }
+
+pub fn viewer_for(db: State, user: User, now: Now) -> Viewer { Viewer { id: user.id, now, rota: db.rota(now) } }
+
+// A conversation that the viewer may read. It's the only way to what was written there.
+pub check Opened {
+  pub readonly id: Text,
+  pub readonly conversation: Conversation,
+  pub readonly part: Part,
+  reader: Reader,
+}
+
+pub fn try_open(db: State, viewer: Viewer, id: Str) -> Opened? {
+  claim if result is some(opened) {
+    opened.reader.owner == id and opened.conversation.part_of(viewer.id, viewer.rota, viewer.now) == opened.part
+  }
+
+  (stored, reader) = (try db.conversations.get(id), private_rows.read_as(id))
+  saved = try stored.read(reader)
+  Opened { id, part: try saved.part_of(viewer.id, viewer.rota, viewer.now), conversation: saved, reader }
+}
+
+// The refusal is the same whether or not there's such a conversation.
+pub fn open(db: State, viewer: Viewer, id: Str) -> Opened {
+  try_open(db, viewer, id) else fail calls.not_found(
+    "This conversation isn't with you. If you were covering it, it has been handed back or passed on.",
+  )
+}
+
+pub fn Opened.entries(self, db: State) -> List<Entry> {
+  db.entries.all().under(@id).values().filter_map(stored => copy stored.read(@reader))
+}
+
+pub fn Viewer.may_settle(self, opened: Opened) -> Bool { opened.conversation.may_be_settled_by(@id, @rota, @now) }
+
+pub fn conversation_to_settle(db: State, viewer: Viewer, id: Str) -> Conversation {
+  opened = open(db, viewer, id)
+  if opened.conversation.settled is some(settlement) {
+    fail calls.invalid("{db.name_of(settlement.by_id)} has already settled this.")
+  }
+
+  if not viewer.may_settle(opened) { fail calls.forbidden("Only the person who is answering can settle this.") }
+  opened.conversation
+}
 
 // ## Absences
 

@@ -1,11 +1,14 @@
 // The people whom the scenes share, and shorthand for what they do. A scene starts on Monday,
 // March 1, 2027, just after 09:00 UTC.
+import calls { Seen }
 import time { Date }
 import server/scenarios { TestClient, wait }
 import ./absences { Booking, Plan }
 import ./account { signed_in }
+import ./conversation { Kind, Message, Subject }
 import ./people { invited }
 import ./roles { Role }
+import ./threads { Progress, Thread }
 
 pub data Actor { client: TestClient, id: Text }
 
@@ -41,4 +44,25 @@ pub fn Actor.goes_away(self, first: Int, last: Int, stand_in_id: Text?) -> Text 
 
 pub fn Actor.bookings(self) -> List<Booking> {
   @client.send(Server.absences.schedule(@id)).absences.map(it => it.booking)
+}
+
+// Starts a conversation, and returns its id.
+pub fn Actor.asks(self, owner: Actor, subject: Subject, kind: Kind = :work) -> Text {
+  @client.send(Server.threads.start(owner.id, kind, subject, "About {subject}"))
+}
+
+pub fn Actor.reads(self, id: Str) -> Thread { @client.send(Server.threads.show(id)) }
+
+pub fn Actor.replies(self, id: Str, text: Message) { @client.send(Server.threads.reply(id, text)) }
+
+pub fn Actor.settles(self, id: Str, text: Message? = none) {
+  @client.send(Server.threads.settle(Seen.of(@reads(id).progress), text))
+}
+
+// Expects the server to act as if there were no such conversation.
+pub fn Actor.expect_shut_out(self, id: Str) {
+  expect @reads(id) fails e and e.kind is :not_found
+  expect @replies(id, "Let me in.") fails e and e.kind is :not_found
+  settling = Server.threads.settle(Seen.of(Progress { id, entry_count: 1 }), none)
+  expect @client.send(settling) fails e and e.kind is :not_found
 }

@@ -1,5 +1,7 @@
 // The tests behind `State.rules`. Each compares the State before a change with the State after it.
+import server/private_rows { Private }
 import server/saved_state { Tx }
+import ./conversation { Conversation }
 import ./roles { Role }
 import ./state { State }
 
@@ -57,4 +59,44 @@ pub fn absences_are_apart(before: State, after: State) -> Bool {
     has_shrunk = old_row is some(was) and was.starts <= absence.starts and absence.ends <= was.ends
     has_shrunk or not after.has_clash(id, absence)
   })
+}
+
+// ## Conversations
+
+// A conversation is started in its requester's own name. It's never removed, and all that changes
+// is whether it's settled.
+pub fn conversations_keep_terms(before: State, after: State, tx: Tx) -> Bool {
+  after.conversations.all_changes(before.conversations, (id, old_row, new_row) => {
+    saved = inside(new_row, id) else return false
+    was = inside(old_row, id) else return saved.requester_id == tx.user_id
+    saved == Conversation { ..was, settled: saved.settled }
+  })
+}
+
+pub fn only_answerers_settle(before: State, after: State, tx: Tx) -> Bool {
+  after.conversations.all_changes(before.conversations, (id, _, new_row) => {
+    saved = inside(new_row, id) else return true
+    settlement = saved.settled else return true
+    settlement.by_id == tx.user_id and answers_for(before, saved, tx.user_id, tx.now)
+  })
+}
+
+pub fn only_parties_write(before: State, after: State, tx: Tx) -> Bool {
+  after.entries.all_changes(before.entries, (key, _, new_row) => {
+    entry = inside(new_row, key.0) else return new_row is none
+    saved = inside(after.conversations.get(key.0), key.0) else return false
+    entry.author_id == tx.user_id
+      and (tx.user_id == saved.requester_id or answers_for(before, saved, tx.user_id, tx.now))
+  })
+}
+
+// Whether the person owns the conversation, or it's work and its owner's chain ends at them.
+pub fn answers_for(db: State, saved: Conversation, person_id: Str, now: Moment) -> Bool {
+  person_id == saved.owner_id
+    or (saved.kind is :work and db.rota(now).chain(saved.owner_id, now).responsible_id == person_id)
+}
+
+fn inside<T: Copy + Owned>(row: Private<T>?, conversation_id: Str) -> T? {
+  stored = try row
+  copy stored.read(private_rows.read_as(conversation_id))
 }

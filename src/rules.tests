@@ -1,12 +1,14 @@
 // These tests break each rule on purpose. The mutations never do, so nothing else would notice if
 // one were weakened or removed.
+import ./conversation { Entry, Kind, Settlement }
 import ./cover { Absence }
 import ./state { Person }
 
 const now = Moment.from_ms(1_800_000_000_000)
 
 // Sue is an admin and the supervisor. Ann, Bo and Cy are staff, and Kim is a colleague. Ann is
-// away with Bo standing in, and has been away once before.
+// away with Bo standing in, and has been away once before. Kim has a conversation of each kind
+// with her, whose id is the kind's name.
 fn sample() -> State {
   var db = State { supervisor_id: "sue" }
   db.people.put("sue", Person { name: "Sue", role: :admin })
@@ -14,7 +16,36 @@ fn sample() -> State {
   db.people.put("kim", Person { name: "Kim" })
   db.absences.put("past", anns_absence(-9h, -5h))
   db.absences.put("current", anns_absence(-1h, 1h))
+  for kind in Kind.all {
+    put(edit db, kind.name, kims_request(kind))
+    write(edit db, kind.name, "kim", position: 0)
+  }
+
   db
+}
+
+fn kims_request(kind: Kind) -> Conversation {
+  Conversation { requester_id: "kim", owner_id: "ann", kind, subject: "Help" }
+}
+
+fn put(edit db: State, id: Str, saved: Conversation) {
+  db.conversations.put(id, Private(id, saved))
+}
+
+fn write(edit db: State, id: Str, author_id: Str, position: Int = 1) {
+  db.entries.put((id, position), Private(id, Entry {
+    author_id,
+    at: now,
+    effect: :continues,
+    text: "Hi",
+  }))
+}
+
+fn settle(edit db: State, kind: Kind, by_id: Str) {
+  put(edit db, kind.name, Conversation {
+    ..kims_request(kind),
+    settled: Settlement { by_id, at: now },
+  })
 }
 
 fn anns_absence(starts_in: Duration, ends_in: Duration) -> Absence {
@@ -79,4 +110,44 @@ test "time that has passed isn't rewritten" {
 test "nobody has two absences at once" {
   expect broken_by("ann", db => db.absences.put("next", anns_absence(59m, 3h)))
     == "nobody has two absences at once"
+}
+
+test "a conversation keeps its people and its kind" {
+  rule = "a conversation keeps its people and its kind"
+  expect broken_by("kim", db => put(edit db, "new", kims_request(:work))) == ""
+  expect broken_by("bo", db => put(edit db, "new", kims_request(:work))) == rule
+  expect broken_by("kim", db => put(edit db, "personal", kims_request(:work))) == rule
+  expect broken_by("kim", db => db.conversations.remove("work")) == rule
+  taken_over = Conversation { ..kims_request(:work), owner_id: "bo" }
+  expect broken_by("bo", db => put(edit db, "work", taken_over)) == rule
+}
+
+test "only the owner or whoever is responsible settles" {
+  rule = "only the owner or whoever is responsible settles"
+  for id in ["ann", "bo"] { expect broken_by(id, db => settle(edit db, :work, id)) == "" }
+  for id in ["kim", "sue"] {
+    expect broken_by(id, db => settle(edit db, :work, id)) == rule
+  }
+
+  expect broken_by("bo", db => settle(edit db, :work, "ann")) == rule
+  expect broken_by("bo", db => settle(edit db, :personal, "bo")) == rule
+  expect broken_by("bo", at: now + 1h, db => settle(edit db, :work, "bo")) == rule
+}
+
+test "only its two people or today's stand-in write in a conversation" {
+  rule = "only its two people or today's stand-in write in a conversation"
+  for id in ["kim", "ann", "bo"] { expect broken_by(id, db => write(edit db, "work", id)) == "" }
+  for id in ["cy", "sue"] {
+    expect broken_by(id, db => write(edit db, "work", id)) == rule
+  }
+
+  expect broken_by("bo", db => write(edit db, "work", "ann")) == rule
+  expect broken_by("bo", db => write(edit db, "personal", "bo")) == rule
+  expect broken_by("bo", at: now + 1h, db => write(edit db, "work", "bo")) == rule
+}
+
+test "nothing that was said is changed" {
+  rule = "nothing that was said is changed"
+  expect broken_by("ann", db => write(edit db, "work", "ann", position: 0)) == rule
+  expect broken_by("kim", db => db.entries.remove(("work", 0))) == rule
 }

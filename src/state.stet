@@ -1,8 +1,10 @@
 // What the server saves, and the rules that every change follows. Rows are held in memory, and each
 // change is synced to a log on disk before the reply is sent.
 import server/members
+import server/private_rows { Private }
 import server/saved_state
 import server/store
+import ./conversation { Conversation, Entry }
 import ./cover { Absence, Rota }
 import ./roles { Role }
 import ./rules
@@ -43,6 +45,10 @@ pub type State {
   pub people: store.Table<Text, Person, store.InMemory, PersonIndexes> = store.Table(),
   pub absences: store.Table<Text, Absence, store.InMemory, AbsenceIndexes> = store.Table(),
 
+  // Each of these rows is private to its conversation's id. An entry's key also has its position.
+  pub conversations: store.Table<Text, Private<Conversation>> = store.Table(),
+  pub entries: store.Table<(Text, Int), Private<Entry>> = store.Table(),
+
   // This is "" until the first admin is added, and until then there's no team.
   pub supervisor_id: Text = "",
 }
@@ -60,7 +66,7 @@ pub State is saved_state.Stored {
   // `proved require` are also proved for every mutation, including any that's added later.
   fn rules(before: State, after: State, edit tx: saved_state.Tx) {
     // A new table won't compile until it's listed here, as a reminder to give it rules.
-    State { people: _, absences: _, supervisor_id: _ } = after
+    State { people: _, absences: _, conversations: _, entries, supervisor_id: _ } = after
 
     tx.guard_rule(
       "only an admin changes someone else",
@@ -90,6 +96,15 @@ pub State is saved_state.Stored {
     kept_apart =
       tx.keeps_rule("nobody has two absences at once", rules.absences_are_apart(before, after))
     proved require kept_apart
+
+    kept_terms = tx.keeps_rule("a conversation keeps its people and its kind", rules.conversations_keep_terms(before, after, tx))
+    proved require kept_terms
+    kept_settlers = tx.keeps_rule("only the owner or whoever is responsible settles", rules.only_answerers_settle(before, after, tx))
+    proved require kept_settlers
+    kept_writers = tx.keeps_rule("only its two people or today's stand-in write in a conversation", rules.only_parties_write(before, after, tx))
+    proved require kept_writers
+    kept_entries = tx.keeps_rule("nothing that was said is changed", entries.all_old_rows(before.entries, _ => false))
+    proved require kept_entries
   }
 }
 

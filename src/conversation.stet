@@ -1,0 +1,63 @@
+// A conversation as it's saved, and who has a part in it.
+import ./cover { Rota }
+
+pub type Subject = Text
+  where not it.is_blank() and it.char_count() <= 120, "Enter a subject of up to 120 characters."
+
+pub type Message = Text
+  where not it.is_blank() and it.char_count() <= 10_000, "Write something, in up to 10,000 characters."
+
+pub type Kind = work | personal
+
+pub data Settlement { by_id: Text, at: Moment }
+
+// The requester started it, and the owner is the staff member to whom it was sent.
+pub data Conversation {
+  requester_id: Text,
+  owner_id: Text,
+  kind: Kind,
+  subject: Subject,
+  settled: Settlement? = none,
+} where requester_id != owner_id
+
+// What an entry does to its conversation.
+pub type Effect = continues | settles | reopens
+
+// Only an entry that settles the conversation can be without a message.
+pub data Entry { author_id: Text, at: Moment, effect: Effect, text: Message? }
+  where text is not none or effect is :settles
+
+// A personal conversation is never passed on, and a settled one needs nobody.
+pub fn Conversation.responsible_id(self, rota: Rota, now: Moment) -> Text? {
+  claim (result is not none) == (@kind is :work and @settled is none)
+  claim if result is some(id) { id == rota.chain(@owner_id, now).responsible_id }
+
+  if @kind is :personal or @settled is not none { return none }
+  rota.chain(@owner_id, now).responsible_id
+}
+
+pub type Part = requester | owner | cover
+
+// Why this person may read the conversation and write in it, or none if they may not.
+pub fn Conversation.part_of(self, person_id: Str, rota: Rota, now: Moment) -> Part? {
+  spec is_one_of_two = person_id == @requester_id or person_id == @owner_id
+  claim if is_one_of_two or @responsible_id(rota, now) == person_id { result is not none }
+  claim if result is not none and not is_one_of_two {
+    @kind is :work and rota.chain(@owner_id, now).responsible_id == person_id
+  }
+  claim if @kind is :personal { (result is not none) == is_one_of_two }
+  claim if rota.presence(@owner_id, now) is :here { (result is not none) == is_one_of_two }
+
+  if person_id == @owner_id { return :owner }
+  if person_id == @requester_id { return :requester }
+  if @kind is :personal or rota.chain(@owner_id, now).responsible_id != person_id { return none }
+
+  // A stand-in keeps what they've settled in this absence, but doesn't get the owner's archive.
+  settlement = @settled else return :cover
+  is_recent = settlement.at >= (rota.absence_of(@owner_id, now)?.starts else settlement.at)
+  if settlement.by_id == person_id and is_recent { :cover } else { none }
+}
+
+pub fn Conversation.may_be_settled_by(self, person_id: Str, rota: Rota, now: Moment) -> Bool {
+  @settled is none and (person_id == @owner_id or @responsible_id(rota, now) == person_id)
+}

@@ -1,0 +1,126 @@
+// Starting, reading, answering and settling one conversation.
+import calls { Seen }
+import server/backend { Now, Tx, User }
+import server/private_rows { Private }
+import ./access
+import ./conversation { Conversation, Effect, Entry, Kind, Message, Part, Settlement, Subject }
+import ./routing { Named, Route }
+import ./rules
+import ./state { State }
+
+pub data Post {
+  author: Named,
+  at: Moment,
+  effect: Effect,
+  text: Text,
+  is_by_stand_in: Bool,
+  is_mine: Bool,
+}
+
+// How much of a conversation a screen shows.
+pub data Progress { id: Text, entry_count: Int }
+
+pub data Thread {
+  progress: Progress,
+  subject: Text,
+  kind: Kind,
+  requester: Named,
+  owner: Named,
+  my_part: Part,
+  is_settled: Bool,
+  may_settle: Bool,
+  route: Route,  // Where the owner's work goes today.
+  posts: List<Post>,
+}
+
+export query show(user: User, db: State, now: Now, id: Text) -> Thread {
+  viewer = access.viewer_for(db, user, now)
+  opened = access.open(db, viewer, id)
+  Conversation { requester_id, owner_id, kind, subject, settled } = opened.conversation
+  posts = opened.entries(db).map(entry => Post {
+    author: routing.named(db, entry.author_id),
+    at: entry.at,
+    effect: entry.effect,
+    text: entry.text else "",
+    is_by_stand_in: entry.author_id != requester_id and entry.author_id != owner_id,
+    is_mine: entry.author_id == user.id,
+  })
+
+  Thread {
+    progress: Progress { id, entry_count: posts.size },
+    subject,
+    kind,
+    requester: routing.named(db, requester_id),
+    owner: routing.named(db, owner_id),
+    my_part: opened.part,
+    is_settled: settled is not none,
+    may_settle: viewer.may_settle(opened),
+    route: routing.route(db, viewer.rota.chain(owner_id, now)),
+    posts,
+  }
+}
+
+export mutation start(
+  user: User,
+  edit db: State,
+  edit tx: Tx,
+  owner_id: Text,
+  kind: Kind,
+  subject: Subject,
+  text: Message,
+) -> Text {
+  if owner_id == user.id or not db.is_on_team(owner_id) {
+    fail calls.invalid("Choose someone else who is on the team.", field: "owner_id")
+  }
+
+  id = tx.new_id()
+  db.conversations.insert(id, Private(id, Conversation {
+    requester_id: user.id,
+    owner_id,
+    kind,
+    subject,
+  }))
+
+  append(edit db, id, Entry { author_id: user.id, at: tx.now, effect: :continues, text })
+  id
+}
+
+// A reply reopens a settled conversation, so one that crosses with the settling isn't overlooked.
+export mutation reply(user: User, edit db: State, edit tx: Tx, id: Text, text: Message) {
+  saved = access.open(db, access.viewer_for(db, user, tx.now), id).conversation
+
+  // This step, like the one in `settle`, leads the proof of the rules on who may write.
+  prove user.id == saved.requester_id or rules.answers_for(db, saved, user.id, tx.now)
+
+  effect = if saved.settled is none { Effect.continues } else { Effect.reopens }
+  append(edit db, id, Entry { author_id: user.id, at: tx.now, effect, text })
+  if effect is :reopens {
+    db.conversations.put(id, Private(id, Conversation { ..saved, settled: none }))
+  }
+}
+
+// Settles a conversation, with a last reply if there is one.
+export mutation settle(
+  user: User,
+  edit db: State,
+  edit tx: Tx,
+  seen: Seen<Progress>,
+  text: Message?,
+) {
+  id = seen.value.id
+  saved = access.conversation_to_settle(db, access.viewer_for(db, user, tx.now), id)
+  prove rules.answers_for(db, saved, user.id, tx.now)
+
+  seen.check_unchanged(
+    Progress { id, entry_count: db.entries.count_under(id) },
+    message: "There's a new message. Read it before you settle this.",
+  )
+
+  append(edit db, id, Entry { author_id: user.id, at: tx.now, effect: :settles, text })
+  settled = Settlement { by_id: user.id, at: tx.now }
+  db.conversations.put(id, Private(id, Conversation { ..saved, settled }))
+}
+
+fn append(edit db: State, id: Str, take entry: Entry) {
+  db.entries.insert((id, db.entries.count_under(id)), Private(id, entry))
+}
