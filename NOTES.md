@@ -37,3 +37,4 @@ The brief doesn't settle these. Each has the answer that the app gives today.
 - The chain runs out at someone who has left the team, by being disabled or made a colleague. Their own open work goes to the supervisor, and their personal conversations go to nobody.
 - Someone who has been invited isn't on the team until they've accepted.
 - The first admin is the supervisor until an admin appoints another.
+- A conversation is unread for someone if another person wrote last, and they haven't opened it since.

@@ -44,6 +44,11 @@ pub fn Opened.entries(self, db: State) -> List<Entry> {
   db.entries.all().under(@id).values().filter_map(stored => copy stored.read(@reader))
 }
 
+pub fn Opened.last_entry(self, db: State) -> Entry {
+  stored = db.entries.get((@id, db.entries.count_under(@id) - 1)) else panic("a conversation begins with a message")
+  copy stored.read(@reader) else panic("an entry belongs to its conversation")
+}
+
 pub fn Viewer.may_settle(self, opened: Opened) -> Bool { opened.conversation.may_be_settled_by(@id, @rota, @now) }
 
 pub fn conversation_to_settle(db: State, viewer: Viewer, id: Str) -> Conversation {

@@ -1,4 +1,6 @@
 // A conversation as it's saved, and who has a part in it.
+import server/private_rows { Private }
+import server/store
 import ./cover { Rota }
 
 pub type Subject = Text
@@ -19,6 +21,28 @@ pub data Conversation {
   subject: Subject,
   settled: Settlement? = none,
 } where requester_id != owner_id
+
+// Each key begins with a person's id. They narrow a search, and don't say who may see a row.
+pub data ConversationIndexes {
+  open_for: store.Index<Text>,
+  open_work_of: store.Index<Text>,
+  settled_for: store.Index<(Text, Moment)>,
+}
+
+pub ConversationIndexes is store.Indexes<Text, Private<Conversation>> {
+  fn add_keys(edit self, _id: Text, stored: Private<Conversation>) {
+    Conversation { requester_id, owner_id, kind, settled, .. } = stored.read_for_index(@open_for)
+    if settled is some(Settlement { by_id, at }) {
+      @settled_for.add((requester_id, at))
+      @settled_for.add((owner_id, at))
+      if by_id != owner_id and by_id != requester_id { @settled_for.add((by_id, at)) }
+    } else {
+      @open_for.add(requester_id)
+      @open_for.add(owner_id)
+      if kind is :work { @open_work_of.add(owner_id) }
+    }
+  }
+}
 
 // What an entry does to its conversation.
 pub type Effect = continues | settles | reopens

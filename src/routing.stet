@@ -1,5 +1,8 @@
 // A chain of stand-ins as the page shows it, with names in place of ids.
-import ./cover { Chain }
+import time { Date }
+import zone { Zone }
+import ./calendar
+import ./cover { Chain, Rota }
 import ./state { State }
 
 pub data Named { key id: Text, name: Text }
@@ -26,4 +29,10 @@ pub fn route(db: State, chain: Chain) -> Route {
     responsible: named(db, chain.responsible_id),
     reason,
   }
+}
+
+// The day on which someone returns, or none if they aren't away.
+pub fn back_on(rota: Rota, person_id: Str, now: Moment, team_zone: Zone) -> Date? {
+  if rota.presence(person_id, now) is not :away(_) { return none }
+  calendar.day_of(team_zone, rota.back_at(person_id, now))
 }

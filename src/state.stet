@@ -1,10 +1,11 @@
 // What the server saves, and the rules that every change follows. Rows are held in memory, and each
 // change is synced to a log on disk before the reply is sent.
+import text_search
 import server/members
 import server/private_rows { Private }
 import server/saved_state
 import server/store
-import ./conversation { Conversation, Entry }
+import ./conversation { Conversation, ConversationIndexes, Entry }
 import ./cover { Absence, Rota }
 import ./roles { Role }
 import ./rules
@@ -46,8 +47,11 @@ pub type State {
   pub absences: store.Table<Text, Absence, store.InMemory, AbsenceIndexes> = store.Table(),
 
   // Each of these rows is private to its conversation's id. An entry's key also has its position.
-  pub conversations: store.Table<Text, Private<Conversation>> = store.Table(),
+  pub conversations: store.Table<Text, Private<Conversation>, store.InMemory, ConversationIndexes> = store.Table(),
   pub entries: store.Table<(Text, Int), Private<Entry>> = store.Table(),
+
+  // How many entries someone has read, by their id and the conversation's.
+  pub read_counts: store.Table<(Text, Text), Int> = store.Table(),
 
   // This is "" until the first admin is added, and until then there's no team.
   pub supervisor_id: Text = "",
@@ -66,7 +70,7 @@ pub State is saved_state.Stored {
   // `proved require` are also proved for every mutation, including any that's added later.
   fn rules(before: State, after: State, edit tx: saved_state.Tx) {
     // A new table won't compile until it's listed here, as a reminder to give it rules.
-    State { people: _, absences: _, conversations: _, entries, supervisor_id: _ } = after
+    State { people: _, absences: _, conversations: _, entries, read_counts: _, supervisor_id: _ } = after
 
     tx.guard_rule(
       "only an admin changes someone else",
@@ -132,6 +136,17 @@ pub fn State.absences_of(self, person_id: Str) -> List<(Text, Absence)> {
 pub fn State.has_clash(self, id: Str, absence: Absence) -> Bool {
   @absences_of(absence.person_id)
     .any(((other_id, other)) => other_id != id and other.overlaps(absence))
+}
+
+pub fn State.open_work_of(self, owner_id: Str) -> List<Text> {
+  @conversations.all_with_key(it => it.open_work_of, owner_id).keys()
+}
+
+// The team, and anyone who has left it with work still open, in the order of their names.
+pub fn State.owner_ids(self) -> List<Text> {
+  leavers = @people.all_with_key(it => it.is_on_team, false).keys()
+    .filter(id => @conversations.count_by(it => it.open_work_of, id) > 0)
+  (@team_ids() + leavers).sorted_by(id => text_search.fold(@name_of(id)))
 }
 
 pub const database = saved_state.Database<State>.new()

@@ -121,6 +121,12 @@ export mutation settle(
   db.conversations.put(id, Private(id, Conversation { ..saved, settled }))
 }
 
+export mutation mark_read(user: User, edit db: State, edit tx: Tx, shown: Progress) {
+  id = access.open(db, access.viewer_for(db, user, tx.now), shown.id).id
+  read_count = min(shown.entry_count, db.entries.count_under(id))
+  if read_count > (db.read_counts.get((user.id, id)) else 0) { db.read_counts.put((user.id, id), read_count) }
+}
+
 fn append(edit db: State, id: Str, take entry: Entry) {
   db.entries.insert((id, db.entries.count_under(id)), Private(id, entry))
 }

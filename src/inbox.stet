@@ -1,0 +1,134 @@
+// The lists of conversations that a person sees.
+import text_search
+import time { Date }
+import server/backend { Now, ServerZone, User }
+import ./access { Opened, Viewer }
+import ./conversation { Kind }
+import ./routing { Named, Route }
+import ./state { State }
+
+pub data Summary {
+  key id: Text,
+  subject: Text,
+  kind: Kind,
+  requester: Named,
+  owner: Named,
+  responsible: Named?,
+  is_held: Bool,
+  is_settled: Bool,
+  is_unread: Bool,
+  preview: Text,
+  changed_at: Moment,
+}
+
+// The work that the user has on someone else's behalf.
+pub data Cover {
+  owner: Named,
+  route: Route,
+  back_on: Date?,
+  briefing: Text,
+  conversations: List<Summary>,
+}
+
+// The user's open conversations.
+pub data Inbox { own: List<Summary>, covers: List<Cover>, sent: List<Summary> }
+
+pub data Found { conversations: List<Summary>, has_more: Bool }
+
+const preview_bytes = 160
+
+export query open(user: User, db: State, now: Now, zone: ServerZone) -> Inbox {
+  viewer = access.viewer_for(db, user, now)
+  mine = summaries(db, viewer, db.conversations.all_with_key(it => it.open_for, user.id).keys())
+  Inbox {
+    own: mine.filter(it => it.owner.id == user.id),
+    covers: covers(db, viewer, zone),
+    sent: mine.filter(it => it.requester.id == user.id),
+  }
+}
+
+// The `count` conversations that were settled last.
+export query settled(user: User, db: State, now: Now, count: u16) -> Found {
+  viewer = access.viewer_for(db, user, now)
+  var found = Found { conversations: [], has_more: false }
+  for row in db.conversations.all_by(it => it.settled_for).under(user.id).reversed() {
+    opened = access.try_open(db, viewer, row.key()) else continue
+    if found.conversations.size == count { return Found { ..found, has_more: true } }
+    found.conversations.push(summary(db, viewer, opened))
+  }
+
+  found
+}
+
+// The latest `count` conversations that have every word, in their subject, names or messages.
+export query search(user: User, db: State, now: Now, words: Text, count: u16) -> Found {
+  viewer = access.viewer_for(db, user, now)
+  var ids = db.conversations.all_with_key(it => it.open_for, user.id).keys()
+  ids += db.conversations.all_by(it => it.settled_for).under(user.id).keys()
+  for owner_id in covered_ids(db, viewer) { ids += db.open_work_of(owner_id) }
+
+  wanted = text_search.fold(words)
+  var matches = List<Text>()
+  for id in Set.of(ids) {
+    if access.try_open(db, viewer, id) is some(opened) and has_words(db, opened, wanted) {
+      matches.push(id)
+    }
+  }
+
+  var conversations = summaries(db, viewer, matches)
+  conversations.truncate(min(Int(count), conversations.size))
+  Found { conversations, has_more: matches.size > count }
+}
+
+fn has_words(db: State, opened: Opened, folded_words: Str) -> Bool {
+  saved = opened.conversation
+  var text = "{saved.subject} {db.name_of(saved.requester_id)} {db.name_of(saved.owner_id)}"
+  for entry in opened.entries(db) { text += " {entry.text else ""}" }
+  folded = text_search.fold(text)
+  folded_words.split(' ').all(word => folded.contains(word))
+}
+
+// The others whose work is with the viewer. They're away, or have left the team with work open.
+fn covered_ids(db: State, viewer: Viewer) -> List<Text> {
+  db.owner_ids()
+    .filter(id => id != viewer.id and viewer.rota.chain(id, viewer.now).responsible_id == viewer.id)
+}
+
+fn covers(db: State, viewer: Viewer, zone: ServerZone) -> List<Cover> {
+  covered_ids(db, viewer).map(id => Cover {
+    owner: routing.named(db, id),
+    route: routing.route(db, viewer.rota.chain(id, viewer.now)),
+    back_on: routing.back_on(viewer.rota, id, viewer.now, zone),
+    briefing: viewer.rota.absence_of(id, viewer.now)?.briefing else "",
+    conversations: summaries(db, viewer, db.open_work_of(id)),
+  })
+}
+
+// Leaves out any that the viewer may not see, and puts the latest first.
+fn summaries(db: State, viewer: Viewer, ids: [Text]) -> List<Summary> {
+  var listed = List<Summary>()
+  for id in ids {
+    if access.try_open(db, viewer, id) is some(opened) { listed.push(summary(db, viewer, opened)) }
+  }
+
+  listed.sorted_by(it => it.changed_at).reversed()
+}
+
+fn summary(db: State, viewer: Viewer, opened: Opened) -> Summary {
+  (saved, last) = (opened.conversation, opened.last_entry(db))
+  read_count = db.read_counts.get((viewer.id, opened.id)) else 0
+  is_owner_away = viewer.rota.presence(saved.owner_id, viewer.now) is :away(_)
+  Summary {
+    id: opened.id,
+    subject: saved.subject,
+    kind: saved.kind,
+    requester: routing.named(db, saved.requester_id),
+    owner: routing.named(db, saved.owner_id),
+    responsible: saved.responsible_id(viewer.rota, viewer.now).map(id => routing.named(db, id)),
+    is_held: saved.kind is :personal and saved.settled is none and is_owner_away,
+    is_settled: saved.settled is not none,
+    is_unread: last.author_id != viewer.id and read_count < db.entries.count_under(opened.id),
+    preview: (last.text else "").first_bytes(preview_bytes),
+    changed_at: last.at,
+  }
+}

@@ -1,0 +1,57 @@
+import server/scenarios
+import ./main { play }
+import ./office { Actor, colleague, staff }
+import ./threads
+
+with scenarios
+
+fn subjects(listed: [Summary]) -> List<Text> { listed.map(it => it.subject) }
+
+fn found_by(actor: Actor, words: Str) -> List<Text> {
+  subjects(actor.client.send(Server.inbox.search(words, 10)).conversations)
+}
+
+test "the inbox has what's open, latest first, and the archive has the rest" {
+  play(() => {
+    (ann, bo, kim) = (staff("ann"), staff("bo"), colleague("kim"))
+    ids = ["A", "B", "C", "D", "E"].map(subject => kim.asks(ann, subject))
+    _ = ann.asks(bo, "F")
+    for i in [3, 1, 2] { ann.settles(ids[i]) }
+    kim.replies(ids[0], "Any news?")
+
+    inbox = ann.client.send(Server.inbox.open())
+    expect subjects(inbox.own) == ["A", "E"] and subjects(inbox.sent) == ["F"]
+    for client in [ann.client, kim.client] {
+      (two, three) = (client.send(Server.inbox.settled(2)), client.send(Server.inbox.settled(3)))
+      expect subjects(two.conversations) == ["C", "B"] and two.has_more
+      expect subjects(three.conversations) == ["C", "B", "D"] and not three.has_more
+    }
+  })
+}
+
+test "a search needs every word, and finds only what the person may read" {
+  play(() => {
+    (ann, bo, kim) = (staff("ann"), staff("bo"), colleague("kim"))
+    ann.settles(kim.asks(ann, "Old laptop"), "It was the Café's wifi.")
+    _ = (kim.asks(ann, "New laptop"), kim.asks(ann, "My own laptop", :personal))
+    _ = ann.goes_away(1, 5, bo.id)
+    expect found_by(ann, "LAPTOP") == ["My own laptop", "New laptop", "Old laptop"]
+    expect found_by(ann, "kim  cafe") == ["Old laptop"]
+    expect found_by(bo, "laptop") == ["New laptop"]
+  })
+}
+
+test "a message that comes after the screen was drawn stays unread" {
+  play(() => {
+    (ann, kim) = (staff("ann"), colleague("kim"))
+    id = kim.asks(ann, "Printer")
+    shown = ann.reads(id).progress
+    kim.replies(id, "And the scanner.")
+    ann.client.send(Server.threads.mark_read(shown))
+    expect ann.client.send(Server.inbox.open()).own[0].is_unread
+    ann.client.send(Server.threads.mark_read(ann.reads(id).progress))
+    ann.client.send(Server.threads.mark_read(shown))
+    expect not ann.client.send(Server.inbox.open()).own[0].is_unread
+    expect not kim.client.send(Server.inbox.open()).sent[0].is_unread
+  })
+}
