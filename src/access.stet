@@ -13,7 +13,9 @@ import ./state { State }
 // allowed to do counts for nothing.
 pub check Viewer { pub readonly id: Text, pub readonly now: Moment, pub readonly rota: Rota }
 
-pub fn viewer_for(db: State, user: User, now: Now) -> Viewer { Viewer { id: user.id, now, rota: db.rota(now) } }
+pub fn viewer_for(db: State, user: User, now: Now) -> Viewer {
+  Viewer { id: user.id, now, rota: db.rota(now) }
+}
 
 // A conversation that the viewer may read. It's the only way to what was written there.
 pub check Opened {
@@ -25,18 +27,24 @@ pub check Opened {
 
 pub fn try_open(db: State, viewer: Viewer, id: Str) -> Opened? {
   claim if result is some(opened) {
-    opened.reader.owner == id and opened.conversation.part_of(viewer.id, viewer.rota, viewer.now) == opened.part
+    opened.reader.owner == id
+      and opened.conversation.part_of(viewer.id, viewer.rota, viewer.now) == opened.part
   }
 
   (stored, reader) = (try db.conversations.get(id), private_rows.read_as(id))
   saved = try stored.read(reader)
-  Opened { id, part: try saved.part_of(viewer.id, viewer.rota, viewer.now), conversation: saved, reader }
+  Opened {
+    id,
+    part: try saved.part_of(viewer.id, viewer.rota, viewer.now),
+    conversation: saved,
+    reader,
+  }
 }
 
 // The refusal is the same whether or not there's such a conversation.
 pub fn open(db: State, viewer: Viewer, id: Str) -> Opened {
   try_open(db, viewer, id) else fail calls.not_found(
-    "This conversation isn't with you. If you were covering it, it has been handed back or passed on.",
+    "This conversation isn't with you. If you were covering it, it has been handed back or passed on."
   )
 }
 
@@ -45,11 +53,14 @@ pub fn Opened.entries(self, db: State) -> List<Entry> {
 }
 
 pub fn Opened.last_entry(self, db: State) -> Entry {
-  stored = db.entries.get((@id, db.entries.count_under(@id) - 1)) else panic("a conversation begins with a message")
+  stored = db.entries.get((@id, db.entries.count_under(@id) - 1))
+    else panic("a conversation begins with a message")
   copy stored.read(@reader) else panic("an entry belongs to its conversation")
 }
 
-pub fn Viewer.may_settle(self, opened: Opened) -> Bool { opened.conversation.may_be_settled_by(@id, @rota, @now) }
+pub fn Viewer.may_settle(self, opened: Opened) -> Bool {
+  opened.conversation.may_be_settled_by(@id, @rota, @now)
+}
 
 pub fn conversation_to_settle(db: State, viewer: Viewer, id: Str) -> Conversation {
   opened = open(db, viewer, id)
@@ -57,7 +68,10 @@ pub fn conversation_to_settle(db: State, viewer: Viewer, id: Str) -> Conversatio
     fail calls.invalid("{db.name_of(settlement.by_id)} has already settled this.")
   }
 
-  if not viewer.may_settle(opened) { fail calls.forbidden("Only the person who is answering can settle this.") }
+  if not viewer.may_settle(opened) {
+    fail calls.forbidden("Only the person who is answering can settle this.")
+  }
+
   opened.conversation
 }
 

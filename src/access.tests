@@ -1,10 +1,12 @@
+import calls { Edit, Seen }
 import server/access_test { Customer }
 import server/scenarios { anonymous }
 import server/two_worlds
 import ./account { joined, signed_in }
 import ./main { play }
-import ./office { staff }
+import ./office { colleague, staff }
 import ./people { invited }
+import ./absences
 
 // This fails if a user can see or change what's another's, or use what's only for staff. It finds
 // each export by itself. What the app is meant to share is listed here.
@@ -15,6 +17,7 @@ test "each route keeps users apart" with scenarios {
     :shared("/_calls/reset/*"),
     :shared("/_calls/team/directory"),
     :shared_input("/_calls/absences/*", "stand_in_id"),  // Anyone on the team can be named.
+    :shared_input("/_calls/threads/start", "owner_id"),  // Or written to.
   ])
 }
 
@@ -39,7 +42,13 @@ fn set_up_users(name: Str) -> Customer {
   expect signed_out.post("/_calls/sign_out", "").status() == 204
   leaver = staff("left-{name}")
   _ = owner.goes_away(1, 5, leaver.id)
-  _ = owner.goes_away(20, 21, none)
+  _ = (owner.goes_away(20, 21, none), owner.goes_away(25, 26, none))
+  [_, changed, canceled] = owner.bookings() else panic("three have been entered")
+  _ = owner.client.send(Server.absences.change(changed.id, Edit.of(changed.plan, changed.plan)))
+  owner.client.send(Server.absences.cancel(Seen.of(canceled)))
+  asker = colleague("asker-{name}")
+  _ = asker.asks(owner, "Open for {name}")
+  owner.settles(asker.asks(owner, "Settled by {name}"))
   Customer {
     people: [owner.client],
     staff: [copy admin],

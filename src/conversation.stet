@@ -7,7 +7,8 @@ pub type Subject = Text
   where not it.is_blank() and it.char_count() <= 120, "Enter a subject of up to 120 characters."
 
 pub type Message = Text
-  where not it.is_blank() and it.char_count() <= 10_000, "Write something, in up to 10,000 characters."
+  where not it.is_blank() and it.char_count() <= 10_000,
+    "Write something, in up to 10,000 characters."
 
 pub type Kind = work | personal
 
@@ -69,6 +70,7 @@ pub fn Conversation.part_of(self, person_id: Str, rota: Rota, now: Moment) -> Pa
   claim if result is not none and not is_one_of_two {
     @kind is :work and rota.chain(@owner_id, now).responsible_id == person_id
   }
+
   claim if @kind is :personal { (result is not none) == is_one_of_two }
   claim if rota.presence(@owner_id, now) is :here { (result is not none) == is_one_of_two }
 

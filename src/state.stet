@@ -47,7 +47,8 @@ pub type State {
   pub absences: store.Table<Text, Absence, store.InMemory, AbsenceIndexes> = store.Table(),
 
   // Each of these rows is private to its conversation's id. An entry's key also has its position.
-  pub conversations: store.Table<Text, Private<Conversation>, store.InMemory, ConversationIndexes> = store.Table(),
+  pub conversations: store.Table<Text, Private<Conversation>, store.InMemory, ConversationIndexes> =
+    store.Table(),
   pub entries: store.Table<(Text, Int), Private<Entry>> = store.Table(),
 
   // How many entries someone has read, by their id and the conversation's.
@@ -70,7 +71,8 @@ pub State is saved_state.Stored {
   // `proved require` are also proved for every mutation, including any that's added later.
   fn rules(before: State, after: State, edit tx: saved_state.Tx) {
     // A new table won't compile until it's listed here, as a reminder to give it rules.
-    State { people: _, absences: _, conversations: _, entries, read_counts: _, supervisor_id: _ } = after
+    State { people: _, absences: _, conversations: _, entries, read_counts: _, supervisor_id: _ } =
+      after
 
     tx.guard_rule(
       "only an admin changes someone else",
@@ -101,13 +103,25 @@ pub State is saved_state.Stored {
       tx.keeps_rule("nobody has two absences at once", rules.absences_are_apart(before, after))
     proved require kept_apart
 
-    kept_terms = tx.keeps_rule("a conversation keeps its people and its kind", rules.conversations_keep_terms(before, after, tx))
+    kept_terms = tx.keeps_rule(
+      "a conversation keeps its people and its kind",
+      rules.conversations_keep_terms(before, after, tx),
+    )
     proved require kept_terms
-    kept_settlers = tx.keeps_rule("only the owner or whoever is responsible settles", rules.only_answerers_settle(before, after, tx))
+    kept_settlers = tx.keeps_rule(
+      "only the owner or whoever is responsible settles",
+      rules.only_answerers_settle(before, after, tx),
+    )
     proved require kept_settlers
-    kept_writers = tx.keeps_rule("only its two people or today's stand-in write in a conversation", rules.only_parties_write(before, after, tx))
+    kept_writers = tx.keeps_rule(
+      "only its two people or today's stand-in write in a conversation",
+      rules.only_parties_write(before, after, tx),
+    )
     proved require kept_writers
-    kept_entries = tx.keeps_rule("nothing that was said is changed", entries.all_old_rows(before.entries, _ => false))
+    kept_entries = tx.keeps_rule(
+      "nothing that was said is changed",
+      entries.all_old_rows(before.entries, _ => false),
+    )
     proved require kept_entries
   }
 }
@@ -124,6 +138,16 @@ pub fn State.has_supervisor(self) -> Bool { @is_on_team(@supervisor_id) }
 
 // This leaves out the absences that are over, so only ask it about `now` or later.
 pub fn State.rota(self, now: Moment) -> Rota {
+  claim result.supervisor_id == @supervisor_id
+  claim every id: Text { result.team.has(id) == @is_on_team(id) }
+  claim every absence in result.absences {
+    any id: Text { @absences.row(id) == absence }
+  }
+
+  claim every id: Text {
+    if @absences.row(id) is some(absence) and absence.ends > now { result.absences.has(absence) }
+  }
+
   absences = @absences.all_by(it => it.ends).after(now).values()
   Rota { supervisor_id: @supervisor_id, team: @team_ids(), absences }
 }
@@ -144,7 +168,9 @@ pub fn State.open_work_of(self, owner_id: Str) -> List<Text> {
 
 // The team, and anyone who has left it with work still open, in the order of their names.
 pub fn State.owner_ids(self) -> List<Text> {
-  leavers = @people.all_with_key(it => it.is_on_team, false).keys()
+  leavers = @people
+    .all_with_key(it => it.is_on_team, false)
+    .keys()
     .filter(id => @conversations.count_by(it => it.open_work_of, id) > 0)
   (@team_ids() + leavers).sorted_by(id => text_search.fold(@name_of(id)))
 }

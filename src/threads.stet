@@ -34,6 +34,14 @@ pub data Thread {
 }
 
 export query show(user: User, db: State, now: Now, id: Text) -> Thread {
+  // Anyone but its two people is shown a conversation only if it's work, its owner isn't here, and
+  // the owner's chain ends at them.
+  claim if succeeds and user.id != result.requester.id and user.id != result.owner.id {
+    result.kind is :work
+      and db.rota(now).presence(result.owner.id, now) != :here
+      and db.rota(now).chain(result.owner.id, now).responsible_id == user.id
+  }
+
   viewer = access.viewer_for(db, user, now)
   opened = access.open(db, viewer, id)
   Conversation { requester_id, owner_id, kind, subject, settled } = opened.conversation
@@ -124,7 +132,9 @@ export mutation settle(
 export mutation mark_read(user: User, edit db: State, edit tx: Tx, shown: Progress) {
   id = access.open(db, access.viewer_for(db, user, tx.now), shown.id).id
   read_count = min(shown.entry_count, db.entries.count_under(id))
-  if read_count > (db.read_counts.get((user.id, id)) else 0) { db.read_counts.put((user.id, id), read_count) }
+  if read_count > (db.read_counts.get((user.id, id)) else 0) {
+    db.read_counts.put((user.id, id), read_count)
+  }
 }
 
 fn append(edit db: State, id: Str, take entry: Entry) {

@@ -1,0 +1,118 @@
+// What a stand-in can and can't do as absences begin, change and end.
+import calls { Edit }
+import server/scenarios { anonymous, kill, start }
+import server/two_worlds
+import ./absences
+import ./inbox
+import ./main { play }
+import ./office { Actor, colleague, plan, staff, supervisor, wait_until }
+import ./people
+import ./threads
+
+with scenarios
+
+fn covered_subjects(actor: Actor) -> List<Text> {
+  actor.client.send(Server.inbox.open()).covers
+    .flat_map(it => it.conversations)
+    .map(it => it.subject)
+}
+
+test "work moves along the chain day by day, and is with one stand-in at a time" {
+  play(() => {
+    (ann, bo, cy, kim, sue) =
+      (staff("ann"), staff("bo"), staff("cy"), colleague("kim"), supervisor())
+    (work, personal) = (kim.asks(ann, "Printer"), kim.asks(ann, "Lunch", :personal))
+    _ = (ann.goes_away(2, 6, bo.id), bo.goes_away(3, 5, cy.id))
+    _ = (cy.goes_away(4, 4, ann.id), cy.goes_away(5, 5, none))
+    for index, holder_id in [ann.id, bo.id, cy.id, sue.id, sue.id, bo.id, ann.id] {
+      wait_until(index + 1, 10h)
+      expect kim.reads(work).route.responsible.id == holder_id
+      for other in [copy bo, copy cy, copy sue] {
+        other.expect_shut_out(personal)
+        if other.id == holder_id {
+          expect covered_subjects(other) == ["Printer"]
+          other.replies(work, "I have it today.")
+        } else {
+          expect covered_subjects(other).is_empty()
+          other.expect_shut_out(work)
+        }
+      }
+    }
+  })
+}
+
+type Handback = at_midnight | while_server_is_down | early_return | new_stand_in | demotion
+
+test "a stand-in is shut out, however their cover ends" {
+  play(() => {
+    (ann, bo, kim) = (staff("ann"), staff("bo"), colleague("kim"))
+    absence = ann.goes_away(1, 1, bo.id)
+    (open, settled) = (kim.asks(ann, "Printer"), kim.asks(ann, "Mouse"))
+    bo.settles(settled)
+    wait_until(2, -2s)
+    bo.replies(open, "Just in time.")
+    expect bo.reads(settled).is_settled
+
+    match each(Handback.all) {
+      :at_midnight => wait_until(2, 0s)
+      :while_server_is_down => {
+        kill()
+        wait_until(2, 1m)
+        start([])
+      }
+      :early_return => ann.client.send(Server.absences.end_now(absence))
+      :new_stand_in => _ = ann.client.send(
+        Server.absences.change(absence, Edit.of(plan(1, 1, bo.id), plan(1, 1, none)))
+      )
+      :demotion => supervisor().client.send(Server.people.set_role(bo.id, :colleague))
+    }
+
+    for id in [open, settled] { bo.expect_shut_out(id) }
+    expect bo.client.send(Server.inbox.open()).covers.is_empty()
+    expect bo.client.send(Server.inbox.settled(9)).conversations.is_empty()
+    expect bo.client.send(Server.inbox.search("about", 9)).conversations.is_empty()
+  })
+}
+
+test "a stand-in doesn't get what was settled before this absence, unless it's reopened" {
+  play(() => {
+    (ann, bo, kim) = (staff("ann"), staff("bo"), colleague("kim"))
+    (by_ann, by_bo) = (kim.asks(ann, "Printer"), kim.asks(ann, "Mouse"))
+    ann.settles(by_ann)
+    _ = (ann.goes_away(1, 1, bo.id), ann.goes_away(3, 3, bo.id))
+    bo.settles(by_bo)
+    wait_until(3)
+    for id in [copy by_ann, by_bo] { bo.expect_shut_out(id) }
+    kim.replies(by_ann, "It's jammed again.")
+    expect covered_subjects(bo) == ["Printer"]
+  })
+}
+
+test "a leaver's work, and what they covered, goes to whoever is the supervisor" {
+  play(() => {
+    (ann, bo, cy, kim, sue) =
+      (staff("ann"), staff("bo"), staff("cy"), colleague("kim"), supervisor())
+    _ = (ann.goes_away(1, 5, bo.id), kim.asks(ann, "Printer"), kim.asks(bo, "Mouse"))
+    personal = kim.asks(bo, "Lunch", :personal)
+    sue.client.send(Server.people.set_disabled(bo.id, true))
+    expect covered_subjects(sue) == ["Printer", "Mouse"]
+    sue.expect_shut_out(personal)
+    sue.client.send(Server.people.appoint_supervisor(cy.id))
+    expect covered_subjects(cy) == ["Printer", "Mouse"] and covered_subjects(sue).is_empty()
+  })
+}
+
+// This plays the scene with the personal conversation and without it. The outsiders then make
+// every call, and the test fails if any of their replies differ.
+test "neither a stand-in nor the supervisor can tell that a personal conversation exists" {
+  set_time_limit(10m)
+  two_worlds.run(play, worlds => {
+    (ann, bo, kim, sue) = (staff("ann"), staff("bo"), colleague("kim"), supervisor())
+    _ = (ann.goes_away(1, 5, bo.id), kim.asks(ann, "Printer"))
+    _ = worlds.secretly(owner: kim.client, outsiders: [bo.client, sue.client, anonymous()], () => {
+      kim.client.post_call(Server.threads.start(ann.id, :personal, "Diagnosis", "Confidential"))
+    })
+
+    _ = kim.asks(ann, "Mouse")
+  })
+}
