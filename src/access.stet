@@ -92,3 +92,9 @@ pub fn absence_to_change(db: State, user: User, id: Str) -> Absence {
   check_may_plan_for(db, user, absence.person_id)
   absence
 }
+
+// An absence's account names personal conversations, so not even the supervisor gets it.
+pub fn own_absence(db: State, user: User, id: Str) -> Absence {
+  if db.absences.get(id) is some(absence) and absence.person_id == user.id { return absence }
+  fail calls.not_found("An account is only for the person who was away.")
+}

@@ -4,6 +4,7 @@ import server/http
 import ./absences
 import ./account
 import ./account_mail
+import ./handback
 import ./inbox
 import ./people
 import ./reset
@@ -22,6 +23,7 @@ pub fn config() -> http.Config {
 pub fn add(edit router: backend.Router) {
   absences.add_routes(edit router)
   account.add_routes(edit router)
+  handback.add_routes(edit router)
   inbox.add_routes(edit router)
   people.add_routes(edit router)
   reset.add_routes(edit router)

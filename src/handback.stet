@@ -1,0 +1,148 @@
+// The account that someone gets of their absence. It's worked out from the conversations' entries,
+// which never change, so it says how things stood at their return however much later it's read.
+import calls
+import time { Date }
+import server/backend { Now, ServerZone, Tx, User }
+import ./access { Opened, Viewer }
+import ./calendar { Days }
+import ./conversation { Entry, Kind }
+import ./cover { Absence }
+import ./routing { Route }
+import ./state { State }
+
+pub type Outcome = settled | still_open | held
+
+// A conversation as it stood when the absence ended, or as it stands if that's still under way.
+pub data Item {
+  key id: Text,
+  outcome: Outcome,
+  subject: Text,
+  requester: Text,
+  is_new: Bool,
+  last_author: Text,
+  last_text: Text,
+  last_at: Moment,
+  awaits_answer: Bool,
+  was_settled: Bool,
+  is_settled_now: Bool,
+}
+
+pub data Helper { key id: Text, name: Text, replies: Int = 0, settled: Int = 0 }
+
+pub data Account {
+  days: Days,
+  is_over: Bool,
+  is_reviewed: Bool,
+  items: List<Item>,
+  helpers: List<Helper>,
+}
+
+pub data Away { absence_id: Text, back_on: Date, route: Route }
+pub data Tally { key absence_id: Text, days: Days, settled: Int, still_open: Int, held: Int }
+
+// Someone who is here may have accounts that they haven't been through.
+pub type Status = away(Away) | here(unreviewed: List<Tally>)
+
+export query account(user: User, db: State, now: Now, zone: ServerZone, id: Text) -> Account {
+  absence = access.own_absence(db, user, id)
+  if now < absence.starts {
+    fail calls.invalid("That absence hasn't begun, so it has no account yet.")
+  }
+
+  account_of(db, access.viewer_for(db, user, now), absence, zone)
+}
+
+export query status(user: User, db: State, now: Now, zone: ServerZone) -> Status {
+  (viewer, absences) = (access.viewer_for(db, user, now), db.absences_of(user.id))
+  if routing.back_on(viewer.rota, user.id, now, zone) is some(back_on)
+      and absences.first_where(((_, it)) => it.includes(now)) is some((absence_id, _)) {
+    return :away(Away {
+      absence_id,
+      back_on,
+      route: routing.route(db, viewer.rota.chain(user.id, now)),
+    })
+  }
+
+  unreviewed = absences.filter(((_, it)) => it.ends <= now and not it.is_reviewed)
+  :here(unreviewed.map(((id, absence)) => tally(id, account_of(db, viewer, absence, zone))))
+}
+
+export mutation mark_reviewed(user: User, edit db: State, edit tx: Tx, id: Text) {
+  absence = access.own_absence(db, user, id)
+  if tx.now < absence.ends { fail calls.invalid("That absence isn't over yet.") }
+  db.absences.put(id, Absence { ..absence, is_reviewed: true })
+}
+
+fn tally(absence_id: Str, full: Account) -> Tally {
+  Tally {
+    absence_id,
+    days: full.days,
+    settled: full.items.count(it => it.outcome is :settled),
+    still_open: full.items.count(it => it.outcome is :still_open),
+    held: full.items.count(it => it.outcome is :held),
+  }
+}
+
+fn account_of(db: State, viewer: Viewer, absence: Absence, zone: ServerZone) -> Account {
+  var items = List<Item>(), helpers = Map<Text, Helper>()
+  for id in not_settled_before(db, absence) {
+    opened = access.try_open(db, viewer, id) else continue
+    if opened.part is not :owner { continue }
+    entries = opened.entries(db).filter(entry => entry.at < absence.ends)
+    items.push(item_of(db, opened, entries, absence.starts) else continue)
+    add_help(edit helpers, db, opened, entries.filter(entry => entry.at >= absence.starts))
+  }
+
+  Account {
+    days: calendar.days_of(zone, absence.starts, absence.ends),
+    is_over: absence.ends <= viewer.now,
+    is_reviewed: absence.is_reviewed,
+    items: items.sorted_by(it => it.last_at),
+    helpers: helpers.values().sorted_by(it => it.name),
+  }
+}
+
+// The person's conversations, apart from those that have stayed settled since before they left.
+fn not_settled_before(db: State, absence: Absence) -> List<Text> {
+  id = absence.person_id
+  db.conversations.all_with_key(it => it.open_for, id).keys()
+    + db.conversations.all_by(it => it.settled_for).under(id).from((id, absence.starts)).keys()
+}
+
+// `entries` go up to the absence's end. Returns none if the conversation wasn't open during it.
+fn item_of(db: State, opened: Opened, entries: [Entry], starts: Moment) -> Item? {
+  (saved, first, last) = (opened.conversation, try entries.first(), try entries.last())
+  was_settled = last.effect is :settles
+  if was_settled and last.at < starts { return none }
+
+  Item {
+    id: opened.id,
+    outcome: outcome_of(saved.kind, was_settled),
+    subject: saved.subject,
+    requester: db.name_of(saved.requester_id),
+    is_new: first.at >= starts,
+    last_author: db.name_of(last.author_id),
+    last_text: last.text else "",
+    last_at: last.at,
+    awaits_answer: not was_settled and last.author_id == saved.requester_id,
+    was_settled,
+    is_settled_now: saved.settled is not none,
+  }
+}
+
+table outcome_of(kind: Kind, was_settled: Bool) -> Outcome {
+  :personal | _     => :held
+  :work     | true  => :settled
+  :work     | false => :still_open
+}
+
+// A stand-in who started the conversation is only counted for settling it.
+fn add_help(edit helpers: Map<Text, Helper>, db: State, opened: Opened, entries: [Entry]) {
+  for Entry { author_id: id, effect, text, .. } in entries {
+    is_asking = id == opened.conversation.requester_id and effect is not :settles
+    if id == opened.conversation.owner_id or is_asking { continue }
+    edit counts = helpers.get_or_insert(id, Helper { id, name: db.name_of(id) })
+    if text is not none { counts.replies += 1 }
+    if effect is :settles { counts.settled += 1 }
+  }
+}
