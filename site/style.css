@@ -1,7 +1,19 @@
 @import "stet/look";
 
-/* The build works out the page's colors from this one. `stet doc PAGE-PARTS.look` has the other settings, and the classes. */
 @palette { color: #3d5a98; gray: warm }
+
+/* Amber means that someone is away, and violet that something is personal. */
+:root {
+  --away: light-dark(#b7791f, #e3b25c);
+  --away-tint: color-mix(in srgb, #f0b440 14%, var(--card));
+  --personal: light-dark(#6b3fa8, #c5a8f2);
+  --personal-tint: color-mix(in srgb, var(--personal) 11%, var(--card));
+  --primary-tint: color-mix(in srgb, var(--primary-text) 10%, var(--card));
+}
+
+.screen { display: flex; flex-direction: column; min-width: 0; min-height: calc(100dvh - var(--look-bars)) }
+.screen > main { width: 100% }
+.badge.personal { background: var(--personal-tint); color: var(--personal) }
 
 .sign-in { width: 100%; max-width: 24rem; margin-inline: auto }
 .signed-out { visibility: hidden }

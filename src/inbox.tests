@@ -1,4 +1,6 @@
-import server/scenarios
+import test_tabs { css }
+import server/scenarios { becomes_true }
+import ./busy_week { busy_week }
 import ./main { play }
 import ./office { Actor, colleague, staff }
 import ./threads
@@ -53,5 +55,41 @@ test "a message that comes after the screen was drawn stays unread" {
     ann.client.send(Server.threads.mark_read(shown))
     expect not ann.client.send(Server.inbox.open()).own[0].is_unread
     expect not kim.client.send(Server.inbox.open()).sent[0].is_unread
+  })
+}
+
+// ## Through the page
+
+test "a stand-in's inbox has each person's work under their name" with test_tabs {
+  play(() => {
+    week = busy_week()
+    tab = week.cy.client.open_tab("/")
+    expect tab.texts(css("[role=tab]")) == ["Inbox 4", "Sent", "Settled"]
+    expect tab.texts(css(".listing h2, .group small, blockquote, .subject")) == [
+      "Sent to you", "Headset",
+      "Covering for Ann", "Back Sat, Mar 6", "Spare toner is in room 4.", "Badge", "VPN",
+      "Covering for Bo", "Back Fri, Mar 5", "Monitor",
+    ]
+    expect tab.texts(css(".chain li")) == ["Ann", "Bo", "Cy"]
+
+    _ = week.kim.asks(week.ann, "Scanner")
+    expect becomes_true(3s, () => tab.is_visible("Inbox 5"))
+    tab.type("Search", "certificate")
+    expect tab.texts(css(".subject")) == ["VPN"]
+    expect not tab.received_text().contains("Lunch")
+  })
+}
+
+test "a colleague sees who has each of their conversations" with test_tabs {
+  play(() => {
+    tab = busy_week().kim.client.open_tab("/")
+    expect tab.texts(css("[role=tab]")) == ["Sent 5", "Settled"]
+    expect tab.texts(css(".subject, .badge")) == [
+      "Headset", "Monitor", "With Cy", "Badge", "With Cy", "Lunch", "Personal, held", "VPN",
+      "With Cy",
+    ]
+    expect tab.texts(css(".unread .subject")) == ["VPN"]
+    tab.click("Settled")
+    expect tab.texts(css(".subject")) == ["Toner", "Keyboard"]
   })
 }

@@ -23,29 +23,31 @@ pub view Layout(children: view()) {
 // Goes around the screens that need an account.
 pub view Shell(children: view()) in Layout {
   live me = await Server.account.me()
-  live section = router.segments().first() else ""
 
   task live { await Server.follow_changes() }
 
   <div class="shell">
     <header>
       <a class="brand" href="/"><Icon name={icons.umbrella}/>"Cover"</a>
-      <nav>
-        <a href="/" aria-current={if @section == "" { "page" }}>
-          <Icon name={icons.calendar_range}/>"Team"
-        </a>
-        if @me.is_on_team {
-          <a href="/people" aria-current={if @section == "people" { "page" }}>
-            <Icon name={icons.users}/>"People"
-          </a>
-        }
-      </nav>
-      <div class="row"><AccountMenu me={@me}/></div>
+      if @me.is_on_team { <Sections me={@me}/> }
+      <div class="row end"><AccountMenu me={@me}/></div>
     </header>
-    children()
+    <div class="screen">children()</div>
   </div>
   <dialog.ConfirmDialog/>
   <toasts.ToastList/>
+}
+
+view Sections(me: Me) {
+  live current = router.segments().first() else "conversations"
+
+  <nav>
+    <a href="/" aria-current={if @current == "conversations" { "page" }}><Icon name={icons.inbox}/>"Conversations"</a>
+    <a href="/team" aria-current={if @current == "team" { "page" }}><Icon name={icons.calendar_range}/>"Team"</a>
+    if me.is_admin {
+      <a href="/people" aria-current={if @current == "people" { "page" }}><Icon name={icons.users}/>"People"</a>
+    }
+  </nav>
 }
 
 view AccountMenu(me: Me) {

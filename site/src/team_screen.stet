@@ -2,7 +2,7 @@
 import ../../src/team
 import ./layout { Shell }
 
-view TeamScreen() at "/" in Shell {
+view TeamScreen() at "/team" in Shell {
   live contacts = await Server.team.directory()
 
   <main class="flow">

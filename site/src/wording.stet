@@ -1,0 +1,16 @@
+// Phrases that several screens share.
+import locale
+import time { Date }
+import ../../src/routing { Route }
+
+// As in "Fri, Mar 5".
+pub fn day(date: Date) -> Text { "{locale.date(date, :short_weekday)}, {locale.date(date, :month_and_day)}" }
+
+// Says why work has fallen to the supervisor, if it has.
+pub fn fallback(route: Route) -> Text? {
+  match route.reason {
+    :own | :standing_in => none
+    :looped => "Chain loops"
+    :ran_out => "Chain runs out"
+  }
+}
