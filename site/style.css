@@ -11,6 +11,7 @@
   --primary-tint: color-mix(in srgb, var(--primary-text) 10%, var(--card));
 }
 
+.shell > header { padding-inline: 1rem }
 .screen { display: flex; flex-direction: column; min-width: 0; min-height: calc(100dvh - var(--look-bars)) }
 .screen > main { width: 100% }
 .badge.personal { background: var(--personal-tint); color: var(--personal) }

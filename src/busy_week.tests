@@ -3,7 +3,15 @@
 import ./absences { Plan }
 import ./office { Actor, colleague, plan, staff, wait_until }
 
-pub data Week { ann: Actor, bo: Actor, cy: Actor, kim: Actor, absence_id: Text, vpn_id: Text, lunch_id: Text }
+pub data Week {
+  ann: Actor,
+  bo: Actor,
+  cy: Actor,
+  kim: Actor,
+  absence_id: Text,
+  vpn_id: Text,
+  lunch_id: Text,
+}
 
 pub fn busy_week() -> Week {
   (ann, bo, cy, kim) = (staff("Ann"), staff("Bo"), staff("Cy"), colleague("Kim"))

@@ -54,7 +54,7 @@ export query account(user: User, db: State, now: Now, zone: ServerZone, id: Text
 
 export query status(user: User, db: State, now: Now, zone: ServerZone) -> Status {
   (viewer, absences) = (access.viewer_for(db, user, now), db.absences_of(user.id))
-  if routing.back_on(viewer.rota, user.id, now, zone) is some(back_on)
+  if routing.availability(viewer.rota, user.id, now, zone) is :away(back_on)
       and absences.first_where(((_, it)) => it.includes(now)) is some((absence_id, _)) {
     return :away(Away {
       absence_id,

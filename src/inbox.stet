@@ -1,10 +1,9 @@
 // The lists of conversations that a person sees.
 import text_search
-import time { Date }
 import server/backend { Now, ServerZone, User }
 import ./access { Opened, Viewer }
 import ./conversation { Kind }
-import ./routing { Named, Route }
+import ./routing { Availability, Named, Route }
 import ./state { State }
 
 pub data Summary {
@@ -25,7 +24,7 @@ pub data Summary {
 pub data Cover {
   owner: Named,
   route: Route,
-  back_on: Date?,
+  owner_is: Availability,
   briefing: Text,
   conversations: List<Summary>,
 }
@@ -98,7 +97,7 @@ fn covers(db: State, viewer: Viewer, zone: ServerZone) -> List<Cover> {
   covered_ids(db, viewer).map(id => Cover {
     owner: routing.named(db, id),
     route: routing.route(db, viewer.rota.chain(id, viewer.now)),
-    back_on: routing.back_on(viewer.rota, id, viewer.now, zone),
+    owner_is: routing.availability(viewer.rota, id, viewer.now, zone),
     briefing: viewer.rota.absence_of(id, viewer.now)?.briefing else "",
     conversations: summaries(db, viewer, db.open_work_of(id)),
   })

@@ -31,8 +31,12 @@ pub fn route(db: State, chain: Chain) -> Route {
   }
 }
 
-// The day on which someone returns, or none if they aren't away.
-pub fn back_on(rota: Rota, person_id: Str, now: Moment, team_zone: Zone) -> Date? {
-  if rota.presence(person_id, now) is not :away(_) { return none }
-  calendar.day_of(team_zone, rota.back_at(person_id, now))
+pub type Availability = here | away(back_on: Date) | left_team
+
+pub fn availability(rota: Rota, person_id: Str, now: Moment, team_zone: Zone) -> Availability {
+  match rota.presence(person_id, now) {
+    :here => :here
+    :away(_) => :away(calendar.day_of(team_zone, rota.back_at(person_id, now)))
+    :left_team => :left_team
+  }
 }

@@ -1,10 +1,10 @@
 // Starting, reading, answering and settling one conversation.
 import calls { Seen }
-import server/backend { Now, Tx, User }
+import server/backend { Now, ServerZone, Tx, User }
 import server/private_rows { Private }
 import ./access
-import ./conversation { Conversation, Effect, Entry, Kind, Message, Part, Settlement, Subject }
-import ./routing { Named, Route }
+import ./conversation { Conversation, Effect, Entry, Kind, Message, Settlement, Subject }
+import ./routing { Availability, Named, Route }
 import ./rules
 import ./state { State }
 
@@ -26,14 +26,14 @@ pub data Thread {
   kind: Kind,
   requester: Named,
   owner: Named,
-  my_part: Part,
+  owner_is: Availability,
   is_settled: Bool,
   may_settle: Bool,
   route: Route,  // Where the owner's work goes today.
   posts: List<Post>,
 }
 
-export query show(user: User, db: State, now: Now, id: Text) -> Thread {
+export query show(user: User, db: State, now: Now, zone: ServerZone, id: Text) -> Thread {
   // Anyone but its two people is shown a conversation only if it's work, its owner isn't here, and
   // the owner's chain ends at them.
   claim if succeeds and user.id != result.requester.id and user.id != result.owner.id {
@@ -60,7 +60,7 @@ export query show(user: User, db: State, now: Now, id: Text) -> Thread {
     kind,
     requester: routing.named(db, requester_id),
     owner: routing.named(db, owner_id),
-    my_part: opened.part,
+    owner_is: routing.availability(viewer.rota, owner_id, now, zone),
     is_settled: settled is not none,
     may_settle: viewer.may_settle(opened),
     route: routing.route(db, viewer.rota.chain(owner_id, now)),

@@ -1,7 +1,10 @@
 import tasks
-import server/scenarios { anonymous, kill }
+import test_tabs { css }
+import server/scenarios { anonymous, becomes_true, kill, wait }
+import ./busy_week { busy_week }
 import ./main { play }
-import ./office { colleague, staff, supervisor }
+import ./office { colleague, staff, supervisor, wait_until }
+import ./absences
 
 with scenarios
 
@@ -76,5 +79,77 @@ test "a reply is saved once, even if the server crashes and it's sent again" {
     scenarios.start([])
     same_call.send(replying)
     expect kim.reads(id).posts.map(it => it.text) == ["About Printer", "On it."]
+  })
+}
+
+// ## Through the page
+
+const handed_back =
+  "This conversation isn't with you. If you were covering it, it has been handed back or passed on."
+
+test "a stand-in reads, replies and settles, and the colleague reopens" with test_tabs {
+  play(() => {
+    week = busy_week()
+    address = "/conversations/{week.vpn_id}"
+    (cy, kim) = (week.cy.client.open_tab(address), week.kim.client.open_tab(address))
+    expect kim.texts(css(".whereabouts p, .whereabouts li"))
+      == ["Cy is responsible. Ann is back on Sat, Mar 6.", "Ann", "Bo", "Cy"]
+    expect not kim.is_visible("Mark settled") and kim.count(css(".unread")) == 0
+
+    cy.click("Reply")
+    expect cy.is_visible("Write something first.")
+    cy.type("Message", "It has come.")
+    cy.click("Reply")
+    cy.type("Message", "And it's installed.")
+    cy.click("Mark settled")
+    wait(3s)
+    kim.type("Message", "Not on my phone.")
+    kim.click("Reply and reopen")
+    expect kim.texts(css(".byline strong, .byline .badge, .post p, .event")) == [
+      "Kim", "About VPN",
+      "Bo", "for Ann", "I've asked for a new certificate.",
+      "Cy", "for Ann", "It has come.",
+      "Cy", "for Ann", "And it's installed.", "Cy settled this on Mar 3, 2027",
+      "Kim reopened this", "Kim", "Not on my phone.",
+    ]
+
+    kim.visit("/conversations/{week.lunch_id}")
+    expect kim.is_visible("Only you two can see this. It's held until Ann is back on Sat, Mar 6.")
+  })
+}
+
+test "at midnight, a conversation goes from the stand-in's open screen" with test_tabs {
+  play(() => {
+    week = busy_week()
+    wait_until(6, -10s)
+    tab = week.bo.client.open_tab("/conversations/{week.vpn_id}")
+    expect tab.is_visible("About VPN")
+    wait_until(6, 3s)
+    expect tab.is_visible(handed_back) and not tab.screen().contains("VPN")
+  })
+}
+
+test "a reply that arrives after the handback is refused, and the stand-in is told" with test_tabs {
+  play(() => {
+    week = busy_week()
+    tab = week.cy.client.open_tab("/conversations/{week.vpn_id}")
+    tab.type("Message", "Too late.")
+    tab.set_network(:late_request(2s))
+    tab.click(each("Reply", "Mark settled"))
+    week.ann.client.send(Server.absences.end_now(week.absence_id))
+    wait(5s)
+    expect tab.screen().contains(handed_back) and week.ann.reads(week.vpn_id).posts.size == 2
+  })
+}
+
+test "a reply is posted once, whatever the network does" with test_tabs {
+  play(() => {
+    (ann, kim) = (staff("ann"), colleague("kim"))
+    tab = ann.client.open_tab("/conversations/{kim.asks(ann, "Printer")}")
+    tab.type("Message", "On it.")
+    tab.set_network(each(:lost_request(1), :lost_reply(1), :repeat(5s)))
+    tab.click("Reply")
+    wait(45s)
+    expect tab.texts(css(".post p")) == ["About Printer", "On it."] and tab.value("Message") == ""
   })
 }

@@ -17,7 +17,11 @@ view Row(summary: Summary, my_id: Str) {
   live other = if @is_sent { summary.owner.name } else { summary.requester.name }
 
   <li>
-    <a href="/conversations/{summary.id}" class.unread={summary.is_unread} aria-current={if router.segments().has(summary.id) { "page" }}>
+    <a
+      href="/conversations/{summary.id}"
+      class.unread={summary.is_unread}
+      aria-current={if router.segments().has(summary.id) { "page" }}
+    >
       <Avatar name={@other}/>
       <div>
         <span class="subject">{summary.subject}</span>

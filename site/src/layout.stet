@@ -42,10 +42,16 @@ view Sections(me: Me) {
   live current = router.segments().first() else "conversations"
 
   <nav>
-    <a href="/" aria-current={if @current == "conversations" { "page" }}><Icon name={icons.inbox}/>"Conversations"</a>
-    <a href="/team" aria-current={if @current == "team" { "page" }}><Icon name={icons.calendar_range}/>"Team"</a>
+    <a href="/" aria-current={if @current == "conversations" { "page" }}>
+      <Icon name={icons.inbox}/>"Conversations"
+    </a>
+    <a href="/team" aria-current={if @current == "team" { "page" }}>
+      <Icon name={icons.calendar_range}/>"Team"
+    </a>
     if me.is_admin {
-      <a href="/people" aria-current={if @current == "people" { "page" }}><Icon name={icons.users}/>"People"</a>
+      <a href="/people" aria-current={if @current == "people" { "page" }}>
+        <Icon name={icons.users}/>"People"
+      </a>
     }
   </nav>
 }

@@ -11,9 +11,9 @@ import ./layout { Shell }
 import ./wording
 
 table Folder | label: Str {
-  inbox | "Inbox"
-  sent | "Sent"
-  settled | "Settled"
+  inbox      | "Inbox"
+  sent       | "Sent"
+  settled    | "Settled"
 }
 
 const page_size: u16 = 30
@@ -26,9 +26,19 @@ pub view Mailbox(children: view()) in Shell {
   <main class="mailbox" class.is-reading={not router.segments().is_empty()}>
     <section aria-label="Conversations">
       <div class="toolbar">
-        <input type="search" aria-label="Search" placeholder="Search conversations" data-never-store="" value={edit @words}/>
+        <input
+          type="search"
+          aria-label="Search"
+          placeholder="Search conversations"
+          data-never-store=""
+          value={edit @words}
+        />
       </div>
-      if @words.is_blank() { <Folders me={@me} open={@open}/> } else { <SearchResults words={@words} my_id={@me.id}/> }
+      if @words.is_blank() {
+        <Folders me={@me} open={@open}/>
+      } else {
+        <SearchResults words={@words} my_id={@me.id}/>
+      }
     </section>
     <article>children()</article>
   </main>
@@ -38,18 +48,27 @@ view Home() at "/" in Mailbox {
   <div class="nothing-open">
     <Icon name={icons.messages_square}/>
     <h1>"Your conversations"</h1>
-    <p>"Choose one to read it. While someone is away, their work goes to a stand-in, and anything personal waits for them."</p>
+    <p>
+      "Choose one to read it. While someone is away, their work goes to a stand-in, and anything personal waits for them."
+    </p>
   </div>
 }
 
 view Folders(me: Me, open: Inbox) {
   // Someone who has left the team may still have conversations of their own.
-  live folders = Folder.all.filter(it => it is not :inbox or me.is_on_team or not open.own.is_empty())
+  live folders =
+    Folder.all.filter(it => it is not :inbox or me.is_on_team or not open.own.is_empty())
   live to_answer = open.own + open.covers.flat_map(it => it.conversations)
   var chosen = Folder.inbox
   live folder = if @folders.has(@chosen) { @chosen } else { Folder.sent }
 
-  <tabs.Tabs id="folders" aria-label="Folders" items={@folders} selected={@folder} on.select={@chosen = value}>
+  <tabs.Tabs
+    id="folders"
+    aria-label="Folders"
+    items={@folders}
+    selected={@folder}
+    on.select={@chosen = value}
+  >
     view label(it) {
       {it.label}
       if it is :inbox { <Count listed={@to_answer}/> }
@@ -59,7 +78,11 @@ view Folders(me: Me, open: Inbox) {
   <tabs.Panel id="folders" class="listing">
     match @folder {
       :inbox => <InboxFolder open={open} my_id={me.id}/>
-      :sent => <ConversationList listed={open.sent} my_id={me.id} empty="You aren't waiting on anyone."/>
+      :sent => <ConversationList
+        listed={open.sent}
+        my_id={me.id}
+        empty="You aren't waiting on anyone."
+      />
       :settled => <SettledFolder my_id={me.id}/>
     }
   </tabs.Panel>
@@ -82,10 +105,10 @@ view InboxFolder(open: Inbox, my_id: Str) {
 view CoverHeading(cover: Cover) {
   <div class="group covering">
     <h2>"Covering for {cover.owner.name}"</h2>
-    <small>
-      if cover.back_on is some(day) { "Back {wording.day(day)}" } else { "Has left the team" }
-    </small>
-    if cover.route.passed.size > 1 or cover.route.reason is not :standing_in { <Chain route={cover.route}/> }
+    <small>{wording.availability(cover.owner_is)}</small>
+    if cover.route.passed.size > 1 or cover.route.reason is not :standing_in {
+      <Chain route={cover.route}/>
+    }
     if not cover.briefing.is_blank() { <blockquote>{cover.briefing}</blockquote> }
   </div>
 }
@@ -95,7 +118,12 @@ view SettledFolder(my_id: Str) {
   live latest = Server.inbox.settled(@count)
   live found = calls.keep_previous(@latest)
 
-  <Results found={@found.value} my_id={my_id} empty="Nothing has been settled yet." on.more={@count += page_size}/>
+  <Results
+    found={@found.value}
+    my_id={my_id}
+    empty="Nothing has been settled yet."
+    on.more={@count += page_size}
+  />
 }
 
 view SearchResults(words: Text, my_id: Str) {
@@ -104,12 +132,20 @@ view SearchResults(words: Text, my_id: Str) {
   live found = calls.keep_previous(@latest)
 
   <div class="listing">
-    <Results found={@found.value} my_id={my_id} empty="Nothing matches." on.more={@count += page_size}/>
+    <Results
+      found={@found.value}
+      my_id={my_id}
+      empty="Nothing matches."
+      on.more={@count += page_size}
+    />
   </div>
 }
 
 view Results(found: Found?, my_id: Str, empty: Str, on.more) {
   Found { conversations, has_more } = found else return
+
   <ConversationList listed={conversations} my_id={my_id} empty={empty}/>
-  if has_more { <button class="ghost more" on.click={on.more()}>"Show older"</button> }
+  if has_more {
+    <button class="ghost more" on.click={on.more()}>"Show older"</button>
+  }
 }

@@ -1,0 +1,127 @@
+// One conversation: who has it, what's been said, and the form to reply or settle.
+import avatar { Avatar }
+import calls
+import icons { Icon }
+import locale
+import ../../src/conversation { Message }
+import ../../src/threads { Post, Thread }
+import ./chain { Chain }
+import ./mailbox { Mailbox }
+import ./wording
+
+view ThreadScreen(id: Text) at "/conversations/{id}" in Mailbox {
+  live thread = await Server.threads.show(id)
+
+  task mark_read {
+    restart on @thread.progress
+
+    // If this fails, the conversation just stays unread, which isn't worth a message.
+    await Server.threads.mark_read(@thread.progress) catch _ {}
+  }
+
+  <title>{@thread.subject}</title>
+  <header>
+    <a class="narrow-only" href="/">"← All conversations"</a>
+    <h1>{@thread.subject}</h1>
+    <p class="about">
+      if @thread.kind is :personal {
+        <span class="badge personal"><Icon name={icons.lock}/>"Personal"</span>
+      } else {
+        <span class="badge">"Work"</span>
+      }
+      if @thread.is_settled { <span class="badge success">"Settled"</span> }
+      <span>"From {@thread.requester.name} to {@thread.owner.name}"</span>
+    </p>
+  </header>
+  if not @thread.is_settled { <Whereabouts thread={@thread}/> }
+  <ol
+    class="posts"
+    aria-label="Messages"
+    tabindex="0"
+    follow={@thread.posts.count(it => it.is_mine)}
+  >
+    for i, post in @thread.posts key i { <PostItem post={post} owner={@thread.owner.name}/> }
+  </ol>
+  <Composer thread={@thread}/>
+}
+
+view Whereabouts(thread: Thread) {
+  live owner = thread.owner.name
+
+  if thread.kind is :personal {
+    <p class="whereabouts personal">
+      "Only you two can see this."
+      match thread.owner_is {
+        :here => ""
+        :away(back_on) => " It's held until {@owner} is back on {wording.day(back_on)}."
+        :left_team => " {@owner} has left the team, and it won't be passed on."
+      }
+    </p>
+  } else {
+    <div class="whereabouts" class.covered={thread.owner_is is not :here}>
+      <p>
+        <strong>"{thread.route.responsible.name} is responsible."</strong>
+        match thread.owner_is {
+          :here => ""
+          :away(back_on) => " {@owner} is back on {wording.day(back_on)}."
+          :left_team => " {@owner} has left the team."
+        }
+      </p>
+      if thread.owner_is is not :here { <Chain route={thread.route}/> }
+    </div>
+  }
+}
+
+view PostItem(post: Post, owner: Str) {
+  if post.effect is :reopens { <li class="event">"{post.author.name} reopened this"</li> }
+  if not post.text.is_empty() {
+    <li class="post" class.mine={post.is_mine}>
+      <Avatar name={post.author.name}/>
+      <div>
+        <div class="byline">
+          <strong>{post.author.name}</strong>
+          if post.is_by_stand_in { <span class="badge warning">"for {owner}"</span> }
+          <small>{locale.date_time(post.at)}</small>
+        </div>
+        <p>{post.text}</p>
+      </div>
+    </li>
+  }
+  if post.effect is :settles {
+    <li class="event">
+      <Icon name={icons.check}/>"{post.author.name} settled this on {locale.moment_date(post.at)}"
+    </li>
+  }
+}
+
+type Intent = reply | settle
+
+view Composer(thread: Thread) {
+  live id = thread.progress.id
+  live decision = calls.deciding_on(thread.progress)
+
+  fn send(text: Message?, intent: Intent) {
+    if intent is :settle { return await Server.threads.settle(@decision.seen, text) }
+    written = text else fail calls.invalid("Write something first.", field: "text")
+    await Server.threads.reply(@id, written)
+  }
+
+  <form
+    key={@id}
+    on.submit={
+      await send(form)
+      form.reset()
+    }
+  >
+    <div><textarea name="text" aria-label="Message" placeholder="Write a reply…"></textarea></div>
+    <div class="row">
+      <button class="primary" name="intent" value="reply">
+        if thread.is_settled { "Reply and reopen" } else { "Reply" }
+      </button>
+      if thread.may_settle {
+        <button name="intent" value="settle"><Icon name={icons.check}/>"Mark settled"</button>
+        <small class="muted wide-only">"Settling also sends what you've written."</small>
+      }
+    </div>
+  </form>
+}
