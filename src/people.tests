@@ -25,16 +25,14 @@ fn choose(tab: BrowserTab, name: Str, item: Str) {
   tab.click(item)
 }
 
-// The supervisor's name has a star.
 fn team_names() -> List<Text> {
-  signed_in("admin")
-    .send(Server.team.directory())
-    .map(it => if it.is_supervisor { "{it.name}*" } else { it.name })
+  signed_in("kim").send(Server.team.directory()).map(it => it.name)
 }
 
 test "someone is on the team from accepting until they're demoted or disabled"
     with scenarios, test_tabs {
   play(() => {
+    _ = invited("kim")
     (tab, since) = (signed_in("admin").open_tab("/account"), checkpoint())
     tab.click("People")
     tab.click("Invite someone")
@@ -42,20 +40,22 @@ test "someone is on the team from accepting until they're demoted or disabled"
     tab.type("Their email", "ann@example.com")
     tab.type("Their role", "staff")
     tab.click("Invite")
-    expect team_names() == ["Admin*"]
+    expect team_names() == ["Admin"]
     anonymous().send(Server.reset.set_password(mailed_code("ann", since), "a-password"))
     ann = signed_in("ann")
-    expect team_names() == ["Admin*", "ann"]
+    expect team_names() == ["Admin", "ann"]
 
     choose(tab, "ann", "Make colleague")
-    expect team_names() == ["Admin*"]
+    expect team_names() == ["Admin"]
     choose(tab, "ann", "Make staff")
     choose(tab, "ann", "Disable")
-    expect team_names() == ["Admin*"]
+    expect team_names() == ["Admin"]
     expect ann.send(Server.account.me()) fails e and e.kind is :signed_out
     choose(tab, "ann", "Enable")
     choose(tab, "ann", "Appoint as supervisor")
-    expect team_names() == ["Admin", "ann*"]
+    expect team_names() == ["Admin", "ann"]
+    expect ["admin", "ann"].map(name => signed_in(name).send(Server.account.me()).is_supervisor)
+      == [false, true]
   })
 }
 

@@ -1,12 +1,18 @@
-// Who is on the team.
-import server/backend { User }
+// Who is on the team, and who has their work.
+import server/backend { Now, ServerZone, User }
+import ./routing { Availability, Named }
 import ./state { State }
 
-pub data Contact { key id: Text, name: Text, is_supervisor: Bool }
+// This is no more than an out-of-office reply would say, since every colleague gets it.
+pub data Contact { key id: Text, name: Text, availability: Availability, responsible: Named }
 
-// Everyone who can be written to, in the order of their names.
-export query directory(_user: User, db: State) -> List<Contact> {
-  db.team_ids()
-    .map(id => Contact { id, name: db.name_of(id), is_supervisor: id == db.supervisor_id })
-    .sorted_by(contact => contact.name)
+// Everyone to whom the user can write.
+export query directory(user: User, db: State, now: Now, zone: ServerZone) -> List<Contact> {
+  rota = db.rota(now)
+  db.owner_ids().filter(id => id != user.id and db.is_on_team(id)).map(id => Contact {
+    id,
+    name: db.name_of(id),
+    availability: routing.availability(rota, id, now, zone),
+    responsible: routing.named(db, rota.chain(id, now).responsible_id),
+  })
 }

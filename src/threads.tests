@@ -1,6 +1,7 @@
 import tasks
-import test_tabs { css }
+import test_tabs { css, open_tab }
 import server/scenarios { anonymous, becomes_true, kill, wait }
+import ./account { join_by_form }
 import ./busy_week { busy_week }
 import ./main { play }
 import ./office { colleague, staff, supervisor, wait_until }
@@ -151,5 +152,28 @@ test "a reply is posted once, whatever the network does" with test_tabs {
     tab.click("Reply")
     wait(45s)
     expect tab.texts(css(".post p")) == ["About Printer", "On it."] and tab.value("Message") == ""
+  })
+}
+
+test "a colleague joins, is told who will get a conversation, and starts it" with test_tabs {
+  play(() => {
+    (week, tab) = (busy_week(), open_tab("/"))
+    join_by_form(tab, "lee")
+    tab.click("New conversation")
+    expect tab.texts(css("[name=owner_id] small"))
+      == ["Here today", "Back Sat, Mar 6", "Back Fri, Mar 5", "Here today"]
+    tab.click("Ann")
+    tab.type("Subject", "Birthday")
+    tab.type("Message", "Will you sign the card?")
+    tab.click("Send")
+    expect tab.address() == "/conversations/new"
+
+    tab.click("Work")
+    expect tab.is_visible("Cy gets this today. It's covered until Ann is back on Sat, Mar 6.")
+    tab.click("Personal")
+    expect tab.is_visible("This will wait until Ann is back on Sat, Mar 6.")
+    tab.click("Send")
+    expect tab.texts(css(".post p")) == ["Will you sign the card?"]
+    week.cy.expect_shut_out(tab.address().cut_last('/').1 else never)
   })
 }

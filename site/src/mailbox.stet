@@ -33,6 +33,9 @@ pub view Mailbox(children: view()) in Shell {
           data-never-store=""
           value={edit @words}
         />
+        <a class="button primary" href="/conversations/new" aria-label="New conversation">
+          <Icon name={icons.plus}/>"New"
+        </a>
       </div>
       if @words.is_blank() {
         <Folders me={@me} open={@open}/>
