@@ -22,6 +22,7 @@ view NewConversation() at "/conversations/new" in Mailbox {
   <form
     key={1}
     on.submit={
+      // allow(unchecked-edit): the radio buttons offer people to choose, and replace nothing.
       id = await Server.threads.start(form)
       router.push("/conversations/{id}")
     }
