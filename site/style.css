@@ -26,3 +26,7 @@ fieldset[name=code] { display: contents }
 
 .person { display: inline-flex; align-items: center; gap: 0.5rem }
 .capitalized { text-transform: capitalize }
+blockquote {
+  margin: 0; padding-inline-start: 0.6rem; border-inline-start: 2px solid var(--away);
+  font-size: 0.85rem; white-space: pre-wrap; overflow-wrap: anywhere;
+}

@@ -21,7 +21,7 @@ pub data Spell { days: Days, route: Route }
 // The forecast covers what's left of the absence.
 pub data ListedAbsence { booking: Booking, stand_in: Text?, forecast: List<Spell> }
 
-pub data Schedule { person: Named, today: Date, absences: List<ListedAbsence> }
+pub data Schedule { person: Named, teammates: List<Named>, absences: List<ListedAbsence> }
 
 // All of someone's absences, earliest first.
 export query schedule(
@@ -41,7 +41,8 @@ export query schedule(
       forecast: forecast(db, rota, absence, now, zone),
     })
 
-  Schedule { person: routing.named(db, person_id), today: calendar.day_of(zone, now), absences }
+  teammates = db.teammates_of(person_id).map(id => routing.named(db, id))
+  Schedule { person: routing.named(db, person_id), teammates, absences }
 }
 
 // Who would have the work if this plan were saved, perhaps in place of an earlier one.

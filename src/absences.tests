@@ -1,4 +1,5 @@
 import tasks
+import test_tabs { css }
 import server/scenarios
 import ./main { play, play_in_zone }
 import ./office { colleague, march, plan, staff, supervisor, wait_until }
@@ -112,5 +113,57 @@ test "days are the team's, even as the clocks change" {
       wait_until(day, offset)
       expect ann.bookings().map(it => (it.phase, it.plan.last_day)) == [(phase, march(28))]
     }
+  })
+}
+
+// ## Through the page
+
+test "someone sees who would cover each day, and saves, changes and cancels" with test_tabs {
+  play(() => {
+    (ann, bo) = (staff("Ann"), staff("Bo"))
+    _ = (bo.goes_away(10, 11, ann.id), supervisor().goes_away(11, 11, none))
+    tab = ann.client.open_tab("/")
+    tab.click("Absences")
+    tab.click("Enter an absence")
+    tab.type("First day away", "2027-03-08")
+    tab.type("Last day away", "2027-03-05")
+    tab.type("Stand-in", "Bo")
+    tab.click("Save")
+    expect tab.is_visible("The last day can't be before the first.")
+
+    tab.type("Last day away", "2027-03-12")
+    expected: List<Text> = [
+      "Mon, Mar 8 – Tue, Mar 9", "Ann", "Bo",
+      "Wed, Mar 10", "Ann", "Bo", "Ann", "Chain loops", "Admin (supervisor)",
+      "Thu, Mar 11", "Ann", "Bo", "Ann", "Chain loops", "Admin (supervisor)",
+      "Away too, so nobody is here",
+      "Fri, Mar 12", "Ann", "Bo",
+    ]
+    expect tab.texts(css("dialog dt, dialog li")) == expected
+    tab.click("Save")
+    expect tab.texts(css(".card dt, .card li")) == expected
+      and tab.is_visible("5 days · Stand-in: Bo")
+
+    tab.click("Change Mon, Mar 8 – Fri, Mar 12")
+    tab.type("Last day away", "2027-03-08")
+    tab.type("Stand-in", "Nobody (it goes to the supervisor)")
+    tab.click("Save")
+    expect tab.texts(css(".card li")) == ["Ann", "Chain runs out", "Admin (supervisor)"]
+    tab.click("Cancel Mon, Mar 8")
+    tab.click("Cancel it")
+    expect tab.is_visible("No absence is planned.")
+  })
+}
+
+test "the supervisor ends someone else's absence early" with test_tabs {
+  play(() => {
+    ann = staff("Ann")
+    _ = ann.goes_away(1, 9, none)
+    wait_until(3)
+    tab = supervisor().client.open_tab("/absences/{ann.id}")
+    expect tab.is_visible("Ann's absences") and tab.texts(css("dt")) == ["Wed, Mar 3 – Tue, Mar 9"]
+    tab.click("End now")
+    tab.click("End it")
+    expect tab.has_text(css(".list li"), "Mon, Mar 1 – Wed, Mar 3, 2027")
   })
 }

@@ -52,8 +52,14 @@ spec fn Rota.has_absence(self, person_id: Str, at: Moment) -> Bool {
 // How a chain ends. A loop has the person to whom it came back.
 pub type Ending = reached | looped(to_id: Text) | ran_out
 
-// `path` begins with the person whose work it is, and each one on it has named the next.
-pub data Chain { path: List<Text>, ending: Ending, responsible_id: Text }
+// `path` begins with the person whose work it is, and each one on it has named the next. Work is
+// unattended if it has fallen to a supervisor who is away too.
+pub data Chain {
+  path: List<Text>,
+  ending: Ending,
+  responsible_id: Text,
+  is_unattended: Bool = false,
+}
 
 pub fn Rota.chain(self, owner_id: Str, at: Moment) -> Chain {
   claim terminates
@@ -65,6 +71,7 @@ pub fn Rota.chain(self, owner_id: Str, at: Moment) -> Chain {
   }
 
   claim if result.ending != :reached { result.responsible_id == @supervisor_id }
+  claim result.is_unattended == (@presence(result.responsible_id, at) is not :here)
 
   // Work never sits with someone who is away or gone, other than the supervisor, and it's never
   // taken from someone who is here.
@@ -83,18 +90,19 @@ pub fn Rota.chain(self, owner_id: Str, at: Moment) -> Chain {
     current = copy path[path.size - 1]
     next = match @presence(current, at) {
       :here => return Chain { path, ending: :reached, responsible_id: current }
-      :left_team | :away(none) => return @fall_to_supervisor(path, :ran_out)
+      :left_team | :away(none) => return @fall_to_supervisor(path, :ran_out, at)
       :away(some(stand_in_id)) => stand_in_id
     }
 
-    if path.has(next) { return @fall_to_supervisor(path, :looped(next)) }
+    if path.has(next) { return @fall_to_supervisor(path, :looped(next), at) }
     proof fewer_missing(@team, path)
     path.push(next)
   }
 }
 
-fn Rota.fall_to_supervisor(self, take path: List<Text>, ending: Ending) -> Chain {
-  Chain { path, ending, responsible_id: @supervisor_id }
+fn Rota.fall_to_supervisor(self, take path: List<Text>, ending: Ending, at: Moment) -> Chain {
+  is_unattended = @presence(@supervisor_id, at) is not :here
+  Chain { path, ending, responsible_id: @supervisor_id, is_unattended }
 }
 
 spec fn Rota.is_linked(self, path: [Text], at: Moment) -> Bool {

@@ -14,7 +14,7 @@ pub type Reason = own | standing_in | looped | ran_out
 
 // `passed` has the names of those who can't take the work, in the chain's order. In a loop, the
 // last of them is a repeat.
-pub data Route { passed: List<Text>, responsible: Named, reason: Reason }
+pub data Route { passed: List<Text>, responsible: Named, reason: Reason, is_unattended: Bool }
 
 pub fn route(db: State, chain: Chain) -> Route {
   (passed_ids, reason) = match chain.ending {
@@ -28,6 +28,7 @@ pub fn route(db: State, chain: Chain) -> Route {
     passed: passed_ids.map(id => db.name_of(id)),
     responsible: named(db, chain.responsible_id),
     reason,
+    is_unattended: chain.is_unattended,
   }
 }
 

@@ -134,6 +134,14 @@ pub fn State.is_on_team(self, id: Str) -> Bool {
 
 pub fn State.team_ids(self) -> List<Text> { @people.all_with_key(it => it.is_on_team, true).keys() }
 
+pub fn State.teammates_of(self, id: Str) -> List<Text> {
+  @by_name(@team_ids().filter(it => it != id))
+}
+
+fn State.by_name(self, ids: [Text]) -> List<Text> {
+  ids.sorted_by(id => text_search.fold(@name_of(id)))
+}
+
 pub fn State.has_supervisor(self) -> Bool { @is_on_team(@supervisor_id) }
 
 // This leaves out the absences that are over, so only ask it about `now` or later.
@@ -172,7 +180,7 @@ pub fn State.owner_ids(self) -> List<Text> {
     .all_with_key(it => it.is_on_team, false)
     .keys()
     .filter(id => @conversations.count_by(it => it.open_work_of, id) > 0)
-  (@team_ids() + leavers).sorted_by(id => text_search.fold(@name_of(id)))
+  @by_name(@team_ids() + leavers)
 }
 
 pub const database = saved_state.Database<State>.new()

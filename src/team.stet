@@ -9,7 +9,7 @@ pub data Contact { key id: Text, name: Text, availability: Availability, respons
 // Everyone to whom the user can write.
 export query directory(user: User, db: State, now: Now, zone: ServerZone) -> List<Contact> {
   rota = db.rota(now)
-  db.owner_ids().filter(id => id != user.id and db.is_on_team(id)).map(id => Contact {
+  db.teammates_of(user.id).map(id => Contact {
     id,
     name: db.name_of(id),
     availability: routing.availability(rota, id, now, zone),

@@ -8,6 +8,9 @@ pub view Chain(route: Route) {
     if wording.fallback(route) is some(reason) {
       <li><span class="badge warning">{reason}</span></li>
       <li><strong>"{route.responsible.name} (supervisor)"</strong></li>
+      if route.is_unattended {
+        <li><span class="badge danger">"Away too, so nobody is here"</span></li>
+      }
     } else {
       <li><strong>{route.responsible.name}</strong></li>
     }

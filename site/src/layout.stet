@@ -45,6 +45,9 @@ view Sections(me: Me) {
     <a href="/" aria-current={if @current == "conversations" { "page" }}>
       <Icon name={icons.inbox}/>"Conversations"
     </a>
+    <a href="/absences/{me.id}" aria-current={if @current == "absences" { "page" }}>
+      <Icon name={icons.plane}/>"Absences"
+    </a>
     <a href="/team" aria-current={if @current == "team" { "page" }}>
       <Icon name={icons.calendar_range}/>"Team"
     </a>

@@ -16,10 +16,6 @@ section :global([role=tablist]) { flex: none; padding-inline: 1rem }
 .group small { color: var(--muted-foreground) }
 .group :global(.chain), blockquote { width: 100% }
 .covering { background: var(--away-tint) }
-blockquote {
-  margin: 0; padding-inline-start: 0.6rem; border-inline-start: 2px solid var(--away);
-  font-size: 0.85rem; white-space: pre-wrap; overflow-wrap: anywhere;
-}
 
 .nothing-open { display: grid; justify-items: center; gap: 0.5rem; max-width: 26rem; margin: auto; text-align: center }
 .nothing-open :global(svg) { width: 3rem; height: 3rem; stroke-width: 1.25; color: var(--primary-text) }

@@ -8,6 +8,10 @@ pub fn day(date: Date) -> Text {
   "{locale.date(date, :short_weekday)}, {locale.date(date, :month_and_day)}"
 }
 
+pub fn days(first: Date, last: Date) -> Text {
+  if first == last { day(first) } else { "{day(first)} – {day(last)}" }
+}
+
 pub fn availability(person_is: Availability) -> Text {
   match person_is {
     :here => "Here today"
