@@ -1,4 +1,6 @@
+import test_tabs { css }
 import server/scenarios
+import ./busy_week { busy_week }
 import ./main { play }
 import ./office { Actor, colleague, staff, supervisor, wait_until }
 
@@ -68,5 +70,58 @@ test "whatever its history, a conversation is listed once if it was open during 
     }
 
     expect outcomes(ann, absence_id).sorted() == expected
+  })
+}
+
+test "Ann comes back to an account, which stays as it was when she did" with test_tabs {
+  play(() => {
+    week = busy_week()
+    (ann, kim) = (week.ann, week.kim)
+    (cable_id, _) = (kim.asks(ann, "Cable"), kim.asks(ann, "Desk"))
+    week.cy.settles(cable_id)
+    wait_until(8)
+
+    tab = ann.client.open_tab("/")
+    expect tab.is_visible(
+      "Welcome back. Tue, Mar 2 – Fri, Mar 5: 2 settled, 3 still open, 1 held as personal."
+    )
+    ann.settles(week.vpn_id)
+    kim.replies(cable_id, "It's too short.")
+    tab.reload()
+    tab.click("Read your account")
+    expect tab.texts(css(".helpers strong, .helpers small"))
+      == ["Bo", "2 replies, 1 settled", "Cy", "0 replies, 1 settled"]
+    expect tab.texts(css("h2, h3, .card small, .card p, .badge")) == [
+      "3 Still open",
+      "VPN", "From Kim, before you left", "“I've asked for a new certificate.”",
+      "Last from Bo on Mar 2", "Settled since",
+      "Badge", "From Kim", "“About Badge”", "Last from Kim on Mar 3", "Left unanswered",
+      "Desk", "From Kim", "“About Desk”", "Last from Kim on Mar 3", "Left unanswered",
+      "1 Held as personal",
+      "Lunch", "From Kim", "“About Lunch”", "Last from Kim on Mar 2", "Left unanswered",
+      "2 Settled",
+      "Toner", "From Kim", "“I've replaced it.”", "Settled by Bo on Mar 2",
+      "Cable", "From Kim", "Settled by Cy on Mar 3", "Reopened since",
+    ]
+
+    tab.click("I'm caught up")
+    expect tab.address() == "/" and not tab.screen().contains("Welcome back")
+    tab.click("Absences")
+    tab.click("Read the account")
+    expect tab.is_visible("3 Still open")
+  })
+}
+
+test "someone who is away is told who has their work, and can come back early" with test_tabs {
+  play(() => {
+    week = busy_week()
+    tab = week.ann.client.open_tab("/")
+    expect tab.is_visible("You're away, and back on Sat, Mar 6. Cy has your work today.")
+    tab.click("I'm back")
+    tab.click("End it")
+    expect tab.is_visible(
+      "Welcome back. Tue, Mar 2 – Wed, Mar 3: 1 settled, 2 still open, 1 held as personal."
+    )
+    week.cy.expect_shut_out(week.vpn_id)
   })
 }

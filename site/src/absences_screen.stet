@@ -40,7 +40,9 @@ view AbsencesScreen(person_id: Text) at "/absences/{person_id}" in Shell {
     if not @past.is_empty() {
       <h2>"Earlier"</h2>
       <ul class="list">
-        for listed in @past key listed.booking.id { <PastAbsence listed={listed}/> }
+        for listed in @past key listed.booking.id {
+          <PastAbsence listed={listed} is_mine={@is_mine}/>
+        }
       </ul>
     }
     if @is_adding {
@@ -90,7 +92,7 @@ view AbsenceCard(listed: ListedAbsence, on.edit) {
   </article>
 }
 
-view PastAbsence(listed: ListedAbsence) {
+view PastAbsence(listed: ListedAbsence, is_mine: Bool) {
   live plan = listed.booking.plan
 
   <li>
@@ -98,6 +100,9 @@ view PastAbsence(listed: ListedAbsence) {
       "{wording.days(@plan.first_day, @plan.last_day)}, {@plan.last_day.year}"
       <small>{summary(listed)}</small>
     </div>
+    if is_mine {
+      <a href="/handback/{listed.booking.id}">"Read the account"</a>
+    }
   </li>
 }
 

@@ -5,6 +5,7 @@ import site
 import ./layout { Layout }
 import ./absences_screen
 import ./account_screen
+import ./handback_screen
 import ./mailbox
 import ./new_screen
 import ./people_screen

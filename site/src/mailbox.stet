@@ -8,7 +8,9 @@ import ../../src/inbox { Cover, Found, Inbox, Summary }
 import ./chain { Chain }
 import ./conversation_list { ConversationList }
 import ./layout { Shell }
+import ./status_banner { StatusBanner }
 import ./wording
+import ../../src/handback
 
 table Folder | label: Str {
   inbox      | "Inbox"
@@ -21,8 +23,10 @@ const page_size: u16 = 30
 pub view Mailbox(children: view()) in Shell {
   live me = await Server.account.me()
   live open = await Server.inbox.open()
+  live status = await Server.handback.status()
   var words = ""
 
+  <StatusBanner status={@status}/>
   <main class="mailbox" class.is-reading={not router.segments().is_empty()}>
     <section aria-label="Conversations">
       <div class="toolbar">
