@@ -3,9 +3,9 @@ import calls { Edit, Seen }
 import time { Date }
 import server/backend { Now, ServerZone, Tx, User }
 import ./access
-import ./calendar { Days }
+import ./calendar
 import ./cover { Absence, Briefing, Rota }
-import ./routing { Named, Route }
+import ./routing { Named, Spell }
 import ./state { State }
 
 // An absence as it's typed in.
@@ -14,9 +14,6 @@ pub data Plan { first_day: Date, last_day: Date, stand_in_id: Text?, briefing: B
 pub type Phase = planned | under_way | over
 
 pub data Booking { id: Text, plan: Plan, phase: Phase }
-
-// Who has the work for some days of an absence.
-pub data Spell { days: Days, route: Route }
 
 // The forecast covers what's left of the absence.
 pub data ListedAbsence { booking: Booking, stand_in: Text?, forecast: List<Spell> }
@@ -189,8 +186,5 @@ fn booking_of(id: Str, absence: Absence, now: Moment, zone: ServerZone) -> Booki
 }
 
 fn forecast(db: State, rota: Rota, absence: Absence, now: Moment, zone: ServerZone) -> List<Spell> {
-  rota.forecast(absence.person_id, max(absence.starts, now), absence.ends).map(stretch => Spell {
-    days: calendar.days_of(zone, stretch.starts, stretch.ends),
-    route: routing.route(db, stretch.chain),
-  })
+  routing.spells(db, rota.forecast(absence.person_id, max(absence.starts, now), absence.ends), zone)
 }

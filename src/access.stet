@@ -77,11 +77,12 @@ pub fn conversation_to_settle(db: State, viewer: Viewer, id: Str) -> Conversatio
 
 // ## Absences
 
-pub fn check_may_plan_for(db: State, user: User, person_id: Str) {
-  if not db.is_on_team(user.id) {
-    fail calls.forbidden("Only the support team has absences here.")
-  }
+pub fn check_on_team(db: State, user: User) {
+  if not db.is_on_team(user.id) { fail calls.forbidden("That's only for the support team.") }
+}
 
+pub fn check_may_plan_for(db: State, user: User, person_id: Str) {
+  check_on_team(db, user)
   if user.id != person_id and user.id != db.supervisor_id {
     fail calls.forbidden("Only the supervisor can manage someone else's absences.")
   }

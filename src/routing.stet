@@ -1,8 +1,8 @@
 // A chain of stand-ins as the page shows it, with names in place of ids.
 import time { Date }
 import zone { Zone }
-import ./calendar
-import ./cover { Chain, Rota }
+import ./calendar { Days }
+import ./cover { Chain, Rota, Stretch }
 import ./state { State }
 
 pub data Named { key id: Text, name: Text }
@@ -30,6 +30,16 @@ pub fn route(db: State, chain: Chain) -> Route {
     reason,
     is_unattended: chain.is_unattended,
   }
+}
+
+// Who has someone's work for a run of days.
+pub data Spell { days: Days, route: Route }
+
+pub fn spells(db: State, forecast: [Stretch], team_zone: Zone) -> List<Spell> {
+  forecast.map(it => Spell {
+    days: calendar.days_of(team_zone, it.starts, it.ends),
+    route: route(db, it.chain),
+  })
 }
 
 pub type Availability = here | away(back_on: Date) | left_team

@@ -138,7 +138,7 @@ pub fn State.teammates_of(self, id: Str) -> List<Text> {
   @by_name(@team_ids().filter(it => it != id))
 }
 
-fn State.by_name(self, ids: [Text]) -> List<Text> {
+pub fn State.by_name(self, ids: [Text]) -> List<Text> {
   ids.sorted_by(id => text_search.fold(@name_of(id)))
 }
 

@@ -1,6 +1,11 @@
 // Who is on the team, and who has their work.
+import calls
+import fields
+import time { Date }
 import server/backend { Now, ServerZone, User }
-import ./routing { Availability, Named }
+import ./access
+import ./calendar { Days }
+import ./routing { Availability, Named, Route, Spell }
 import ./state { State }
 
 // This is no more than an out-of-office reply would say, since every colleague gets it.
@@ -15,4 +20,58 @@ export query directory(user: User, db: State, now: Now, zone: ServerZone) -> Lis
     availability: routing.availability(rota, id, now, zone),
     responsible: routing.named(db, rota.chain(id, now).responsible_id),
   })
+}
+
+// The counts are of open work conversations. Personal ones are never counted.
+pub data Member {
+  id: Text,
+  name: Text,
+  is_supervisor: Bool,
+  availability: Availability,
+  route: Route,
+  sent_to_them: Int,
+  responsible_for: Int,
+}
+
+pub Member is fields.Fields
+
+export query today(user: User, db: State, now: Now, zone: ServerZone) -> List<Member> {
+  access.check_on_team(db, user)
+  rota = db.rota(now)
+  loads = db.owner_ids().map(id => (copy id, rota.chain(id, now), db.open_work_of(id).size))
+  loads.map(((id, chain, count)) => Member {
+    id,
+    name: db.name_of(id),
+    is_supervisor: id == db.supervisor_id,
+    availability: routing.availability(rota, id, now, zone),
+    route: routing.route(db, chain),
+    sent_to_them: count,
+    responsible_for: loads.sum(((_, other, size)) => if other.responsible_id == id {
+      size
+    } else {
+      0
+    }),
+  })
+}
+
+pub data Lane { person: Named, spells: List<Spell> }
+pub data Calendar { today: Date, days: Days, lanes: List<Lane> }
+
+const days_per_page = 21
+
+// Who is away and who covers, for three weeks. Page 0 begins today.
+export query weeks(user: User, db: State, now: Now, zone: ServerZone, page: u8) -> Calendar {
+  access.check_on_team(db, user)
+  first =
+    calendar.day_of(zone, now).plus_days(Int(page) * days_per_page) else fail calls.not_found()
+  after_last = first.plus_days(days_per_page) else fail calls.not_found()
+  (starts, ends) = (max(zone.start_of_day(first), now), zone.start_of_day(after_last))
+  rota = db.rota(now)
+  lanes = db.by_name(rota.team).map(id => Lane {
+    person: routing.named(db, id),
+    spells: routing.spells(db, rota.forecast(id, starts, ends), zone)
+      .filter(it => it.route.reason is not :own),
+  })
+
+  Calendar { today: calendar.day_of(zone, now), days: calendar.days_of(zone, starts, ends), lanes }
 }

@@ -2,7 +2,8 @@
 import calls
 import editing { Draft }
 import widgets/dialog { Dialog }
-import ../../src/absences { Booking, Plan, Schedule, Spell }
+import ../../src/absences { Booking, Plan, Schedule }
+import ../../src/routing { Spell }
 import ./chain { Chain }
 import ./layout { Field }
 import ./wording

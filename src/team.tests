@@ -1,0 +1,51 @@
+import test_tabs { css }
+import server/scenarios { becomes_true }
+import ./busy_week { busy_week }
+import ./main { play }
+import ./office { colleague, supervisor }
+
+with scenarios
+
+test "the table counts each open work conversation for one person" with test_tabs {
+  play(() => {
+    week = busy_week()
+    tab = week.bo.client.open_tab("/team")
+    expect tab.is_visible("Wed, Mar 3 · 2 away · 4 open work conversations")
+    expect tab.texts(css("td:nth-child(2)"))
+      == ["Here today", "Back Sat, Mar 6", "Back Fri, Mar 5", "Here today"]
+    expect tab.texts(css("td strong")) == ["Admin", "Cy", "Cy", "Cy"]
+    expect tab.texts(css("td:nth-child(4)")) == ["0", "2", "1", "1"]
+    expect tab.texts(css("td:nth-child(5)")) == ["0", "0", "0", "4"]
+
+    _ = week.cy.goes_away(3, 3, week.ann.id)
+    expect becomes_true(3s, () => tab.texts(css("td:nth-child(5)")) == ["4", "0", "0", "0"])
+    expect tab.count(css(".alert")) == 0
+    _ = supervisor().goes_away(3, 3, none)
+    expect becomes_true(3s, () => tab.count(css(".alert")) == 1)
+  })
+}
+
+test "the calendar draws each bar under its days" with test_tabs {
+  play(() => {
+    week = busy_week()
+    _ = week.cy.goes_away(22, 25, none)
+    tab = week.bo.client.open_tab("/team")
+    expect tab.texts(css(".bar")) == ["Cy", "B", "Cy", "Admin"]
+    expect tab.attribute(css(".bar", text: "B"), "style") == "grid-column: 4 / span 1;"
+    expect tab.attribute(css(".bar.fallen"), "style") == "grid-column: 21 / span 2;"
+
+    tab.click("Later weeks")
+    expect tab.is_visible("Wed, Mar 24 – Tue, Apr 13")
+    expect tab.name_of(css(".bar")) == "Wed, Mar 24 – Thu, Mar 25: Admin. Chain runs out."
+    expect tab.attribute(css(".bar"), "style") == "grid-column: 2 / span 2;"
+  })
+}
+
+test "a colleague isn't shown the team's plans or workload" {
+  play(() => {
+    kim = colleague("kim").client
+    expect kim.send(Server.team.today()) fails e
+      and e.message == "That's only for the support team."
+    expect kim.send(Server.team.weeks(0)) fails e and e.kind is :forbidden
+  })
+}
