@@ -19,12 +19,13 @@ The brief doesn't settle these. Each has the answer that the app gives today.
 8. Nobody has two absences at once, or stands in for themselves.
 9. Only the person themselves, or the supervisor, enters or changes an absence. Time that has passed is never rewritten.
 10. The account of an absence lists every conversation that was open during it exactly once: as settled, as still open, or as held. Only the person who was away sees it.
+11. The person who started a conversation never sees its handover notes, even if they're its stand-in.
 
 | Who | May see | May do |
 |-|-|-|
 | A colleague | The conversations that they started. Who is on the team, who is away today and until when, and who answers for them | Start a conversation with a staff member, reply in it, and reopen it |
-| Staff | Also the conversations sent to them, the team's absences, and how much open work each person has | Also settle their conversations, and enter their absences |
-| A stand-in, while the chain ends at them | The absent person's briefing and open work conversations, and those that they've settled in this absence | Reply in those, and settle them |
+| Staff | Also the conversations sent to them, the team's absences, and how much open work each person has | Also settle their conversations, leave handover notes on the work ones, and enter their absences |
+| A stand-in, while the chain ends at them | The absent person's briefing and open work conversations, and those that they've settled in this absence | Reply in those, leave handover notes, and settle them |
 | The supervisor | As a stand-in, for the work that falls to them. Everyone's briefings | Also enter, change or end anyone's absence, as when someone calls in sick |
 | An admin | As staff | Also invite people, give roles, disable accounts and appoint the supervisor |
 

@@ -3,7 +3,7 @@
 import calls
 import server/backend { Now, User }
 import server/private_rows { Reader }
-import ./conversation { Conversation, Entry, Part }
+import ./conversation { Conversation, Entry, Note, Part }
 import ./cover { Absence, Rota }
 import ./state { State }
 
@@ -56,6 +56,13 @@ pub fn Opened.last_entry(self, db: State) -> Entry {
   stored = db.entries.get((@id, db.entries.count_under(@id) - 1))
     else panic("a conversation begins with a message")
   copy stored.read(@reader) else panic("an entry belongs to its conversation")
+}
+
+pub fn Opened.allows_notes(self) -> Bool { @conversation.kind is :work and @part is not :requester }
+
+pub fn Opened.notes(self, db: State) -> List<Note>? {
+  if not @allows_notes() { return none }
+  db.notes.all().under(@id).values().filter_map(stored => copy stored.read(@reader))
 }
 
 pub fn Viewer.may_settle(self, opened: Opened) -> Bool {

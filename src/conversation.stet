@@ -52,6 +52,8 @@ pub type Effect = continues | settles | reopens
 pub data Entry { author_id: Text, at: Moment, effect: Effect, text: Message? }
   where text is not none or effect is :settles
 
+pub data Note { author_id: Text, at: Moment, text: Message }
+
 // A personal conversation is never passed on, and a settled one needs nobody.
 pub fn Conversation.responsible_id(self, rota: Rota, now: Moment) -> Text? {
   claim (result is not none) == (@kind is :work and @settled is none)

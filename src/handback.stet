@@ -7,6 +7,7 @@ import ./access { Opened, Viewer }
 import ./calendar { Days }
 import ./conversation { Entry, Kind }
 import ./cover { Absence }
+import ./notes { SignedNote }
 import ./routing { Route }
 import ./state { State }
 
@@ -22,6 +23,7 @@ pub data Item {
   last_author: Text,
   last_text: Text,
   last_at: Moment,
+  notes: List<SignedNote>,  // Those that were left during the absence.
   awaits_answer: Bool,
   was_settled: Bool,
   is_settled_now: Bool,
@@ -89,7 +91,7 @@ fn account_of(db: State, viewer: Viewer, absence: Absence, zone: ServerZone) -> 
     opened = access.try_open(db, viewer, id) else continue
     if opened.part is not :owner { continue }
     entries = opened.entries(db).filter(entry => entry.at < absence.ends)
-    items.push(item_of(db, opened, entries, absence.starts) else continue)
+    items.push(item_of(db, opened, entries, absence) else continue)
     add_help(edit helpers, db, opened, entries.filter(entry => entry.at >= absence.starts))
   }
 
@@ -110,20 +112,23 @@ fn not_settled_before(db: State, absence: Absence) -> List<Text> {
 }
 
 // `entries` go up to the absence's end. Returns none if the conversation wasn't open during it.
-fn item_of(db: State, opened: Opened, entries: [Entry], starts: Moment) -> Item? {
+fn item_of(db: State, opened: Opened, entries: [Entry], absence: Absence) -> Item? {
   (saved, first, last) = (opened.conversation, try entries.first(), try entries.last())
   was_settled = last.effect is :settles
-  if was_settled and last.at < starts { return none }
+  if was_settled and last.at < absence.starts { return none }
 
   Item {
     id: opened.id,
     outcome: outcome_of(saved.kind, was_settled),
     subject: saved.subject,
     requester: db.name_of(saved.requester_id),
-    is_new: first.at >= starts,
+    is_new: first.at >= absence.starts,
     last_author: db.name_of(last.author_id),
     last_text: last.text else "",
     last_at: last.at,
+    notes: (opened.notes(db) else [])
+      .filter(note => absence.includes(note.at))
+      .map(note => notes.signed(db, note)),
     awaits_answer: not was_settled and last.author_id == saved.requester_id,
     was_settled,
     is_settled_now: saved.settled is not none,

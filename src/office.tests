@@ -9,6 +9,7 @@ import ./conversation { Kind, Message, Subject }
 import ./people { invited }
 import ./roles { Role }
 import ./threads { Progress, Thread }
+import ./notes
 
 pub data Actor { client: TestClient, id: Text }
 
@@ -63,6 +64,7 @@ pub fn Actor.settles(self, id: Str, text: Message? = none) {
 pub fn Actor.expect_shut_out(self, id: Str) {
   expect @reads(id) fails e and e.kind is :not_found
   expect @replies(id, "Let me in.") fails e and e.kind is :not_found
+  expect @client.send(Server.notes.add(id, "Psst")) fails e and e.kind is :not_found
   settling = Server.threads.settle(Seen.of(Progress { id, entry_count: 1 }), none)
   expect @client.send(settling) fails e and e.kind is :not_found
 }

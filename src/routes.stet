@@ -6,6 +6,7 @@ import ./account
 import ./account_mail
 import ./handback
 import ./inbox
+import ./notes
 import ./people
 import ./reset
 import ./state { database }
@@ -25,6 +26,7 @@ pub fn add(edit router: backend.Router) {
   account.add_routes(edit router)
   handback.add_routes(edit router)
   inbox.add_routes(edit router)
+  notes.add_routes(edit router)
   people.add_routes(edit router)
   reset.add_routes(edit router)
   team.add_routes(edit router)

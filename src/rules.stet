@@ -90,6 +90,14 @@ pub fn only_parties_write(before: State, after: State, tx: Tx) -> Bool {
   })
 }
 
+pub fn only_answerers_leave_notes(before: State, after: State, tx: Tx) -> Bool {
+  after.notes.all_changes(before.notes, (key, _, new_row) => {
+    note = inside(new_row, key.0) else return new_row is none
+    saved = inside(after.conversations.get(key.0), key.0) else return false
+    note.author_id == tx.user_id and answers_for(before, saved, tx.user_id, tx.now)
+  })
+}
+
 // Whether the person owns the conversation, or it's work and its owner's chain ends at them.
 pub fn answers_for(db: State, saved: Conversation, person_id: Str, now: Moment) -> Bool {
   person_id == saved.owner_id

@@ -1,6 +1,6 @@
 // These tests break each rule on purpose. The mutations never do, so nothing else would notice if
 // one were weakened or removed.
-import ./conversation { Entry, Kind, Settlement }
+import ./conversation { Entry, Kind, Note, Settlement }
 import ./cover { Absence }
 import ./state { Person }
 
@@ -144,6 +144,14 @@ test "only its two people or today's stand-in write in a conversation" {
   expect broken_by("bo", db => write(edit db, "work", "ann")) == rule
   expect broken_by("bo", db => write(edit db, "personal", "bo")) == rule
   expect broken_by("bo", at: now + 1h, db => write(edit db, "work", "bo")) == rule
+}
+
+test "only the owner or today's stand-in leaves a note" {
+  for id in ["ann", "bo", "kim", "sue"] {
+    note = Private("work", Note { author_id: id, at: now, text: "Psst" })
+    rule = if id is "ann" | "bo" { "" } else { "only the owner or today's stand-in leaves a note" }
+    expect broken_by(id, db => db.notes.put(("work", 0), note)) == rule
+  }
 }
 
 test "nothing that was said is changed" {

@@ -5,7 +5,7 @@ import server/members
 import server/private_rows { Private }
 import server/saved_state
 import server/store
-import ./conversation { Conversation, ConversationIndexes, Entry }
+import ./conversation { Conversation, ConversationIndexes, Entry, Note }
 import ./cover { Absence, Rota }
 import ./roles { Role }
 import ./rules
@@ -46,10 +46,11 @@ pub type State {
   pub people: store.Table<Text, Person, store.InMemory, PersonIndexes> = store.Table(),
   pub absences: store.Table<Text, Absence, store.InMemory, AbsenceIndexes> = store.Table(),
 
-  // Each of these rows is private to its conversation's id. An entry's key also has its position.
+  // Each of these rows is private to its conversation's id. The number in a key is a position.
   pub conversations: store.Table<Text, Private<Conversation>, store.InMemory, ConversationIndexes> =
     store.Table(),
   pub entries: store.Table<(Text, Int), Private<Entry>> = store.Table(),
+  pub notes: store.Table<(Text, Int), Private<Note>> = store.Table(),
 
   // How many entries someone has read, by their id and the conversation's.
   pub read_counts: store.Table<(Text, Text), Int> = store.Table(),
@@ -71,8 +72,15 @@ pub State is saved_state.Stored {
   // `proved require` are also proved for every mutation, including any that's added later.
   fn rules(before: State, after: State, edit tx: saved_state.Tx) {
     // A new table won't compile until it's listed here, as a reminder to give it rules.
-    State { people: _, absences: _, conversations: _, entries, read_counts: _, supervisor_id: _ } =
-      after
+    State {
+      people: _,
+      absences: _,
+      conversations: _,
+      entries,
+      notes,
+      read_counts: _,
+      supervisor_id: _,
+    } = after
 
     tx.guard_rule(
       "only an admin changes someone else",
@@ -118,9 +126,15 @@ pub State is saved_state.Stored {
       rules.only_parties_write(before, after, tx),
     )
     proved require kept_writers
+    kept_notes = tx.keeps_rule(
+      "only the owner or today's stand-in leaves a note",
+      rules.only_answerers_leave_notes(before, after, tx),
+    )
+    proved require kept_notes
     kept_entries = tx.keeps_rule(
       "nothing that was said is changed",
-      entries.all_old_rows(before.entries, _ => false),
+      entries.all_old_rows(before.entries, _ => false)
+        and notes.all_old_rows(before.notes, _ => false),
     )
     proved require kept_entries
   }

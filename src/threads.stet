@@ -4,6 +4,7 @@ import server/backend { Now, ServerZone, Tx, User }
 import server/private_rows { Private }
 import ./access
 import ./conversation { Conversation, Effect, Entry, Kind, Message, Settlement, Subject }
+import ./notes { SignedNote }
 import ./routing { Availability, Named, Route }
 import ./rules
 import ./state { State }
@@ -31,6 +32,7 @@ pub data Thread {
   may_settle: Bool,
   route: Route,  // Where the owner's work goes today.
   posts: List<Post>,
+  notes: List<SignedNote>?,
 }
 
 export query show(user: User, db: State, now: Now, zone: ServerZone, id: Text) -> Thread {
@@ -41,6 +43,8 @@ export query show(user: User, db: State, now: Now, zone: ServerZone, id: Text) -
       and db.rota(now).presence(result.owner.id, now) != :here
       and db.rota(now).chain(result.owner.id, now).responsible_id == user.id
   }
+
+  claim if succeeds and user.id == result.requester.id { result.notes is none }
 
   viewer = access.viewer_for(db, user, now)
   opened = access.open(db, viewer, id)
@@ -65,6 +69,7 @@ export query show(user: User, db: State, now: Now, zone: ServerZone, id: Text) -
     may_settle: viewer.may_settle(opened),
     route: routing.route(db, viewer.rota.chain(owner_id, now)),
     posts,
+    notes: opened.notes(db).map(all => all.map(note => notes.signed(db, note))),
   }
 }
 

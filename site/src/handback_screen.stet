@@ -3,6 +3,7 @@ import avatar { Avatar }
 import locale
 import router
 import ../../src/handback { Account, Item, Outcome }
+import ./handover_notes { NoteText }
 import ./layout { Shell }
 import ./wording
 
@@ -85,6 +86,7 @@ view ItemCard(item: Item) {
       if item.was_settled { "Settled by " } else { "Last from " }
       "{item.last_author} on {locale.moment_date(item.last_at, :month_and_day)}"
     </small>
+    for i, note in item.notes key i { <NoteText note={note}/> }
     match (item.was_settled, item.is_settled_now) {
       (false, true) => <span class="badge success">"Settled since"</span>
       (true, false) => <span class="badge warning">"Reopened since"</span>

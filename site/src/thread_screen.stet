@@ -6,6 +6,7 @@ import locale
 import ../../src/conversation { Message }
 import ../../src/threads { Post, Thread }
 import ./chain { Chain }
+import ./handover_notes { HandoverNotes }
 import ./mailbox { Mailbox }
 import ./wording
 
@@ -34,6 +35,9 @@ view ThreadScreen(id: Text) at "/conversations/{id}" in Mailbox {
     </p>
   </header>
   if not @thread.is_settled { <Whereabouts thread={@thread}/> }
+  if @thread.notes is some(notes) {
+    <HandoverNotes id={id} listed={notes} requester={@thread.requester.name}/>
+  }
   <ol
     class="posts"
     aria-label="Messages"

@@ -1,0 +1,30 @@
+// Handover notes, which a conversation's owner and its stand-ins leave for each other. The
+// colleague who asked never sees them.
+import calls
+import server/backend { Tx, User }
+import server/private_rows { Private }
+import ./access
+import ./conversation { Message, Note }
+import ./rules
+import ./state { State }
+
+pub data SignedNote { author: Text, at: Moment, text: Text }
+
+pub fn signed(db: State, note: Note) -> SignedNote {
+  SignedNote { author: db.name_of(note.author_id), at: note.at, text: note.text }
+}
+
+export mutation add(user: User, edit db: State, edit tx: Tx, id: Text, note: Message) {
+  opened = access.open(db, access.viewer_for(db, user, tx.now), id)
+  if not opened.allows_notes() {
+    fail calls.forbidden("Notes are only for those who answer a work conversation.")
+  }
+
+  prove rules.answers_for(db, opened.conversation, user.id, tx.now)
+
+  db.notes.insert((id, db.notes.count_under(id)), Private(id, Note {
+    author_id: user.id,
+    at: tx.now,
+    text: note,
+  }))
+}
