@@ -29,12 +29,14 @@ pub data Cover {
   conversations: List<Summary>,
 }
 
-// The user's open conversations.
+// The user's open conversations. `sent` also has those that were settled lately and are unread, or
+// else an answer would vanish from the list just as it came.
 pub data Inbox { own: List<Summary>, covers: List<Cover>, sent: List<Summary> }
 
 pub data Found { conversations: List<Summary>, has_more: Bool }
 
 const preview_bytes = 160
+const unread_answers_stay = 24h * 30
 
 export query open(user: User, db: State, now: Now, zone: ServerZone) -> Inbox {
   viewer = access.viewer_for(db, user, now)
@@ -42,8 +44,14 @@ export query open(user: User, db: State, now: Now, zone: ServerZone) -> Inbox {
   Inbox {
     own: mine.filter(it => it.owner.id == user.id),
     covers: covers(db, viewer, zone),
-    sent: mine.filter(it => it.requester.id == user.id),
+    sent: unread_answers(db, viewer) + mine.filter(it => it.requester.id == user.id),
   }
+}
+
+fn unread_answers(db: State, viewer: Viewer) -> List<Summary> {
+  since = (copy viewer.id, viewer.now - unread_answers_stay)
+  ids = db.conversations.all_by(it => it.settled_for).under(viewer.id).from(since).keys()
+  summaries(db, viewer, ids).filter(it => it.requester.id == viewer.id and it.is_unread)
 }
 
 // The `count` conversations that were settled last.

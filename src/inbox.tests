@@ -80,16 +80,20 @@ test "a stand-in's inbox has each person's work under their name" with test_tabs
   })
 }
 
-test "a colleague sees who has each of their conversations" with test_tabs {
+test "a colleague sees who has each conversation, and an answer until they've read it"
+    with test_tabs {
   play(() => {
     tab = busy_week().kim.client.open_tab("/")
+    expect tab.texts(css(".unread .subject")) == ["Toner", "Keyboard", "VPN"]
+    for subject in ["Toner", "Keyboard"] { tab.click(css(".subject", text: subject)) }
+
     expect tab.texts(css("[role=tab]")) == ["Sent 5", "Settled"]
-    expect tab.texts(css(".subject, .badge")) == [
+    expect tab.texts(css(".subject, .listing .badge")) == [
       "Headset", "Monitor", "With Cy", "Badge", "With Cy", "Lunch", "Personal, held", "VPN",
       "With Cy",
     ]
     expect tab.texts(css(".unread .subject")) == ["VPN"]
-    tab.click("Settled")
+    tab.click(css("[role=tab]", text: "Settled"))
     expect tab.texts(css(".subject")) == ["Toner", "Keyboard"]
   })
 }
