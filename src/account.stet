@@ -43,7 +43,7 @@ export mutation join(
   if not anyone_may_join { fail calls.forbidden("You need an invitation to join.") }
   account_mail.check_can_send()
   backend.sign_up_with_code(edit session, email, password, code, database, (draft, user) => {
-    draft.state.people.insert(user.id, Person { name })
+    draft.state.people.insert(user.id, Person { name, email: user.name })
   })
 }
 

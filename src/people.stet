@@ -22,7 +22,12 @@ pub fn add_first_admin() {
     database,
     Role.admin.rank(),
     (draft, admin) => {
-      draft.state.people.insert(admin.id, state.Person { name: "Admin", role: :admin })
+      draft.state.people.insert(admin.id, state.Person {
+        name: "Admin",
+        email: admin.name,
+        role: :admin,
+      })
+
       if not draft.state.has_supervisor() { draft.state.supervisor_id = admin.id }
     },
   )
@@ -74,6 +79,7 @@ Invitation is backend.Change {
     check_can_leave(db, member.id)
     db.people.put(member.id, state.Person {
       name: @name,
+      email: member.name,
       role: @role,
       is_invited: true,
       is_disabled: member.disabled,

@@ -14,10 +14,10 @@ import ./rules
 pub type UserName = Text
   where not it.is_blank() and it.char_count() <= 100, "Enter a name of up to 100 characters."
 
-// The role and the standing repeat the account's, so that the chain of stand-ins can be followed
-// from the State alone.
+// All but the name repeats their account, so that queries and rules need only the State.
 pub data Person {
   name: UserName,
+  email: Text = "",
   role: Role = :colleague,
   is_invited: Bool = false,
   is_disabled: Bool = false,

@@ -26,6 +26,7 @@ pub data Thread {
   subject: Text,
   kind: Kind,
   requester: Named,
+  requester_email: Text,  // Anyone can take any name, but this has been confirmed.
   owner: Named,
   owner_is: Availability,
   is_settled: Bool,
@@ -63,6 +64,7 @@ export query show(user: User, db: State, now: Now, zone: ServerZone, id: Text) -
     subject,
     kind,
     requester: routing.named(db, requester_id),
+    requester_email: db.people.get(requester_id)?.email else "",
     owner: routing.named(db, owner_id),
     owner_is: routing.availability(viewer.rota, owner_id, now, zone),
     is_settled: settled is not none,

@@ -95,7 +95,9 @@ test "a stand-in reads, replies and settles, and the colleague reopens" with tes
     (cy, kim) = (week.cy.client.open_tab(address), week.kim.client.open_tab(address))
     expect kim.texts(css(".whereabouts p, .whereabouts li"))
       == ["Cy is responsible. Ann is back on Sat, Mar 6.", "Ann", "Bo", "Cy"]
-    expect not kim.is_visible("Mark settled") and kim.count(css(".unread")) == 0
+    expect not kim.is_visible("Mark settled")
+    expect kim.texts(css(".unread .subject")) == ["Toner", "Keyboard"]
+    expect cy.is_visible("From Kim (kim@example.com) to Ann")
 
     cy.click("Reply")
     expect cy.is_visible("Write something first.")
@@ -174,6 +176,7 @@ test "a colleague joins, is told who will get a conversation, and starts it" wit
     expect tab.is_visible("This will wait until Ann is back on Sat, Mar 6.")
     tab.click("Send")
     expect tab.texts(css(".post p")) == ["Will you sign the card?"]
+    expect tab.is_visible("From lee (lee@example.com) to Ann")
     week.cy.expect_shut_out(tab.address().cut_last('/').1 else never)
   })
 }

@@ -31,7 +31,9 @@ view ThreadScreen(id: Text) at "/conversations/{id}" in Mailbox {
         <span class="badge">"Work"</span>
       }
       if @thread.is_settled { <span class="badge success">"Settled"</span> }
-      <span>"From {@thread.requester.name} to {@thread.owner.name}"</span>
+      <span>
+        "From {@thread.requester.name} ({@thread.requester_email}) to {@thread.owner.name}"
+      </span>
     </p>
   </header>
   if not @thread.is_settled { <Whereabouts thread={@thread}/> }
