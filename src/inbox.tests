@@ -97,3 +97,12 @@ test "a colleague sees who has each conversation, and an answer until they've re
     expect tab.texts(css(".subject")) == ["Toner", "Keyboard"]
   })
 }
+
+test "someone is told of the work that will come to them, even by way of others" with test_tabs {
+  play(() => {
+    week = busy_week()
+    _ = (week.ann.goes_away(10, 12, week.bo.id), week.bo.goes_away(9, 10, week.cy.id))
+    expect week.cy.client.open_tab("/").texts(css(".turn"))
+      == ["Bo's work: Tue, Mar 9 – Wed, Mar 10", "Ann's work: Wed, Mar 10"]
+  })
+}

@@ -9,6 +9,7 @@ import ./chain { Chain }
 import ./conversation_list { ConversationList }
 import ./layout { Shell }
 import ./status_banner { StatusBanner }
+import ./upcoming_cover { UpcomingCover }
 import ./wording
 import ../../src/handback
 
@@ -92,6 +93,7 @@ view Folders(me: Me, open: Inbox) {
       />
       :settled => <SettledFolder my_id={me.id}/>
     }
+    if @folder is :inbox and me.is_on_team { <UpcomingCover my_id={me.id}/> }
   </tabs.Panel>
 }
 
