@@ -30,3 +30,4 @@ blockquote {
   margin: 0; padding-inline-start: 0.6rem; border-inline-start: 2px solid var(--away);
   font-size: 0.85rem; white-space: pre-wrap; overflow-wrap: anywhere;
 }
+.refusal { margin: 2rem }

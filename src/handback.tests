@@ -88,7 +88,7 @@ test "Ann comes back to an account, which stays as it was when she did" with tes
     ann.settles(week.vpn_id)
     kim.replies(cable_id, "It's too short.")
     tab.reload()
-    tab.click("Read your account")
+    tab.click("See what happened")
     expect tab.texts(css(".helpers strong, .helpers small"))
       == ["Bo", "2 replies, 1 settled", "Cy", "0 replies, 1 settled"]
     expect tab.texts(css("h2, h3, .card small, .card p, .badge")) == [
@@ -107,7 +107,7 @@ test "Ann comes back to an account, which stays as it was when she did" with tes
     tab.click("I'm caught up")
     expect tab.address() == "/" and not tab.screen().contains("Welcome back")
     tab.click("Absences")
-    tab.click("Read the account")
+    tab.click("See what happened")
     expect tab.is_visible("3 Still open")
   })
 }

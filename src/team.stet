@@ -9,7 +9,7 @@ import ./routing { Availability, Named, Route, Spell }
 import ./state { State }
 
 // This is no more than an out-of-office reply would say, since every colleague gets it.
-pub data Contact { key id: Text, name: Text, availability: Availability, responsible: Named }
+pub data Contact { key id: Text, name: Text, availability: Availability, route: Route }
 
 // Everyone to whom the user can write.
 export query directory(user: User, db: State, now: Now, zone: ServerZone) -> List<Contact> {
@@ -18,7 +18,7 @@ export query directory(user: User, db: State, now: Now, zone: ServerZone) -> Lis
     id,
     name: db.name_of(id),
     availability: routing.availability(rota, id, now, zone),
-    responsible: routing.named(db, rota.chain(id, now).responsible_id),
+    route: routing.route(db, rota.chain(id, now)),
   })
 }
 

@@ -171,12 +171,15 @@ test "a colleague joins, is told who will get a conversation, and starts it" wit
     expect tab.address() == "/conversations/new"
 
     tab.click("Work")
-    expect tab.is_visible("Cy gets this today. It's covered until Ann is back on Sat, Mar 6.")
+    expect tab.is_visible("Ann is back on Sat, Mar 6, so this goes to Cy today.")
+    _ = (week.cy.goes_away(3, 3, none), supervisor().goes_away(3, 3, none))
+    wait(3s)
+    expect tab.is_visible("Ann is back on Sat, Mar 6. This goes to Admin, who is away too.")
     tab.click("Personal")
     expect tab.is_visible("This will wait until Ann is back on Sat, Mar 6.")
     tab.click("Send")
     expect tab.texts(css(".post p")) == ["Will you sign the card?"]
     expect tab.is_visible("From lee (lee@example.com) to Ann")
-    week.cy.expect_shut_out(tab.address().cut_last('/').1 else never)
+    supervisor().expect_shut_out(tab.address().cut_last('/').1 else never)
   })
 }

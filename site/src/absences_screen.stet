@@ -101,7 +101,7 @@ view PastAbsence(listed: ListedAbsence, is_mine: Bool) {
       <small>{summary(listed)}</small>
     </div>
     if is_mine {
-      <a href="/handback/{listed.booking.id}">"Read the account"</a>
+      <a href="/handback/{listed.booking.id}">"See what happened"</a>
     }
   </li>
 }

@@ -10,9 +10,9 @@ import ./mailbox
 import ./new_screen
 import ./people_screen
 import ./reset_screens
-import ./sign_in { SignInForm }
 import ./team_screen
 import ./thread_screen
+import ./welcome { Welcome }
 
 // The page's settings, which an ordinary app leaves as they are.
 const config = site.Config {}
@@ -22,9 +22,9 @@ const config = site.Config {}
 view ErrorPage(error: CallError) at else in Layout {
   // If a session has just ended, the layout is already offering a sign-in.
   if error.kind is :signed_out and not Server.session_ended {
-    <main class="flow narrow"><SignInForm/></main>
+    <Welcome/>
   } else {
-    <div class="empty">
+    <div class="empty refusal">
       <p role="alert">{error.message}</p>
       <a class="button" href="/">"Back to your conversations"</a>
     </div>

@@ -1,4 +1,4 @@
-.helpers { display: flex; flex-wrap: wrap; gap: 0.75rem 2rem; padding: 0 }
+.helpers { display: flex; flex-wrap: wrap; gap: 0.75rem 2rem; padding: 0 0 0.75rem }
 .helpers li { margin: 0 }
 small { display: block; color: var(--muted-foreground) }
 
@@ -11,10 +11,11 @@ h2 { margin: 0; font-size: 1rem }
 .figure { font-size: 2rem; color: var(--outcome) }
 
 .card { position: relative; display: grid; justify-items: start; gap: 0.3rem; padding: 0.9rem 1rem; overflow-wrap: anywhere }
+.card > * { margin: 0 }
 .card:hover { border-color: var(--outcome) }
 h3 { margin: 0; font-size: 1rem }
 h3 a { color: inherit; text-decoration: none }
 
 /* The link covers the whole card. */
 h3 a::after { content: ""; position: absolute; inset: 0 }
-.card p { display: -webkit-box; margin: 0.25rem 0; overflow: hidden; -webkit-box-orient: vertical; -webkit-line-clamp: 4 }
+article p { display: -webkit-box; margin: 0.25rem 0; overflow: hidden; -webkit-box-orient: vertical; -webkit-line-clamp: 4 }

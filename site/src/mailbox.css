@@ -19,6 +19,7 @@ section :global([role=tablist]) { flex: none; padding-inline: 1rem }
 
 .nothing-open { display: grid; justify-items: center; gap: 0.5rem; max-width: 26rem; margin: auto; text-align: center }
 .nothing-open :global(svg) { width: 3rem; height: 3rem; stroke-width: 1.25; color: var(--primary-text) }
+.nothing-open > * { margin: 0 }
 .nothing-open p { color: var(--muted-foreground) }
 
 /* Each side scrolls by itself, within the height that the window has left. */

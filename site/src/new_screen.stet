@@ -94,10 +94,12 @@ view Choice(title: Str, hint: Str, children: view(), ...input) {
 
 fn destination(contact: Contact, kind: Kind) -> Text {
   :away(back_on) = contact.availability else return "This goes straight to {contact.name}."
-  until = "until {contact.name} is back on {wording.day(back_on)}"
-  match kind {
-    :work if contact.responsible.id != contact.id =>
-      "{contact.responsible.name} gets this today. It's covered {until}."
-    else => "This will wait {until}."
+  back = "{contact.name} is back on {wording.day(back_on)}"
+  holder = contact.route.responsible
+  if kind is :personal or holder.id == contact.id { return "This will wait until {back}." }
+  if contact.route.is_unattended {
+    return "{back}. This goes to {holder.name}, who is away too."
   }
+
+  "{back}, so this goes to {holder.name} today."
 }

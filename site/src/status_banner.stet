@@ -22,7 +22,7 @@ view AwayBanner(away: Away) {
         "{away.route.responsible.name} has your work today."
       }
     </p>
-    <a class="button small" href="/handback/{away.absence_id}">"The account so far"</a>
+    <a class="button small" href="/handback/{away.absence_id}">"See what's happened so far"</a>
     <button class="small" on.click={await end_early(away.absence_id)}>"I'm back"</button>
   </aside>
 }
@@ -34,6 +34,6 @@ view WelcomeBanner(tally: Tally) {
       <strong>"Welcome back. "</strong>
       "{wording.days(tally.days.first, tally.days.last)}: {tally.settled} settled, {tally.still_open} still open, {tally.held} held as personal."
     </p>
-    <a class="button small" href="/handback/{tally.absence_id}">"Read your account"</a>
+    <a class="button small" href="/handback/{tally.absence_id}">"See what happened"</a>
   </aside>
 }
