@@ -102,7 +102,11 @@ test "someone is told of the work that will come to them, even by way of others"
   play(() => {
     week = busy_week()
     _ = (week.ann.goes_away(10, 12, week.bo.id), week.bo.goes_away(9, 10, week.cy.id))
-    expect week.cy.client.open_tab("/").texts(css(".turn"))
-      == ["Bo's work: Tue, Mar 9 – Wed, Mar 10", "Ann's work: Wed, Mar 10"]
+    _ = (week.bo.goes_away(22, 30, week.cy.id), week.ann.goes_away(29, 30, week.cy.id))
+    expect week.cy.client.open_tab("/").texts(css(".turn")) == [
+      "Bo's work: Tue, Mar 9 – Wed, Mar 10",
+      "Ann's work: Wed, Mar 10",
+      "Bo's work: Mon, Mar 22 – Tue, Mar 30",
+    ]
   })
 }

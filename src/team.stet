@@ -5,6 +5,7 @@ import time { Date }
 import server/backend { Now, ServerZone, User }
 import ./access
 import ./calendar { Days }
+import ./cover { Absence }
 import ./routing { Availability, Named, Route, Spell }
 import ./state { State }
 
@@ -74,4 +75,28 @@ export query weeks(user: User, db: State, now: Now, zone: ServerZone, page: u8) 
   })
 
   Calendar { today: calendar.day_of(zone, now), days: calendar.days_of(zone, starts, ends), lanes }
+}
+
+pub data Turn { owner: Text, days: Days }
+
+const notice_of_cover = 24h * 21
+
+// The work that will come to the user soon, whether they were named or it reaches them through
+// others.
+export query upcoming(user: User, db: State, now: Now, zone: ServerZone) -> List<Turn> {
+  rota = db.rota(now)
+  var turns = List<Turn>()
+  for Absence { person_id, starts, ends, .. } in rota.absences {
+    for stretch in rota.forecast(person_id, max(starts, now), ends) {
+      is_mine = stretch.chain.responsible_id == user.id and not stretch.chain.is_unattended
+      if is_mine and now < stretch.starts and stretch.starts < now + notice_of_cover {
+        turns.push(Turn {
+          owner: db.name_of(person_id),
+          days: calendar.days_of(zone, stretch.starts, stretch.ends),
+        })
+      }
+    }
+  }
+
+  turns.sorted_by(it => it.days.first)
 }

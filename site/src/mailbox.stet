@@ -93,7 +93,6 @@ view Folders(me: Me, open: Inbox) {
       />
       :settled => <SettledFolder my_id={me.id}/>
     }
-    if @folder is :inbox and me.is_on_team { <UpcomingCover my_id={me.id}/> }
   </tabs.Panel>
 }
 
@@ -109,6 +108,7 @@ view InboxFolder(open: Inbox, my_id: Str) {
     <CoverHeading cover={cover}/>
     <ConversationList listed={cover.conversations} my_id={my_id} empty="No open work to cover."/>
   }
+  <UpcomingCover/>
 }
 
 view CoverHeading(cover: Cover) {
