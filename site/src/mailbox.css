@@ -22,8 +22,8 @@ section :global([role=tablist]) { flex: none; padding-inline: 1rem }
 .nothing-open > * { margin: 0 }
 .nothing-open p { color: var(--muted-foreground) }
 
-/* Each side scrolls by itself, within the height that the window has left. */
-@media screen { .mailbox { contain: size } }
+/* On a wide screen, each side scrolls by itself, in the height that the window has left. */
+@media screen and (width > 48rem) { .mailbox { contain: size } }
 
 /* A phone shows either the list or the conversation. */
 @media (max-width: 48rem) {
