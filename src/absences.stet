@@ -18,7 +18,7 @@ pub data Booking { id: Text, plan: Plan, phase: Phase }
 // The forecast covers what's left of the absence.
 pub data ListedAbsence { booking: Booking, stand_in: Text?, forecast: List<Spell> }
 
-pub data Schedule { person: Named, teammates: List<Named>, absences: List<ListedAbsence> }
+pub data Schedule { person: Named, absences: List<ListedAbsence> }
 
 // All of someone's absences, earliest first.
 export query schedule(
@@ -38,8 +38,7 @@ export query schedule(
       forecast: forecast(db, rota, absence, now, zone),
     })
 
-  teammates = db.teammates_of(person_id).map(id => routing.named(db, id))
-  Schedule { person: routing.named(db, person_id), teammates, absences }
+  Schedule { person: routing.named(db, person_id), absences }
 }
 
 // Who would have the work if this plan were saved, perhaps in place of an earlier one.

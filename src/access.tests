@@ -5,8 +5,9 @@ import server/two_worlds
 import ./account { joined, signed_in }
 import ./main { play }
 import ./office { colleague, staff }
-import ./people { invited }
+import ./people { id_of, invited }
 import ./absences
+import ./handback
 
 // This fails if a user can see or change what's another's, or use what's only for staff. It finds
 // each export by itself. What the app is meant to share is listed here.
@@ -15,7 +16,7 @@ test "each route keeps users apart" with scenarios {
   access_test.run(play, set_up_users, [
     :shared("/_calls/account/join"),
     :shared("/_calls/reset/*"),
-    :shared("/_calls/team/directory"),
+    :shared_reply("/_calls/team/*"),  // The team sees who is away, and who covers.
     :shared_input("/_calls/absences/*", "stand_in_id"),  // Anyone on the team can be named.
     :shared_input("/_calls/threads/start", "owner_id"),  // Or written to.
   ])
@@ -41,11 +42,16 @@ fn set_up_users(name: Str) -> Customer {
   (owner, signed_out, admin) = (staff(name), joined("old-{name}"), signed_in("admin"))
   expect signed_out.post("/_calls/sign_out", "").status() == 204
   leaver = staff("left-{name}")
+  ended_id = owner.goes_away(1, 1, none)
+  owner.client.send(Server.absences.end_now(ended_id))
+  owner.client.send(Server.handback.mark_reviewed(ended_id))
   _ = owner.goes_away(1, 5, leaver.id)
   _ = (owner.goes_away(20, 21, none), owner.goes_away(25, 26, none))
-  [_, changed, canceled] = owner.bookings() else panic("three have been entered")
+  [_, _, changed, canceled] = owner.bookings() else panic("three have been entered")
   _ = owner.client.send(Server.absences.change(changed.id, Edit.of(changed.plan, changed.plan)))
   owner.client.send(Server.absences.cancel(Seen.of(canceled)))
+  admin.send(Server.people.invite("late-{name}", "late-{name}@example.com", :staff))
+  admin.send(Server.people.withdraw(id_of(admin, "late-{name}")))
   asker = colleague("asker-{name}")
   _ = asker.asks(owner, "Open for {name}")
   owner.settles(asker.asks(owner, "Settled by {name}"))

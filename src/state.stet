@@ -148,10 +148,6 @@ pub fn State.is_on_team(self, id: Str) -> Bool {
 
 pub fn State.team_ids(self) -> List<Text> { @people.all_with_key(it => it.is_on_team, true).keys() }
 
-pub fn State.teammates_of(self, id: Str) -> List<Text> {
-  @by_name(@team_ids().filter(it => it != id))
-}
-
 pub fn State.by_name(self, ids: [Text]) -> List<Text> {
   ids.sorted_by(id => text_search.fold(@name_of(id)))
 }

@@ -15,7 +15,7 @@ pub data Contact { key id: Text, name: Text, availability: Availability, route: 
 // Everyone to whom the user can write.
 export query directory(user: User, db: State, now: Now, zone: ServerZone) -> List<Contact> {
   rota = db.rota(now)
-  db.teammates_of(user.id).map(id => Contact {
+  db.by_name(rota.team).filter(id => id != user.id).map(id => Contact {
     id,
     name: db.name_of(id),
     availability: routing.availability(rota, id, now, zone),

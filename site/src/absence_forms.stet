@@ -2,31 +2,38 @@
 import calls
 import editing { Draft }
 import widgets/dialog { Dialog }
-import ../../src/absences { Booking, Plan, Schedule }
+import ../../src/absences { Booking, Plan }
 import ../../src/routing { Spell }
+import ../../src/team { Member }
 import ./chain { Chain }
 import ./layout { Field }
 import ./wording
 
-pub view NewAbsence(schedule: Schedule, on.close) {
+pub view NewAbsence(person_id: Text, members: [Member], on.close) {
   var draft = Draft<Plan>.blank()
 
   <Dialog aria-label="New absence" class="roomy" on.close={on.close()}>
     <form
       edits={edit @draft}
-      key={schedule.person.id}
+      key={person_id}
       on.submit={
-        _ = await Server.absences.add(schedule.person.id, form)
+        _ = await Server.absences.add(person_id, form)
         on.close()
       }
     >
       <h2>"New absence"</h2>
-      <PlanFields plan={edit @draft} schedule={schedule} has_begun={false} on.close={on.close()}/>
+      <PlanFields
+        plan={edit @draft}
+        person_id={person_id}
+        members={members}
+        has_begun={false}
+        on.close={on.close()}
+      />
     </form>
   </Dialog>
 }
 
-pub view EditAbsence(schedule: Schedule, booking: Booking, on.close) {
+pub view EditAbsence(person_id: Text, members: [Member], booking: Booking, on.close) {
   var draft = Draft.of(booking.plan)
 
   <Dialog aria-label="Change this absence" class="roomy" on.close={on.close()}>
@@ -41,7 +48,8 @@ pub view EditAbsence(schedule: Schedule, booking: Booking, on.close) {
       <h2>"Change this absence"</h2>
       <PlanFields
         plan={edit @draft}
-        schedule={schedule}
+        person_id={person_id}
+        members={members}
         has_begun={booking.phase is not :planned}
         on.close={on.close()}
       />
@@ -49,7 +57,13 @@ pub view EditAbsence(schedule: Schedule, booking: Booking, on.close) {
   </Dialog>
 }
 
-view PlanFields(edit plan: Draft<Plan>, schedule: Schedule, has_begun: Bool, on.close) {
+view PlanFields(
+  edit plan: Draft<Plan>,
+  person_id: Text,
+  members: [Member],
+  has_begun: Bool,
+  on.close,
+) {
   <div class="dates">
     <Field
       label="First day away"
@@ -65,13 +79,16 @@ view PlanFields(edit plan: Draft<Plan>, schedule: Schedule, has_begun: Bool, on.
       "Stand-in"
       <select value={edit @plan.stand_in_id}>
         <option value="">"Nobody (it goes to the supervisor)"</option>
-        for person in schedule.teammates { <option value={person.id}>{person.name}</option> }
+        for person in members.filter(it => it.id != person_id and it.availability is not :left_team)
+            key person.id {
+          <option value={person.id}>{person.name}</option>
+        }
       </select>
     </label>
   </div>
   if @plan.first_day.value() is some(first_day) and @plan.last_day.value() is some(last_day) {
     <Preview
-      person_id={schedule.person.id}
+      person_id={person_id}
       plan={Plan { first_day, last_day, stand_in_id: @plan.stand_in_id.value() }}
     />
   }

@@ -8,10 +8,12 @@ import ./absence_forms { EditAbsence, Forecast, NewAbsence }
 import ./layout { Shell }
 import ./wording
 import ../../src/account
+import ../../src/team
 
 view AbsencesScreen(person_id: Text) at "/absences/{person_id}" in Shell {
   live me = await Server.account.me()
   live schedule = await Server.absences.schedule(person_id)
+  live members = await Server.team.today()
   live is_mine = person_id == @me.id
   live heading = if @is_mine { "Your absences" } else { "{@schedule.person.name}'s absences" }
   live ahead = @schedule.absences.filter(it => it.booking.phase is not :over)
@@ -34,7 +36,12 @@ view AbsencesScreen(person_id: Text) at "/absences/{person_id}" in Shell {
     for listed in @ahead key listed.booking.id {
       <AbsenceCard listed={listed} on.edit={@edited_id = listed.booking.id}/>
       if @edited_id == listed.booking.id {
-        <EditAbsence schedule={@schedule} booking={listed.booking} on.close={@edited_id = none}/>
+        <EditAbsence
+          person_id={person_id}
+          members={@members}
+          booking={listed.booking}
+          on.close={@edited_id = none}
+        />
       }
     }
     if not @past.is_empty() {
@@ -46,7 +53,7 @@ view AbsencesScreen(person_id: Text) at "/absences/{person_id}" in Shell {
       </ul>
     }
     if @is_adding {
-      <NewAbsence schedule={@schedule} on.close={@is_adding = false}/>
+      <NewAbsence person_id={person_id} members={@members} on.close={@is_adding = false}/>
     }
   </main>
 }
