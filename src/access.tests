@@ -4,8 +4,8 @@ import server/scenarios { anonymous }
 import server/two_worlds
 import ./account { joined, signed_in }
 import ./main { play }
-import ./office { colleague, staff }
-import ./people { id_of, invited }
+import ./office { colleague, staff, supervisor }
+import ./people
 import ./absences
 import ./handback
 
@@ -27,13 +27,14 @@ test "each route keeps users apart" with scenarios {
 test "staff can't tell the email address of someone who hasn't written to them" with scenarios {
   set_time_limit(5m)
   two_worlds.run(play, worlds => {
-    (admin, (bo, _)) = (signed_in("admin"), invited("bo", :staff))
+    (admin, bo) = (signed_in("admin"), staff("bo"))
     _ = worlds.secretly_either(
       owner: admin,
-      outsiders: [bo, anonymous()],
+      outsiders: [bo.client, anonymous()],
       () => admin.post_call(Server.people.invite("Ann", "ann@example.com", :colleague)),
       () => admin.post_call(Server.people.invite("Ann", "amy@example.com", :colleague)),
     )
+    _ = bo.reads(bo.asks(supervisor(), "Who is new?"))
   })
 }
 
@@ -51,7 +52,6 @@ fn set_up_users(name: Str) -> Customer {
   _ = owner.client.send(Server.absences.change(changed.id, Edit.of(changed.plan, changed.plan)))
   owner.client.send(Server.absences.cancel(Seen.of(canceled)))
   admin.send(Server.people.invite("late-{name}", "late-{name}@example.com", :staff))
-  admin.send(Server.people.withdraw(id_of(admin, "late-{name}")))
   asker = colleague("asker-{name}")
   _ = asker.asks(owner, "Open for {name}")
   owner.settles(asker.asks(owner, "Settled by {name}"))

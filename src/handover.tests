@@ -8,6 +8,7 @@ import ./main { play }
 import ./office { Actor, colleague, plan, staff, supervisor, wait_until }
 import ./people
 import ./threads
+import ./notes
 
 with scenarios
 
@@ -99,6 +100,18 @@ test "a leaver's work, and what they covered, goes to whoever is the supervisor"
     sue.expect_shut_out(personal)
     sue.client.send(Server.people.appoint_supervisor(cy.id))
     expect covered_subjects(cy) == ["Printer", "Mouse"] and covered_subjects(sue).is_empty()
+  })
+}
+
+test "a stand-in can settle their own request, but doesn't see its notes" {
+  play(() => {
+    (ann, bo) = (staff("ann"), staff("bo"))
+    id = bo.asks(ann, "Printer")
+    ann.client.send(Server.notes.add(id, "He broke it himself."))
+    expect bo.settles(id) fails e and e.kind is :forbidden
+    _ = ann.goes_away(1, 1, bo.id)
+    expect covered_subjects(bo) == ["Printer"] and bo.reads(id).notes is none
+    bo.settles(id)
   })
 }
 

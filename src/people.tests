@@ -15,7 +15,7 @@ pub fn invited(name: Str, role: Role = :colleague) -> (TestClient, Text) {
   (signed_in(name), id_of(admin, name.lower_ascii()))
 }
 
-pub fn id_of(admin: TestClient, name: Str) -> Text {
+fn id_of(admin: TestClient, name: Str) -> Text {
   everyone = admin.send(Server.people.list())
   copy (everyone.first_where(it => it.email == "{name}@example.com") else panic("not listed")).id
 }

@@ -1,6 +1,6 @@
 import tasks
 import test_tabs { css, open_tab }
-import server/scenarios { anonymous, becomes_true, kill, wait }
+import server/scenarios { anonymous, kill, wait }
 import ./account { join_by_form }
 import ./busy_week { busy_week }
 import ./main { play }
@@ -181,5 +181,21 @@ test "a colleague joins, is told who will get a conversation, and starts it" wit
     expect tab.texts(css(".post p")) == ["Will you sign the card?"]
     expect tab.is_visible("From lee (lee@example.com) to Ann")
     supervisor().expect_shut_out(tab.address().cut_last('/').1 else never)
+  })
+}
+
+test "settling is stopped once if a message has come while the screen was open" with test_tabs {
+  play(() => {
+    (ann, kim) = (staff("ann"), colleague("kim"))
+    id = kim.asks(ann, "Printer")
+    tab = ann.client.open_tab("/conversations/{id}")
+    tab.type("Message", "Fixed.")
+    kim.replies(id, "And the scanner.")
+    wait(3s)
+    tab.click("Mark settled")
+    expect tab.screen().contains("has changed since") and not kim.reads(id).is_settled
+    wait(1s)
+    tab.click("Mark settled")
+    expect kim.reads(id).is_settled and kim.reads(id).posts[2].text == "Fixed."
   })
 }

@@ -4,6 +4,7 @@ import icons { Icon }
 import router
 import widgets/tabs
 import ../../src/account { Me }
+import ../../src/handback
 import ../../src/inbox { Cover, Found, Inbox, Summary }
 import ./chain { Chain }
 import ./conversation_list { ConversationList }
@@ -11,7 +12,6 @@ import ./layout { Shell }
 import ./status_banner { StatusBanner }
 import ./upcoming_cover { UpcomingCover }
 import ./wording
-import ../../src/handback
 
 table Folder | label: Str {
   inbox      | "Inbox"
