@@ -73,6 +73,17 @@ test "whatever its history, a conversation is listed once if it was open during 
   })
 }
 
+test "an account leaves out the replies and notes from an earlier absence" {
+  play(() => {
+    week = busy_week()
+    week.cy.client.send(Server.notes.add(week.vpn_id, "Chase the network team."))
+    wait_until(8)
+    second = week.ann.client.send(Server.handback.account(week.ann.goes_away(8, 9, none)))
+    expect second.items.map(it => it.subject) == ["VPN", "Lunch", "Badge"]
+    expect second.helpers.is_empty() and second.items[0].notes.is_empty()
+  })
+}
+
 test "Ann comes back to an account, which stays as it was when she did" with test_tabs {
   play(() => {
     week = busy_week()

@@ -2,7 +2,7 @@ import test_tabs { css }
 import server/scenarios { becomes_true }
 import ./busy_week { busy_week }
 import ./main { play }
-import ./office { Actor, colleague, staff }
+import ./office { Actor, colleague, staff, wait_until }
 import ./threads
 
 with scenarios
@@ -28,6 +28,17 @@ test "the inbox has what's open, latest first, and the archive has the rest" {
       expect subjects(two.conversations) == ["C", "B"] and two.has_more
       expect subjects(three.conversations) == ["C", "B", "D"] and not three.has_more
     }
+  })
+}
+
+test "a stand-in keeps what they've settled, but doesn't get what another has" {
+  play(() => {
+    week = busy_week()
+    week.cy.settles(week.vpn_id)
+    expect subjects(week.cy.client.send(Server.inbox.settled(9)).conversations) == ["VPN"]
+    wait_until(5)
+    expect subjects(week.bo.client.send(Server.inbox.settled(9)).conversations) == ["Toner"]
+    week.bo.expect_shut_out(week.vpn_id)
   })
 }
 
