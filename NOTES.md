@@ -5,7 +5,7 @@ The brief doesn't settle these. Each has the answer that the app gives today.
 
 - **What if the supervisor is away too?** Their own conversations follow their stand-in, like anyone's. Work whose chain loops or runs out still falls to them, as the brief says, so it could sit. The Team screen warns of that, and an admin can appoint another supervisor.
 - **What if the stand-in is the one who asked?** The chain is followed all the same, so they're responsible for their own request.
-- **May the supervisor read everything?** No. They read only the work that has fallen to them.
+- **May the supervisor read everything?** No. They read only the work that is with them. They could get someone's work by entering an absence for them, which that person would see.
 - **Who counts as a colleague?** Anyone who confirms an email address, unless share/joining.stet says that people have to be invited. So a colleague is told only what an out-of-office reply would tell them.
 
 ## Rules that must always hold
