@@ -96,6 +96,7 @@ pub fn check_may_plan_for(db: State, user: User, person_id: Str) {
 }
 
 pub fn absence_to_change(db: State, user: User, id: Str) -> Absence {
+  check_on_team(db, user)  // First, or the refusal would tell a colleague whether it exists.
   absence = db.absences.get(id) else fail calls.not_found("That absence has been canceled.")
   check_may_plan_for(db, user, absence.person_id)
   absence

@@ -54,7 +54,13 @@ pub fn Actor.asks(self, owner: Actor, subject: Subject, kind: Kind = :work) -> T
 
 pub fn Actor.reads(self, id: Str) -> Thread { @client.send(Server.threads.show(id)) }
 
+pub fn Actor.marks_read(self, id: Str) {
+  @client.send(Server.threads.mark_read(@reads(id).progress))
+}
+
 pub fn Actor.replies(self, id: Str, text: Message) { @client.send(Server.threads.reply(id, text)) }
+
+pub fn Actor.leaves_note(self, id: Str, text: Message) { @client.send(Server.notes.add(id, text)) }
 
 pub fn Actor.settles(self, id: Str, text: Message? = none) {
   @client.send(Server.threads.settle(Seen.of(@reads(id).progress), text))
@@ -64,7 +70,9 @@ pub fn Actor.settles(self, id: Str, text: Message? = none) {
 pub fn Actor.expect_shut_out(self, id: Str) {
   expect @reads(id) fails e and e.kind is :not_found
   expect @replies(id, "Let me in.") fails e and e.kind is :not_found
-  expect @client.send(Server.notes.add(id, "Psst")) fails e and e.kind is :not_found
-  settling = Server.threads.settle(Seen.of(Progress { id, entry_count: 1 }), none)
-  expect @client.send(settling) fails e and e.kind is :not_found
+  expect @leaves_note(id, "Psst") fails e and e.kind is :not_found
+  shown = Progress { id, entry_count: 1 }
+  for call in [Server.threads.mark_read(shown), Server.threads.settle(Seen.of(shown), none)] {
+    expect @client.send(call) fails e and e.kind is :not_found
+  }
 }

@@ -1,0 +1,198 @@
+// Each test plays a scene in two worlds that differ only in a secret. The outsiders then make every
+// call, including any that's added later, and the test fails if one of their replies differs. It
+// only finds a leak of what the scene has, so each secret is taken through all of its states.
+import calls { Edit, Seen }
+import server/scenarios { Reply }
+import server/two_worlds
+import ./absences { Booking, Plan }
+import ./conversation { Kind }
+import ./handback
+import ./main { play }
+import ./notes
+import ./office { Actor, colleague, plan, staff, supervisor, wait_until }
+import ./people
+import ./threads
+
+with scenarios
+
+// Leaves one conversation unread, one read and answered, one settled and one reopened.
+fn converse(requester: Actor, owner: Actor, kind: Kind) -> Reply {
+  [_, answered, settled, reopened] =
+    [0; 4].map(_ => requester.asks(owner, "Diagnosis", kind)) else never
+  owner.marks_read(answered)
+  owner.replies(answered, "Sorry")
+  for id in [copy settled, copy reopened] {
+    owner.settles(id, "Sorry")
+    requester.marks_read(id)
+  }
+
+  requester.replies(reopened, "Sorry")
+  requester.client.post_call(Server.threads.show(settled))
+}
+
+// This query has too many inputs for two_worlds to find a valid call by itself.
+fn previews_cover_by(outsider: Actor, stand_in: Actor) {
+  _ = outsider.client.post_call(Server.absences.preview(outsider.id, plan(1, 31, stand_in.id)))
+}
+
+// ## Personal conversations
+
+type Owner = away | back | gone
+
+fn keep_personal_conversations_secret(owner_ends_up: Owner) {
+  two_worlds.run(play, worlds => {
+    (ann, bo, kim, sue) = (staff("ann"), staff("bo"), colleague("kim"), supervisor())
+    outsiders = [copy bo.client, copy sue.client]
+    _ = (ann.goes_away(2, 2, bo.id), kim.asks(ann, "Printer"))
+    _ = worlds.secretly(owner: kim.client, outsiders, () => converse(kim, ann, :personal))
+    wait_until(2)
+    _ = worlds.secretly(owner: kim.client, outsiders, () => converse(kim, ann, :personal))
+    bo.settles(kim.asks(ann, "Mouse"))
+    previews_cover_by(bo, ann)
+    match owner_ends_up {
+      :away => {}
+      :back => wait_until(3)
+      :gone => sue.client.send(Server.people.set_disabled(ann.id, true))
+    }
+  })
+}
+
+test "personal conversations leave no trace while their owner is away" {
+  set_time_limit(10m)
+  keep_personal_conversations_secret(:away)
+}
+
+test "personal conversations leave no trace once their owner is back" {
+  set_time_limit(10m)
+  keep_personal_conversations_secret(:back)
+}
+
+test "personal conversations leave no trace once their owner has left the team" {
+  set_time_limit(10m)
+  keep_personal_conversations_secret(:gone)
+}
+
+// ## Work that isn't with the stand-in
+
+// The team may know how much open work Ann has, so that's the same in both worlds.
+test "a former stand-in can't tell what became of the work that they handed back" {
+  set_time_limit(10m)
+  two_worlds.run(play, worlds => {
+    (ann, bo, kim) = (staff("ann"), staff("bo"), colleague("kim"))
+    absence_id = ann.goes_away(1, 1, bo.id)
+    (left_open, settled) = (kim.asks(ann, "Printer"), kim.asks(ann, "Mouse"))
+    bo.marks_read(left_open)
+    bo.replies(left_open, "Soon")
+    bo.leaves_note(left_open, "Soon")
+    bo.settles(settled)
+    wait_until(2)
+
+    _ = worlds.secretly(owner: ann.client, outsiders: [copy bo.client], () => {
+      ann.client.send(Server.handback.mark_reviewed(absence_id))
+      kim.replies(settled, "Botched")
+      ann.marks_read(settled)
+      ann.leaves_note(left_open, "Botched")
+      ann.settles(left_open, "Sorry")
+      ann.client.post_call(Server.threads.show(settled))
+    })
+
+    // Without this wait, a sign-in that's held back gets a different random token in each world.
+    wait_until(3)
+    for id in [left_open, settled] { bo.expect_shut_out(id) }
+    extended = Edit.of(plan(1, 1, bo.id), plan(1, 9, bo.id))
+    _ = bo.client.post_call(Server.absences.change(absence_id, extended))
+    previews_cover_by(bo, ann)
+  })
+}
+
+test "a stand-in can't tell what's in the owner's archive" {
+  set_time_limit(10m)
+  two_worlds.run(play, worlds => {
+    (ann, bo, kim) = (staff("ann"), staff("bo"), colleague("kim"))
+    _ = worlds.secretly(owner: ann.client, outsiders: [copy bo.client], () => {
+      id = kim.asks(ann, "Salary")
+      ann.leaves_note(id, "Overpaid")
+      ann.settles(id)
+      ann.client.post_call(Server.threads.show(id))
+    })
+
+    _ = (ann.goes_away(1, 5, bo.id), kim.asks(ann, "Printer"))
+    previews_cover_by(bo, ann)
+  })
+}
+
+// ## Handover notes
+
+test "a stand-in can't tell that there are notes on their own request" {
+  set_time_limit(10m)
+  two_worlds.run(play, worlds => {
+    (ann, bo) = (staff("ann"), staff("bo"))
+    (open, settled) = (bo.asks(ann, "Printer"), bo.asks(ann, "Mouse"))
+
+    // The notes are left during an absence of Bo's, whose account he can then read.
+    _ = (bo.goes_away(1, 1, ann.id), ann.goes_away(2, 2, bo.id))
+    _ = worlds.secretly(owner: ann.client, outsiders: [copy bo.client], () => {
+      ann.leaves_note(settled, "Unplugged")
+      ann.client.post_call(Server.notes.add(open, "Unplugged"))
+    })
+
+    wait_until(2)
+    bo.settles(settled)
+    previews_cover_by(bo, ann)
+  })
+}
+
+// ## Absences and briefings
+
+test "a colleague can't tell any more about absences than an out-of-office reply would say" {
+  set_time_limit(10m)
+  two_worlds.run(play, worlds => {
+    (ann, bo, kim) = (staff("ann"), staff("bo"), colleague("kim"))
+    _ = kim.asks(ann, "Printer")
+    current_id = ann.goes_away(3, 5, bo.id)
+    planned = worlds.secretly(owner: ann.client, outsiders: [copy kim.client], () => {
+      _ = (brief(ann, current_id), ann.goes_away(1, 1, none), bo.goes_away(4, 4, none))
+      ann.client.post_call(Server.absences.add(ann.id, plan(8, 9, none)))
+    })
+
+    wait_until(3)
+    booking = Booking { id: planned.text_at(""), plan: plan(8, 9, none), phase: :planned }
+    _ = kim.client.post_call(Server.absences.cancel(Seen.of(booking)))
+    previews_cover_by(kim, ann)
+  })
+}
+
+test "a colleague can't tell how much work others have sent" {
+  set_time_limit(10m)
+  two_worlds.run(play, worlds => {
+    (ann, kim, lee) = (staff("ann"), colleague("kim"), colleague("lee"))
+    _ = (kim.asks(ann, "Printer"), ann.goes_away(1, 5, none))
+    _ = worlds.secretly(owner: lee.client, outsiders: [kim.client], () => converse(lee, ann, :work))
+    previews_cover_by(kim, ann)
+  })
+}
+
+// On the 3rd, Bo has covered for Ann before and will again, but today he only passes her work on.
+// By ending his own absence he'd be her stand-in, so that call is left out.
+test "staff can't read a briefing unless the chain ends at them" {
+  set_time_limit(10m)
+  two_worlds.run(play, except: ["POST /_calls/absences/end_now"], worlds => {
+    (ann, bo) = (staff("ann"), staff("bo"))
+    (past, current, planned) =
+      (ann.goes_away(1, 1, bo.id), ann.goes_away(3, 5, bo.id), ann.goes_away(8, 9, bo.id))
+    _ = (bo.goes_away(3, 3, none), bo.asks(ann, "Printer"))
+    _ = worlds.secretly(owner: ann.client, outsiders: [copy bo.client], () => {
+      _ = (brief(ann, past), brief(ann, planned))
+      brief(ann, current)
+    })
+
+    wait_until(3)
+    previews_cover_by(bo, ann)
+  })
+}
+
+fn brief(person: Actor, absence_id: Str) -> Reply {
+  saved = (person.bookings().first_where(it => it.id == absence_id) else panic("not theirs")).plan
+  edited = Edit.of(saved, Plan { ..saved, briefing: "Passcode" })
+  person.client.post_call(Server.absences.change(absence_id, edited))
+}
