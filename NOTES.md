@@ -36,6 +36,7 @@ The brief doesn't settle these. Each has the answer that the app gives today.
 - People can still read and answer their own conversations while they're away. That doesn't make them responsible.
 - A reply to a settled conversation reopens it.
 - The chain runs out at someone who has left the team, by being disabled or made a colleague. Their own open work goes to the supervisor, and their personal conversations go to nobody.
+- The supervisor keeps what they've settled for someone who has left, unless that was during one of the leaver's absences and it has ended.
 - Someone who has been invited isn't on the team until they've accepted.
 - The first admin is the supervisor until an admin appoints another.
 - A conversation is unread for someone if another person wrote last, and they haven't opened it since.

@@ -3,8 +3,9 @@
 import calls
 import server/backend { Now, User }
 import server/private_rows { Reader }
-import ./conversation { Conversation, Entry, Note, Part }
+import ./conversation { Conversation, Entry, Note, Part, Settlement }
 import ./cover { Absence, Rota }
+import ./promises
 import ./state { State }
 
 // ## Conversations
@@ -31,14 +32,30 @@ pub fn try_open(db: State, viewer: Viewer, id: Str) -> Opened? {
       and opened.conversation.part_of(viewer.id, viewer.rota, viewer.now) == opened.part
   }
 
+  claim if result is some(opened) {
+    opened.id == id and promises.conversation(db, id) == opened.conversation
+  }
+
+  claim (result is not none)
+    == (promises.conversation(db, id) is some(it)
+      and promises.may_read(db, viewer.rota, it, viewer.id, viewer.now))
+
   (stored, reader) = (try db.conversations.get(id), private_rows.read_as(id))
   saved = try stored.read(reader)
-  Opened {
-    id,
-    part: try saved.part_of(viewer.id, viewer.rota, viewer.now),
-    conversation: saved,
-    reader,
-  }
+  part = try saved.part_of(viewer.id, viewer.rota, viewer.now)
+  if part is :cover and is_archived(db, viewer, saved) { return none }
+  Opened { id, part, conversation: saved, reader }
+}
+
+// A stand-in keeps what they've settled in this absence, but doesn't get the owner's archive. A
+// leaver's work comes with no absence, so there they keep whatever an absence didn't hand back.
+fn is_archived(db: State, viewer: Viewer, saved: Conversation) -> Bool {
+  Settlement { by_id, at } = saved.settled else return false
+  if by_id != viewer.id { return true }
+
+  absences = db.absences_of(saved.owner_id)
+  if absences.any(((_, it)) => it.starts <= at and it.includes(viewer.now)) { return false }
+  db.is_on_team(saved.owner_id) or absences.any(((_, it)) => it.starts <= at and at <= it.ends)
 }
 
 // The refusal is the same whether or not there's such a conversation.

@@ -65,7 +65,8 @@ pub fn Conversation.responsible_id(self, rota: Rota, now: Moment) -> Text? {
 
 pub type Part = requester | owner | cover
 
-// Why this person may read the conversation and write in it, or none if they may not.
+// This person's part in the conversation. `access.try_open` also keeps a stand-in out of most of
+// those that are settled.
 pub fn Conversation.part_of(self, person_id: Str, rota: Rota, now: Moment) -> Part? {
   spec is_one_of_two = person_id == @requester_id or person_id == @owner_id
   claim if is_one_of_two or @responsible_id(rota, now) == person_id { result is not none }
@@ -79,11 +80,7 @@ pub fn Conversation.part_of(self, person_id: Str, rota: Rota, now: Moment) -> Pa
   if person_id == @owner_id { return :owner }
   if person_id == @requester_id { return :requester }
   if @kind is :personal or rota.chain(@owner_id, now).responsible_id != person_id { return none }
-
-  // A stand-in keeps what they've settled in this absence, but doesn't get the owner's archive.
-  settlement = @settled else return :cover
-  is_recent = settlement.at >= (rota.absence_of(@owner_id, now)?.starts else settlement.at)
-  if settlement.by_id == person_id and is_recent { :cover } else { none }
+  :cover
 }
 
 pub fn Conversation.may_be_settled_by(self, person_id: Str, rota: Rota, now: Moment) -> Bool {

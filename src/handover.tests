@@ -103,6 +103,20 @@ test "a leaver's work, and what they covered, goes to whoever is the supervisor"
   })
 }
 
+test "what the supervisor settled in an absence doesn't come back when its owner leaves" {
+  play(() => {
+    (ann, kim, sue) = (staff("ann"), colleague("kim"), supervisor())
+    (handed_back, inherited) = (kim.asks(ann, "Printer"), kim.asks(ann, "Mouse"))
+    _ = ann.goes_away(1, 1, none)
+    sue.settles(handed_back)
+    wait_until(3)
+    sue.client.send(Server.people.set_disabled(ann.id, true))
+    sue.settles(inherited)
+    sue.expect_shut_out(handed_back)
+    expect sue.client.send(Server.inbox.settled(9)).conversations.map(it => it.subject) == ["Mouse"]
+  })
+}
+
 test "a stand-in can settle their own request, but doesn't see its notes" {
   play(() => {
     (ann, bo) = (staff("ann"), staff("bo"))

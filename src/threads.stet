@@ -5,6 +5,7 @@ import server/private_rows { Private }
 import ./access
 import ./conversation { Conversation, Effect, Entry, Kind, Message, Settlement, Subject }
 import ./notes { SignedNote }
+import ./promises
 import ./routing { Availability, Named, Route }
 import ./rules
 import ./state { State }
@@ -44,6 +45,11 @@ export query show(user: User, db: State, now: Now, zone: ServerZone, id: Text) -
       and db.rota(now).presence(result.owner.id, now) != :here
       and db.rota(now).chain(result.owner.id, now).responsible_id == user.id
   }
+
+  // It's shown to everyone who may read it, which keeps a stand-in out of the owner's archive.
+  claim succeeds
+    == (promises.conversation(db, id) is some(it)
+      and promises.may_read(db, db.rota(now), it, user.id, now))
 
   claim if succeeds and user.id == result.requester.id { result.notes is none }
 

@@ -1,0 +1,51 @@
+// The words that claims use for NOTES.md's rules. They're stated on the saved rows, and apart from
+// the code that enforces them, so that one slip can't change both. None of this runs.
+import server/private_rows
+import ./conversation { Conversation }
+import ./cover { Rota }
+import ./state { State }
+
+pub spec fn conversation(db: State, id: Str) -> Conversation? {
+  stored = try db.conversations.row(id)
+  stored.read(private_rows.read_as(id))
+}
+
+// Its two people may read a conversation. So may the person at whom its owner's chain ends, if it's
+// work, and it's open or they settled it during this cover.
+pub spec fn may_read(
+  db: State,
+  rota: Rota,
+  saved: Conversation,
+  person_id: Str,
+  now: Moment,
+) -> Bool {
+  if person_id == saved.requester_id or person_id == saved.owner_id { return true }
+  saved.kind is :work
+    and rota.chain(saved.owner_id, now).responsible_id == person_id
+    and if saved.settled is some(settled) {
+      settled.by_id == person_id and is_in_this_cover(db, saved.owner_id, settled.at, now)
+    } else {
+      true
+    }
+}
+
+// Whether `at` is in the absence that's under way. For an owner who has left the team, so is any
+// time outside their absences.
+pub spec fn is_in_this_cover(db: State, owner_id: Str, at: Moment, now: Moment) -> Bool {
+  is_in_this_absence = any id: Text {
+    db.absences.row(id) is some(it)
+      and it.person_id == owner_id
+      and it.starts <= at
+      and it.starts <= now
+      and now < it.ends
+  }
+
+  is_in_any_absence = any id: Text {
+    db.absences.row(id) is some(it)
+      and it.person_id == owner_id
+      and it.starts <= at
+      and at <= it.ends
+  }
+
+  is_in_this_absence or (not db.is_on_team(owner_id) and not is_in_any_absence)
+}
