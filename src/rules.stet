@@ -1,7 +1,7 @@
 // The tests behind `State.rules`. Each compares the State before a change with the State after it.
 import server/private_rows { Private }
 import server/saved_state { Tx }
-import ./conversation { Conversation }
+import ./conversation { Conversation, Settlement }
 import ./roles { Role }
 import ./state { State }
 
@@ -79,6 +79,28 @@ pub fn only_answerers_settle(before: State, after: State, tx: Tx) -> Bool {
     settlement = saved.settled else return true
     settlement.by_id == tx.user_id and answers_for(before, saved, tx.user_id, tx.now)
   })
+}
+
+pub fn only_parties_reopen(before: State, after: State, tx: Tx) -> Bool {
+  after.conversations.all_changes(before.conversations, (id, _, _) => may_revisit(before, id, tx))
+}
+
+pub fn archive_is_closed(before: State, after: State, tx: Tx) -> Bool {
+  after.entries.all_changes(before.entries, (key, _, _) => may_revisit(before, key.0, tx))
+    and after.notes.all_changes(before.notes, (key, _, _) => may_revisit(before, key.0, tx))
+}
+
+// A settled conversation is only for its two people, and for the stand-in who settled it, until
+// that cover ends. This is true of any that isn't settled.
+fn may_revisit(db: State, id: Str, tx: Tx) -> Bool {
+  saved = inside(db.conversations.get(id), id) else return true
+  Settlement { by_id, at } = saved.settled else return true
+  if tx.user_id == saved.requester_id or tx.user_id == saved.owner_id { return true }
+  if tx.user_id != by_id or not answers_for(db, saved, by_id, tx.now) { return false }
+
+  begun = db.absences_of(saved.owner_id).map(row => row.1).filter(it => it.starts <= at)
+  begun.any(it => tx.now < it.ends)
+    or (not db.is_on_team(saved.owner_id) and begun.all(it => it.ends < at))
 }
 
 pub fn only_parties_write(before: State, after: State, tx: Tx) -> Bool {

@@ -1,6 +1,6 @@
 // These tests break each rule on purpose. The mutations never do, so nothing else would notice if
 // one were weakened or removed.
-import ./conversation { Entry, Kind, Note, Settlement }
+import ./conversation { Effect, Entry, Kind, Note }
 import ./cover { Absence }
 import ./state { Person }
 
@@ -32,20 +32,24 @@ fn put(edit db: State, id: Str, saved: Conversation) {
   db.conversations.put(id, Private(id, saved))
 }
 
-fn write(edit db: State, id: Str, author_id: Str, position: Int = 1) {
-  db.entries.put((id, position), Private(id, Entry {
-    author_id,
-    at: now,
-    effect: :continues,
-    text: "Hi",
-  }))
+fn write(
+  edit db: State,
+  id: Str,
+  author_id: Str,
+  position: Int = 1,
+  effect: Effect = :continues,
+  at: Moment = now,
+) {
+  db.entries.put((id, position), Private(id, Entry { author_id, at, effect, text: "Hi" }))
 }
 
-fn settle(edit db: State, kind: Kind, by_id: Str) {
-  put(edit db, kind.name, Conversation {
-    ..kims_request(kind),
-    settled: Settlement { by_id, at: now },
-  })
+fn leave_note(edit db: State, id: Str, author_id: Str) {
+  db.notes.put((id, 0), Private(id, Note { author_id, at: now, text: "Psst" }))
+}
+
+fn settle(edit db: State, kind: Kind, by_id: Str, at: Moment = now) {
+  write(edit db, kind.name, by_id, effect: :settles, at: at)
+  put(edit db, kind.name, Conversation { ..kims_request(kind), settled: Settlement { by_id, at } })
 }
 
 fn anns_absence(starts_in: Duration, ends_in: Duration) -> Absence {
@@ -54,7 +58,10 @@ fn anns_absence(starts_in: Duration, ends_in: Duration) -> Absence {
 
 // Returns the name of the rule that this edit of the sample breaks, or "" if it's allowed.
 fn broken_by(user_id: Str, at: Moment = now, make_edit: fn(edit State)) -> Text {
-  before = sample()
+  broken_in(sample(), user_id, at: at, make_edit)
+}
+
+fn broken_in(before: State, user_id: Str, at: Moment = now, make_edit: fn(edit State)) -> Text {
   role = before.people.get(user_id)?.role else :colleague
   var after = copy before, tx = saved_state.fake_tx(user_id, at, role.rank())
   make_edit(edit after)
@@ -148,9 +155,52 @@ test "only its two people or today's stand-in write in a conversation" {
 
 test "only the owner or today's stand-in leaves a note" {
   for id in ["ann", "bo", "kim", "sue"] {
-    note = Private("work", Note { author_id: id, at: now, text: "Psst" })
     rule = if id is "ann" | "bo" { "" } else { "only the owner or today's stand-in leaves a note" }
-    expect broken_by(id, db => db.notes.put(("work", 0), note)) == rule
+    expect broken_by(id, db => leave_note(edit db, "work", id)) == rule
+  }
+}
+
+fn settled_by(by_id: Str, at: Moment = now, kind: Kind = :work) -> State {
+  var db = sample()
+  settle(edit db, kind, by_id, at: at)
+  db
+}
+
+// Returns the rule that's broken if this user reopens the conversation.
+fn reopening(before: State, user_id: Str, at: Moment = now, kind: Kind = :work) -> Text {
+  broken_in(before, user_id, at: at, db => {
+    write(edit db, kind.name, user_id, position: 2, effect: :reopens, at: at)
+    put(edit db, kind.name, kims_request(kind))
+  })
+}
+
+const reopening_rule =
+  "only its two people, or the stand-in who settled it in this cover, reopen a conversation"
+
+test "only its two people, or the stand-in who settled it in this cover, reopen a conversation" {
+  for id in ["kim", "ann", "bo"] { expect reopening(settled_by("bo"), id) == "" }
+  for id in ["cy", "sue"] { expect reopening(settled_by("bo"), id) == reopening_rule }
+  expect reopening(settled_by("ann"), "bo") == reopening_rule
+  expect reopening(settled_by("ann", kind: :personal), "bo", kind: :personal) == reopening_rule
+  expect reopening(settled_by("cy"), "cy") == reopening_rule
+  expect reopening(settled_by("bo", at: now - 6h), "bo") == reopening_rule
+  expect reopening(settled_by("bo"), "bo", at: now + 1h) == reopening_rule
+}
+
+test "the supervisor reopens what they settled for a leaver, unless an absence handed it back" {
+  for (ago, rule) in [(6h, reopening_rule), (5h, reopening_rule), (4h, "")] {
+    var db = settled_by("sue", at: now - ago)
+    db.people.put("ann", Person { name: "Ann" })
+    expect reopening(db, "sue") == rule
+  }
+}
+
+test "a stand-in adds nothing to the owner's archive" {
+  rule = "a stand-in adds nothing to the owner's archive"
+  expect broken_in(settled_by("bo"), "bo", db => leave_note(edit db, "work", "bo")) == ""
+  for archive in [settled_by("ann"), settled_by("bo", at: now - 6h)] {
+    expect broken_in(archive, "bo", db => leave_note(edit db, "work", "bo")) == rule
+    expect broken_in(archive, "bo", db => write(edit db, "work", "bo", position: 2)) == rule
   }
 }
 

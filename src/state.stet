@@ -121,6 +121,11 @@ pub State is saved_state.Stored {
       rules.only_answerers_settle(before, after, tx),
     )
     proved require kept_settlers
+    kept_reopeners = tx.keeps_rule(
+      "only its two people, or the stand-in who settled it in this cover, reopen a conversation",
+      rules.only_parties_reopen(before, after, tx),
+    )
+    proved require kept_reopeners
     kept_writers = tx.keeps_rule(
       "only its two people or today's stand-in write in a conversation",
       rules.only_parties_write(before, after, tx),
@@ -131,6 +136,11 @@ pub State is saved_state.Stored {
       rules.only_answerers_leave_notes(before, after, tx),
     )
     proved require kept_notes
+    kept_archive = tx.keeps_rule(
+      "a stand-in adds nothing to the owner's archive",
+      rules.archive_is_closed(before, after, tx),
+    )
+    proved require kept_archive
     kept_entries = tx.keeps_rule(
       "nothing that was said is changed",
       entries.all_old_rows(before.entries, _ => false)
