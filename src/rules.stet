@@ -126,6 +126,41 @@ pub fn answers_for(db: State, saved: Conversation, person_id: Str, now: Moment) 
     or (saved.kind is :work and db.rota(now).chain(saved.owner_id, now).responsible_id == person_id)
 }
 
+// ## History
+// An account goes by entries' times and effects, but finds its conversations by their settlements.
+
+pub fn writing_is_dated_now(before: State, after: State, now: Moment) -> Bool {
+  after.entries.all_changes(before.entries, (key, _, row) => inside(row, key.0)?.at == now)
+    and after.notes.all_changes(before.notes, (key, _, row) => inside(row, key.0)?.at == now)
+}
+
+pub fn reopening_is_marked(before: State, after: State) -> Bool {
+  after.entries.all_changes(before.entries, (key, _, new_row) => {
+    entry = inside(new_row, key.0) else return true
+    was = inside(before.conversations.get(key.0), key.0)
+    (entry.effect is :reopens) == (was?.settled is not none)
+  })
+}
+
+// No two rows share a key, so if each position is below their count, none is skipped.
+pub fn positions_have_no_gaps(before: State, after: State) -> Bool {
+  State { entries, notes, .. } = after
+  entries.all_changes(before.entries, (key, _, _) => 0 <= key.1 < entries.count_under(key.0))
+    and notes.all_changes(before.notes, (key, _, _) => 0 <= key.1 < notes.count_under(key.0))
+}
+
+pub fn settlements_match_entries(before: State, after: State) -> Bool {
+  after.conversations.all_changes(before.conversations, (id, _, _) => matches_last_entry(after, id))
+    and after.entries.all_changes(before.entries, (key, _, _) => matches_last_entry(after, key.0))
+}
+
+fn matches_last_entry(db: State, id: Str) -> Bool {
+  saved = inside(db.conversations.get(id), id) else return false
+  last = inside(db.entries.get((id, db.entries.count_under(id) - 1)), id) else return false
+  if last.effect is not :settles { return saved.settled is none }
+  saved.settled == Settlement { by_id: last.author_id, at: last.at }
+}
+
 fn inside<T: Copy + Owned>(row: Private<T>?, conversation_id: Str) -> T? {
   stored = try row
   copy stored.read(private_rows.read_as(conversation_id))

@@ -16,10 +16,7 @@ fn sample() -> State {
   db.people.put("kim", Person { name: "Kim" })
   db.absences.put("past", anns_absence(-9h, -5h))
   db.absences.put("current", anns_absence(-1h, 1h))
-  for kind in Kind.all {
-    put(edit db, kind.name, kims_request(kind))
-    write(edit db, kind.name, "kim", position: 0)
-  }
+  for kind in Kind.all { begin(edit db, kind.name, kims_request(kind)) }
 
   db
 }
@@ -30,6 +27,11 @@ fn kims_request(kind: Kind) -> Conversation {
 
 fn put(edit db: State, id: Str, saved: Conversation) {
   db.conversations.put(id, Private(id, saved))
+}
+
+fn begin(edit db: State, id: Str, saved: Conversation) {
+  put(edit db, id, saved)
+  write(edit db, id, saved.requester_id, position: 0)
 }
 
 fn write(
@@ -43,8 +45,8 @@ fn write(
   db.entries.put((id, position), Private(id, Entry { author_id, at, effect, text: "Hi" }))
 }
 
-fn leave_note(edit db: State, id: Str, author_id: Str) {
-  db.notes.put((id, 0), Private(id, Note { author_id, at: now, text: "Psst" }))
+fn leave_note(edit db: State, id: Str, author_id: Str, position: Int = 0, at: Moment = now) {
+  db.notes.put((id, position), Private(id, Note { author_id, at, text: "Psst" }))
 }
 
 fn settle(edit db: State, kind: Kind, by_id: Str, at: Moment = now) {
@@ -121,8 +123,8 @@ test "nobody has two absences at once" {
 
 test "a conversation keeps its people and its kind" {
   rule = "a conversation keeps its people and its kind"
-  expect broken_by("kim", db => put(edit db, "new", kims_request(:work))) == ""
-  expect broken_by("bo", db => put(edit db, "new", kims_request(:work))) == rule
+  expect broken_by("kim", db => begin(edit db, "new", kims_request(:work))) == ""
+  expect broken_by("bo", db => begin(edit db, "new", kims_request(:work))) == rule
   expect broken_by("kim", db => put(edit db, "personal", kims_request(:work))) == rule
   expect broken_by("kim", db => db.conversations.remove("work")) == rule
   taken_over = Conversation { ..kims_request(:work), owner_id: "bo" }
@@ -208,4 +210,46 @@ test "nothing that was said is changed" {
   rule = "nothing that was said is changed"
   expect broken_by("ann", db => write(edit db, "work", "ann", position: 0)) == rule
   expect broken_by("kim", db => db.entries.remove(("work", 0))) == rule
+}
+
+test "what's written is dated when it's saved" {
+  (rule, at) = ("what's written is dated when it's saved", now + each(-48h, -1ms, 1ms))
+  expect broken_by("ann", db => write(edit db, "work", "ann", at: at)) == rule
+  expect broken_by("ann", db => leave_note(edit db, "work", "ann", at: at)) == rule
+  expect broken_by("ann", db => settle(edit db, :work, "ann", at: at)) == rule
+}
+
+test "an entry reopens a conversation just if that was settled" {
+  rule = "an entry reopens a conversation just if that was settled"
+  expect broken_by("kim", db => write(edit db, "work", "kim", effect: :reopens)) == rule
+  expect broken_in(settled_by("ann"), "kim", db => {
+    write(edit db, "work", "kim", position: 2)
+    put(edit db, "work", kims_request(:work))
+  }) == rule
+}
+
+test "entries and notes are numbered without gaps" {
+  (rule, position) = ("entries and notes are numbered without gaps", each(-1, 2))
+  expect broken_by("ann", db => write(edit db, "work", "ann", position: position)) == rule
+  expect broken_by("ann", db => leave_note(edit db, "work", "ann", position: position)) == rule
+}
+
+test "a conversation is settled or open as its last entry says" {
+  rule = "a conversation is settled or open as its last entry says"
+  backdated = Conversation {
+    ..kims_request(:work),
+    settled: Settlement { by_id: "ann", at: now - 48h },
+  }
+
+  expect broken_by("ann", db => put(edit db, "work", backdated)) == rule
+  expect broken_in(settled_by("ann"), "ann", db => put(edit db, "work", backdated)) == rule
+  expect broken_in(settled_by("bo", at: now - 48h), "ann", db => put(edit db, "work", backdated))
+    == rule
+  expect broken_in(settled_by("ann"), "kim", db => put(edit db, "work", kims_request(:work)))
+    == rule
+  expect broken_in(settled_by("ann"), "kim", db => {
+    write(edit db, "work", "kim", position: 2, effect: :reopens)
+  }) == rule
+
+  expect broken_by("kim", db => put(edit db, "empty", kims_request(:work))) == rule
 }

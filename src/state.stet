@@ -147,6 +147,31 @@ pub State is saved_state.Stored {
         and notes.all_old_rows(before.notes, _ => false),
     )
     proved require kept_entries
+
+    kept_dates = tx.keeps_rule(
+      "what's written is dated when it's saved",
+      rules.writing_is_dated_now(before, after, tx.now),
+    )
+    proved require kept_dates
+    kept_effects = tx.keeps_rule(
+      "an entry reopens a conversation just if that was settled",
+      rules.reopening_is_marked(before, after),
+    )
+    proved require kept_effects
+  }
+
+  // These are kept in the same way. A new release also tests them on the rows that it starts with.
+  fn invariants(before: State, after: State, edit checks: saved_state.Checks) {
+    kept_positions = checks.keeps_rule(
+      "entries and notes are numbered without gaps",
+      rules.positions_have_no_gaps(before, after),
+    )
+    proved require kept_positions
+    kept_settlements = checks.keeps_rule(
+      "a conversation is settled or open as its last entry says",
+      rules.settlements_match_entries(before, after),
+    )
+    proved require kept_settlements
   }
 }
 
