@@ -123,7 +123,7 @@ fn summaries(db: State, viewer: Viewer, ids: [Text]) -> List<Summary> {
 
 fn summary(db: State, viewer: Viewer, opened: Opened) -> Summary {
   (saved, last) = (opened.conversation, opened.last_entry(db))
-  read_count = db.read_counts.get((viewer.id, opened.id)) else 0
+  read_count = db.read_count(viewer.id, opened.id)
   is_owner_away = viewer.rota.presence(saved.owner_id, viewer.now) is :away(_)
   Summary {
     id: opened.id,

@@ -1,6 +1,7 @@
 // Starts the server, which embeds the built page. Its settings are HOST, PORT, HOSTS, DATA, TZ,
 // STET_BEHIND_PROXY, ADMIN_EMAIL, ADMIN_PASSWORD and those in mail_settings.stet.
 
+import calls
 import cores
 import settings
 import system
@@ -19,6 +20,10 @@ import ./state { database }
 
 // Only these can look inside a saved conversation, so no query can show one without asking access.
 claim never uses private_rows.read_as except [access.try_open, state.State.rules, state.State.invariants]
+
+// Only a page can say what someone saw, and no change is let off the proofs of the rules.
+claim never uses calls.Seen.of
+claim never uses saved_state.Tx.skip_proof
 
 fn main() {
   system.private_file_modes()  // so that this machine's other users can't read what it saves

@@ -29,6 +29,11 @@ pub spec fn may_read(
     }
 }
 
+pub spec fn may_settle(rota: Rota, saved: Conversation, person_id: Str, now: Moment) -> Bool {
+  is_responsible = saved.kind is :work and rota.chain(saved.owner_id, now).responsible_id == person_id
+  saved.settled is none and (person_id == saved.owner_id or is_responsible)
+}
+
 // Whether `at` is in the absence that's under way. For an owner who has left the team, so is any
 // time outside their absences.
 pub spec fn is_in_this_cover(db: State, owner_id: Str, at: Moment, now: Moment) -> Bool {

@@ -126,6 +126,22 @@ pub fn answers_for(db: State, saved: Conversation, person_id: Str, now: Moment) 
     or (saved.kind is :work and db.rota(now).chain(saved.owner_id, now).responsible_id == person_id)
 }
 
+// ## Reading
+
+pub fn settlers_have_read(before: State, after: State) -> Bool {
+  after.entries.all_changes(before.entries, (key, _, new_row) => {
+    entry = inside(new_row, key.0) else return true
+    entry.effect is not :settles or after.read_count(entry.author_id, key.0) >= key.1
+  })
+}
+
+// A count that ran ahead would pass off the next message as read.
+pub fn reads_are_own_and_real(before: State, after: State, tx: Tx) -> Bool {
+  after.read_counts.all_changes(before.read_counts, (key, _, count) => {
+    key.0 == tx.user_id and (count else 0) <= after.entries.count_under(key.1)
+  })
+}
+
 // ## History
 // An account goes by entries' times and effects, but finds its conversations by their settlements.
 

@@ -50,6 +50,7 @@ fn leave_note(edit db: State, id: Str, author_id: Str, position: Int = 0, at: Mo
 }
 
 fn settle(edit db: State, kind: Kind, by_id: Str, at: Moment = now) {
+  db.read_counts.put((by_id, kind.name), 1)
   write(edit db, kind.name, by_id, effect: :settles, at: at)
   put(edit db, kind.name, Conversation { ..kims_request(kind), settled: Settlement { by_id, at } })
 }
@@ -210,6 +211,20 @@ test "nothing that was said is changed" {
   rule = "nothing that was said is changed"
   expect broken_by("ann", db => write(edit db, "work", "ann", position: 0)) == rule
   expect broken_by("kim", db => db.entries.remove(("work", 0))) == rule
+}
+
+test "nobody settles over a message that they haven't read" {
+  expect broken_by("ann", db => {
+    settle(edit db, :work, "ann")
+    db.read_counts.remove(("ann", "work"))
+  }) == "nobody settles over a message that they haven't read"
+}
+
+test "people only mark as read what's there, and only for themselves" {
+  rule = "people only mark as read what's there, and only for themselves"
+  expect broken_by("ann", db => db.read_counts.put(("ann", "work"), 1)) == ""
+  expect broken_by("ann", db => db.read_counts.put(("ann", "work"), 2)) == rule
+  expect broken_by("kim", db => db.read_counts.put(("ann", "work"), 1)) == rule
 }
 
 test "what's written is dated when it's saved" {

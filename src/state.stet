@@ -148,6 +148,17 @@ pub State is saved_state.Stored {
     )
     proved require kept_entries
 
+    kept_seen = tx.keeps_rule(
+      "nobody settles over a message that they haven't read",
+      rules.settlers_have_read(before, after),
+    )
+    proved require kept_seen
+    kept_reads = tx.keeps_rule(
+      "people only mark as read what's there, and only for themselves",
+      rules.reads_are_own_and_real(before, after, tx),
+    )
+    proved require kept_reads
+
     kept_dates = tx.keeps_rule(
       "what's written is dated when it's saved",
       rules.writing_is_dated_now(before, after, tx.now),
@@ -213,6 +224,10 @@ pub fn State.absences_of(self, person_id: Str) -> List<(Text, Absence)> {
 pub fn State.has_clash(self, id: Str, absence: Absence) -> Bool {
   @absences_of(absence.person_id)
     .any(((other_id, other)) => other_id != id and other.overlaps(absence))
+}
+
+pub fn State.read_count(self, person_id: Str, conversation_id: Str) -> Int {
+  @read_counts.get((person_id, conversation_id)) else 0
 }
 
 pub fn State.open_work_of(self, owner_id: Str) -> List<Text> {

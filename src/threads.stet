@@ -108,6 +108,10 @@ export mutation start(
 
 // A reply reopens a settled conversation, so one that crosses with the settling isn't overlooked.
 export mutation reply(user: User, edit db: State, edit tx: Tx, id: Text, text: Message) {
+  claim succeeds == (promises.conversation(old db, id) is some(it)
+    and promises.may_read(old db, (old db).rota((old tx).now), it, user.id, (old tx).now))
+  claim if succeeds { promises.conversation(db, id) is some(it) and it.settled is none }
+
   saved = access.open(db, access.viewer_for(db, user, tx.now), id).conversation
 
   // This step, like the one in `settle`, leads the proof of the rules on who may write.
@@ -128,6 +132,12 @@ export mutation settle(
   seen: Seen<Progress>,
   text: Message?,
 ) {
+  // It's settled just if it's open, the user answers for it, and their screen had every entry.
+  claim succeeds == (promises.conversation(old db, seen.value.id) is some(it)
+    and promises.may_settle((old db).rota((old tx).now), it, user.id, (old tx).now)
+    and seen.value.entry_count == (old db).entries.count_under(seen.value.id))
+  claim if succeeds { promises.conversation(db, seen.value.id)?.settled is not none }
+
   id = seen.value.id
   saved = access.conversation_to_settle(db, access.viewer_for(db, user, tx.now), id)
   prove rules.answers_for(db, saved, user.id, tx.now)
@@ -137,17 +147,21 @@ export mutation settle(
     message: "There's a new message. Read it before you settle this.",
   )
 
+  record_reading(edit db, user, seen.value)
   append(edit db, id, Entry { author_id: user.id, at: tx.now, effect: :settles, text })
   settled = Settlement { by_id: user.id, at: tx.now }
   db.conversations.put(id, Private(id, Conversation { ..saved, settled }))
 }
 
 export mutation mark_read(user: User, edit db: State, edit tx: Tx, shown: Progress) {
-  id = access.open(db, access.viewer_for(db, user, tx.now), shown.id).id
-  read_count = min(shown.entry_count, db.entries.count_under(id))
-  if read_count > (db.read_counts.get((user.id, id)) else 0) {
-    db.read_counts.put((user.id, id), read_count)
-  }
+  _ = access.open(db, access.viewer_for(db, user, tx.now), shown.id)
+  record_reading(edit db, user, shown)
+}
+
+// `shown` has to come from the user's screen, since the rule on settling goes by this count.
+fn record_reading(edit db: State, user: User, shown: Progress) {
+  count = min(shown.entry_count, db.entries.count_under(shown.id))
+  if count > db.read_count(user.id, shown.id) { db.read_counts.put((user.id, shown.id), count) }
 }
 
 fn append(edit db: State, id: Str, take entry: Entry) {
