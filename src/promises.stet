@@ -54,3 +54,11 @@ pub spec fn is_in_this_cover(db: State, owner_id: Str, at: Moment, now: Moment) 
 
   is_in_this_absence or (not db.is_on_team(owner_id) and not is_in_any_absence)
 }
+
+pub spec fn has_no_overlap(db: State) -> Bool {
+  every a: Text, b: Text {
+    if db.absences.row(a) is some(one) and db.absences.row(b) is some(other) {
+      a == b or one.person_id != other.person_id or one.ends <= other.starts or other.ends <= one.starts
+    }
+  }
+}

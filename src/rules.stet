@@ -18,6 +18,12 @@ pub fn own_role_is_fixed(before: State, after: State, tx: Tx) -> Bool {
   person.role == was.role
 }
 
+// The rule above leaves out someone's first row. The first admin's account has its role by then.
+pub fn joiners_are_colleagues(before: State, after: State, tx: Tx) -> Bool {
+  tx.role > Role.colleague.rank()
+    or after.people.all_new_values(before.people, person => person.role, role => role is :colleague)
+}
+
 // The server appoints the first admin by itself, before it takes any requests.
 pub fn only_admins_appoint(before: State, after: State, tx: Tx) -> Bool {
   after.supervisor_id == before.supervisor_id
@@ -58,6 +64,15 @@ pub fn absences_are_apart(before: State, after: State) -> Bool {
     absence = new_row else return true
     has_shrunk = old_row is some(was) and was.starts <= absence.starts and absence.ends <= was.ends
     has_shrunk or not after.has_clash(id, absence)
+  })
+}
+
+// Nobody can put someone else's account away before they've seen it.
+pub fn only_absentees_review(before: State, after: State, tx: Tx) -> Bool {
+  after.absences.all_changes(before.absences, (_, old_row, new_row) => {
+    absence = new_row else return true
+    if not absence.is_reviewed or old_row?.is_reviewed == true { return true }
+    tx.user_id == absence.person_id and absence.ends <= tx.now
   })
 }
 

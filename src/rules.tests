@@ -84,6 +84,14 @@ test "nobody changes their own role" {
   expect broken_by("kim", db => db.people.put("kim", promoted)) == "nobody changes their own role"
 }
 
+test "nobody joins the team by themselves" {
+  expect broken_by("lee", db => db.people.put("lee", Person { name: "Lee" })) == ""
+  hired = Person { name: "Lee", role: each(:staff, :admin) }
+  expect broken_by("sue", db => db.people.put("lee", hired)) == ""
+  expect broken_by("lee", db => db.people.put("lee", hired))
+    == "nobody joins the team by themselves"
+}
+
 test "only an admin appoints the supervisor" {
   expect broken_by("sue", db => { db.supervisor_id = "ann" }) == ""
   expect broken_by("ann", db => { db.supervisor_id = "ann" })
@@ -120,6 +128,19 @@ test "time that has passed isn't rewritten" {
 test "nobody has two absences at once" {
   expect broken_by("ann", db => db.absences.put("next", anns_absence(59m, 3h)))
     == "nobody has two absences at once"
+}
+
+test "only the person who is back puts their account away" {
+  rule = "only the person who is back puts their account away"
+  for (user_id, id, broken) in [
+    ("ann", "past", ""),
+    ("sue", "past", rule),
+    ("ann", "current", rule),
+  ] {
+    expect broken_by(user_id, db => {
+      _ = db.absences.update(id, it => { it.is_reviewed = true })
+    }) == broken
+  }
 }
 
 test "a conversation keeps its people and its kind" {

@@ -7,6 +7,7 @@ import server/saved_state
 import server/store
 import ./conversation { Conversation, ConversationIndexes, Entry, Note }
 import ./cover { Absence, Rota }
+import ./promises
 import ./roles { Role }
 import ./rules
 
@@ -82,15 +83,19 @@ pub State is saved_state.Stored {
       supervisor_id: _,
     } = after
 
-    tx.guard_rule(
+    kept_people = tx.keeps_rule(
       "only an admin changes someone else",
       rules.only_admins_change_others(before, after, tx),
     )
-    tx.guard_rule(
+    proved require kept_people
+    kept_appointers = tx.keeps_rule(
       "only an admin appoints the supervisor",
       rules.only_admins_appoint(before, after, tx),
     )
+    proved require kept_appointers
     tx.guard_rule("nobody changes their own role", rules.own_role_is_fixed(before, after, tx))
+    kept_joiners = tx.keeps_rule("nobody joins the team by themselves", rules.joiners_are_colleagues(before, after, tx))
+    proved require kept_joiners
     kept_supervisor = tx.keeps_rule(
       "a team never loses its supervisor",
       after.has_supervisor() or not before.has_supervisor(),
@@ -110,6 +115,15 @@ pub State is saved_state.Stored {
     kept_apart =
       tx.keeps_rule("nobody has two absences at once", rules.absences_are_apart(before, after))
     proved require kept_apart
+    if not tx.skips_proof {
+      proved require if promises.has_no_overlap(before) { promises.has_no_overlap(after) }
+    }
+
+    kept_reviewers = tx.keeps_rule(
+      "only the person who is back puts their account away",
+      rules.only_absentees_review(before, after, tx),
+    )
+    proved require kept_reviewers
 
     kept_terms = tx.keeps_rule(
       "a conversation keeps its people and its kind",
