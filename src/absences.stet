@@ -28,6 +28,10 @@ export query schedule(
   zone: ServerZone,
   person_id: Text,
 ) -> Schedule {
+  // It has their briefings, so it's only for them and the supervisor.
+  claim succeeds
+    == (db.is_on_team(user.id) and (user.id == person_id or user.id == db.supervisor_id))
+
   access.check_may_plan_for(db, user, person_id)
   rota = db.rota(now)
   absences = db.absences_of(person_id)

@@ -36,9 +36,7 @@ pub fn try_open(db: State, viewer: Viewer, id: Str) -> Opened? {
     opened.id == id and promises.conversation(db, id) == opened.conversation
   }
 
-  claim (result is not none)
-    == (promises.conversation(db, id) is some(it)
-      and promises.may_read(db, viewer.rota, it, viewer.id, viewer.now))
+  claim (result is not none) == promises.may_open(db, viewer.rota, id, viewer.id, viewer.now)
 
   (stored, reader) = (try db.conversations.get(id), private_rows.read_as(id))
   saved = try stored.read(reader)
@@ -66,6 +64,8 @@ pub fn open(db: State, viewer: Viewer, id: Str) -> Opened {
 }
 
 pub fn Opened.entries(self, db: State) -> List<Entry> {
+  claim if @reader.owner == @id { result == promises.entries(db, @id) }
+
   db.entries.all().under(@id).values().filter_map(stored => copy stored.read(@reader))
 }
 

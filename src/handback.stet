@@ -8,6 +8,7 @@ import ./calendar { Days }
 import ./conversation { Entry, Kind }
 import ./cover { Absence }
 import ./notes { SignedNote }
+import ./promises
 import ./routing { Route }
 import ./state { State }
 
@@ -46,6 +47,24 @@ pub data Tally { key absence_id: Text, days: Days, settled: Int, still_open: Int
 pub type Status = away(Away) | here(unreviewed: List<Tally>)
 
 export query account(user: User, db: State, now: Now, zone: ServerZone, id: Text) -> Account {
+  claim succeeds
+    == (db.absences.row(id) is some(it) and it.person_id == user.id and it.starts <= now)
+
+  // All that's listed belongs there, under the right heading.
+  claim if succeeds and db.absences.row(id) is some(away) {
+    every it in result.items { due_outcome(db, away, it.id) == it.outcome }
+  }
+
+  // Nothing that still needs the person is left out or listed twice. For what's settled that's only
+  // tested, since the prover can't follow a range of the `settled_for` index.
+  claim if succeeds and db.absences.row(id) is some(away) {
+    every due: Text {
+      if due_outcome(db, away, due) is not none and promises.is_open(db, due) {
+        result.items.count(it => it.id == due) == 1
+      }
+    }
+  }
+
   absence = access.own_absence(db, user, id)
   if now < absence.starts {
     fail calls.invalid("That absence hasn't begun, so it has no account yet.")
@@ -86,8 +105,24 @@ fn tally(absence_id: Str, full: Account) -> Tally {
 }
 
 fn account_of(db: State, viewer: Viewer, absence: Absence, zone: ServerZone) -> Account {
+  proved require viewer.id == absence.person_id
+  claim every it in result.items { due_outcome(db, absence, it.id) == it.outcome }
+  claim every due: Text {
+    if due_outcome(db, absence, due) is not none and promises.is_open(db, due) {
+      result.items.count(it => it.id == due) == 1
+    }
+  }
+
   var items = List<Item>(), helpers = Map<Text, Helper>()
-  for id in not_settled_before(db, absence) {
+  ids = not_settled_before(db, absence)
+  for done, id in ids {
+    invariant every it in items { due_outcome(db, absence, it.id) == it.outcome }
+    invariant every due: Text {
+      if due_outcome(db, absence, due) is not none {
+        items.count(it => it.id == due) == ids[..done].count(it => it == due)
+      }
+    }
+
     opened = access.try_open(db, viewer, id) else continue
     if opened.part is not :owner { continue }
     entries = opened.entries(db).filter(entry => entry.at < absence.ends)
@@ -106,9 +141,20 @@ fn account_of(db: State, viewer: Viewer, absence: Absence, zone: ServerZone) -> 
 
 // The person's conversations, apart from those that have stayed settled since before they left.
 fn not_settled_before(db: State, absence: Absence) -> List<Text> {
+  claim every due: Text {
+    if due_outcome(db, absence, due) is not none and promises.is_open(db, due) {
+      result.count(it => it == due) == 1
+    }
+  }
+
   id = absence.person_id
-  db.conversations.all_with_key(it => it.open_for, id).keys()
-    + db.conversations.all_by(it => it.settled_for).under(id).from((id, absence.starts)).keys()
+  settled =
+    db.conversations.all_by(it => it.settled_for).under(id).from((id, absence.starts)).keys()
+  prove every due: Text {
+    if settled.has(due) { not promises.is_open(db, due) }
+  }
+
+  db.open_for(id) + settled
 }
 
 // `entries` go up to the absence's end. Returns none if the conversation wasn't open during it.
@@ -149,5 +195,21 @@ fn add_help(edit helpers: Map<Text, Helper>, db: State, opened: Opened, entries:
     edit counts = helpers.get_or_insert(id, Helper { id, name: db.name_of(id) })
     if text is not none { counts.replies += 1 }
     if effect is :settles { counts.settled += 1 }
+  }
+}
+
+// How the account should list a conversation. That's none if it's someone else's, or wasn't open at
+// any time in the absence.
+spec fn due_outcome(db: State, absence: Absence, id: Str) -> Outcome? {
+  saved = try promises.conversation(db, id)
+  last = try promises.entries(db, id).filter(it => it.at < absence.ends).last()
+  if saved.owner_id != absence.person_id { return none }
+  if last.effect is :settles and last.at < absence.starts { return none }
+  if saved.kind is :personal {
+    :held
+  } else if last.effect is :settles {
+    :settled
+  } else {
+    :still_open
   }
 }

@@ -3,6 +3,8 @@ import text_search
 import server/backend { Now, ServerZone, User }
 import ./access { Opened, Viewer }
 import ./conversation { Kind }
+import ./cover { Rota }
+import ./promises
 import ./routing { Availability, Named, Route }
 import ./state { State }
 
@@ -39,8 +41,33 @@ const preview_bytes = 160
 const unread_answers_stay = 24h * 30
 
 export query open(user: User, db: State, now: Now, zone: ServerZone) -> Inbox {
+  spec rota = db.rota(now)
+  claim succeeds
+  claim if succeeds {
+    are_readable(db, rota, result.own + result.sent, user.id, now)
+  }
+
+  // A cover has the owner's briefing, so it's only for the person at whom their chain ends.
+  claim if succeeds {
+    every it in result.covers {
+      rota.chain(it.owner.id, now).responsible_id == user.id
+        and are_readable(db, rota, it.conversations, user.id, now)
+    }
+  }
+
+  // No open work is missing from the inbox of the person who is responsible for it.
+  claim if succeeds {
+    every id: Text {
+      if promises.open_work_owner(db, id) is some(owner_id)
+          and db.people.has(owner_id)
+          and rota.chain(owner_id, now).responsible_id == user.id {
+        lists(result.own, id) or result.covers.any(it => lists(it.conversations, id))
+      }
+    }
+  }
+
   viewer = access.viewer_for(db, user, now)
-  mine = summaries(db, viewer, db.conversations.all_with_key(it => it.open_for, user.id).keys())
+  mine = summaries(db, viewer, db.open_for(user.id))
   Inbox {
     own: mine.filter(it => it.owner.id == user.id),
     covers: covers(db, viewer, zone),
@@ -56,6 +83,8 @@ fn unread_answers(db: State, viewer: Viewer) -> List<Summary> {
 
 // The `count` conversations that were settled last.
 export query settled(user: User, db: State, now: Now, count: u16) -> Found {
+  claim succeeds and are_readable(db, db.rota(now), result.conversations, user.id, now)
+
   viewer = access.viewer_for(db, user, now)
   var found = Found { conversations: [], has_more: false }
   for row in db.conversations.all_by(it => it.settled_for).under(user.id).reversed() {
@@ -69,8 +98,10 @@ export query settled(user: User, db: State, now: Now, count: u16) -> Found {
 
 // The latest `count` conversations that have every word, in their subject, names or messages.
 export query search(user: User, db: State, now: Now, words: Text, count: u16) -> Found {
+  claim succeeds and are_readable(db, db.rota(now), result.conversations, user.id, now)
+
   viewer = access.viewer_for(db, user, now)
-  var ids = db.conversations.all_with_key(it => it.open_for, user.id).keys()
+  var ids = db.open_for(user.id)
   ids += db.conversations.all_by(it => it.settled_for).under(user.id).keys()
   for owner_id in covered_ids(db, viewer) { ids += db.open_work_of(owner_id) }
 
@@ -102,6 +133,15 @@ fn covered_ids(db: State, viewer: Viewer) -> List<Text> {
 }
 
 fn covers(db: State, viewer: Viewer, zone: ServerZone) -> List<Cover> {
+  claim every id: Text {
+    if promises.open_work_owner(db, id) is some(owner_id)
+        and db.people.has(owner_id)
+        and owner_id != viewer.id
+        and viewer.rota.chain(owner_id, viewer.now).responsible_id == viewer.id {
+      result.any(it => lists(it.conversations, id))
+    }
+  }
+
   covered_ids(db, viewer).map(id => Cover {
     owner: routing.named(db, id),
     route: routing.route(db, viewer.rota.chain(id, viewer.now)),
@@ -113,8 +153,19 @@ fn covers(db: State, viewer: Viewer, zone: ServerZone) -> List<Cover> {
 
 // Leaves out any that the viewer may not see, and puts the latest first.
 fn summaries(db: State, viewer: Viewer, ids: [Text]) -> List<Summary> {
+  claim are_readable(db, viewer.rota, result, viewer.id, viewer.now)
+  claim every it in result { promises.conversation(db, it.id)?.owner_id == it.owner.id }
+  claim every id in ids {
+    if promises.may_open(db, viewer.rota, id, viewer.id, viewer.now) { lists(result, id) }
+  }
+
   var listed = List<Summary>()
-  for id in ids {
+  for done, id in ids {
+    invariant every it in listed { promises.conversation(db, it.id)?.owner_id == it.owner.id }
+    invariant every it in ids[..done] {
+      if promises.may_open(db, viewer.rota, it, viewer.id, viewer.now) { lists(listed, it) }
+    }
+
     if access.try_open(db, viewer, id) is some(opened) { listed.push(summary(db, viewer, opened)) }
   }
 
@@ -122,6 +173,8 @@ fn summaries(db: State, viewer: Viewer, ids: [Text]) -> List<Summary> {
 }
 
 fn summary(db: State, viewer: Viewer, opened: Opened) -> Summary {
+  claim result.id == opened.id and result.owner.id == opened.conversation.owner_id
+
   (saved, last) = (opened.conversation, opened.last_entry(db))
   read_count = db.read_count(viewer.id, opened.id)
   is_owner_away = viewer.rota.presence(saved.owner_id, viewer.now) is :away(_)
@@ -138,4 +191,12 @@ fn summary(db: State, viewer: Viewer, opened: Opened) -> Summary {
     preview: (last.text else "").first_bytes(preview_bytes),
     changed_at: last.at,
   }
+}
+
+spec fn lists(listed: [Summary], id: Str) -> Bool {
+  any it in listed { it.id == id }
+}
+
+spec fn are_readable(db: State, rota: Rota, listed: [Summary], by_id: Str, now: Moment) -> Bool {
+  every it in listed { promises.may_open(db, rota, it.id, by_id, now) }
 }

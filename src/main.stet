@@ -19,7 +19,11 @@ import ./routes
 import ./state { database }
 
 // Only these can look inside a saved conversation, so no query can show one without asking access.
-claim never uses private_rows.read_as except [access.try_open, state.State.rules, state.State.invariants]
+claim never uses private_rows.read_as except [
+  access.try_open,
+  state.State.rules,
+  state.State.invariants,
+]
 
 // Only a page can say what someone saw, and no change is let off the proofs of the rules.
 claim never uses calls.Seen.of

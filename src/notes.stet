@@ -5,6 +5,7 @@ import server/backend { Tx, User }
 import server/private_rows { Private }
 import ./access
 import ./conversation { Message, Note }
+import ./promises
 import ./rules
 import ./state { State }
 
@@ -15,6 +16,13 @@ pub fn signed(db: State, note: Note) -> SignedNote {
 }
 
 export mutation add(user: User, edit db: State, edit tx: Tx, id: Text, note: Message) {
+  // The sender can't leave one even as its stand-in, and nobody can on a personal conversation.
+  claim succeeds
+    == (promises.conversation(old db, id) is some(it)
+      and it.kind is :work
+      and user.id != it.requester_id
+      and promises.may_read(old db, (old db).rota((old tx).now), it, user.id, (old tx).now))
+
   opened = access.open(db, access.viewer_for(db, user, tx.now), id)
   if not opened.allows_notes() {
     fail calls.forbidden("Notes are only for those who answer a work conversation.")

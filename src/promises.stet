@@ -1,13 +1,27 @@
 // The words that claims use for NOTES.md's rules. They're stated on the saved rows, and apart from
 // the code that enforces them, so that one slip can't change both. None of this runs.
 import server/private_rows
-import ./conversation { Conversation }
+import ./conversation { Conversation, Entry }
 import ./cover { Rota }
 import ./state { State }
 
 pub spec fn conversation(db: State, id: Str) -> Conversation? {
   stored = try db.conversations.row(id)
   stored.read(private_rows.read_as(id))
+}
+
+pub spec fn entries(db: State, id: Str) -> [Entry] {
+  db.entries.all().under(id).values().filter_map(stored => stored.read(private_rows.read_as(id)))
+}
+
+pub spec fn is_open(db: State, id: Str) -> Bool {
+  conversation(db, id) is some(saved) and saved.settled is none
+}
+
+// This is none unless the conversation is open work.
+pub spec fn open_work_owner(db: State, id: Str) -> Text? {
+  saved = try conversation(db, id)
+  if saved.kind is :work and saved.settled is none { saved.owner_id } else { none }
 }
 
 // Its two people may read a conversation. So may the person at whom its owner's chain ends, if it's
@@ -29,8 +43,13 @@ pub spec fn may_read(
     }
 }
 
+pub spec fn may_open(db: State, rota: Rota, id: Str, person_id: Str, now: Moment) -> Bool {
+  conversation(db, id) is some(saved) and may_read(db, rota, saved, person_id, now)
+}
+
 pub spec fn may_settle(rota: Rota, saved: Conversation, person_id: Str, now: Moment) -> Bool {
-  is_responsible = saved.kind is :work and rota.chain(saved.owner_id, now).responsible_id == person_id
+  is_responsible =
+    saved.kind is :work and rota.chain(saved.owner_id, now).responsible_id == person_id
   saved.settled is none and (person_id == saved.owner_id or is_responsible)
 }
 
@@ -58,7 +77,10 @@ pub spec fn is_in_this_cover(db: State, owner_id: Str, at: Moment, now: Moment) 
 pub spec fn has_no_overlap(db: State) -> Bool {
   every a: Text, b: Text {
     if db.absences.row(a) is some(one) and db.absences.row(b) is some(other) {
-      a == b or one.person_id != other.person_id or one.ends <= other.starts or other.ends <= one.starts
+      a == b
+        or one.person_id != other.person_id
+        or one.ends <= other.starts
+        or other.ends <= one.starts
     }
   }
 }

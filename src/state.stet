@@ -94,7 +94,10 @@ pub State is saved_state.Stored {
     )
     proved require kept_appointers
     tx.guard_rule("nobody changes their own role", rules.own_role_is_fixed(before, after, tx))
-    kept_joiners = tx.keeps_rule("nobody joins the team by themselves", rules.joiners_are_colleagues(before, after, tx))
+    kept_joiners = tx.keeps_rule(
+      "nobody joins the team by themselves",
+      rules.joiners_are_colleagues(before, after, tx),
+    )
     proved require kept_joiners
     kept_supervisor = tx.keeps_rule(
       "a team never loses its supervisor",
@@ -203,12 +206,18 @@ pub State is saved_state.Stored {
 pub fn State.name_of(self, id: Str) -> Text { @people.get(id)?.name else "" }
 
 pub fn State.is_on_team(self, id: Str) -> Bool {
+  claim result
+    == (@people.row(id)
+      is some(Person { role: :staff | :admin, is_invited: false, is_disabled: false, .. }))
+
   @people.get(id) is some(person) and person.is_on_team()
 }
 
 pub fn State.team_ids(self) -> List<Text> { @people.all_with_key(it => it.is_on_team, true).keys() }
 
 pub fn State.by_name(self, ids: [Text]) -> List<Text> {
+  claim every id in ids { result.has(id) }
+
   ids.sorted_by(id => text_search.fold(@name_of(id)))
 }
 
@@ -244,16 +253,39 @@ pub fn State.read_count(self, person_id: Str, conversation_id: Str) -> Int {
   @read_counts.get((person_id, conversation_id)) else 0
 }
 
+// The open conversations that the person started or was sent.
+pub fn State.open_for(self, person_id: Str) -> List<Text> {
+  claim every id: Text {
+    if promises.conversation(self, id) is some(saved)
+        and saved.owner_id == person_id
+        and saved.settled is none {
+      result.has(id) and result.count(it => it == id) == 1
+    }
+  }
+
+  @conversations.all_with_key(it => it.open_for, person_id).keys()
+}
+
 pub fn State.open_work_of(self, owner_id: Str) -> List<Text> {
+  claim every id: Text {
+    if promises.open_work_owner(self, id) == owner_id { result.has(id) }
+  }
+
   @conversations.all_with_key(it => it.open_work_of, owner_id).keys()
 }
 
 // The team, and anyone who has left it with work still open, in the order of their names.
 pub fn State.owner_ids(self) -> List<Text> {
+  claim every id: Text {
+    if promises.open_work_owner(self, id) is some(owner_id) and @people.has(owner_id) {
+      result.has(owner_id)
+    }
+  }
+
   leavers = @people
     .all_with_key(it => it.is_on_team, false)
     .keys()
-    .filter(id => @conversations.count_by(it => it.open_work_of, id) > 0)
+    .filter(id => not @open_work_of(id).is_empty())
   @by_name(@team_ids() + leavers)
 }
 

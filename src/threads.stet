@@ -47,9 +47,7 @@ export query show(user: User, db: State, now: Now, zone: ServerZone, id: Text) -
   }
 
   // It's shown to everyone who may read it, which keeps a stand-in out of the owner's archive.
-  claim succeeds
-    == (promises.conversation(db, id) is some(it)
-      and promises.may_read(db, db.rota(now), it, user.id, now))
+  claim succeeds == promises.may_open(db, db.rota(now), id, user.id, now)
 
   claim if succeeds and user.id == result.requester.id { result.notes is none }
 
@@ -108,9 +106,11 @@ export mutation start(
 
 // A reply reopens a settled conversation, so one that crosses with the settling isn't overlooked.
 export mutation reply(user: User, edit db: State, edit tx: Tx, id: Text, text: Message) {
-  claim succeeds == (promises.conversation(old db, id) is some(it)
-    and promises.may_read(old db, (old db).rota((old tx).now), it, user.id, (old tx).now))
-  claim if succeeds { promises.conversation(db, id) is some(it) and it.settled is none }
+  claim succeeds
+    == promises.may_open(old db, (old db).rota((old tx).now), id, user.id, (old tx).now)
+  claim if succeeds {
+    promises.conversation(db, id) is some(it) and it.settled is none
+  }
 
   saved = access.open(db, access.viewer_for(db, user, tx.now), id).conversation
 
@@ -133,10 +133,13 @@ export mutation settle(
   text: Message?,
 ) {
   // It's settled just if it's open, the user answers for it, and their screen had every entry.
-  claim succeeds == (promises.conversation(old db, seen.value.id) is some(it)
-    and promises.may_settle((old db).rota((old tx).now), it, user.id, (old tx).now)
-    and seen.value.entry_count == (old db).entries.count_under(seen.value.id))
-  claim if succeeds { promises.conversation(db, seen.value.id)?.settled is not none }
+  claim succeeds
+    == (promises.conversation(old db, seen.value.id) is some(it)
+      and promises.may_settle((old db).rota((old tx).now), it, user.id, (old tx).now)
+      and seen.value.entry_count == (old db).entries.count_under(seen.value.id))
+  claim if succeeds {
+    promises.conversation(db, seen.value.id)?.settled is not none
+  }
 
   id = seen.value.id
   saved = access.conversation_to_settle(db, access.viewer_for(db, user, tx.now), id)
