@@ -89,3 +89,19 @@ test "an admin can disable another, but not themselves or the supervisor" with s
     expect ann.send(Server.people.set_role(first_id, :colleague)) fails e and e.message == refusal
   })
 }
+
+test "an invitation can be repeated or withdrawn, but not once it's accepted" with scenarios {
+  play(() => {
+    ((_, ann_id), admin) = (invited("ann", :staff), signed_in("admin"))
+    expect admin.send(Server.people.invite("ann", "ann@example.com", :staff)) fails e
+      and e.code == "taken"
+    expect admin.send(Server.people.withdraw(ann_id)) fails e and e.kind is :invalid
+
+    for role in [Role.colleague, :staff] {
+      admin.send(Server.people.invite("bo", "bo@example.com", role))
+    }
+
+    admin.send(Server.people.withdraw(id_of(admin, "bo")))
+    expect admin.send(Server.people.list()).map(it => it.name).sorted() == ["Admin", "ann"]
+  })
+}

@@ -31,6 +31,13 @@ pub fn only_admins_appoint(before: State, after: State, tx: Tx) -> Bool {
     or not before.has_supervisor()
 }
 
+// The supervisor's inbox finds a leaver's work by their row, so only an invitation can be removed.
+pub fn members_keep_rows(before: State, after: State) -> Bool {
+  after.people.all_changes(before.people, (_, old_row, new_row) => {
+    old_row?.is_invited != false or new_row?.is_invited == false
+  })
+}
+
 // ## Absences
 
 pub fn only_planners_change_absences(before: State, after: State, tx: Tx) -> Bool {
@@ -85,6 +92,13 @@ pub fn conversations_keep_terms(before: State, after: State, tx: Tx) -> Bool {
     saved = inside(new_row, id) else return false
     was = inside(old_row, id) else return saved.requester_id == tx.user_id
     saved == Conversation { ..was, settled: saved.settled }
+  })
+}
+
+pub fn owners_begin_on_team(before: State, after: State) -> Bool {
+  after.conversations.all_changes(before.conversations, (id, old_row, new_row) => {
+    saved = inside(new_row, id) else return true
+    old_row is not none or after.is_on_team(saved.owner_id)
   })
 }
 

@@ -92,6 +92,13 @@ test "nobody joins the team by themselves" {
     == "nobody joins the team by themselves"
 }
 
+test "nobody who has joined is removed" {
+  rule = "nobody who has joined is removed"
+  expect broken_by("sue", db => db.people.remove("ann")) == rule
+  expect broken_by("sue", db => db.people.put("ann", Person { name: "Ann", is_invited: true }))
+    == rule
+}
+
 test "only an admin appoints the supervisor" {
   expect broken_by("sue", db => { db.supervisor_id = "ann" }) == ""
   expect broken_by("ann", db => { db.supervisor_id = "ann" })
@@ -151,6 +158,17 @@ test "a conversation keeps its people and its kind" {
   expect broken_by("kim", db => db.conversations.remove("work")) == rule
   taken_over = Conversation { ..kims_request(:work), owner_id: "bo" }
   expect broken_by("bo", db => put(edit db, "work", taken_over)) == rule
+}
+
+test "a conversation is started with someone on the team" {
+  misdirected = Conversation {
+    ..kims_request(:work),
+    requester_id: "bo",
+    owner_id: each("kim", "nobody"),
+  }
+
+  expect broken_by("bo", db => begin(edit db, "new", misdirected))
+    == "a conversation is started with someone on the team"
 }
 
 test "only the owner or whoever is responsible settles" {

@@ -104,6 +104,7 @@ pub State is saved_state.Stored {
       after.has_supervisor() or not before.has_supervisor(),
     )
     proved require kept_supervisor
+    tx.guard_rule("nobody who has joined is removed", rules.members_keep_rows(before, after))
 
     kept_planners = tx.keeps_rule(
       "only the person or the supervisor changes an absence",
@@ -133,6 +134,11 @@ pub State is saved_state.Stored {
       rules.conversations_keep_terms(before, after, tx),
     )
     proved require kept_terms
+    kept_owners = tx.keeps_rule(
+      "a conversation is started with someone on the team",
+      rules.owners_begin_on_team(before, after),
+    )
+    proved require kept_owners
     kept_settlers = tx.keeps_rule(
       "only the owner or whoever is responsible settles",
       rules.only_answerers_settle(before, after, tx),
