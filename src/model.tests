@@ -1,0 +1,252 @@
+// Takes generated steps on the real server and in a plain model of NOTES.md, and compares what each
+// person is then shown. The model shares no code with the server. It keeps who has what as that
+// changes, where the server works it out afterward.
+import server/scenarios { wait }
+import ./absences
+import ./conversation { Kind }
+import ./handback
+import ./inbox { Summary }
+import ./main { play }
+import ./office { Actor, colleague, plan, staff, supervisor, wait_until }
+import ./people
+import ./team
+
+// Sue is the supervisor, and Kim is a colleague.
+type Name = ann | bo | cy | sue | kim
+type Few = Int where 0 <= it <= 2
+
+// A step's `Few` counts back from the newest conversation, or else is a number of days.
+type Step =
+  | ask(from: Name, to: Name, kind: Kind)
+  | reply(Name, Few)
+  | settle(Name, Few)
+  | holder_settles(Few)
+  | book(Name, stand_in: Name?, days_ahead: Few, extra_days: Few)
+  | come_back(Name)
+  | leave_or_rejoin(Name)
+  | next_day
+
+type Steps = List<Step> where it.size <= 24
+
+data Request {
+  id: Text,
+  from: Name,
+  to: Name,
+  kind: Kind,
+  is_open: Bool = true,
+  kept_by: Name? = none,       // Who settled it for its owner, until that's handed back.
+  is_inherited: Bool = false,  // Whether that was for a leaver, outside any absence.
+}
+
+type Stage = planned | under_way | over
+
+data Leave {
+  id: Text,
+  who: Name,
+  stand_in: Name?,
+  first: Int,
+  last: Int,
+  stage: Stage = :planned,
+  account: Map<Text, Text> = Map(),
+}
+
+data Office {
+  actors: List<Actor>,
+  team: List<Name> = [:ann, :bo, :cy, :sue],
+  day: Int = 1,
+  requests: List<Request> = [],
+  leaves: List<Leave> = [],
+}
+
+// ## Who has what
+
+fn Office.leave_of(self, who: Name) -> Leave? {
+  @leaves.first_where(it => it.who == who and it.stage is :under_way)
+}
+
+fn Office.holder(self, owner: Name) -> Name {
+  var who = owner
+  for _ in Name.all {
+    if not @team.has(who) { return :sue }
+    leave = @leave_of(who) else return who
+    who = leave.stand_in else return :sue
+  }
+
+  :sue
+}
+
+fn Office.has_work(self, who: Name, request: Request) -> Bool {
+  request.kind is :work and @holder(request.to) == who
+}
+
+fn Office.sees(self, who: Name, request: Request) -> Bool {
+  if who == request.from or who == request.to { return true }
+  is_kept = request.kept_by == who and not (request.is_inherited and @team.has(request.to))
+  @has_work(who, request) and (request.is_open or is_kept)
+}
+
+// ## Taking a step in both
+
+fn Office.actor(self, who: Name) -> read Actor { @actors[Int(who)] }
+
+fn Office.take_step(edit self, step: Step) {
+  newest = @requests.size - 1
+  match step {
+    :ask(from, to, kind) => {
+      id = @actor(from).asks(@actor(to), "Help", kind) catch _ { "" }
+      expect (id != "") == (from != to and @team.has(to))
+      if id != "" { @requests.push(Request { id, from, to, kind }) }
+    }
+    :reply(who, back) => @reply(who, newest - back)
+    :settle(who, back) => @settle(who, newest - back)
+    :holder_settles(back) => @settle(@holder(@requests[newest - back].to), newest - back)
+    :book(who, stand_in, ahead, extra) => @book(who, stand_in, @day + ahead, @day + ahead + extra)
+    :come_back(who) => if @leave_of(who) is some(leave) {
+      @actor(:sue).client.send(Server.absences.end_now(leave.id))
+      @hand_back(who)
+    }
+    :leave_or_rejoin(who) => if who is not :sue {
+      if @team.has(who) { @team.retain(it => it != who) } else { @team.push(who) }
+      change =
+        Server.people.set_role(@actor(who).id, if @team.has(who) { :staff } else { :colleague })
+      @actor(:sue).client.send(change)
+    }
+    :next_day => {
+      for who in Name.all {
+        if @leave_of(who)?.last == @day { @hand_back(who) }
+      }
+
+      @day += 1
+      wait_until(@day)
+    }
+  }
+
+  @keep_accounts()
+  wait(1s)
+}
+
+fn Office.reply(edit self, who: Name, index: Int) {
+  request = copy @requests[index]
+  if not @sees(who, request) { return @actor(who).expect_shut_out(request.id) }
+  @actor(who).replies(request.id, "More")
+  @requests[index] = Request { ..request, is_open: true, kept_by: none }
+}
+
+fn Office.settle(edit self, who: Name, index: Int) {
+  request = copy @requests[index]
+  if not request.is_open or (who != request.to and not @has_work(who, request)) {
+    expect @actor(who).settles(request.id) fails e and e.kind is :not_found | :forbidden | :invalid
+    return
+  }
+
+  @actor(who).settles(request.id)
+  is_inherited = @leave_of(request.to) is none
+  @requests[index] = Request { ..request, is_open: false, kept_by: who, is_inherited }
+}
+
+fn Office.book(edit self, who: Name, stand_in: Name?, first: Int, last: Int) {
+  clashes = @leaves.any(
+    it => it.who == who and it.stage is not :over and it.first <= last and first <= it.last
+  )
+  is_valid = @team.has(who) and stand_in != who and @team.has(stand_in else :sue) and not clashes
+  id = @actor(who).goes_away(first, last, stand_in.map(it => copy @actor(it).id)) catch _ { "" }
+  expect (id != "") == is_valid
+  if is_valid { @leaves.push(Leave { id, who, stand_in, first, last }) }
+}
+
+fn Office.hand_back(edit self, who: Name) {
+  for edit leave in @leaves {
+    if leave.who == who and leave.stage is :under_way { leave.stage = :over }
+  }
+
+  for edit request in @requests {
+    if request.to == who and not request.is_inherited { request.kept_by = none }
+  }
+}
+
+fn Office.keep_accounts(edit self) {
+  for edit leave in @leaves {
+    if leave.stage is :planned and leave.first == @day { leave.stage = :under_way }
+    if leave.stage is not :under_way { continue }
+    for it in @requests {
+      if it.to != leave.who or not (it.is_open or leave.account.has(it.id)) { continue }
+      leave.account[it.id] = if it.kind is :personal {
+        "held"
+      } else if it.is_open {
+        "still_open"
+      } else {
+        "settled"
+      }
+    }
+  }
+}
+
+// ## Comparing them
+
+fn ids_of(listed: [Summary]) -> List<Text> { listed.map(it => it.id).sorted() }
+
+fn Office.ids_where(self, is_wanted: fn(Request) -> Bool) -> List<Text> {
+  @requests.filter(it => is_wanted(it)).map(it => it.id).sorted()
+}
+
+fn Office.expect_same_lists(self, who: Name) {
+  client = @actor(who).client
+  open = client.send(Server.inbox.open())
+  expect ids_of(open.own) == @ids_where(it => it.is_open and it.to == who)
+  expect ids_of(open.sent.filter(it => not it.is_settled))
+    == @ids_where(it => it.is_open and it.from == who)
+  expect ids_of(open.covers.flat_map(it => it.conversations))
+    == @ids_where(it => it.is_open and it.to != who and @has_work(who, it))
+  expect ids_of(client.send(Server.inbox.settled(99)).conversations)
+    == @ids_where(it => not it.is_open and @sees(who, it))
+  expect ids_of(client.send(Server.inbox.search("help", 99)).conversations)
+    == @ids_where(it => @sees(who, it))
+}
+
+fn Office.expect_same(self) {
+  members = @actor(:sue).client.send(Server.team.today())
+  for who in Name.all {
+    @expect_same_lists(who)
+    load = members.first_where(it => it.id == @actor(who).id)?.responsible_for else 0
+    expect load == @requests.count(it => it.is_open and @has_work(who, it))
+  }
+
+  for leave in @leaves.filter(it => it.stage is not :planned) {
+    items = @actor(leave.who).client.send(Server.handback.account(leave.id)).items
+    expect items.map(it => "{it.id} {it.outcome.name}").sorted()
+      == leave.account.map((id, outcome) => "{id} {outcome}").sorted()
+  }
+}
+
+// Ann begins with conversations and a stand-in, so that few steps are needed to reach a handback.
+fn compare(steps: List<Step>) {
+  opening: List<Step> = [
+    :ask(:kim, :ann, :personal), :ask(:bo, :ann, :work), :ask(:kim, :ann, :work),
+    :book(:ann, :bo, 0, 0),
+  ]
+  play(() => {
+    var model = Office {
+      actors: [staff("ann"), staff("bo"), staff("cy"), supervisor(), colleague("kim")],
+    }
+
+    for step in opening + steps {
+      model.take_step(step)
+      model.expect_same()
+    }
+  })
+}
+
+test "the server agrees with a plain model" (steps: Steps) with scenarios {
+  set_time_limit(10m)
+  compare(steps)
+}
+
+test "they agree as an owner leaves, rejoins and is away again" with scenarios {
+  compare([
+    :book(:bo, :ann, 0, 0), :holder_settles(0), :book(:ann, :cy, 2, 0), :next_day,
+    :leave_or_rejoin(:ann), :holder_settles(1), :reply(:sue, 0), :next_day,
+    :reply(:kim, 0), :holder_settles(0), :next_day,
+    :leave_or_rejoin(:ann), :book(:ann, none, 0, 1), :reply(:sue, 1), :reply(:bo, 1),
+    :come_back(:ann),
+  ])
+}
