@@ -40,7 +40,7 @@ The brief doesn't settle these. Each has the answer that the app gives today.
 - Someone who has been invited isn't on the team until they've accepted.
 - The first admin is the supervisor until an admin appoints another.
 - A conversation is unread for someone if another person wrote last, and they haven't opened it since.
-- An account says how things stood when the absence ended, and marks what has been settled or reopened since. It can be read from the absence's first day.
+- An account says how things stood when the absence ended, and marks what has been settled or reopened since. What's saved in that very millisecond counts as part of the absence. The account can be read from the absence's first day.
 - Every personal conversation that was open during an absence counts as held, even if its owner answered it while away.
 - A settled conversation stays in its sender's Sent list until they've read it, for up to 30 days.
 - A conversation shows its sender's confirmed email address, since people choose their own names.

@@ -125,7 +125,9 @@ fn account_of(db: State, viewer: Viewer, absence: Absence, zone: ServerZone) -> 
 
     opened = access.try_open(db, viewer, id) else continue
     if opened.part is not :owner { continue }
-    entries = opened.entries(db).filter(entry => entry.at < absence.ends)
+
+    // An entry that's saved just before an early return can have the same time as it.
+    entries = opened.entries(db).filter(entry => entry.at <= absence.ends)
     items.push(item_of(db, opened, entries, absence) else continue)
     add_help(edit helpers, db, opened, entries.filter(entry => entry.at >= absence.starts))
   }
@@ -173,7 +175,7 @@ fn item_of(db: State, opened: Opened, entries: [Entry], absence: Absence) -> Ite
     last_text: last.text else "",
     last_at: last.at,
     notes: (opened.notes(db) else [])
-      .filter(note => absence.includes(note.at))
+      .filter(note => absence.starts <= note.at and note.at <= absence.ends)
       .map(note => notes.signed(db, note)),
     awaits_answer: not was_settled and last.author_id == saved.requester_id,
     was_settled,
@@ -202,7 +204,7 @@ fn add_help(edit helpers: Map<Text, Helper>, db: State, opened: Opened, entries:
 // any time in the absence.
 spec fn due_outcome(db: State, absence: Absence, id: Str) -> Outcome? {
   saved = try promises.conversation(db, id)
-  last = try promises.entries(db, id).filter(it => it.at < absence.ends).last()
+  last = try promises.entries(db, id).filter(it => it.at <= absence.ends).last()
   if saved.owner_id != absence.person_id { return none }
   if last.effect is :settles and last.at < absence.starts { return none }
   if saved.kind is :personal {

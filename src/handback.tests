@@ -1,5 +1,6 @@
 import test_tabs { css }
 import server/scenarios
+import ./absences
 import ./busy_week { busy_week }
 import ./main { play }
 import ./office { Actor, colleague, staff, supervisor, wait_until }
@@ -81,6 +82,27 @@ test "an account leaves out the replies and notes from an earlier absence" {
     second = week.ann.client.send(Server.handback.account(week.ann.goes_away(8, 9, none)))
     expect second.items.map(it => it.subject) == ["VPN", "Lunch", "Badge"]
     expect second.helpers.is_empty() and second.items[0].notes.is_empty()
+  })
+}
+
+test "an account has what was done in the very millisecond that the absence ended" {
+  play(() => {
+    (ann, bo, kim) = (staff("ann"), staff("bo"), colleague("kim"))
+    absence_id = ann.goes_away(1, 1, bo.id)
+    wait_until(1, 10h)
+    id = kim.asks(ann, "Printer")
+
+    // Every change now gets the last one's time, until the clock has caught up.
+    scenarios.move_clock(-30s)
+    bo.leaves_note(id, "It was the fuse.")
+    bo.settles(id)
+    _ = kim.asks(ann, "Mouse")
+    ann.client.send(Server.absences.end_now(absence_id))
+    expect bo.replies(id, "Too late.") fails e and e.kind is :not_found
+
+    wait_until(2)
+    expect outcomes(ann, absence_id).sorted() == ["Mouse: still_open", "Printer: settled"]
+    expect ann.client.send(Server.handback.account(absence_id)).items.sum(it => it.notes.size) == 1
   })
 }
 

@@ -1,8 +1,10 @@
 // What a stand-in can and can't do as absences begin, change and end.
-import calls { Edit }
+import calls { Edit, Seen }
+import tasks
 import server/scenarios { anonymous, kill, start }
 import server/two_worlds
 import ./absences
+import ./handback
 import ./inbox
 import ./main { play }
 import ./office { Actor, colleague, plan, staff, supervisor, wait_until }
@@ -72,6 +74,25 @@ test "a stand-in is shut out, however their cover ends" {
     expect bo.client.send(Server.inbox.open()).covers.is_empty()
     expect bo.client.send(Server.inbox.settled(9)).conversations.is_empty()
     expect bo.client.send(Server.inbox.search("about", 9)).conversations.is_empty()
+  })
+}
+
+test "a settling that crosses with the handback is either refused or in the account" {
+  play(() => {
+    (ann, bo) = (staff("ann"), staff("bo"))
+    (absence_id, id) = (ann.goes_away(1, 1, bo.id), supervisor().asks(ann, "Printer"))
+    moves = [
+      (copy bo.client, Server.threads.settle(Seen.of(bo.reads(id).progress), none)),
+      (copy ann.client, Server.absences.end_now(absence_id)),
+    ]
+    simulate(only: [], () => {
+      status = tasks.map_index(2, i => moves[i].0.post_call(moves[i].1))[0].status()
+      [item] =
+        ann.client.send(Server.handback.account(absence_id)).items else panic("it's listed once")
+      expect (status, item.outcome, item.is_settled_now) is (200, :settled, true)
+        | (404, :still_open, false)
+      bo.expect_shut_out(id)
+    })
   })
 }
 
