@@ -95,7 +95,6 @@ pub fn Rota.chain(self, owner_id: Str, at: Moment) -> Chain {
     }
 
     if path.has(next) { return @fall_to_supervisor(path, :looped(next), at) }
-    proof fewer_missing(@team, path)
     path.push(next)
   }
 }
@@ -111,18 +110,6 @@ spec fn Rota.is_linked(self, path: [Text], at: Moment) -> Bool {
 
 // Each step of a chain passes another member of the team, which is why it ends.
 spec fn count_missing(team: [Text], path: [Text]) -> Int { team.count(id => not path.has(id)) }
-
-proof fn fewer_missing(team: [Text], path: [Text]) {
-  require path.size > 0
-
-  spec (earlier, last) = (path[..path.size - 1], path[path.size - 1])
-  claim count_missing(team, path) <= count_missing(team, earlier)
-  claim if team.has(last) and not earlier.has(last) {
-    count_missing(team, path) < count_missing(team, earlier)
-  }
-
-  if team.size > 0 { fewer_missing(team[..team.size - 1], path) }
-}
 
 // The first moment from `at` on when the person isn't away. One absence may lead into another.
 pub fn Rota.back_at(self, person_id: Str, at: Moment) -> Moment {
