@@ -6,6 +6,8 @@ The brief doesn't settle these. Each has the answer that the app gives today.
 - **What if the supervisor is away too?** Their own conversations follow their stand-in, like anyone's. Work whose chain loops or runs out still falls to them, as the brief says, so it could sit. The Team screen warns of that, and an admin can appoint another supervisor.
 - **What if the stand-in is the one who asked?** The chain is followed all the same, so they're responsible for their own request.
 - **May the supervisor read everything?** No. They read only the work that is with them. They could get someone's work by entering an absence for them, which that person would see.
+- **May a former stand-in see how much open work the owner has?** Yes, like the rest of the team. From that count they can tell that something was started, settled or reopened, but not what.
+- **What does the supervisor keep of a leaver's work?** What they've settled for them, for as long as that person is off the team, unless it was during an absence that has ended.
 - **Who counts as a colleague?** Anyone who confirms an email address, unless share/joining.stet says that people have to be invited. So a colleague is told only what an out-of-office reply would tell them.
 
 ## Rules that must always hold
@@ -20,6 +22,8 @@ The brief doesn't settle these. Each has the answer that the app gives today.
 9. Only the person themselves, or the supervisor, enters or changes an absence. Time that has passed is never rewritten.
 10. The account of an absence lists every conversation that was open during it exactly once: as settled, as still open, or as held. Only the person who was away sees it.
 11. The person who started a conversation never sees its handover notes, even if they're its stand-in.
+12. A stand-in can't read, reopen or add to a settled conversation of the owner's, unless they settled it during this cover.
+13. A conversation is settled just if its last entry settles it, and entries and notes are dated when they're saved. Accounts depend on both.
 
 | Who | May see | May do |
 |-|-|-|
@@ -36,7 +40,6 @@ The brief doesn't settle these. Each has the answer that the app gives today.
 - People can still read and answer their own conversations while they're away. That doesn't make them responsible.
 - A reply to a settled conversation reopens it.
 - The chain runs out at someone who has left the team, by being disabled or made a colleague. Their own open work goes to the supervisor, and their personal conversations go to nobody.
-- The supervisor keeps what they've settled for someone who has left, unless that was during one of the leaver's absences and it has ended.
 - Someone who has been invited isn't on the team until they've accepted.
 - The first admin is the supervisor until an admin appoints another.
 - A conversation is unread for someone if another person wrote last, and they haven't opened it since.

@@ -152,6 +152,8 @@ fn not_settled_before(db: State, absence: Absence) -> List<Text> {
   id = absence.person_id
   settled =
     db.conversations.all_by(it => it.settled_for).under(id).from((id, absence.starts)).keys()
+
+  // So no conversation is in both lists.
   prove every due: Text {
     if settled.has(due) { not promises.is_open(db, due) }
   }
