@@ -77,6 +77,27 @@ test "a stand-in is shut out, however their cover ends" {
   })
 }
 
+test "setting the server's clock back doesn't undo an early return" {
+  play(() => {
+    (ann, bo, kim) = (staff("ann"), staff("bo"), colleague("kim"))
+    absence_id = ann.goes_away(1, 5, bo.id)
+    wait_until(2)
+    (open, settled) = (kim.asks(ann, "Printer"), kim.asks(ann, "Mouse"))
+    bo.settles(settled)
+    ann.client.send(Server.absences.end_now(absence_id))
+    ann.replies(open, "Between you and me, Bo broke it.")
+
+    // A change's time stands still through a step of up to a minute, and follows a larger one.
+    scenarios.move_clock(each(-5s, -1h))
+    for id in [copy open, settled] { bo.expect_shut_out(id) }
+    expect kim.reads(open).route.responsible.id == ann.id
+    expect ann.bookings()[0].phase is :over
+    expect ann.client.send(Server.handback.status()) is :here(_)
+    expect ann.client.send(Server.handback.account(absence_id)).is_over
+    ann.client.send(Server.handback.mark_reviewed(absence_id))
+  })
+}
+
 test "a settling that crosses with the handback is either refused or in the account" {
   play(() => {
     (ann, bo) = (staff("ann"), staff("bo"))
