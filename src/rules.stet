@@ -65,6 +65,14 @@ fn may_move(from: Moment, to: Moment, now: Moment) -> Bool {
   to == from or (from > now and to >= now)
 }
 
+// The clock may be set back, so an absence that's ended on the spot can't include even its start.
+pub fn early_returns_are_final(before: State, after: State, now: Moment) -> Bool {
+  after.absences.all_changes(before.absences, (_, old_row, new_row) => {
+    (some(was), some(changed)) = (old_row, new_row) else return true
+    changed.ends == was.ends or changed.ends > now or not changed.includes(changed.starts)
+  })
+}
+
 // An absence that only shrinks can't come to overlap another.
 pub fn absences_are_apart(before: State, after: State) -> Bool {
   after.absences.all_changes(before.absences, (id, old_row, new_row) => {

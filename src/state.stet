@@ -116,6 +116,11 @@ pub State is saved_state.Stored {
       rules.past_is_fixed(before, after, tx.now),
     )
     proved require kept_past
+    kept_returns = tx.keeps_rule(
+      "an early return is final, whatever the clock says",
+      rules.early_returns_are_final(before, after, tx.now),
+    )
+    proved require kept_returns
     kept_apart =
       tx.keeps_rule("nobody has two absences at once", rules.absences_are_apart(before, after))
     proved require kept_apart
