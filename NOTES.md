@@ -15,7 +15,7 @@ The brief doesn't settle these. Each has the answer that the app gives today.
 2. If the chain loops or runs out, the supervisor is responsible.
 3. A team never loses its supervisor.
 4. Nobody but its two people ever sees a personal conversation, or learns that it exists. That includes stand-ins, the supervisor and admins.
-5. Once an absence ends, the stand-in can't read, reply or settle, even from a screen that's still open.
+5. Once an absence ends, the stand-in can't read, reply or settle, even from a screen that's still open. An early return is final, even if the server's clock is then set back.
 6. A conversation never changes its two people or its kind. Nothing that was said is edited or removed, and nobody writes in another's name.
 7. Nobody settles a conversation that has a message they haven't been shown.
 8. Nobody has two absences at once, or stands in for themselves.

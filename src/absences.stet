@@ -126,11 +126,12 @@ export mutation cancel(
 // For someone who is back early. Their conversations are handed back at once.
 export mutation end_now(user: User, edit db: State, edit tx: Tx, id: Text) {
   saved = access.absence_to_change(db, user, id)
+  if saved.is_over(tx.now) { return }
   if tx.now < saved.starts {
     fail calls.invalid("That absence hasn't begun. Cancel it instead.")
   }
 
-  if tx.now < saved.ends { db.absences.put(id, Absence { ..saved, ends: tx.now }) }
+  db.absences.put(id, Absence { ..saved, ends: tx.now, is_ended_early: true })
 }
 
 // ## From a plan to an absence
@@ -184,7 +185,7 @@ fn booking_of(id: Str, absence: Absence, now: Moment, zone: ServerZone) -> Booki
   Booking {
     id,
     plan: Plan { first_day: days.first, last_day: days.last, stand_in_id, briefing },
-    phase: if now < starts { :planned } else if now < ends { :under_way } else { :over },
+    phase: if absence.is_over(now) { :over } else if now < starts { :planned } else { :under_way },
   }
 }
 

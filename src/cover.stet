@@ -12,9 +12,13 @@ pub data Absence {
   stand_in_id: Text?,
   briefing: Briefing = "",
   is_reviewed: Bool = false,  // Whether they've come back and been through its account.
+  is_ended_early: Bool = false,
 } where starts <= ends and stand_in_id != some(person_id)
 
-pub fn Absence.includes(self, at: Moment) -> Bool { @starts <= at and at < @ends }
+// An early return holds even if the clock is then set back to before it.
+pub fn Absence.is_over(self, now: Moment) -> Bool { @is_ended_early or @ends <= now }
+
+pub fn Absence.includes(self, at: Moment) -> Bool { @starts <= at and not @is_over(at) }
 
 pub fn Absence.overlaps(self, other: Absence) -> Bool {
   @starts < other.ends and other.starts < @ends
@@ -33,9 +37,7 @@ pub fn Rota.presence(self, person_id: Str, at: Moment) -> Presence {
   claim (result is :left_team) == (not @team.has(person_id))
   claim if result is :here { not @has_absence(person_id, at) }
   claim if result is :away(named) {
-    any it in @absences {
-      it.person_id == person_id and it.starts <= at and at < it.ends and it.stand_in_id == named
-    }
+    any it in @absences { it.keeps_away(person_id, at) and it.stand_in_id == named }
   }
 
   if not @team.has(person_id) { return :left_team }
@@ -44,9 +46,11 @@ pub fn Rota.presence(self, person_id: Str, at: Moment) -> Presence {
 }
 
 spec fn Rota.has_absence(self, person_id: Str, at: Moment) -> Bool {
-  any it in @absences {
-    it.person_id == person_id and it.starts <= at and at < it.ends
-  }
+  any it in @absences { it.keeps_away(person_id, at) }
+}
+
+spec fn Absence.keeps_away(self, person_id: Str, at: Moment) -> Bool {
+  @person_id == person_id and @starts <= at and at < @ends and not @is_ended_early
 }
 
 // How a chain ends. A loop has the person to whom it came back.

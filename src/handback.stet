@@ -84,13 +84,13 @@ export query status(user: User, db: State, now: Now, zone: ServerZone) -> Status
     })
   }
 
-  unreviewed = absences.filter(((_, it)) => it.ends <= now and not it.is_reviewed)
+  unreviewed = absences.filter(((_, it)) => it.is_over(now) and not it.is_reviewed)
   :here(unreviewed.map(((id, absence)) => tally(id, account_of(db, viewer, absence, zone))))
 }
 
 export mutation mark_reviewed(user: User, edit db: State, edit tx: Tx, id: Text) {
   absence = access.own_absence(db, user, id)
-  if tx.now < absence.ends { fail calls.invalid("That absence isn't over yet.") }
+  if not absence.is_over(tx.now) { fail calls.invalid("That absence isn't over yet.") }
   db.absences.put(id, Absence { ..absence, is_reviewed: true })
 }
 
@@ -134,7 +134,7 @@ fn account_of(db: State, viewer: Viewer, absence: Absence, zone: ServerZone) -> 
 
   Account {
     days: calendar.days_of(zone, absence.starts, absence.ends),
-    is_over: absence.ends <= viewer.now,
+    is_over: absence.is_over(viewer.now),
     is_reviewed: absence.is_reviewed,
     items: items.sorted_by(it => it.last_at),
     helpers: helpers.values().sorted_by(it => it.name),

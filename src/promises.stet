@@ -62,6 +62,7 @@ pub spec fn is_in_this_cover(db: State, owner_id: Str, at: Moment, now: Moment) 
       and it.starts <= at
       and it.starts <= now
       and now < it.ends
+      and not it.is_ended_early
   }
 
   is_in_any_absence = any id: Text {

@@ -2,6 +2,7 @@
 import server/private_rows { Private }
 import server/saved_state { Tx }
 import ./conversation { Conversation, Settlement }
+import ./cover { Absence }
 import ./roles { Role }
 import ./state { State }
 
@@ -65,11 +66,18 @@ fn may_move(from: Moment, to: Moment, now: Moment) -> Bool {
   to == from or (from > now and to >= now)
 }
 
-// The clock may be set back, so an absence that's ended on the spot can't include even its start.
+// The clock may be set back. So an absence that's ended on the spot can't include even its start,
+// and from then on it can only be reviewed.
 pub fn early_returns_are_final(before: State, after: State, now: Moment) -> Bool {
   after.absences.all_changes(before.absences, (_, old_row, new_row) => {
-    (some(was), some(changed)) = (old_row, new_row) else return true
-    changed.ends == was.ends or changed.ends > now or not changed.includes(changed.starts)
+    was = old_row else return new_row?.is_ended_early != true
+    changed = new_row else return not was.is_ended_early
+    if was.is_ended_early {
+      return changed == Absence { ..was, is_reviewed: changed.is_reviewed }
+    }
+
+    is_ending = changed.ends != was.ends and changed.ends <= now
+    if is_ending { not changed.includes(changed.starts) } else { not changed.is_ended_early }
   })
 }
 
@@ -87,7 +95,7 @@ pub fn only_absentees_review(before: State, after: State, tx: Tx) -> Bool {
   after.absences.all_changes(before.absences, (_, old_row, new_row) => {
     absence = new_row else return true
     if not absence.is_reviewed or old_row?.is_reviewed == true { return true }
-    tx.user_id == absence.person_id and absence.ends <= tx.now
+    tx.user_id == absence.person_id and absence.is_over(tx.now)
   })
 }
 
@@ -136,7 +144,7 @@ fn may_revisit(db: State, id: Str, tx: Tx) -> Bool {
   if tx.user_id != by_id or not answers_for(db, saved, by_id, tx.now) { return false }
 
   begun = db.absences_of(saved.owner_id).map(row => row.1).filter(it => it.starts <= at)
-  begun.any(it => tx.now < it.ends)
+  begun.any(it => not it.is_over(tx.now))
     or (not db.is_on_team(saved.owner_id) and begun.all(it => it.ends < at))
 }
 

@@ -59,6 +59,8 @@ fn anns_absence(starts_in: Duration, ends_in: Duration) -> Absence {
   Absence { person_id: "ann", starts: now + starts_in, ends: now + ends_in, stand_in_id: "bo" }
 }
 
+fn early_return() -> Absence { Absence { ..anns_absence(-1h, 0h), is_ended_early: true } }
+
 // Returns the name of the rule that this edit of the sample breaks, or "" if it's allowed.
 fn broken_by(user_id: Str, at: Moment = now, make_edit: fn(edit State)) -> Text {
   broken_in(sample(), user_id, at: at, make_edit)
@@ -124,12 +126,29 @@ test "only the person or the supervisor changes an absence" {
 
 test "time that has passed isn't rewritten" {
   rule = "time that has passed isn't rewritten"
-  expect broken_by("ann", db => db.absences.put("current", anns_absence(-1h, 0h))) == ""
+  expect broken_by("ann", db => db.absences.put("current", early_return())) == ""
   expect broken_by("ann", db => db.absences.put("current", anns_absence(-1h, -1m))) == rule
   expect broken_by("ann", db => db.absences.put("current", anns_absence(0h, 1h))) == rule
   expect broken_by("ann", db => db.absences.put("past", anns_absence(-9h, -4h))) == rule
   expect broken_by("ann", db => db.absences.put("forgotten", anns_absence(-3h, -2h))) == rule
   expect broken_by("ann", db => db.absences.remove("current")) == rule
+}
+
+test "an early return is final, whatever the clock says" {
+  rule = "an early return is final, whatever the clock says"
+  expect broken_by("ann", db => db.absences.put("current", anns_absence(-1h, 0h))) == rule
+  for (id, absence) in [("current", anns_absence(-1h, 1h)), ("next", anns_absence(2h, 3h))] {
+    expect broken_by("ann", db => db.absences.put(id, Absence { ..absence, is_ended_early: true }))
+      == rule
+  }
+
+  var back = sample()
+  back.absences.put("current", early_return())
+  for revived in [anns_absence(-1h, 0h), Absence { ..early_return(), ends: now + 1h }] {
+    expect broken_in(back, "ann", at: now - 30m, db => db.absences.put("current", revived)) == rule
+  }
+
+  expect broken_in(back, "ann", at: now - 2h, db => db.absences.remove("current")) == rule
 }
 
 test "nobody has two absences at once" {
