@@ -37,6 +37,7 @@ The brief doesn't settle these. Each has the answer that the app gives today.
 - An absence runs from midnight on its first day to the midnight after its last, in the team's time zone. One that's entered for today begins at once, and none can begin on a day that has passed.
 - An absence can be canceled until it begins. After that it can be changed or ended early, and its first day is fixed.
 - Someone who is away and only passes work along the chain doesn't see it.
+- While a page can't reach the server, it hides the conversations and briefings that its user only has as a stand-in, since their cover may have ended. What they've typed is kept.
 - People can still read and answer their own conversations while they're away. That doesn't make them responsible.
 - A reply to a settled conversation reopens it.
 - The chain runs out at someone who has left the team, by being disabled or made a colleague. Their own open work goes to the supervisor, and their personal conversations go to nobody.

@@ -1,19 +1,32 @@
 // The server can only refuse a screen that asks. These tests are for one that can't reach it.
+import test_server
 import test_tabs { BrowserTab, css }
 import server/scenarios { becomes_true, kill, wait }
 import ./absences
 import ./busy_week { busy_week }
 import ./main { play }
+import ./office { wait_until }
 
 with scenarios
 
-type Outage = offline | server_down | silent_line
+test "a conversation goes from a stand-in's screen that was offline at midnight" with test_tabs {
+  play(() => {
+    week = busy_week()
+    wait_until(6, -10s)
+    tab = week.bo.client.open_tab("/conversations/{week.vpn_id}")
+    tab.set_network(:offline)
+    wait_until(6, 10s)
+    expect not tab.screen().contains("About VPN")
+  })
+}
+
+type Outage = offline | server_down | replies_lost
 
 fn begin(outage: Outage, tab: BrowserTab) {
   match outage {
     :offline => tab.set_network(:offline)
     :server_down => kill()
-    :silent_line => tab.set_network(:hold_streams)
+    :replies_lost => tab.set_network(:lost_reply(test_server.every_time), only: "/_calls/")
   }
 }
 
@@ -56,5 +69,26 @@ test "a stand-in's screen keeps nothing of the owner's, wherever it is and howev
     wait(1m)
     if tab.is_visible("Dismiss") { tab.click("Dismiss") }
     expect anns_words_on(tab) == []
+  })
+}
+
+test "an outage hides nobody's own conversations, and a stand-in's typing outlasts it"
+    with test_tabs {
+  play(() => {
+    week = busy_week()
+    [cy, ann, kim] = [week.cy, week.ann, week.kim].map(
+      it => it.client.open_tab("/conversations/{week.vpn_id}")
+    ) else never
+    cy.type("Message", "It has come.")
+    for tab in [cy, ann, kim] { tab.set_network(:offline) }
+    wait(10s)
+    expect cy.texts(css(".subject")) == ["Headset"] and not cy.is_visible("About VPN")
+    for tab in [ann, kim] {
+      expect tab.is_visible("About VPN") and tab.texts(css(".subject")).has("VPN")
+    }
+
+    cy.set_network(:ok)
+    expect becomes_true(10s, () => cy.is_visible("About VPN"))
+    expect cy.value("Message") == "It has come." and cy.is_visible("Inbox 4")
   })
 }

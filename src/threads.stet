@@ -31,6 +31,7 @@ pub data Thread {
   owner: Named,
   owner_is: Availability,
   is_settled: Bool,
+  is_covered: Bool,  // Whether the user only has it as a stand-in.
   may_settle: Bool,
   route: Route,  // Where the owner's work goes today.
   posts: List<Post>,
@@ -72,6 +73,7 @@ export query show(user: User, db: State, now: Now, zone: ServerZone, id: Text) -
     owner: routing.named(db, owner_id),
     owner_is: routing.availability(viewer.rota, owner_id, now, zone),
     is_settled: settled is not none,
+    is_covered: opened.part is :cover,
     may_settle: viewer.may_settle(opened),
     route: routing.route(db, viewer.rota.chain(owner_id, now)),
     posts,

@@ -132,17 +132,6 @@ test "at midnight, a conversation goes from the stand-in's open screen" with tes
   })
 }
 
-test "a conversation goes from a stand-in's screen that was offline at midnight" with test_tabs {
-  play(() => {
-    week = busy_week()
-    wait_until(6, -10s)
-    tab = week.bo.client.open_tab("/conversations/{week.vpn_id}")
-    tab.set_network(:offline)
-    wait_until(6, 10s)
-    expect not tab.screen().contains("About VPN")
-  })
-}
-
 test "a reply that arrives after the handback is refused, and the stand-in is told" with test_tabs {
   play(() => {
     week = busy_week()

@@ -4,12 +4,17 @@ import icons { Icon }
 import router
 import widgets/relative_time { RelativeTime }
 import ../../src/inbox { Summary }
+import ./connection
 
 pub view ConversationList(listed: [Summary], my_id: Str, empty: Str) {
+  live shown =
+    listed.filter(it => not connection.is_lost or it.owner.id == my_id or it.requester.id == my_id)
+
   if listed.is_empty() { <p class="none">{empty}</p> }
   <ul>
-    for summary in listed { <Row summary={summary} my_id={my_id}/> }
+    for summary in @shown { <Row summary={summary} my_id={my_id}/> }
   </ul>
+  if @shown.size < listed.size { <connection.Withheld/> }
 }
 
 view Row(summary: Summary, my_id: Str) {

@@ -6,6 +6,7 @@ import widgets/dialog
 import widgets/menus
 import widgets/toasts
 import ../../src/account { Me }
+import ./connection { LostNotice }
 import ./sign_in { SignInAgain }
 
 // Goes around every screen, including the sign-in form.
@@ -32,7 +33,10 @@ pub view Shell(children: view()) in Layout {
       if @me.is_on_team { <Sections me={@me}/> }
       <div class="row end"><AccountMenu me={@me}/></div>
     </header>
-    <div class="screen">children()</div>
+    <div class="screen">
+      <LostNotice/>
+      children()
+    </div>
   </div>
   <dialog.ConfirmDialog/>
   <toasts.ToastList/>

@@ -7,6 +7,7 @@ import ../../src/account { Me }
 import ../../src/handback
 import ../../src/inbox { Cover, Found, Inbox, Summary }
 import ./chain { Chain }
+import ./connection
 import ./conversation_list { ConversationList }
 import ./layout { Shell }
 import ./status_banner { StatusBanner }
@@ -118,7 +119,7 @@ view CoverHeading(cover: Cover) {
     if cover.route.passed.size > 1 or cover.route.reason is not :standing_in {
       <Chain route={cover.route}/>
     }
-    if not cover.briefing.is_blank() { <blockquote>{cover.briefing}</blockquote> }
+    if not cover.briefing.is_blank() and not connection.is_lost { <blockquote>{cover.briefing}</blockquote> }
   </div>
 }
 

@@ -1,3 +1,4 @@
+.thread:not([hidden]) { display: contents }
 header, .whereabouts, .posts, form { margin: 0; padding: 1rem clamp(1rem, 3vw, 2rem) }
 header { display: grid; gap: 0.4rem }
 h1 { margin: 0; font-size: 1.4rem; overflow-wrap: anywhere }

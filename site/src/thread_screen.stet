@@ -6,12 +6,14 @@ import locale
 import ../../src/conversation { Message }
 import ../../src/threads { Post, Thread }
 import ./chain { Chain }
+import ./connection
 import ./handover_notes { HandoverNotes }
 import ./mailbox { Mailbox }
 import ./wording
 
 view ThreadScreen(id: Text) at "/conversations/{id}" in Mailbox {
   live thread = await Server.threads.show(id)
+  live is_withheld = @thread.is_covered and connection.is_lost
 
   task mark_read {
     restart on @thread.progress
@@ -20,35 +22,41 @@ view ThreadScreen(id: Text) at "/conversations/{id}" in Mailbox {
     await Server.threads.mark_read(@thread.progress) catch _ {}
   }
 
-  <title>{@thread.subject}</title>
+  if @is_withheld { <connection.Withheld/> } else { <title>{@thread.subject}</title> }
+
+  // It's hidden and not removed, so that it keeps what has been typed.
+  <div class="thread" hidden={@is_withheld}><Contents thread={@thread}/></div>
+}
+
+view Contents(thread: Thread) {
   <header>
     <a class="narrow-only" href="/">"← All conversations"</a>
-    <h1>{@thread.subject}</h1>
+    <h1>{thread.subject}</h1>
     <p class="about">
-      if @thread.kind is :personal {
+      if thread.kind is :personal {
         <span class="badge personal"><Icon name={icons.lock}/>"Personal"</span>
       } else {
         <span class="badge">"Work"</span>
       }
-      if @thread.is_settled { <span class="badge success">"Settled"</span> }
+      if thread.is_settled { <span class="badge success">"Settled"</span> }
       <span>
-        "From {@thread.requester.name} ({@thread.requester_email}) to {@thread.owner.name}"
+        "From {thread.requester.name} ({thread.requester_email}) to {thread.owner.name}"
       </span>
     </p>
   </header>
-  if not @thread.is_settled { <Whereabouts thread={@thread}/> }
-  if @thread.notes is some(notes) {
-    <HandoverNotes id={id} listed={notes} requester={@thread.requester.name}/>
+  if not thread.is_settled { <Whereabouts thread={thread}/> }
+  if thread.notes is some(notes) {
+    <HandoverNotes id={thread.progress.id} listed={notes} requester={thread.requester.name}/>
   }
   <ol
     class="posts"
     aria-label="Messages"
     tabindex="0"
-    follow={@thread.posts.count(it => it.is_mine)}
+    follow={thread.posts.count(it => it.is_mine)}
   >
-    for i, post in @thread.posts key i { <PostItem post={post} owner={@thread.owner.name}/> }
+    for i, post in thread.posts key i { <PostItem post={post} owner={thread.owner.name}/> }
   </ol>
-  <Composer thread={@thread}/>
+  <Composer thread={thread}/>
 }
 
 view Whereabouts(thread: Thread) {
