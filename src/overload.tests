@@ -1,7 +1,9 @@
 // Anyone who confirms an address can call the server, so nothing that they send may cost much.
+import calls { Edit }
 import server/scenarios
+import ./absences { Plan }
 import ./main { play }
-import ./office { colleague, staff }
+import ./office { colleague, plan, staff, supervisor }
 
 with scenarios
 
@@ -13,5 +15,28 @@ test "a search for thousands of words is refused" {
     expect kim.client.post("/_calls/inbox/search", "\{\"words\": \"{words}\", \"count\": 1}")
         .status()
       == 400
+  })
+}
+
+test "no call takes a request that's much larger than the longest message" {
+  play(() => {
+    (admin, padding) = (supervisor().client, " ".repeat(200_000))
+    paths = scenarios.served_routes().filter(route => route.0 == "POST").map(route => route.1)
+    expect paths.has("/_calls/inbox/search")
+    expect paths.filter(path => admin.post(path, "\{{padding}}").status() != 413) == []
+  })
+}
+
+// JSON has to spell out a control character in six bytes.
+test "the longest message and the longest briefing get through, whatever they're written in" {
+  play(() => {
+    (ann, kim, letter) = (staff("ann"), colleague("kim"), each("😀", "\u{1}"))
+    id = kim.asks(ann, "Printer")
+    kim.replies(id, letter.repeat(10_000))
+    expect ann.reads(id).posts[1].text == letter.repeat(10_000)
+
+    briefed = Plan { ..plan(2, 3, none), briefing: letter.repeat(2_000) }
+    absence_id = ann.client.send(Server.absences.add(ann.id, briefed))
+    expect ann.client.send(Server.absences.change(absence_id, Edit.of(briefed, briefed))) == briefed
   })
 }
