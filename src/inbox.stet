@@ -37,6 +37,9 @@ pub data Inbox { own: List<Summary>, covers: List<Cover>, sent: List<Summary> }
 
 pub data Found { conversations: List<Summary>, has_more: Bool }
 
+// Each word is looked for in every message, so their number has to be small.
+pub type Words = Text where it.char_count() <= 200, "Search for up to 200 characters."
+
 const preview_bytes = 160
 const unread_answers_stay = 24h * 30
 
@@ -97,7 +100,7 @@ export query settled(user: User, db: State, now: Now, count: u16) -> Found {
 }
 
 // The latest `count` conversations that have every word, in their subject, names or messages.
-export query search(user: User, db: State, now: Now, words: Text, count: u16) -> Found {
+export query search(user: User, db: State, now: Now, words: Words, count: u16) -> Found {
   claim succeeds and are_readable(db, db.rota(now), result.conversations, user.id, now)
 
   viewer = access.viewer_for(db, user, now)

@@ -9,7 +9,7 @@ with scenarios
 
 fn subjects(listed: [Summary]) -> List<Text> { listed.map(it => it.subject) }
 
-fn found_by(actor: Actor, words: Str) -> List<Text> {
+fn found_by(actor: Actor, words: Words) -> List<Text> {
   subjects(actor.client.send(Server.inbox.search(words, 10)).conversations)
 }
 
@@ -88,6 +88,8 @@ test "a stand-in's inbox has each person's work under their name" with test_tabs
     tab.type("Search", "certificate")
     expect tab.texts(css(".subject")) == ["VPN"]
     expect not tab.received_text().contains("Lunch")
+    tab.paste("Search", " certificate".repeat(20))
+    expect tab.is_visible("That's too long to search for.")
   })
 }
 

@@ -5,7 +5,7 @@ import router
 import widgets/tabs
 import ../../src/account { Me }
 import ../../src/handback
-import ../../src/inbox { Cover, Found, Inbox, Summary }
+import ../../src/inbox { Cover, Found, Inbox, Summary, Words }
 import ./chain { Chain }
 import ./connection
 import ./conversation_list { ConversationList }
@@ -45,8 +45,10 @@ pub view Mailbox(children: view()) in Shell {
       </div>
       if @words.is_blank() {
         <Folders me={@me} open={@open}/>
+      } else if Words.of(@words) is some(wanted) {
+        <SearchResults words={wanted} my_id={@me.id}/>
       } else {
-        <SearchResults words={@words} my_id={@me.id}/>
+        <p class="empty" role="status">"That's too long to search for."</p>
       }
     </section>
     <article>children()</article>
@@ -136,7 +138,7 @@ view SettledFolder(my_id: Str) {
   />
 }
 
-view SearchResults(words: Text, my_id: Str) {
+view SearchResults(words: Words, my_id: Str) {
   var count = page_size
   live latest = Server.inbox.search(words, @count)
   live found = calls.keep_previous(@latest)
