@@ -4,6 +4,7 @@ import server/scenarios
 import ./absences { Plan }
 import ./main { play }
 import ./office { colleague, plan, staff, supervisor }
+import ./threads
 
 with scenarios
 
@@ -38,5 +39,14 @@ test "the longest message and the longest briefing get through, whatever they're
     briefed = Plan { ..plan(2, 3, none), briefing: letter.repeat(2_000) }
     absence_id = ann.client.send(Server.absences.add(ann.id, briefed))
     expect ann.client.send(Server.absences.change(absence_id, Edit.of(briefed, briefed))) == briefed
+  })
+}
+
+test "a colleague can't pile megabytes into a conversation" {
+  play(() => {
+    kim = colleague("kim")
+    replying = Server.threads.reply(kim.asks(staff("ann"), "Printer"), "😀".repeat(10_000))
+    statuses = List.filled_by(30, _ => kim.client.post_call(replying).status())
+    expect statuses.last() == 409
   })
 }
