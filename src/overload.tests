@@ -1,6 +1,6 @@
 // Anyone who confirms an address can call the server, so nothing that they send may cost much.
 import calls { Edit }
-import server/scenarios
+import server/scenarios { wait }
 import ./absences { Plan }
 import ./main { play }
 import ./office { colleague, plan, staff, supervisor }
@@ -48,5 +48,35 @@ test "a colleague can't pile megabytes into a conversation" {
     replying = Server.threads.reply(kim.asks(staff("ann"), "Printer"), "😀".repeat(10_000))
     statuses = List.filled_by(30, _ => kim.client.post_call(replying).status())
     expect statuses.last() == 409
+  })
+}
+
+// Three bursts come 13 hours apart. The second goes over the allowance that NOTES.md gives, by its
+// number or by its size, and the third fits because the first no longer counts.
+test "however a colleague writes, they get their allowance for a day and no more" {
+  set_time_limit(2m)
+  play(() => {
+    (ann, kim) = (staff("ann"), colleague("kim"))
+    id = kim.client.send(Server.threads.start(ann.id, :work, "Printer", "Hello"))
+    var sent: List<(Moment, Int)> = [(Clock.now(), 5)]
+    starts_new = each(false, true)
+    (text, times): (Text, Int) = each(("Hello", 160), ("😀".repeat(10_000), 13))
+    for _ in 0..3 {
+      for _ in 0..times {
+        sizes = sent.filter(it => it.0 > Clock.now() - 24h).map(it => it.1) + [text.size]
+        fits = sizes.size <= 300 and sizes.sum() <= 1_000_000
+        reply = if starts_new {
+          kim.client.post_call(Server.threads.start(ann.id, :personal, "Again", text))
+        } else {
+          kim.client.post_call(Server.threads.reply(id, text))
+        }
+
+        expect reply.status() == if fits { 200 } else { 409 }
+        if fits { sent.push((Clock.now(), text.size)) }
+        ann.replies(id, text)  // The team has no limit.
+      }
+
+      wait(13h)
+    }
   })
 }
