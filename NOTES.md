@@ -47,5 +47,6 @@ The brief doesn't settle these. Each has the answer that the app gives today.
 - An account says how things stood when the absence ended, and marks what has been settled or reopened since. What's saved in that very millisecond counts as part of the absence. The account can be read from the absence's first day.
 - Every personal conversation that was open during an absence counts as held, even if its owner answered it while away.
 - A settled conversation stays in its sender's Sent list until they've read it, for up to 30 days.
+- Someone who isn't on the team can send up to 300 messages, and 1 MB in all, in any 24 hours.
 - A search can have up to 200 characters.
 - A conversation shows its sender's confirmed email address, since people choose their own names.

@@ -1,5 +1,6 @@
 // Anyone who confirms an address can call the server, so nothing that they send may cost much.
 import calls { Edit }
+import test_tabs
 import server/scenarios { wait }
 import ./absences { Plan }
 import ./main { play }
@@ -42,12 +43,20 @@ test "the longest message and the longest briefing get through, whatever they're
   })
 }
 
-test "a colleague can't pile megabytes into a conversation" {
+test "a colleague who has written too much is told so, and keeps their text" with test_tabs {
   play(() => {
     kim = colleague("kim")
-    replying = Server.threads.reply(kim.asks(staff("ann"), "Printer"), "😀".repeat(10_000))
-    statuses = List.filled_by(30, _ => kim.client.post_call(replying).status())
-    expect statuses.last() == 409
+    id = kim.asks(staff("ann"), "Printer")
+    replying = Server.threads.reply(id, "😀".repeat(10_000))
+    expect List.filled_by(30, _ => kim.client.post_call(replying).status()).last() == 409
+
+    tab = kim.client.open_tab("/conversations/new")
+    for choice in ["ann", "Work"] { tab.click(choice) }
+    tab.type("Subject", "More")
+    tab.paste("Message", "😀".repeat(10_000))
+    tab.click("Send")
+    expect tab.is_visible("You've written as much as anyone can in a day. Please try again later.")
+    expect tab.value("Message").char_count() == 10_000
   })
 }
 

@@ -171,6 +171,32 @@ pub fn answers_for(db: State, saved: Conversation, person_id: Str, now: Moment) 
     or (saved.kind is :work and db.rota(now).chain(saved.owner_id, now).responsible_id == person_id)
 }
 
+const messages_a_day = 300
+const bytes_a_day = 1_000_000
+
+// Anyone may join, and nothing that's said is ever removed. Without this, one stranger could write
+// more in a minute than its reader's screens can load.
+pub fn colleagues_keep_to_allowance(before: State, after: State, tx: Tx) -> Bool {
+  if before.is_on_team(tx.user_id) or after.entries.size() == before.entries.size() { return true }
+  sizes = sizes_written(after, tx.user_id, tx.now - 24h)
+  sizes.size <= messages_a_day and sizes.sum() <= bytes_a_day
+}
+
+// A conversation that has been written in since then is either open, or was settled since.
+fn sizes_written(db: State, author_id: Str, since: Moment) -> List<Int> {
+  settled = db.conversations.all_by(it => it.settled_for).under(author_id).from((author_id, since))
+  var sizes = List<Int>()
+  for id in db.open_for(author_id) + settled.keys() {
+    for row in db.entries.all().under(id).reversed() {
+      entry = row.value().read(private_rows.read_as(id)) else panic("it's in its conversation")
+      if entry.at <= since { break }
+      if entry.author_id == author_id { sizes.push(entry.text?.size else 0) }
+    }
+  }
+
+  sizes
+}
+
 // ## Reading
 
 pub fn settlers_have_read(before: State, after: State) -> Bool {

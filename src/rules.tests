@@ -271,6 +271,20 @@ test "nothing that was said is changed" {
   expect broken_by("kim", db => db.entries.remove(("work", 0))) == rule
 }
 
+test "a colleague writes no more than a day's allowance" {
+  var db = sample()  // Kim has two messages there.
+  for position in 1..298 { write(edit db, "work", "kim", position: position) }
+  expect broken_in(db, "kim", it => write(edit it, "personal", "kim")) == ""
+
+  write(edit db, "work", "kim", position: 298)
+  settled: Settlement? = each(none, some(Settlement { by_id: "ann", at: now }))
+  put(edit db, "work", Conversation { ..kims_request(:work), settled })
+  expect broken_in(db, "kim", it => write(edit it, "personal", "kim")).contains("in a day")
+  tomorrow = now + 24h
+  expect broken_in(db, "kim", at: tomorrow, it => write(edit it, "personal", "kim", at: tomorrow))
+    == ""
+}
+
 test "nobody settles over a message that they haven't read" {
   expect broken_by("ann", db => {
     settle(edit db, :work, "ann")

@@ -176,6 +176,13 @@ pub State is saved_state.Stored {
     )
     proved require kept_entries
 
+    // An honest request can break this one, so it has a message, and mutations needn't test it.
+    tx.guard_rule(
+      "a colleague writes no more than a day's allowance",
+      rules.colleagues_keep_to_allowance(before, after, tx),
+      message: "You've written as much as anyone can in a day. Please try again later.",
+    )
+
     kept_seen = tx.keeps_rule(
       "nobody settles over a message that they haven't read",
       rules.settlers_have_read(before, after),
