@@ -1,0 +1,94 @@
+#!/usr/bin/env node
+// Fills the built server as a large team would, and times what its open screens ask for. They ask
+// again every 2 seconds, so a query that grows faster than the data soon stalls everyone.
+import assert from "node:assert/strict";
+import { spawn } from "node:child_process";
+import { randomUUID } from "node:crypto";
+import { setTimeout as sleep } from "node:timers/promises";
+
+const { PROGRAM, URL: url } = process.env;
+const password = "a-password";
+const limitMs = 150;
+
+const server = spawn(PROGRAM, {
+  env: { ...process.env, ADMIN_EMAIL: "admin@example.com", ADMIN_PASSWORD: password, SMTP: "log" },
+  timeout: 300_000,
+});
+let log = "";
+for (const stream of [server.stdout, server.stderr]) stream.on("data", text => (log += text));
+
+async function waitFor(find) {
+  for (let tries = 0; tries < 3000; tries++) {
+    const found = await find();
+    if (found) return found;
+    await sleep(10);
+  }
+  throw new Error(`the server didn't get there:\n${log.slice(-2000)}`);
+}
+
+async function call(person, path, args = {}) {
+  const reply = await fetch(`${url}/_calls/${path}`, {
+    method: "POST",
+    headers: {
+      "content-type": "application/json",
+      "idempotency-key": randomUUID(),
+      cookie: person.cookie ?? "",
+    },
+    body: JSON.stringify(args),
+  });
+  const body = await reply.text();
+  assert(reply.ok, `${path}: ${reply.status} ${body}`);
+  person.cookie = reply.headers.get("set-cookie")?.split(";")[0] ?? person.cookie;
+  return JSON.parse(body || "null");
+}
+
+async function signedIn(name) {
+  const person = {};
+  await call(person, "account/sign_in", { email: `${name}@example.com`, password });
+  person.id = (await call(person, "account/me")).id;
+  return person;
+}
+
+async function invited(admin, name) {
+  log = "";
+  await call(admin, "people/invite", { name, email: `${name}@example.com`, role: "staff" });
+  const [, code] = await waitFor(() => log.match(/reset#([\w.~-]+)[^\w.~-]/));
+  await call({}, "reset/set_password", { code, password });
+  return signedIn(name);
+}
+
+function plan(daysAhead, standIn) {
+  const day = new Date(Date.now() + daysAhead * 86_400_000).toISOString().slice(0, 10);
+  return { first_day: day, last_day: day, stand_in_id: standIn.id, briefing: "" };
+}
+
+// The best of several tries, so that a busy machine doesn't count.
+async function time(person, path, args) {
+  let best = Infinity;
+  for (let tries = 0; tries < 10 && best > limitMs; tries++) {
+    const began = performance.now();
+    await call(person, path, args);
+    best = Math.min(best, performance.now() - began);
+  }
+  console.log(`${path}: ${Math.round(best)} ms`);
+  if (best > limitMs) process.exitCode = 1;
+}
+
+try {
+  await waitFor(() => fetch(`${url}/healthz`).catch(() => null));
+  const admin = await signedIn("admin");
+  const team = [];
+  for (let i = 0; i < 50; i++) team.push(await invited(admin, `staff${i}`));
+
+  // Everyone enters a day off each week, for two years.
+  await Promise.all(team.map(async (person, i) => {
+    for (let week = 0; week < 104; week++) {
+      const dayOff = plan(2 + (i % 5) + 7 * week, team[(i + 1) % team.length]);
+      await call(person, "absences/add", { person_id: person.id, plan: dayOff });
+    }
+  }));
+
+  await time(team[0], "team/upcoming");
+} finally {
+  server.kill();
+}
