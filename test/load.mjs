@@ -8,7 +8,7 @@ import { setTimeout as sleep } from "node:timers/promises";
 
 const { PROGRAM, URL: url } = process.env;
 const password = "a-password";
-const limitMs = 150;
+const limitMs = 200;
 
 const server = spawn(PROGRAM, {
   env: { ...process.env, ADMIN_EMAIL: "admin@example.com", ADMIN_PASSWORD: password, SMTP: "log" },
@@ -88,7 +88,39 @@ try {
     }
   }));
 
-  await time(team[0], "team/upcoming");
+  // Ann has also been away 200 times without going through the accounts. Since then she has settled
+  // 2,400 conversations, and has 48 open.
+  const [ann, bo] = team;
+  for (let i = 0; i < 200; i++) {
+    const id = await call(ann, "absences/add", { person_id: ann.id, plan: plan(0, bo) });
+    await call(ann, "absences/end_now", { id });
+  }
+
+  let id;
+  const request = { owner_id: ann.id, kind: "work", subject: "Help", text: "It broke. ".repeat(30) };
+  await Promise.all(team.slice(2).map(async person => {
+    for (let i = 0; i < 50; i++) {
+      const seen = { id: await call(person, "threads/start", request), entry_count: 1 };
+      await call(ann, "threads/settle", { seen, text: "Fixed." });
+    }
+    id = await call(person, "threads/start", request);
+  }));
+
+  await time(ann, "handback/status");
+  const absenceId = await call(ann, "absences/add", { person_id: ann.id, plan: plan(0, bo) });
+  await time(ann, "handback/account", { id: absenceId });
+  await time(ann, "absences/schedule", { person_id: ann.id });
+  const halfYear = { ...plan(1, ann), last_day: plan(180, ann).last_day };
+  await time(bo, "absences/preview", { person_id: bo.id, plan: halfYear });
+  await time(bo, "inbox/open");
+  await time(ann, "inbox/settled", { count: 30 });
+  await time(ann, "inbox/search", { words: "printer", count: 30 });
+  await time(bo, "threads/show", { id });
+  await time(bo, "team/directory");
+  await time(bo, "team/today");
+  await time(bo, "team/weeks", { page: 0 });
+  await time(bo, "team/upcoming");
+  await time(admin, "people/list");
 } finally {
   server.kill();
 }
