@@ -129,9 +129,16 @@ pub data Stretch { starts: Moment, ends: Moment, chain: Chain }
 
 // Who will have the person's work from `starts` until `ends`, as the absences stand.
 pub fn Rota.forecast(self, person_id: Str, starts: Moment, ends: Moment) -> List<Stretch> {
+  // Each step searches the absences, and most of them are at other times.
+  during = Rota {
+    supervisor_id: @supervisor_id,
+    team: @team,
+    absences: @absences.filter(it => it.starts < ends and starts < it.ends),
+  }
+
   var stretches = List<Stretch>(), at = starts
   while at < ends {
-    (chain, until) = (@chain(person_id, at), min(@next_change(at) else ends, ends))
+    (chain, until) = (during.chain(person_id, at), min(during.next_change(at) else ends, ends))
     if stretches.last()?.chain == chain {
       stretches[stretches.size - 1].ends = until
     } else {

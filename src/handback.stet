@@ -43,8 +43,8 @@ pub data Account {
 pub data Away { absence_id: Text, back_on: Date, route: Route }
 pub data Tally { key absence_id: Text, days: Days, settled: Int, still_open: Int, held: Int }
 
-// Someone who is here may have accounts that they haven't been through.
-pub type Status = away(Away) | here(unreviewed: List<Tally>)
+// Someone who is here is offered the accounts that they haven't been through, one at a time.
+pub type Status = away(Away) | here(unreviewed: Tally?)
 
 export query account(user: User, db: State, now: Now, zone: ServerZone, id: Text) -> Account {
   claim succeeds
@@ -84,7 +84,7 @@ export query status(user: User, db: State, now: Now, zone: ServerZone) -> Status
     })
   }
 
-  unreviewed = absences.filter(((_, it)) => it.is_over(now) and not it.is_reviewed)
+  unreviewed = absences.first_where(((_, it)) => it.is_over(now) and not it.is_reviewed)
   :here(unreviewed.map(((id, absence)) => tally(id, account_of(db, viewer, absence, zone))))
 }
 

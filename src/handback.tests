@@ -28,6 +28,20 @@ test "only the person who was away gets the account, once there is one" {
   })
 }
 
+test "someone with several accounts waiting is offered each in turn" {
+  play(() => {
+    ann = staff("ann")
+    ids = [ann.goes_away(1, 1, none), ann.goes_away(2, 2, none)]
+    wait_until(3)
+    for id in ids {
+      expect ann.client.send(Server.handback.status()) is :here(some(it)) and it.absence_id == id
+      ann.client.send(Server.handback.mark_reviewed(id))
+    }
+
+    expect ann.client.send(Server.handback.status()) is :here(none)
+  })
+}
+
 // Each conversation is named for how many moves it gets before, during and after the absence. The
 // first move starts it, and the rest settle and reopen it in turn, so it's open after an odd
 // number.

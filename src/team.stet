@@ -87,6 +87,7 @@ export query upcoming(user: User, db: State, now: Now, zone: ServerZone) -> List
   rota = db.rota(now)
   var turns = List<Turn>()
   for Absence { person_id, starts, ends, .. } in rota.absences {
+    if starts >= now + notice_of_cover { continue }
     for stretch in rota.forecast(person_id, max(starts, now), ends) {
       is_mine = stretch.chain.responsible_id == user.id and not stretch.chain.is_unattended
       if is_mine and now < stretch.starts and stretch.starts < now + notice_of_cover {

@@ -7,7 +7,7 @@ import ./wording
 pub view StatusBanner(status: Status) {
   match status {
     :away(away) => <AwayBanner away={away}/>
-    :here(unreviewed) => if unreviewed.first() is some(tally) { <WelcomeBanner tally={tally}/> }
+    :here(unreviewed) => if unreviewed is some(tally) { <WelcomeBanner tally={tally}/> }
   }
 }
 
