@@ -2,7 +2,8 @@ import test_tabs { css }
 import server/scenarios { becomes_true }
 import ./busy_week { busy_week }
 import ./main { play }
-import ./office { colleague, supervisor }
+import ./office { colleague, staff, supervisor }
+import ./people
 
 with scenarios
 
@@ -47,5 +48,15 @@ test "a colleague isn't shown the team's plans or workload" {
     expect kim.send(Server.team.today()) fails e
       and e.message == "That's only for the support team."
     expect kim.send(Server.team.weeks(0)) fails e and e.kind is :forbidden
+  })
+}
+
+test "the supervisor isn't told that a leaver's work is coming, since they have it already" {
+  play(() => {
+    (ann, sue) = (staff("ann"), supervisor())
+    _ = ann.goes_away(5, 6, none)
+    expect sue.client.send(Server.team.upcoming()).size == 1
+    sue.client.send(Server.people.set_disabled(ann.id, true))
+    expect sue.client.send(Server.team.upcoming()).is_empty()
   })
 }
