@@ -7,7 +7,7 @@ import ./conversation { Kind }
 import ./handback
 import ./inbox { Summary }
 import ./main { play }
-import ./office { Actor, colleague, plan, staff, supervisor, wait_until }
+import ./office { Actor, colleague, march, plan, staff, supervisor, wait_until }
 import ./people
 import ./team
 
@@ -203,10 +203,41 @@ fn Office.expect_same_lists(self, who: Name) {
     == @ids_where(it => @sees(who, it))
 }
 
+// How things will stand on a later day, if nobody changes their plans.
+fn Office.on_day(self, day: Int) -> Office {
+  var later = Office { ..self, day }
+  for edit leave in later.leaves {
+    if leave.stage is :over { continue }
+    leave.stage = if leave.first <= day <= leave.last { :under_way } else { :planned }
+  }
+
+  later
+}
+
+// People are told only of work that an absence will bring them, and of all that they don't have
+// today. A step books at most four days ahead.
+fn Office.expect_same_notice(self, who: Name) {
+  turns = @actor(who).client.send(Server.team.upcoming())
+  for day in @day + 1..=@day + 5 {
+    (later, date) = (@on_day(day), march(1).plus_days(day - 1) else never)
+    for owner in Name.all {
+      name = if owner is :sue { "Admin" } else { owner.name }
+      is_told = turns.any(it => it.owner == name and it.days.first <= date and date <= it.days.last)
+      is_coming = @team.has(owner)
+        and later.leave_of(owner) is not none
+        and later.holder(owner) == who
+        and later.leave_of(who) is none
+      if is_told { expect is_coming }
+      if is_coming and @holder(owner) != who { expect is_told }
+    }
+  }
+}
+
 fn Office.expect_same(self) {
   members = @actor(:sue).client.send(Server.team.today())
   for who in Name.all {
     @expect_same_lists(who)
+    @expect_same_notice(who)
     load = members.first_where(it => it.id == @actor(who).id)?.responsible_for else 0
     expect load == @requests.count(it => it.is_open and @has_work(who, it))
   }
