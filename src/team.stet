@@ -82,12 +82,12 @@ pub data Turn { owner: Text, days: Days }
 const notice_of_cover = 24h * 21
 
 // The work that will come to the user soon, whether they were named or it reaches them through
-// others.
+// others. A leaver's is with the supervisor already, whatever absences they had entered.
 export query upcoming(user: User, db: State, now: Now, zone: ServerZone) -> List<Turn> {
   rota = db.rota(now)
   var turns = List<Turn>()
   for Absence { person_id, starts, ends, .. } in rota.absences {
-    if starts >= now + notice_of_cover { continue }
+    if starts >= now + notice_of_cover or not rota.team.has(person_id) { continue }
     for stretch in rota.forecast(person_id, max(starts, now), ends) {
       is_mine = stretch.chain.responsible_id == user.id and not stretch.chain.is_unattended
       if is_mine and now < stretch.starts and stretch.starts < now + notice_of_cover {
