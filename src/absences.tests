@@ -167,3 +167,13 @@ test "the supervisor ends someone else's absence early" with test_tabs {
     expect tab.has_text(css(".list li"), "Mon, Mar 1 – Wed, Mar 3, 2027")
   })
 }
+
+test "a return in another year says which" with test_tabs {
+  play(() => {
+    ann = staff("Ann")
+    long_leave = Plan { ..plan(1, 1, none), last_day: Date.of(2028, 3, 5) else never }
+    _ = ann.client.send(Server.absences.add(ann.id, long_leave))
+    expect ann.client.open_tab("/")
+      .is_visible("You're away, and back on Mon, Mar 6, 2028. Admin has your work today.")
+  })
+}
