@@ -1,0 +1,9 @@
+import messages
+
+with Intl = messages.English {}
+
+test "no two days in the next twelve years are worded alike" {
+  first = time.date(Clock.now())
+  every_day = first.through(first.plus_days(12 * 366) else never)
+  expect Set.of(every_day.map(date => day(date))).size == every_day.size
+}
