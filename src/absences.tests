@@ -164,7 +164,7 @@ test "the supervisor ends someone else's absence early" with test_tabs {
     expect tab.is_visible("Ann's absences") and tab.texts(css("dt")) == ["Wed, Mar 3 – Tue, Mar 9"]
     tab.click("End now")
     tab.click("End it")
-    expect tab.has_text(css(".list li"), "Mon, Mar 1 – Wed, Mar 3, 2027")
+    expect tab.texts(css(".list li")) == ["Mon, Mar 1 – Wed, Mar 3 3 days · Stand-in: nobody"]
   })
 }
 

@@ -104,7 +104,7 @@ view PastAbsence(listed: ListedAbsence, is_mine: Bool) {
 
   <li>
     <div>
-      "{wording.days(@plan.first_day, @plan.last_day)}, {@plan.last_day.year}"
+      {wording.days(@plan.first_day, @plan.last_day)}
       <small>{summary(listed)}</small>
     </div>
     if is_mine {

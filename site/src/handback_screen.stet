@@ -1,6 +1,5 @@
 // The account of an absence: what's still open, what was held, and what was settled.
 import avatar { Avatar }
-import locale
 import router
 import ../../src/handback { Account, Item, Outcome }
 import ./handover_notes { NoteText }
@@ -84,7 +83,7 @@ view ItemCard(item: Item) {
     if not item.last_text.is_empty() { <p>"“{item.last_text}”"</p> }
     <small>
       if item.was_settled { "Settled by " } else { "Last from " }
-      "{item.last_author} on {locale.moment_date(item.last_at, :month_and_day)}"
+      "{item.last_author} on {wording.day_of(item.last_at)}"
     </small>
     for i, note in item.notes key i { <NoteText note={note}/> }
     match (item.was_settled, item.is_settled_now) {

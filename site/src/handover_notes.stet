@@ -1,7 +1,7 @@
 // The notes on a conversation. They have a form of their own, so that one isn't sent as a reply by
 // mistake.
-import locale
 import ../../src/notes { SignedNote }
+import ./wording
 
 pub view HandoverNotes(id: Text, listed: [SignedNote], requester: Str) {
   <details open={not listed.is_empty()}>
@@ -35,7 +35,7 @@ pub view HandoverNotes(id: Text, listed: [SignedNote], requester: Str) {
 
 pub view NoteText(note: SignedNote) {
   <blockquote class="note">
-    <strong>"{note.author}'s note, {locale.moment_date(note.at, :month_and_day)}: "</strong>
+    <strong>"{note.author}'s note, {wording.day_of(note.at)}: "</strong>
     {note.text}
   </blockquote>
 }

@@ -1,11 +1,25 @@
 // Phrases that several screens share.
 import locale
+import messages { DateStyle }
 import time { Date }
 import ../../src/routing { Availability, Route }
 
-// As in "Fri, Mar 5".
-pub fn day(date: Date) -> Text {
-  "{locale.date(date, :short_weekday)}, {locale.date(date, :month_and_day)}"
+var this_year = time.date(Clock.now()).year
+
+// As in "Fri, Mar 5", with the year if it isn't this one.
+pub fn day(date: Date) -> Text { day_seen_from(@this_year, date) }
+
+fn day_seen_from(year: Int, date: Date) -> Text {
+  "{locale.date(date, :short_weekday)}, {locale.date(date, style_seen_from(year, date))}"
+}
+
+// The reader's day at that moment, as in "Mar 5".
+pub fn day_of(at: Moment) -> Text {
+  locale.moment_date(at, style_seen_from(@this_year, locale.local_date(at) else time.date(at)))
+}
+
+fn style_seen_from(year: Int, date: Date) -> DateStyle {
+  if date.year == year { :month_and_day } else { :medium }
 }
 
 pub fn days(first: Date, last: Date) -> Text {
