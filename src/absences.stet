@@ -31,6 +31,13 @@ export query schedule(
   // It has their briefings, so it's only for them and the supervisor.
   claim succeeds
     == (db.is_on_team(user.id) and (user.id == person_id or user.id == db.supervisor_id))
+  claim if succeeds {
+    every it in result.absences {
+      db.absences.row(it.booking.id) is some(saved)
+        and saved.person_id == person_id
+        and saved.briefing == it.booking.plan.briefing
+    }
+  }
 
   access.check_may_plan_for(db, user, person_id)
   rota = db.rota(now)
@@ -71,6 +78,12 @@ export mutation add(
   person_id: Text,
   plan: Plan,
 ) -> Text {
+  // The work goes to the stand-in who was named.
+  claim if succeeds {
+    db.absences.row(result) is some(it)
+      and (it.person_id, it.stand_in_id) == (person_id, plan.stand_in_id)
+  }
+
   access.check_may_plan_for(db, user, person_id)
   if not db.is_on_team(person_id) { fail calls.invalid("That person isn't on the team.") }
   id = tx.new_id()
@@ -88,6 +101,10 @@ export mutation change(
   id: Text,
   edited: Edit<Plan>,
 ) -> Plan {
+  claim if succeeds {
+    db.absences.row(id) is some(it) and it.stand_in_id == result.stand_in_id
+  }
+
   saved = access.absence_to_change(db, user, id)
   booking = booking_of(id, saved, tx.now, zone)
   if booking.phase is :over {

@@ -58,6 +58,15 @@ export query open(user: User, db: State, now: Now, zone: ServerZone) -> Inbox {
     }
   }
 
+  // That briefing is from the absence that they're covering, and no other.
+  claim if succeeds {
+    every it in result.covers {
+      it.briefing == "" or rota.absences.any(away => {
+        away.person_id == it.owner.id and away.includes(now) and away.briefing == it.briefing
+      })
+    }
+  }
+
   // No open work is missing from the inbox of the person who is responsible for it.
   claim if succeeds {
     every id: Text {

@@ -16,7 +16,7 @@ import ./threads
 // To keep one user from filling the server, add `calls_per_tenant` (`stet doc OVERLOAD`).
 pub fn config() -> http.Config {
   http.Config {
-    max_body: 100_000,  // A message can take 60,000 bytes as JSON.
+    max_body: 100_000,      // A message can take 60,000 bytes as JSON.
     logged_params: ["id"],  // The log shows each mutation's id, so it mustn't be a secret.
   }
 }

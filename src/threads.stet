@@ -52,6 +52,13 @@ export query show(user: User, db: State, now: Now, zone: ServerZone, id: Text) -
 
   claim if succeeds and user.id == result.requester.id { result.notes is none }
 
+  // Settling goes by the count in `progress`, so each entry that it counts has to be shown.
+  claim if succeeds {
+    result.progress == Progress { id, entry_count: result.posts.size }
+      and result.posts.map(it => (it.author.id, it.text))
+        == promises.entries(db, id).map(it => (it.author_id, it.text else ""))
+  }
+
   viewer = access.viewer_for(db, user, now)
   opened = access.open(db, viewer, id)
   Conversation { requester_id, owner_id, kind, subject, settled } = opened.conversation
@@ -90,6 +97,13 @@ export mutation start(
   subject: Subject,
   text: Message,
 ) -> Text {
+  // What's sent as personal is saved as personal, and for the person who was chosen.
+  claim succeeds == (owner_id != user.id and (old db).is_on_team(owner_id))
+  claim if succeeds {
+    promises.conversation(db, result) is some(it)
+      and (it.requester_id, it.owner_id, it.kind) == (user.id, owner_id, kind)
+  }
+
   if owner_id == user.id or not db.is_on_team(owner_id) {
     fail calls.invalid("Choose someone else who is on the team.", field: "owner_id")
   }

@@ -121,7 +121,9 @@ view CoverHeading(cover: Cover) {
     if cover.route.passed.size > 1 or cover.route.reason is not :standing_in {
       <Chain route={cover.route}/>
     }
-    if not cover.briefing.is_blank() and not connection.is_lost { <blockquote>{cover.briefing}</blockquote> }
+    if not cover.briefing.is_blank() and not connection.is_lost {
+      <blockquote>{cover.briefing}</blockquote>
+    }
   </div>
 }
 
