@@ -4,7 +4,7 @@ import server/scenarios { anonymous }
 import server/two_worlds
 import ./account { joined, signed_in }
 import ./main { play }
-import ./office { colleague, staff, supervisor }
+import ./office { colleague, previews_cover_by, staff, supervisor }
 import ./people
 import ./absences
 import ./handback
@@ -35,6 +35,7 @@ test "staff can't tell the email address of someone who hasn't written to them" 
       () => admin.post_call(Server.people.invite("Ann", "amy@example.com", :colleague)),
     )
     _ = bo.reads(bo.asks(supervisor(), "Who is new?"))
+    previews_cover_by(bo, supervisor())
   })
 }
 

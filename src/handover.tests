@@ -7,7 +7,7 @@ import ./absences
 import ./handback
 import ./inbox
 import ./main { play }
-import ./office { Actor, colleague, plan, staff, supervisor, wait_until }
+import ./office { Actor, colleague, plan, previews_cover_by, staff, supervisor, wait_until }
 import ./people
 import ./threads
 import ./notes
@@ -183,5 +183,6 @@ test "neither a stand-in nor the supervisor can tell that a personal conversatio
     })
 
     _ = kim.asks(ann, "Mouse")
+    for outsider in [bo, sue] { previews_cover_by(outsider, ann) }
   })
 }

@@ -3,7 +3,7 @@ import server/scenarios
 import server/two_worlds
 import ./busy_week { busy_week }
 import ./main { play }
-import ./office { colleague, staff, wait_until }
+import ./office { colleague, previews_cover_by, staff, wait_until }
 
 with scenarios
 
@@ -44,5 +44,6 @@ test "the colleague who asked can't tell that there's a note" {
       outsiders: [kim.client],
       () => ann.client.post_call(Server.notes.add(id, "Unplugged")),
     )
+    previews_cover_by(kim, ann)
   })
 }

@@ -9,7 +9,7 @@ import ./conversation { Kind }
 import ./handback
 import ./main { play }
 import ./notes
-import ./office { Actor, colleague, plan, staff, supervisor, wait_until }
+import ./office { Actor, colleague, plan, previews_cover_by, staff, supervisor, wait_until }
 import ./people
 import ./threads
 
@@ -28,11 +28,6 @@ fn converse(requester: Actor, owner: Actor, kind: Kind) -> Reply {
 
   requester.replies(reopened, "Sorry")
   requester.client.post_call(Server.threads.show(settled))
-}
-
-// This query has too many inputs for two_worlds to find a valid call by itself.
-fn previews_cover_by(outsider: Actor, stand_in: Actor) {
-  _ = outsider.client.post_call(Server.absences.preview(outsider.id, plan(1, 31, stand_in.id)))
 }
 
 // ## Personal conversations
