@@ -2,7 +2,7 @@
 // call, including any that's added later, and the test fails if one of their replies differs. It
 // only finds a leak of what the scene has, so each secret is taken through all of its states.
 import calls { Edit, Seen }
-import server/scenarios { Reply }
+import server/scenarios { Reply, wait }
 import server/two_worlds
 import ./absences { Booking, Plan }
 import ./conversation { Kind }
@@ -70,9 +70,8 @@ test "personal conversations leave no trace once their owner has left the team" 
 // ## Work that isn't with the stand-in
 
 // The team may know how much open work Ann has, so that's the same in both worlds.
-test "a former stand-in can't tell what became of the work that they handed back" {
-  set_time_limit(10m)
-  two_worlds.run(play, worlds => {
+fn keep_handed_back_work_secret(for_time: Duration, except: List<Text>) {
+  two_worlds.run(play, except: except, worlds => {
     (ann, bo, kim) = (staff("ann"), staff("bo"), colleague("kim"))
     absence_id = ann.goes_away(1, 1, bo.id)
     (left_open, settled) = (kim.asks(ann, "Printer"), kim.asks(ann, "Mouse"))
@@ -80,7 +79,7 @@ test "a former stand-in can't tell what became of the work that they handed back
     bo.replies(left_open, "Soon")
     bo.leaves_note(left_open, "Soon")
     bo.settles(settled)
-    wait_until(2)
+    wait_until(2, 0s)
 
     _ = worlds.secretly(owner: ann.client, outsiders: [copy bo.client], () => {
       ann.client.send(Server.handback.mark_reviewed(absence_id))
@@ -91,13 +90,23 @@ test "a former stand-in can't tell what became of the work that they handed back
       ann.client.post_call(Server.threads.show(settled))
     })
 
-    // Without this wait, a sign-in that's held back gets a different random token in each world.
-    wait_until(3)
+    wait(for_time)
     for id in [left_open, settled] { bo.expect_shut_out(id) }
     extended = Edit.of(plan(1, 1, bo.id), plan(1, 9, bo.id))
     _ = bo.client.post_call(Server.absences.change(absence_id, extended))
     previews_cover_by(bo, ann)
   })
+}
+
+// So soon after the secret, a sign-in that's held back gets a different random token in each world.
+test "a stand-in can't tell what becomes of their work from the moment that it's handed back" {
+  set_time_limit(10m)
+  keep_handed_back_work_secret(0s, ["POST /_calls/account/sign_in"])
+}
+
+test "a former stand-in can't tell what became of the work that they handed back" {
+  set_time_limit(10m)
+  keep_handed_back_work_secret(24h, [])
 }
 
 test "a stand-in can't tell what's in the owner's archive" {
