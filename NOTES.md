@@ -5,10 +5,13 @@ The brief doesn't settle these. Each has the answer that the app gives today.
 
 - **What if the supervisor is away too?** Their own conversations follow their stand-in, like anyone's. Work whose chain loops or runs out still falls to them, as the brief says, so it could sit. The Team screen warns of that, and an admin can appoint another supervisor.
 - **What if the stand-in is the one who asked?** The chain is followed all the same, so they're responsible for their own request.
-- **May the supervisor read everything?** No. They read only the work that is with them. They could get someone's work by entering an absence for them, which that person would see.
+- **May the supervisor or an admin read anyone's open work, unnoticed?** They read only the work that is with them, but either can arrange that. The supervisor can name themselves as someone's stand-in and change it back. An admin can become the supervisor, make someone a colleague, and restore their role. Neither leaves a trace outside the server's log, and neither reaches anything personal. The alternative is to record such changes and show them to that person.
+- **Should a demoted owner keep their conversations?** Today someone who is made a colleague can still read, answer, settle and leave notes on those that were sent to them, including what the supervisor adds. Only disabling them stops that.
+- **May two people on the team have the same name?** Yes, and a colleague chooses between them by name alone. So a stand-in who took the owner's name could be sent something personal by mistake. The alternatives are to show the team's addresses, or to let only admins rename them.
 - **May a former stand-in see how much open work the owner has?** Yes, like the rest of the team. From that count they can tell that something was started, settled or reopened, but not what.
 - **What does the supervisor keep of a leaver's work?** What they've settled for them, for as long as that person is off the team, unless it was during an absence that has ended.
-- **Who counts as a colleague?** Anyone who confirms an email address, unless share/joining.stet says that people have to be invited. So a colleague is told only what an out-of-office reply would tell them.
+- **Who counts as a colleague?** Anyone who confirms an email address, unless share/joining.stet says that people have to be invited. So a colleague is told only what an out-of-office reply would tell them, and has a daily allowance. That's for each account, so someone with a few hundred addresses could still bury an inbox, and nothing can be removed. If strangers can reach the server, require invitations.
+- **Is it right that a stand-in can't read during an outage?** Their page hides what they're covering, since it can't tell whether the absence has ended. The alternative is to leave it readable, and so also after the handback.
 
 ## Rules that must always hold
 1. Every open work conversation has exactly one responsible person. That's the staff member it was sent to, or if they're away, the first person along their chain of stand-ins who is here.
@@ -35,9 +38,9 @@ The brief doesn't settle these. Each has the answer that the app gives today.
 
 ## Other rules
 - An absence runs from midnight on its first day to the midnight after its last, in the team's time zone. One that's entered for today begins at once, and none can begin on a day that has passed.
-- An absence can be canceled until it begins. After that it can be changed or ended early, and its first day is fixed.
+- An absence can be canceled until it begins. After that it can be changed or ended early, and its first day is fixed. It shows only its latest stand-in, while its account names everyone who helped.
 - Someone who is away and only passes work along the chain doesn't see it.
-- While a page can't reach the server, it hides the conversations and briefings that its user only has as a stand-in, since their cover may have ended. What they've typed is kept.
+- While a page can't reach the server, it hides the conversations and briefings that its user only has as a stand-in. What they've typed is kept.
 - People can still read and answer their own conversations while they're away. That doesn't make them responsible.
 - A reply to a settled conversation reopens it.
 - The chain runs out at someone who has left the team, by being disabled or made a colleague. Their own open work goes to the supervisor, and their personal conversations go to nobody.
