@@ -10,10 +10,8 @@ const { PROGRAM, URL: url } = process.env;
 const password = "a-password";
 const limitMs = 200;
 
-const server = spawn(PROGRAM, {
-  env: { ...process.env, ADMIN_EMAIL: "admin@example.com", ADMIN_PASSWORD: password, SMTP: "log" },
-  timeout: 300_000,
-});
+const settings = { ADMIN_EMAIL: "admin@example.com", ADMIN_PASSWORD: password, SMTP: "log", TZ: "UTC" };
+const server = spawn(PROGRAM, { env: { ...process.env, ...settings }, timeout: 300_000 });
 let log = "";
 for (const stream of [server.stdout, server.stderr]) stream.on("data", text => (log += text));
 
