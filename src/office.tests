@@ -27,6 +27,11 @@ pub fn supervisor() -> Actor {
   Actor { id: client.send(Server.account.me()).id, client }
 }
 
+// Has the first admin change their role.
+pub fn Actor.becomes(self, role: Role) {
+  signed_in("admin").send(Server.people.set_role(@id, role))
+}
+
 pub fn march(day: Int) -> Date { Date.of(2027, 3, day) else panic("March has no such day") }
 
 // Lets time pass until `offset` after the midnight, in UTC, that begins this day of March.

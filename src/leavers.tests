@@ -1,0 +1,90 @@
+// What someone keeps and loses while they're off the team.
+import test_tabs { css }
+import server/scenarios { becomes_true, wait }
+import ./handback
+import ./inbox { Summary }
+import ./main { play }
+import ./office { colleague, staff, supervisor, wait_until }
+
+with scenarios
+
+fn subjects(listed: [Summary]) -> List<Text> { listed.map(it => it.subject) }
+
+test "a leaver keeps only their personal conversations, and gets their work back on rejoining" {
+  play(() => {
+    (ann, kim, sue) = (staff("Ann"), colleague("Kim"), supervisor())
+    (refund, badge) = (kim.asks(ann, "Refund"), kim.asks(ann, "Badge"))
+    lunch = kim.asks(ann, "Lunch", :personal)
+    ann.settles(badge)
+    ann.becomes(:colleague)
+    sue.leaves_note(refund, "Ann got this wrong.")
+
+    for id in [copy refund, badge] { ann.expect_shut_out(id) }
+    expect subjects(ann.client.send(Server.inbox.open()).own) == ["Lunch"]
+    expect subjects(ann.client.send(Server.inbox.settled(9)).conversations) == []
+    expect subjects(ann.client.send(Server.inbox.search("Kim", 9)).conversations) == ["Lunch"]
+    kept = sue.reads(refund)
+    expect not kept.is_settled and kept.route.responsible.id == sue.id and kept.notes?.size == 1
+
+    ann.replies(lunch, "Gladly.")
+    ann.settles(lunch)
+    expect kim.reads(lunch).is_settled and kim.reads(lunch).posts[1].text == "Gladly."
+    sue.expect_shut_out(lunch)
+
+    ann.becomes(:staff)
+    expect subjects(ann.client.send(Server.inbox.open()).own) == ["Refund"]
+    expect (ann.reads(refund).notes else []).map(it => it.text) == ["Ann got this wrong."]
+    expect subjects(ann.client.send(Server.inbox.settled(9)).conversations) == ["Lunch", "Badge"]
+    for id in [refund, lunch] { sue.expect_shut_out(id) }
+  })
+}
+
+test "work goes from a leaver's open screen, and a reply that was on its way is refused"
+    with test_tabs {
+  play(() => {
+    (ann, bo, kim) = (staff("Ann"), staff("Bo"), colleague("Kim"))
+    (refund, sent) = (kim.asks(ann, "Refund"), ann.asks(bo, "Monitor"))
+    tab = ann.client.open_tab("/conversations/{refund}")
+    tab.type("Message", "Too late.")
+    if each(false, true) {
+      tab.set_network(:late_request(2s))
+      tab.click("Reply")
+    }
+
+    ann.becomes(:colleague)
+    wait(5s)
+    expect not (tab.title() + tab.screen()).contains("Refund")
+    expect kim.reads(refund).posts.size == 1
+
+    tab.set_network(:ok)
+    tab.click("Back to your conversations")
+    expect becomes_true(3s, () => tab.texts(css("[role=tab]")) == ["Sent 1", "Settled"])
+    tab.click(css(".subject", text: "Monitor"))
+    tab.type("Message", "Any news?")
+    tab.click("Reply")
+    expect bo.reads(sent).posts.map(it => it.text) == ["About Monitor", "Any news?"]
+  })
+}
+
+test "a leaver's account waits until they rejoin" with test_tabs {
+  play(() => {
+    (ann, bo, kim) = (staff("Ann"), staff("Bo"), colleague("Kim"))
+    absence_id = ann.goes_away(1, 5, bo.id)
+    bo.settles(kim.asks(ann, "Refund"))
+    wait_until(8)
+    ann.becomes(:colleague)
+
+    tab = ann.client.open_tab("/")
+    expect not tab.screen().contains("Welcome back")
+    tab.visit("/handback/{absence_id}")
+    expect tab.is_visible("That's only for the support team.")
+    expect ann.client.send(Server.handback.mark_reviewed(absence_id)) fails e
+      and e.kind is :forbidden
+
+    ann.becomes(:staff)
+    tab.visit("/")
+    expect tab.is_visible(
+      "Welcome back. Mon, Mar 1 – Fri, Mar 5: 1 settled, 0 still open, 0 held as personal."
+    )
+  })
+}
