@@ -48,7 +48,10 @@ pub type Status = away(Away) | here(unreviewed: Tally?)
 
 export query account(user: User, db: State, now: Now, zone: ServerZone, id: Text) -> Account {
   claim succeeds
-    == (db.absences.row(id) is some(it) and it.person_id == user.id and it.starts <= now)
+    == (db.is_on_team(user.id)
+      and db.absences.row(id) is some(it)
+      and it.person_id == user.id
+      and it.starts <= now)
 
   // All that's listed belongs there, under the right heading.
   claim if succeeds and db.absences.row(id) is some(away) {
@@ -74,6 +77,8 @@ export query account(user: User, db: State, now: Now, zone: ServerZone, id: Text
 }
 
 export query status(user: User, db: State, now: Now, zone: ServerZone) -> Status {
+  claim if succeeds and not db.is_on_team(user.id) { result is :here(none) }
+
   (viewer, absences) = (access.viewer_for(db, user, now), db.absences_of(user.id))
   if routing.availability(viewer.rota, user.id, now, zone) is :away(back_on)
       and absences.first_where(((_, it)) => it.includes(now)) is some((absence_id, _)) {

@@ -80,7 +80,8 @@ fn Office.has_work(self, who: Name, request: Request) -> Bool {
 }
 
 fn Office.sees(self, who: Name, request: Request) -> Bool {
-  if who == request.from or who == request.to { return true }
+  if who == request.from { return true }
+  if who == request.to { return request.kind is :personal or @team.has(who) }
   is_kept = request.kept_by == who and not (request.is_inherited and @team.has(request.to))
   @has_work(who, request) and (request.is_open or is_kept)
 }
@@ -134,8 +135,9 @@ fn Office.reply(edit self, who: Name, index: Int) {
 
 fn Office.settle(edit self, who: Name, index: Int) {
   request = copy @requests[index]
+  if not @sees(who, request) { return @actor(who).expect_shut_out(request.id) }
   if not request.is_open or (who != request.to and not @has_work(who, request)) {
-    expect @actor(who).settles(request.id) fails e and e.kind is :not_found | :forbidden | :invalid
+    expect @actor(who).settles(request.id) fails e and e.kind is :forbidden | :invalid
     return
   }
 
@@ -192,7 +194,7 @@ fn Office.ids_where(self, is_wanted: fn(Request) -> Bool) -> List<Text> {
 fn Office.expect_same_lists(self, who: Name) {
   client = @actor(who).client
   open = client.send(Server.inbox.open())
-  expect ids_of(open.own) == @ids_where(it => it.is_open and it.to == who)
+  expect ids_of(open.own) == @ids_where(it => it.is_open and it.to == who and @sees(who, it))
   expect ids_of(open.sent.filter(it => not it.is_settled))
     == @ids_where(it => it.is_open and it.from == who)
   expect ids_of(open.covers.flat_map(it => it.conversations))
@@ -243,7 +245,14 @@ fn Office.expect_same(self) {
   }
 
   for leave in @leaves.filter(it => it.stage is not :planned) {
-    items = @actor(leave.who).client.send(Server.handback.account(leave.id)).items
+    (client, opening) = (copy @actor(leave.who).client, Server.handback.account(leave.id))
+    if not @team.has(leave.who) {
+      expect client.send(opening) fails e and e.kind is :forbidden
+      expect client.send(Server.handback.status()) is :here(none)
+      continue
+    }
+
+    items = client.send(opening).items
     expect items.map(it => "{it.id} {it.outcome.name}").sorted()
       == leave.account.map((id, outcome) => "{id} {outcome}").sorted()
   }

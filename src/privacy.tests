@@ -125,6 +125,31 @@ test "a stand-in can't tell what's in the owner's archive" {
   })
 }
 
+// ## Work that was sent to someone who has left
+
+test "a leaver can't tell what work was sent to them, or what has become of it" {
+  set_time_limit(10m)
+  two_worlds.run(play, worlds => {
+    (ann, bo, kim, sue) = (staff("ann"), staff("bo"), colleague("kim"), supervisor())
+    _ = (kim.asks(ann, "Lunch", :personal), ann.asks(bo, "Monitor"), ann.goes_away(1, 1, bo.id))
+    inherited = kim.asks(ann, "Printer")
+    _ = worlds.secretly(
+      owner: kim.client,
+      outsiders: [copy ann.client],
+      () => converse(kim, ann, :work),
+    )
+    wait_until(2)
+    ann.becomes(:colleague)
+    _ = worlds.secretly(owner: sue.client, outsiders: [copy ann.client], () => {
+      sue.leaves_note(inherited, "Botched")
+      sue.settles(inherited, "Sorry")
+      sue.client.post_call(Server.threads.show(inherited))
+    })
+
+    previews_cover_by(ann, bo)
+  })
+}
+
 // ## Handover notes
 
 test "a stand-in can't tell that there are notes on their own request" {

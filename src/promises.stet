@@ -24,8 +24,13 @@ pub spec fn open_work_owner(db: State, id: Str) -> Text? {
   if saved.kind is :work and saved.settled is none { saved.owner_id } else { none }
 }
 
-// Its two people may read a conversation. So may the person at whom its owner's chain ends, if it's
-// work, and it's open or they settled it during this cover.
+// Whether it's work that this person didn't start, and they're off the team.
+pub spec fn is_closed_to(db: State, saved: Conversation, person_id: Str) -> Bool {
+  saved.kind is :work and person_id != saved.requester_id and not db.is_on_team(person_id)
+}
+
+// Unless it's closed to them, its two people may read a conversation. So may the person at whom its
+// owner's chain ends, if it's work, and it's open or they settled it during this cover.
 pub spec fn may_read(
   db: State,
   rota: Rota,
@@ -33,6 +38,7 @@ pub spec fn may_read(
   person_id: Str,
   now: Moment,
 ) -> Bool {
+  if is_closed_to(db, saved, person_id) { return false }
   if person_id == saved.requester_id or person_id == saved.owner_id { return true }
   saved.kind is :work
     and rota.chain(saved.owner_id, now).responsible_id == person_id
@@ -47,7 +53,14 @@ pub spec fn may_open(db: State, rota: Rota, id: Str, person_id: Str, now: Moment
   conversation(db, id) is some(saved) and may_read(db, rota, saved, person_id, now)
 }
 
-pub spec fn may_settle(rota: Rota, saved: Conversation, person_id: Str, now: Moment) -> Bool {
+pub spec fn may_settle(
+  db: State,
+  rota: Rota,
+  saved: Conversation,
+  person_id: Str,
+  now: Moment,
+) -> Bool {
+  if is_closed_to(db, saved, person_id) { return false }
   is_responsible =
     saved.kind is :work and rota.chain(saved.owner_id, now).responsible_id == person_id
   saved.settled is none and (person_id == saved.owner_id or is_responsible)

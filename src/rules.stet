@@ -95,7 +95,7 @@ pub fn only_absentees_review(before: State, after: State, tx: Tx) -> Bool {
   after.absences.all_changes(before.absences, (_, old_row, new_row) => {
     absence = new_row else return true
     if not absence.is_reviewed or old_row?.is_reviewed == true { return true }
-    tx.user_id == absence.person_id and absence.is_over(tx.now)
+    tx.user_id == absence.person_id and before.is_on_team(tx.user_id) and absence.is_over(tx.now)
   })
 }
 
@@ -169,6 +169,29 @@ pub fn only_answerers_leave_notes(before: State, after: State, tx: Tx) -> Bool {
 pub fn answers_for(db: State, saved: Conversation, person_id: Str, now: Moment) -> Bool {
   person_id == saved.owner_id
     or (saved.kind is :work and db.rota(now).chain(saved.owner_id, now).responsible_id == person_id)
+}
+
+pub fn work_stays_with_team(before: State, after: State, tx: Tx) -> Bool {
+  if before.is_on_team(tx.user_id) { return true }
+  after.conversations.all_changes(
+    before.conversations,
+    (id, _, _) => not is_others_work(after, id, tx),
+  )
+    and after.entries.all_changes(
+      before.entries,
+      (key, _, _) => not is_others_work(after, key.0, tx),
+    )
+    and after.notes.all_changes(before.notes, (key, _, _) => not is_others_work(after, key.0, tx))
+    and after.read_counts.all_changes(
+      before.read_counts,
+      (key, _, _) => not is_others_work(after, key.1, tx),
+    )
+}
+
+fn is_others_work(db: State, id: Str, tx: Tx) -> Bool {
+  inside(db.conversations.get(id), id) is some(it)
+    and it.kind is :work
+    and it.requester_id != tx.user_id
 }
 
 const messages_a_day = 300

@@ -21,6 +21,12 @@ fn sample() -> State {
   db
 }
 
+fn after_ann_left() -> State {
+  var db = sample()
+  db.people.put("ann", Person { name: "Ann" })
+  db
+}
+
 fn kims_request(kind: Kind) -> Conversation {
   Conversation { requester_id: "kim", owner_id: "ann", kind, subject: "Help" }
 }
@@ -167,6 +173,10 @@ test "only the person who is back puts their account away" {
       _ = db.absences.update(id, it => { it.is_reviewed = true })
     }) == broken
   }
+
+  expect broken_in(after_ann_left(), "ann", db => {
+    _ = db.absences.update("past", it => { it.is_reviewed = true })
+  }) == rule
 }
 
 test "a conversation keeps its people and its kind" {
@@ -263,6 +273,19 @@ test "a stand-in adds nothing to the owner's archive" {
     expect broken_in(archive, "bo", db => leave_note(edit db, "work", "bo")) == rule
     expect broken_in(archive, "bo", db => write(edit db, "work", "bo", position: 2)) == rule
   }
+}
+
+test "someone who is off the team changes no work but their own requests" {
+  (rule, left) =
+    ("someone who is off the team changes no work but their own requests", after_ann_left())
+  for (kind, broken) in [(Kind.work, rule), (Kind.personal, "")] {
+    expect broken_in(left, "ann", db => write(edit db, kind.name, "ann")) == broken
+    expect broken_in(left, "ann", db => settle(edit db, kind, "ann")) == broken
+    expect broken_in(left, "ann", db => db.read_counts.put(("ann", kind.name), 1)) == broken
+    expect broken_in(left, "kim", db => write(edit db, kind.name, "kim")) == ""
+  }
+
+  expect broken_in(left, "ann", db => leave_note(edit db, "work", "ann")) == rule
 }
 
 test "nothing that was said is changed" {

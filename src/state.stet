@@ -169,6 +169,11 @@ pub State is saved_state.Stored {
       rules.archive_is_closed(before, after, tx),
     )
     proved require kept_archive
+    kept_work = tx.keeps_rule(
+      "someone who is off the team changes no work but their own requests",
+      rules.work_stays_with_team(before, after, tx),
+    )
+    proved require kept_work
     kept_entries = tx.keeps_rule(
       "nothing that was said is changed",
       entries.all_old_rows(before.entries, _ => false)

@@ -47,6 +47,16 @@ export query show(user: User, db: State, now: Now, zone: ServerZone, id: Text) -
       and db.rota(now).chain(result.owner.id, now).responsible_id == user.id
   }
 
+  // Someone who is off the team is shown no work but their own requests.
+  claim if succeeds and result.kind is :work and not db.is_on_team(user.id) {
+    result.requester.id == user.id
+  }
+
+  // A personal conversation is for just its two people, whoever is on the team.
+  claim if promises.conversation(db, id) is some(it) and it.kind is :personal {
+    succeeds == (user.id == it.requester_id or user.id == it.owner_id)
+  }
+
   // It's shown to everyone who may read it, which keeps a stand-in out of the owner's archive.
   claim succeeds == promises.may_open(db, db.rota(now), id, user.id, now)
 
@@ -151,7 +161,7 @@ export mutation settle(
   // It's settled just if it's open, the user answers for it, and their screen had every entry.
   claim succeeds
     == (promises.conversation(old db, seen.value.id) is some(it)
-      and promises.may_settle((old db).rota((old tx).now), it, user.id, (old tx).now)
+      and promises.may_settle(old db, (old db).rota((old tx).now), it, user.id, (old tx).now)
       and seen.value.entry_count == (old db).entries.count_under(seen.value.id))
   claim if succeeds {
     promises.conversation(db, seen.value.id)?.settled is not none
