@@ -6,7 +6,6 @@ The brief doesn't settle these. Each has the answer that the app gives today.
 - **What if the supervisor is away too?** Their own conversations follow their stand-in, like anyone's. Work whose chain loops or runs out still falls to them, as the brief says, so it could sit. The Team screen warns of that, and an admin can appoint another supervisor.
 - **What if the stand-in is the one who asked?** The chain is followed all the same, so they're responsible for their own request.
 - **May the supervisor or an admin read anyone's open work, unnoticed?** They read only the work that is with them, but either can arrange that. The supervisor can name themselves as someone's stand-in and change it back. An admin can become the supervisor, make someone a colleague, and restore their role. Neither leaves a trace outside the server's log, and neither reaches anything personal. The alternative is to record such changes and show them to that person.
-- **Should a demoted owner keep their conversations?** Today someone who is made a colleague can still read, answer, settle and leave notes on those that were sent to them, including what the supervisor adds. Only disabling them stops that.
 - **May two people on the team have the same name?** Yes, and a colleague chooses between them by name alone. So a stand-in who took the owner's name could be sent something personal by mistake. The alternatives are to show the team's addresses, or to let only admins rename them.
 - **May a former stand-in see how much open work the owner has?** Yes, like the rest of the team. From that count they can tell that something was started, settled or reopened, but not what.
 - **What does the supervisor keep of a leaver's work?** What they've settled for them, for as long as that person is off the team, unless it was during an absence that has ended.
@@ -27,11 +26,14 @@ The brief doesn't settle these. Each has the answer that the app gives today.
 11. The person who started a conversation never sees its handover notes, even if they're its stand-in.
 12. A stand-in can't read, reopen or add to a settled conversation of the owner's, unless they settled it during this cover.
 13. A conversation is settled just if its last entry settles it, and entries and notes are dated when they're saved. Accounts depend on both.
+14. Someone who is off the team can't see or change a work conversation unless they started it, even from an old screen.
+15. Leaving the team or rejoining it never shows a personal conversation to anyone new, or takes it from its two people.
 
 | Who | May see | May do |
 |-|-|-|
 | A colleague | The conversations that they started. Who is on the team, who is away today and until when, and who answers for them | Start a conversation with a staff member, reply in it, and reopen it |
-| Staff | Also the conversations sent to them, the team's absences, and how much open work each person has | Also settle their conversations, leave handover notes on the work ones, and enter their absences |
+| Someone who has been made a colleague | Also the personal conversations that were sent to them | Also answer and settle those |
+| Staff | Also all the conversations sent to them, the team's absences, and how much open work each person has | Also settle their conversations, leave handover notes on the work ones, and enter their absences |
 | A stand-in, while the chain ends at them | The absent person's briefing and open work conversations, and those that they've settled in this absence | Reply in those, leave handover notes, and settle them |
 | The supervisor | As a stand-in, for the work that falls to them. Everyone's briefings | Also enter, change or end anyone's absence, as when someone calls in sick |
 | An admin | As staff | Also invite people, give roles, disable accounts and appoint the supervisor |
@@ -44,12 +46,13 @@ The brief doesn't settle these. Each has the answer that the app gives today.
 - People can still read and answer their own conversations while they're away. That doesn't make them responsible.
 - A reply to a settled conversation reopens it.
 - The chain runs out at someone who has left the team, by being disabled or made a colleague. Their own open work goes to the supervisor, and their personal conversations go to nobody.
+- While someone is off the team, the work that was sent to them, open or settled, is refused as if it didn't exist, and is in none of their lists, counts or searches. It goes from their screen within seconds, unless that's offline. They aren't offered the accounts of their absences, and can't open or review them. If they rejoin, all of it comes back, with what was written meanwhile.
 - Someone who has been invited isn't on the team until they've accepted.
 - The first admin is the supervisor until an admin appoints another.
 - A conversation is unread for someone if another person wrote last, and they haven't opened it since.
 - An account says how things stood when the absence ended, and marks what has been settled or reopened since. What's saved in that very millisecond counts as part of the absence. The account can be read from the absence's first day.
 - Every personal conversation that was open during an absence counts as held, even if its owner answered it while away.
 - A settled conversation stays in its sender's Sent list until they've read it, for up to 30 days.
-- Someone who isn't on the team can send up to 300 messages, and 1 MB in all, in any 24 hours.
+- Someone who isn't on the team can send up to 300 messages, and 1 MB in all, in any 24 hours. That counts their answers to personal conversations, and what they wrote in those hours before they left the team.
 - A search can have up to 200 characters.
 - A conversation shows its sender's confirmed email address, since people choose their own names.

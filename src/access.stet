@@ -41,6 +41,7 @@ pub fn try_open(db: State, viewer: Viewer, id: Str) -> Opened? {
   (stored, reader) = (try db.conversations.get(id), private_rows.read_as(id))
   saved = try stored.read(reader)
   part = try saved.part_of(viewer.id, viewer.rota, viewer.now)
+  if saved.kind is :work and part is not :requester and not db.is_on_team(viewer.id) { return none }
   if part is :cover and is_archived(db, viewer, saved) { return none }
   Opened { id, part, conversation: saved, reader }
 }
@@ -121,6 +122,10 @@ pub fn absence_to_change(db: State, user: User, id: Str) -> Absence {
 
 // An absence's account names personal conversations, so not even the supervisor gets it.
 pub fn own_absence(db: State, user: User, id: Str) -> Absence {
-  if db.absences.get(id) is some(absence) and absence.person_id == user.id { return absence }
+  if db.absences.get(id) is some(absence) and absence.person_id == user.id {
+    check_on_team(db, user)
+    return absence
+  }
+
   fail calls.not_found("An account is only for the person who was away.")
 }

@@ -66,7 +66,7 @@ pub fn Conversation.responsible_id(self, rota: Rota, now: Moment) -> Text? {
 pub type Part = requester | owner | cover
 
 // This person's part in the conversation. `access.try_open` also keeps a stand-in out of most of
-// those that are settled.
+// those that are settled, and an owner out of their work while they're off the team.
 pub fn Conversation.part_of(self, person_id: Str, rota: Rota, now: Moment) -> Part? {
   spec is_one_of_two = person_id == @requester_id or person_id == @owner_id
   claim if is_one_of_two or @responsible_id(rota, now) == person_id { result is not none }

@@ -80,7 +80,9 @@ export query status(user: User, db: State, now: Now, zone: ServerZone) -> Status
   claim if succeeds and not db.is_on_team(user.id) { result is :here(none) }
 
   (viewer, absences) = (access.viewer_for(db, user, now), db.absences_of(user.id))
-  if routing.availability(viewer.rota, user.id, now, zone) is :away(back_on)
+  user_is = routing.availability(viewer.rota, user.id, now, zone)
+  if user_is is :left_team { return :here(none) }
+  if user_is is :away(back_on)
       and absences.first_where(((_, it)) => it.includes(now)) is some((absence_id, _)) {
     return :away(Away {
       absence_id,
@@ -110,7 +112,7 @@ fn tally(absence_id: Str, full: Account) -> Tally {
 }
 
 fn account_of(db: State, viewer: Viewer, absence: Absence, zone: ServerZone) -> Account {
-  proved require viewer.id == absence.person_id
+  proved require viewer.id == absence.person_id and db.is_on_team(viewer.id)
   claim every it in result.items { due_outcome(db, absence, it.id) == it.outcome }
   claim every due: Text {
     if due_outcome(db, absence, due) is not none and promises.is_open(db, due) {

@@ -72,6 +72,7 @@ export query open(user: User, db: State, now: Now, zone: ServerZone) -> Inbox {
     every id: Text {
       if promises.open_work_owner(db, id) is some(owner_id)
           and db.people.has(owner_id)
+          and db.is_on_team(user.id)
           and rota.chain(owner_id, now).responsible_id == user.id {
         lists(result.own, id) or result.covers.any(it => lists(it.conversations, id))
       }
@@ -149,6 +150,7 @@ fn covers(db: State, viewer: Viewer, zone: ServerZone) -> List<Cover> {
     if promises.open_work_owner(db, id) is some(owner_id)
         and db.people.has(owner_id)
         and owner_id != viewer.id
+        and db.is_on_team(viewer.id)
         and viewer.rota.chain(owner_id, viewer.now).responsible_id == viewer.id {
       result.any(it => lists(it.conversations, id))
     }

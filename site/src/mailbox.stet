@@ -66,7 +66,7 @@ view Home() at "/" in Mailbox {
 }
 
 view Folders(me: Me, open: Inbox) {
-  // Someone who has left the team may still have conversations of their own.
+  // Someone who has left the team may still have personal conversations to answer.
   live folders =
     Folder.all.filter(it => it is not :inbox or me.is_on_team or not open.own.is_empty())
   live to_answer = open.own + open.covers.flat_map(it => it.conversations)
