@@ -1,7 +1,6 @@
-// People choose their own names, so the team are told apart by the addresses that they sign in
-// with.
+// People choose their own names, so they're told apart by the addresses that they sign in with.
 import calls { Edit }
-import test_tabs { css }
+import test_tabs { BrowserTab, css }
 import server/scenarios
 import ./account
 import ./main { play }
@@ -52,5 +51,62 @@ test "a stand-in who takes the owner's name can be told from her" with test_tabs
     sues.visit("/team")
     expect sues.texts(css("td a"))
       == ["Ann ann@example.com", "Ann bo@example.com", "Sue sue@example.com"]
+  })
+}
+
+type Place = cards | stand_ins | team_table | absences_screen | heading | leavers_heading
+
+// Goes to that place, and returns how it names the person, on the screen and to a screen reader.
+fn look_up(person: Actor, place: Place, sue: Actor, tab: BrowserTab) -> List<Text> {
+  match place {
+    :cards => {
+      tab.visit("/conversations/new")
+      radio = "input[value='{person.id}']"
+      tab.texts(css("label:has({radio})")) + [tab.name_of(css(radio))]
+    }
+    :stand_ins => {
+      tab.visit("/absences/{sue.id}")
+      tab.click("Enter an absence")
+      tab.texts(css("option[value='{person.id}']"))
+    }
+    :team_table => {
+      tab.visit("/team")
+      link = css("td a[href$='{person.id}']")
+      tab.texts(link) + [tab.name_of(link)]
+    }
+    :absences_screen => {
+      tab.visit("/absences/{person.id}")
+      tab.texts(css("h1"))
+    }
+    :heading | :leavers_heading => {
+      id = sue.asks(person, "Lunch", :personal)
+      if place is :leavers_heading { person.becomes(:colleague) }
+      tab.visit("/conversations/{id}")
+      tab.texts(css(".about"))
+    }
+  }
+}
+
+test "wherever someone is chosen or written to, their own address is there, and fits a phone"
+    with test_tabs {
+  set_time_limit(3m)
+  play(() => {
+    (place, name, sue) = (each(Place.all), each("Ann", "Ann".repeat(33)), supervisor())
+    logins: List<Text> = ["ann", "w".repeat(64)]
+    namesakes = logins.map(it => staff(it))
+    for person in namesakes { rename(person, name) }
+
+    tab = sue.client.open_tab("/")
+    tab.resize(320, 700)
+    for i, person in namesakes {
+      labels = look_up(person, place, sue, tab)
+      expect not labels.is_empty()
+      for label in labels {
+        expect label.contains(name) and label.contains("{logins[i]}@example.com")
+        expect not label.contains("{logins[1 - i]}@example.com")
+      }
+
+      expect not tab.overflows_horizontally(css("html, article, dialog, .choice, td, h1, .about"))
+    }
   })
 }

@@ -150,6 +150,23 @@ test "a leaver can't tell what work was sent to them, or what has become of it" 
   })
 }
 
+// ## Addresses
+
+// Signing in is left out, since Kim would be given Lee's address and password to try it with.
+test "a colleague can't tell the address of another, or of someone who has only been invited" {
+  set_time_limit(10m)
+  two_worlds.run(play, except: ["POST /_calls/account/sign_in"], worlds => {
+    (ann, kim, sue) = (staff("ann"), colleague("kim"), supervisor())
+    _ = (kim.asks(ann, "Printer"), ann.goes_away(1, 5, none))
+    _ = worlds.secretly(owner: sue.client, outsiders: [copy kim.client], () => {
+      _ = colleague("lee").asks(ann, "Mouse")
+      sue.client.post_call(Server.people.invite("Max", "max@example.com", :staff))
+    })
+
+    previews_cover_by(kim, ann)
+  })
+}
+
 // ## Handover notes
 
 test "a stand-in can't tell that there are notes on their own request" {
