@@ -6,7 +6,6 @@ The brief doesn't settle these. Each has the answer that the app gives today.
 - **What if the supervisor is away too?** Their own conversations follow their stand-in, like anyone's. Work whose chain loops or runs out still falls to them, as the brief says, so it could sit. The Team screen warns of that, and an admin can appoint another supervisor.
 - **What if the stand-in is the one who asked?** The chain is followed all the same, so they're responsible for their own request.
 - **May the supervisor or an admin read anyone's open work, unnoticed?** They read only the work that is with them, but either can arrange that. The supervisor can name themselves as someone's stand-in and change it back. An admin can become the supervisor, make someone a colleague, and restore their role. Neither leaves a trace outside the server's log, and neither reaches anything personal. The alternative is to record such changes and show them to that person.
-- **May two people on the team have the same name?** Yes, and a colleague chooses between them by name alone. So a stand-in who took the owner's name could be sent something personal by mistake. The alternatives are to show the team's addresses, or to let only admins rename them.
 - **May a former stand-in see how much open work the owner has?** Yes, like the rest of the team. From that count they can tell that something was started, settled or reopened, but not what.
 - **What does the supervisor keep of a leaver's work?** What they've settled for them, for as long as that person is off the team, unless it was during an absence that has ended.
 - **Who counts as a colleague?** Anyone who confirms an email address, unless share/joining.stet says that people have to be invited. So a colleague is told only what an out-of-office reply would tell them, and has a daily allowance. That's for each account, so someone with a few hundred addresses could still bury an inbox, and nothing can be removed. If strangers can reach the server, require invitations.
@@ -31,7 +30,7 @@ The brief doesn't settle these. Each has the answer that the app gives today.
 
 | Who | May see | May do |
 |-|-|-|
-| A colleague | The conversations that they started. Who is on the team, who is away today and until when, and who answers for them | Start a conversation with a staff member, reply in it, and reopen it |
+| A colleague | The conversations that they started. Who is on the team and their addresses, who is away today and until when, and who answers for them | Start a conversation with a staff member, reply in it, and reopen it |
 | Someone who has been made a colleague | Also the personal conversations that were sent to them | Also answer and settle those |
 | Staff | Also all the conversations sent to them, the team's absences, and how much open work each person has | Also settle their conversations, leave handover notes on the work ones, and enter their absences |
 | A stand-in, while the chain ends at them | The absent person's briefing and open work conversations, and those that they've settled in this absence | Reply in those, leave handover notes, and settle them |
@@ -55,4 +54,6 @@ The brief doesn't settle these. Each has the answer that the app gives today.
 - A settled conversation stays in its sender's Sent list until they've read it, for up to 30 days.
 - Someone who isn't on the team can send up to 300 messages, and 1 MB in all, in any 24 hours. That counts their answers to personal conversations, and what they wrote in those hours before they left the team.
 - A search can have up to 200 characters.
-- A conversation shows its sender's confirmed email address, since people choose their own names.
+- People choose their own names, which needn't differ. So the address that someone signs in with is beside their name, for screen readers too, on the cards in New conversation, in the list of stand-ins, in the Team table, and at the top of someone else's absences screen. Namesakes are listed in the order of their addresses. A long address wraps, and the chosen stand-in's is repeated under the list, which can cut it off.
+- A conversation's heading has the addresses of both its people, even once its owner has left. The Team table and the absences screen have a leaver's for as long as they have work open.
+- A colleague learns only the addresses of the team, and of those they have conversations with.

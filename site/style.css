@@ -25,6 +25,8 @@
 fieldset[name=code] { display: contents }
 
 .person { display: inline-flex; align-items: center; gap: 0.5rem }
+.addressed { overflow-wrap: anywhere }
+.addressed small { display: block; font: 0.85rem/1.5 var(--font-sans); letter-spacing: normal; color: var(--muted-foreground) }
 .capitalized { text-transform: capitalize }
 blockquote {
   margin: 0; padding-inline-start: 0.6rem; border-inline-start: 2px solid var(--away);

@@ -127,7 +127,7 @@ test "someone sees who would cover each day, and saves, changes and cancels" wit
     tab.click("Enter an absence")
     tab.type("First day away", "2027-03-08")
     tab.type("Last day away", "2027-03-05")
-    tab.type("Stand-in", "Bo")
+    tab.type("Stand-in", "Bo (bo@example.com)")
     tab.click("Save")
     expect tab.is_visible("The last day can't be before the first.")
 
@@ -161,7 +161,8 @@ test "the supervisor ends someone else's absence early" with test_tabs {
     _ = ann.goes_away(1, 9, none)
     wait_until(3)
     tab = supervisor().client.open_tab("/absences/{ann.id}")
-    expect tab.is_visible("Ann's absences") and tab.texts(css("dt")) == ["Wed, Mar 3 – Tue, Mar 9"]
+    expect tab.texts(css("h1")) == ["Ann's absences ann@example.com"]
+    expect tab.texts(css("dt")) == ["Wed, Mar 3 – Tue, Mar 9"]
     tab.click("End now")
     tab.click("End it")
     expect tab.texts(css(".list li")) == ["Mon, Mar 1 – Wed, Mar 3 3 days · Stand-in: nobody"]

@@ -67,7 +67,11 @@ fn look_up(person: Actor, place: Place, sue: Actor, tab: BrowserTab) -> List<Tex
     :stand_ins => {
       tab.visit("/absences/{sue.id}")
       tab.click("Enter an absence")
-      tab.texts(css("option[value='{person.id}']"))
+      labels = tab.texts(css("option[value='{person.id}']"))
+      tab.type("Stand-in", labels[0])
+      [whole_address] = tab.texts(css("dialog small")) else panic("it's under the select")
+      expect labels[0].ends_with("({whole_address})")
+      labels
     }
     :team_table => {
       tab.visit("/team")
@@ -89,7 +93,7 @@ fn look_up(person: Actor, place: Place, sue: Actor, tab: BrowserTab) -> List<Tex
 
 test "wherever someone is chosen or written to, their own address is there, and fits a phone"
     with test_tabs {
-  set_time_limit(3m)
+  set_time_limit(10m)
   play(() => {
     (place, name, sue) = (each(Place.all), each("Ann", "Ann".repeat(33)), supervisor())
     logins: List<Text> = ["ann", "w".repeat(64)]

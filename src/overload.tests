@@ -51,7 +51,7 @@ test "a colleague who has written too much is told so, and keeps their text" wit
     expect List.filled_by(30, _ => kim.client.post_call(replying).status()).last() == 409
 
     tab = kim.client.open_tab("/conversations/new")
-    for choice in ["ann", "Work"] { tab.click(choice) }
+    for choice in ["ann (ann@example.com)", "Work"] { tab.click(choice) }
     tab.type("Subject", "More")
     tab.paste("Message", "😀".repeat(10_000))
     tab.click("Send")

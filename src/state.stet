@@ -228,6 +228,9 @@ pub State is saved_state.Stored {
 
 pub fn State.name_of(self, id: Str) -> Text { @people.get(id)?.name else "" }
 
+// Anyone can take any name, but this is the confirmed address that they sign in with.
+pub fn State.email_of(self, id: Str) -> Text { @people.get(id)?.email else "" }
+
 pub fn State.is_on_team(self, id: Str) -> Bool {
   claim result
     == (@people.row(id)
@@ -240,8 +243,9 @@ pub fn State.team_ids(self) -> List<Text> { @people.all_with_key(it => it.is_on_
 
 pub fn State.by_name(self, ids: [Text]) -> List<Text> {
   claim every id in ids { result.has(id) }
+  claim every id in result { ids.has(id) }
 
-  ids.sorted_by(id => text_search.fold(@name_of(id)))
+  ids.sorted_by(id => (text_search.fold(@name_of(id)), @email_of(id)))
 }
 
 pub fn State.has_supervisor(self) -> Bool { @is_on_team(@supervisor_id) }

@@ -10,14 +10,22 @@ import ./routing { Availability, Named, Route, Spell }
 import ./state { State }
 
 // This is no more than an out-of-office reply would say, since every colleague gets it.
-pub data Contact { key id: Text, name: Text, availability: Availability, route: Route }
+pub data Contact { key id: Text, name: Text, email: Text, availability: Availability, route: Route }
 
 // Everyone to whom the user can write.
 export query directory(user: User, db: State, now: Now, zone: ServerZone) -> List<Contact> {
+  // Each address is that person's own, and nobody's is given out unless they're on the team.
+  claim if succeeds {
+    every it in result {
+      db.is_on_team(it.id) and db.people.row(it.id)?.email == it.email
+    }
+  }
+
   rota = db.rota(now)
   db.by_name(rota.team).filter(id => id != user.id).map(id => Contact {
     id,
     name: db.name_of(id),
+    email: db.email_of(id),
     availability: routing.availability(rota, id, now, zone),
     route: routing.route(db, rota.chain(id, now)),
   })
@@ -27,6 +35,7 @@ export query directory(user: User, db: State, now: Now, zone: ServerZone) -> Lis
 pub data Member {
   id: Text,
   name: Text,
+  email: Text,
   is_supervisor: Bool,
   availability: Availability,
   route: Route,
@@ -43,6 +52,7 @@ export query today(user: User, db: State, now: Now, zone: ServerZone) -> List<Me
   loads.map(((id, chain, count)) => Member {
     id,
     name: db.name_of(id),
+    email: db.email_of(id),
     is_supervisor: id == db.supervisor_id,
     availability: routing.availability(rota, id, now, zone),
     route: routing.route(db, chain),

@@ -12,6 +12,12 @@ test "the table counts each open work conversation for one person" with test_tab
     week = busy_week()
     tab = week.bo.client.open_tab("/team")
     expect tab.is_visible("Wed, Mar 3 · 2 away · 4 open work conversations")
+    expect tab.texts(css("td .addressed")) == [
+      "Admin admin@example.com",
+      "Ann ann@example.com",
+      "Bo bo@example.com",
+      "Cy cy@example.com",
+    ]
     expect tab.texts(css("td:nth-child(2)"))
       == ["Here today", "Back Sat, Mar 6", "Back Fri, Mar 5", "Here today"]
     expect tab.texts(css("td strong")) == ["Admin", "Cy", "Cy", "Cy"]

@@ -27,8 +27,9 @@ pub data Thread {
   subject: Text,
   kind: Kind,
   requester: Named,
-  requester_email: Text,  // Anyone can take any name, but this has been confirmed.
+  requester_email: Text,
   owner: Named,
+  owner_email: Text,
   owner_is: Availability,
   is_settled: Bool,
   is_covered: Bool,  // Whether the user only has it as a stand-in.
@@ -62,6 +63,13 @@ export query show(user: User, db: State, now: Now, zone: ServerZone, id: Text) -
 
   claim if succeeds and user.id == result.requester.id { result.notes is none }
 
+  // The addresses are those of its two people, each in their place.
+  claim if succeeds {
+    promises.conversation(db, id) is some(it)
+      and result.requester_email == (db.people.row(it.requester_id)?.email else "")
+      and result.owner_email == (db.people.row(it.owner_id)?.email else "")
+  }
+
   // Settling goes by the count in `progress`, so each entry that it counts has to be shown.
   claim if succeeds {
     result.progress == Progress { id, entry_count: result.posts.size }
@@ -86,8 +94,9 @@ export query show(user: User, db: State, now: Now, zone: ServerZone, id: Text) -
     subject,
     kind,
     requester: routing.named(db, requester_id),
-    requester_email: db.people.get(requester_id)?.email else "",
+    requester_email: db.email_of(requester_id),
     owner: routing.named(db, owner_id),
+    owner_email: db.email_of(owner_id),
     owner_is: routing.availability(viewer.rota, owner_id, now, zone),
     is_settled: settled is not none,
     is_covered: opened.part is :cover,

@@ -97,7 +97,7 @@ test "a stand-in reads, replies and settles, and the colleague reopens" with tes
       == ["Cy is responsible. Ann is back on Sat, Mar 6.", "Ann", "Bo", "Cy"]
     expect not kim.is_visible("Mark settled")
     expect kim.texts(css(".unread .subject")) == ["Toner", "Keyboard"]
-    expect cy.is_visible("From Kim (kim@example.com) to Ann")
+    expect cy.is_visible("From Kim (kim@example.com) to Ann (ann@example.com)")
 
     cy.click("Reply")
     expect cy.is_visible("Write something first.")
@@ -162,9 +162,9 @@ test "a colleague joins, is told who will get a conversation, and starts it" wit
     (week, tab) = (busy_week(), open_tab("/"))
     join_by_form(tab, "lee")
     tab.click("New conversation")
-    expect tab.texts(css("[name=owner_id] small"))
+    expect tab.texts(css("[name=owner_id] small:last-child"))
       == ["Here today", "Back Sat, Mar 6", "Back Fri, Mar 5", "Here today"]
-    tab.click("Ann")
+    tab.click("Ann (ann@example.com)")
     tab.type("Subject", "Birthday")
     tab.type("Message", "Will you sign the card?")
     tab.click("Send")
@@ -179,7 +179,7 @@ test "a colleague joins, is told who will get a conversation, and starts it" wit
     expect tab.is_visible("This will wait until Ann is back on Sat, Mar 6.")
     tab.click("Send")
     expect tab.texts(css(".post p")) == ["Will you sign the card?"]
-    expect tab.is_visible("From lee (lee@example.com) to Ann")
+    expect tab.is_visible("From lee (lee@example.com) to Ann (ann@example.com)")
     supervisor().expect_shut_out(tab.address().cut_last('/').1 else never)
   })
 }

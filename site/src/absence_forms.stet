@@ -81,10 +81,15 @@ view PlanFields(
         <option value="">"Nobody (it goes to the supervisor)"</option>
         for person in members.filter(it => it.id != person_id and it.availability is not :left_team)
             key person.id {
-          <option value={person.id}>{person.name}</option>
+          <option value={person.id}>{wording.with_address(person.name, person.email)}</option>
         }
       </select>
     </label>
+
+    // A select cuts off what doesn't fit on its one line.
+    if members.first_where(it => it.id == @plan.stand_in_id.value()) is some(chosen) {
+      <div class="addressed"><small>{chosen.email}</small></div>
+    }
   </div>
   if @plan.first_day.value() is some(first_day) and @plan.last_day.value() is some(last_day) {
     <Preview

@@ -25,7 +25,12 @@ view AbsencesScreen(person_id: Text) at "/absences/{person_id}" in Shell {
   <main class="flow">
     <header>
       <hgroup>
-        <h1>{@heading}</h1>
+        <h1 class="addressed">
+          {@heading}
+          if not @is_mine and @members.first_where(it => it.id == person_id) is some(person) {
+            " " <small>{person.email}</small>
+          }
+        </h1>
         <p>"Work is passed on when an absence begins, and handed back when it ends."</p>
       </hgroup>
       <button class="primary" on.click={@is_adding = true}>

@@ -8,4 +8,4 @@ textarea { min-height: 8rem }
 }
 .choice:has(:checked) { border-color: var(--primary-text); background: var(--primary-tint) }
 .choice span { flex: 1; display: grid; overflow-wrap: anywhere }
-.choice small { color: var(--muted-foreground) }
+.choice small:not(.address) { color: var(--muted-foreground) }

@@ -34,6 +34,7 @@ view NewConversation() at "/conversations/new" in Mailbox {
         for contact in @contacts {
           <Choice
             title={contact.name}
+            email={contact.email}
             hint={wording.availability(contact.availability)}
             name="owner_id"
             value={contact.id}
@@ -84,11 +85,17 @@ view NewConversation() at "/conversations/new" in Mailbox {
   </form>
 }
 
-view Choice(title: Str, hint: Str, children: view(), ...input) {
+view Choice(title: Str, hint: Str, email: Str? = none, children: view(), ...input) {
+  live spoken = if email is some(address) { wording.with_address(title, address) } else { Text(title) }
+
   <label class="choice">
     children()
-    <span><strong>{title}</strong><small>{hint}</small></span>
-    <input type="radio" aria-label={title} required .../>
+    <span>
+      <strong>{title}</strong>
+      if email is some(address) { <small class="address">{address}</small> }
+      <small>{hint}</small>
+    </span>
+    <input type="radio" aria-label={@spoken} required .../>
   </label>
 }
 

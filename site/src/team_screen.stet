@@ -38,7 +38,7 @@ view TeamScreen(edit page: u8 = 0) at "/team" in Shell {
 
 view MemberTable(members: List<Member>, may_plan: Bool) {
   live columns = [
-    data_table.column("name", "Name", width: 270),
+    data_table.column("name", "Name", width: 270, cell_class: "wrap"),
     data_table.column("status", "Status", width: 190, has_data: false),
     data_table.column("chain", "Who has their work", cell_class: "wrap", has_data: false),
     data_table.column("sent_to_them", "Sent to them", width: 130),
@@ -71,9 +71,9 @@ view MemberName(member: Member, may_plan: Bool) {
   <span class="person">
     <Avatar name={member.name}/>
     if may_plan {
-      <a href="/absences/{member.id}">{member.name}</a>
+      <a class="addressed" href="/absences/{member.id}">{member.name} " " <small>{member.email}</small></a>
     } else {
-      <span>{member.name}</span>
+      <span class="addressed">{member.name} " " <small>{member.email}</small></span>
     }
     if member.is_supervisor { <span class="badge primary">"Supervisor"</span> }
   </span>

@@ -39,7 +39,10 @@ view Contents(thread: Thread) {
         <span class="badge">"Work"</span>
       }
       if thread.is_settled { <span class="badge success">"Settled"</span> }
-      <span>"From {thread.requester.name} ({thread.requester_email}) to {thread.owner.name}"</span>
+      <span>
+        "From " <bdi>{thread.requester.name}</bdi> " ({thread.requester_email})"
+        " to " <bdi>{thread.owner.name}</bdi> " ({thread.owner_email})"
+      </span>
     </p>
   </header>
   if not thread.is_settled { <Whereabouts thread={thread}/> }

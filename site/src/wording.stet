@@ -26,6 +26,9 @@ pub fn days(first: Date, last: Date) -> Text {
   if first == last { day(first) } else { "{day(first)} – {day(last)}" }
 }
 
+// Names needn't differ, so this tells people apart.
+pub fn with_address(name: Str, email: Str) -> Text { "{name} ({email})" }
+
 pub fn availability(person_is: Availability) -> Text {
   match person_is {
     :here => "Here today"
