@@ -6,6 +6,7 @@ import ./busy_week { busy_week }
 import ./main { play }
 import ./office { colleague, staff, supervisor, wait_until }
 import ./absences
+import ./inbox
 
 with scenarios
 
@@ -66,6 +67,28 @@ test "a message that crosses with the settling always leaves the conversation op
 
     expect ann.client.send(settling) fails e
       and e.message == "There's a new message. Read it before you settle this."
+  })
+}
+
+// This finds each call by itself, and gives it all that Ann's screen knows.
+test "no call settles a conversation, or marks it as read, past what the screen has shown" {
+  play(() => {
+    (ann, kim) = (staff("ann"), colleague("kim"))
+    id = kim.asks(ann, "Printer")
+    shown = ann.reads(id).progress
+    ann.marks_read(id)
+    kim.replies(id, "Wait, there's more")
+    expect ann.client.send(Server.threads.settle(Seen.of(shown), none)) fails e
+      and e.message == "There's a new message. Read it before you settle this."
+
+    progress = "\{\"id\": \"{id}\", \"entry_count\": {shown.entry_count}}"
+    bodies = ["\{\"id\": \"{id}\"}", "\{\"seen\": {progress}}", "\{\"shown\": {progress}}"]
+    for (method, path) in scenarios.served_routes() {
+      if method != "POST" or path == "/_calls/sign_out" { continue }
+      for body in bodies { _ = ann.client.post(path, body) }
+      expect (path, ann.client.send(Server.inbox.open()).own.map(it => it.is_unread))
+        == (path, [true])
+    }
   })
 }
 
