@@ -88,6 +88,11 @@ pub fn Viewer.may_settle(self, opened: Opened) -> Bool {
 }
 
 pub fn conversation_to_settle(db: State, viewer: Viewer, id: Str) -> Conversation {
+  claim if succeeds {
+    promises.conversation(db, id) == result
+      and promises.may_settle(db, viewer.rota, result, viewer.id, viewer.now)
+  }
+
   opened = open(db, viewer, id)
   if opened.conversation.settled is some(settlement) {
     fail calls.invalid("{db.name_of(settlement.by_id)} has already settled this.")

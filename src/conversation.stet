@@ -54,6 +54,9 @@ pub data Entry { author_id: Text, at: Moment, effect: Effect, text: Message? }
 
 pub data Note { author_id: Text, at: Moment, text: Message }
 
+// How much of a conversation a screen shows.
+pub data Progress { id: Text, entry_count: Int }
+
 // A personal conversation is never passed on, and a settled one needs nobody.
 pub fn Conversation.responsible_id(self, rota: Rota, now: Moment) -> Text? {
   claim (result is not none) == (@kind is :work and @settled is none)

@@ -1,3 +1,4 @@
+import calls { Seen }
 import test_tabs { css }
 import server/scenarios { becomes_true }
 import ./busy_week { busy_week }
@@ -58,11 +59,11 @@ test "a message that comes after the screen was drawn stays unread" {
   play(() => {
     (ann, kim) = (staff("ann"), colleague("kim"))
     id = kim.asks(ann, "Printer")
-    shown = ann.reads(id).progress
+    shown = Seen.of(ann.reads(id).progress)
     kim.replies(id, "And the scanner.")
     ann.client.send(Server.threads.mark_read(shown))
     expect ann.client.send(Server.inbox.open()).own[0].is_unread
-    ann.client.send(Server.threads.mark_read(ann.reads(id).progress))
+    ann.marks_read(id)
     ann.client.send(Server.threads.mark_read(shown))
     expect not ann.client.send(Server.inbox.open()).own[0].is_unread
     expect not kim.client.send(Server.inbox.open()).sent[0].is_unread

@@ -5,10 +5,10 @@ import time { Date }
 import server/scenarios { TestClient, wait }
 import ./absences { Booking, Plan }
 import ./account { signed_in }
-import ./conversation { Kind, Message, Subject }
+import ./conversation { Kind, Message, Progress, Subject }
 import ./people { invited }
 import ./roles { Role }
-import ./threads { Progress, Thread }
+import ./threads { Thread }
 import ./notes
 
 pub data Actor { client: TestClient, id: Text }
@@ -60,7 +60,7 @@ pub fn Actor.asks(self, owner: Actor, subject: Subject, kind: Kind = :work) -> T
 pub fn Actor.reads(self, id: Str) -> Thread { @client.send(Server.threads.show(id)) }
 
 pub fn Actor.marks_read(self, id: Str) {
-  @client.send(Server.threads.mark_read(@reads(id).progress))
+  @client.send(Server.threads.mark_read(Seen.of(@reads(id).progress)))
 }
 
 pub fn Actor.replies(self, id: Str, text: Message) { @client.send(Server.threads.reply(id, text)) }
@@ -81,8 +81,8 @@ pub fn Actor.expect_shut_out(self, id: Str) {
   expect @reads(id) fails e and e.kind is :not_found
   expect @replies(id, "Let me in.") fails e and e.kind is :not_found
   expect @leaves_note(id, "Psst") fails e and e.kind is :not_found
-  shown = Progress { id, entry_count: 1 }
-  for call in [Server.threads.mark_read(shown), Server.threads.settle(Seen.of(shown), none)] {
+  shown = Seen.of(Progress { id, entry_count: 1 })
+  for call in [Server.threads.mark_read(shown), Server.threads.settle(shown, none)] {
     expect @client.send(call) fails e and e.kind is :not_found
   }
 }

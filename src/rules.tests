@@ -2,7 +2,7 @@
 // one were weakened or removed.
 import ./conversation { Effect, Entry, Kind, Note }
 import ./cover { Absence }
-import ./state { Person }
+import ./state { Person, put_read_count, supervised_by }
 
 const now = Moment.from_ms(1_800_000_000_000)
 
@@ -10,7 +10,7 @@ const now = Moment.from_ms(1_800_000_000_000)
 // away with Bo standing in, and has been away once before. Kim has a conversation of each kind
 // with her, whose id is the kind's name.
 fn sample() -> State {
-  var db = State { supervisor_id: "sue" }
+  var db = supervised_by("sue")
   db.people.put("sue", Person { name: "Sue", role: :admin })
   for id in ["ann", "bo", "cy"] { db.people.put(id, Person { name: "Someone", role: :staff }) }
   db.people.put("kim", Person { name: "Kim" })
@@ -56,7 +56,7 @@ fn leave_note(edit db: State, id: Str, author_id: Str, position: Int = 0, at: Mo
 }
 
 fn settle(edit db: State, kind: Kind, by_id: Str, at: Moment = now) {
-  db.read_counts.put((by_id, kind.name), 1)
+  put_read_count(edit db, by_id, kind.name, 1)
   write(edit db, kind.name, by_id, effect: :settles, at: at)
   put(edit db, kind.name, Conversation { ..kims_request(kind), settled: Settlement { by_id, at } })
 }
@@ -281,7 +281,7 @@ test "someone who is off the team changes no work but their own requests" {
   for (kind, broken) in [(Kind.work, rule), (Kind.personal, "")] {
     expect broken_in(left, "ann", db => write(edit db, kind.name, "ann")) == broken
     expect broken_in(left, "ann", db => settle(edit db, kind, "ann")) == broken
-    expect broken_in(left, "ann", db => db.read_counts.put(("ann", kind.name), 1)) == broken
+    expect broken_in(left, "ann", db => put_read_count(edit db, "ann", kind.name, 1)) == broken
     expect broken_in(left, "kim", db => write(edit db, kind.name, "kim")) == ""
   }
 
@@ -311,15 +311,15 @@ test "a colleague writes no more than a day's allowance" {
 test "nobody settles over a message that they haven't read" {
   expect broken_by("ann", db => {
     settle(edit db, :work, "ann")
-    db.read_counts.remove(("ann", "work"))
+    put_read_count(edit db, "ann", "work", 0)
   }) == "nobody settles over a message that they haven't read"
 }
 
 test "people only mark as read what's there, and only for themselves" {
   rule = "people only mark as read what's there, and only for themselves"
-  expect broken_by("ann", db => db.read_counts.put(("ann", "work"), 1)) == ""
-  expect broken_by("ann", db => db.read_counts.put(("ann", "work"), 2)) == rule
-  expect broken_by("kim", db => db.read_counts.put(("ann", "work"), 1)) == rule
+  expect broken_by("ann", db => put_read_count(edit db, "ann", "work", 1)) == ""
+  expect broken_by("ann", db => put_read_count(edit db, "ann", "work", 2)) == rule
+  expect broken_by("kim", db => put_read_count(edit db, "ann", "work", 1)) == rule
 }
 
 test "what's written is dated when it's saved" {

@@ -1,11 +1,12 @@
 // What the server saves, and the rules that every change follows. Rows are held in memory, and each
 // change is synced to a log on disk before the reply is sent.
+import calls { Seen }
 import text_search
 import server/members
 import server/private_rows { Private }
 import server/saved_state
 import server/store
-import ./conversation { Conversation, ConversationIndexes, Entry, Note }
+import ./conversation { Conversation, ConversationIndexes, Entry, Note, Progress }
 import ./cover { Absence, Rota }
 import ./promises
 import ./roles { Role }
@@ -53,8 +54,9 @@ pub type State {
   pub entries: store.Table<(Text, Int), Private<Entry>> = store.Table(),
   pub notes: store.Table<(Text, Int), Private<Note>> = store.Table(),
 
-  // How many entries someone has read, by their id and the conversation's.
-  pub read_counts: store.Table<(Text, Text), Int> = store.Table(),
+  // How many entries someone has read, by their id and the conversation's. The rule on settling
+  // goes by these, so only `record_reading` writes them.
+  pub readonly read_counts: store.Table<(Text, Text), Int> = store.Table(),
 
   // This is "" until the first admin is added, and until then there's no team.
   pub supervisor_id: Text = "",
@@ -278,6 +280,20 @@ pub fn State.has_clash(self, id: Str, absence: Absence) -> Bool {
 
 pub fn State.read_count(self, person_id: Str, conversation_id: Str) -> Int {
   @read_counts.get((person_id, conversation_id)) else 0
+}
+
+// A Seen comes from the page, so a mutation can't pass off the stored count as read.
+pub fn State.record_reading(edit self, person_id: Str, shown: Seen<Progress>) {
+  claim every reader_id: Text, id: Text {
+    @read_count(reader_id, id) == (old self).read_count(reader_id, id)
+      or (reader_id == person_id
+        and id == shown.value.id
+        and @read_count(reader_id, id) <= shown.value.entry_count)
+  }
+
+  Progress { id, entry_count } = shown.value
+  count = min(entry_count, @entries.count_under(id))
+  if count > @read_count(person_id, id) { @read_counts.put((person_id, id), count) }
 }
 
 // The open conversations that the person started or was sent.

@@ -3,7 +3,7 @@ import calls { Seen }
 import server/backend { Now, ServerZone, Tx, User }
 import server/private_rows { Private }
 import ./access
-import ./conversation { Conversation, Effect, Entry, Kind, Message, Settlement, Subject }
+import ./conversation { Conversation, Effect, Entry, Kind, Message, Progress, Settlement, Subject }
 import ./notes { SignedNote }
 import ./promises
 import ./routing { Availability, Named, Route }
@@ -18,9 +18,6 @@ pub data Post {
   is_by_stand_in: Bool,
   is_mine: Bool,
 }
-
-// How much of a conversation a screen shows.
-pub data Progress { id: Text, entry_count: Int }
 
 pub data Thread {
   progress: Progress,
@@ -185,21 +182,15 @@ export mutation settle(
     message: "There's a new message. Read it before you settle this.",
   )
 
-  record_reading(edit db, user, seen.value)
+  db.record_reading(user.id, seen)
   append(edit db, id, Entry { author_id: user.id, at: tx.now, effect: :settles, text })
   settled = Settlement { by_id: user.id, at: tx.now }
   db.conversations.put(id, Private(id, Conversation { ..saved, settled }))
 }
 
-export mutation mark_read(user: User, edit db: State, edit tx: Tx, shown: Progress) {
-  _ = access.open(db, access.viewer_for(db, user, tx.now), shown.id)
-  record_reading(edit db, user, shown)
-}
-
-// `shown` has to come from the user's screen, since the rule on settling goes by this count.
-fn record_reading(edit db: State, user: User, shown: Progress) {
-  count = min(shown.entry_count, db.entries.count_under(shown.id))
-  if count > db.read_count(user.id, shown.id) { db.read_counts.put((user.id, shown.id), count) }
+export mutation mark_read(user: User, edit db: State, edit tx: Tx, shown: Seen<Progress>) {
+  _ = access.open(db, access.viewer_for(db, user, tx.now), shown.value.id)
+  db.record_reading(user.id, shown)
 }
 
 fn append(edit db: State, id: Str, take entry: Entry) {

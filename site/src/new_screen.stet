@@ -86,7 +86,11 @@ view NewConversation() at "/conversations/new" in Mailbox {
 }
 
 view Choice(title: Str, hint: Str, email: Str? = none, children: view(), ...input) {
-  live spoken = if email is some(address) { wording.with_address(title, address) } else { Text(title) }
+  live spoken = if email is some(address) {
+    wording.with_address(title, address)
+  } else {
+    Text(title)
+  }
 
   <label class="choice">
     children()

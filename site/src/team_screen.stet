@@ -71,7 +71,9 @@ view MemberName(member: Member, may_plan: Bool) {
   <span class="person">
     <Avatar name={member.name}/>
     if may_plan {
-      <a class="addressed" href="/absences/{member.id}">{member.name} " " <small>{member.email}</small></a>
+      <a class="addressed" href="/absences/{member.id}">
+        {member.name} " " <small>{member.email}</small>
+      </a>
     } else {
       <span class="addressed">{member.name} " " <small>{member.email}</small></span>
     }

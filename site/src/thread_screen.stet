@@ -19,7 +19,8 @@ view ThreadScreen(id: Text) at "/conversations/{id}" in Mailbox {
     restart on @thread.progress
 
     // If this fails, the conversation just stays unread, which isn't worth a message.
-    await Server.threads.mark_read(@thread.progress) catch _ {}
+    // allow(unchecked-edit): this decides nothing, and only reports what has been drawn.
+    await Server.threads.mark_read(calls.Seen.of(@thread.progress)) catch _ {}
   }
 
   if @is_withheld { <connection.Withheld/> } else { <title>{@thread.subject}</title> }
