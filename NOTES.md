@@ -1,19 +1,11 @@
 # Notes
 
 ## Open questions
-The brief doesn't settle these. Each has the answer that the app gives today.
-
-- **What if the supervisor is away too?** Their own conversations follow their stand-in, like anyone's. Work whose chain loops or runs out still falls to them, as the brief says, so it could sit. The Team screen warns of that, and an admin can appoint another supervisor.
-- **What if the stand-in is the one who asked?** The chain is followed all the same, so they're responsible for their own request.
-- **May the supervisor or an admin read anyone's open work, unnoticed?** They read only the work that is with them, but either can arrange that. The supervisor can name themselves as someone's stand-in and change it back. An admin can become the supervisor, make someone a colleague, and restore their role. Neither leaves a trace outside the server's log, and neither reaches anything personal. The alternative is to record such changes and show them to that person.
-- **May a former stand-in see how much open work the owner has?** Yes, like the rest of the team. From that count they can tell that something was started, settled or reopened, but not what.
-- **What does the supervisor keep of a leaver's work?** What they've settled for them, for as long as that person is off the team, unless it was during an absence that has ended.
-- **Who counts as a colleague?** Anyone who confirms an email address, unless share/joining.stet says that people have to be invited. So a colleague is told only what an out-of-office reply would tell them, and has a daily allowance. That's for each account, so someone with a few hundred addresses could still bury an inbox, and nothing can be removed. If strangers can reach the server, require invitations.
-- **Is it right that a stand-in can't read during an outage?** Their page hides what they're covering, since it can't tell whether the absence has ended. The alternative is to leave it readable, and so also after the handback.
+There are none.
 
 ## Rules that must always hold
 1. Every open work conversation has exactly one responsible person. That's the staff member it was sent to, or if they're away, the first person along their chain of stand-ins who is here.
-2. If the chain loops or runs out, the supervisor is responsible.
+2. If the chain loops or runs out, the supervisor is responsible, even when they're away.
 3. A team never loses its supervisor.
 4. Nobody but its two people ever sees a personal conversation, or learns that it exists. That includes stand-ins, the supervisor and admins.
 5. Once an absence ends, the stand-in can't read, reply or settle, even from a screen that's still open. An early return is final, even if the server's clock is then set back.
@@ -40,19 +32,25 @@ The brief doesn't settle these. Each has the answer that the app gives today.
 ## Other rules
 - An absence runs from midnight on its first day to the midnight after its last, in the team's time zone. One that's entered for today begins at once, and none can begin on a day that has passed.
 - An absence can be canceled until it begins. After that it can be changed or ended early, and its first day is fixed. It shows only its latest stand-in, while its account names everyone who helped.
+- While the supervisor is away, their own conversations follow their stand-in, like anyone's. Work that falls to them stays with them, so it could sit. The Team screen warns of that, and an admin can appoint another supervisor.
+- The chain is followed even if it ends at the person who asked, who is then responsible for their own request.
+- Work isn't private from the supervisor or an admin, who can arrange to read it, as README.md describes. Its owner isn't told.
+- A former stand-in sees how much open work the owner has, like the rest of the team. From that count they can tell that something was started, settled or reopened, but not what.
 - Someone who is away and only passes work along the chain doesn't see it.
-- While a page can't reach the server, it hides the conversations and briefings that its user only has as a stand-in. What they've typed is kept.
+- While a page can't reach the server, it hides the conversations and briefings that its user only has as a stand-in, since it can't tell whether the absence has ended. What they've typed is kept.
 - People can still read and answer their own conversations while they're away. That doesn't make them responsible.
 - A reply to a settled conversation reopens it.
 - The chain runs out at someone who has left the team, by being disabled or made a colleague. Their own open work goes to the supervisor, and their personal conversations go to nobody.
+- The supervisor keeps what they've settled for a leaver for as long as that person is off the team, unless it was during an absence that has ended.
 - While someone is off the team, the work that was sent to them, open or settled, is refused as if it didn't exist, and is in none of their lists, counts or searches. It goes from their screen within seconds, unless that's offline. They aren't offered the accounts of their absences, and can't open or review them. If they rejoin, all of it comes back, with what was written meanwhile.
+- Anyone who confirms an email address is a colleague, unless share/joining.stet says that people have to be invited.
 - Someone who has been invited isn't on the team until they've accepted.
 - The first admin is the supervisor until an admin appoints another.
 - A conversation is unread for someone if another person wrote last, and they haven't opened it since.
 - An account says how things stood when the absence ended, and marks what has been settled or reopened since. What's saved in that very millisecond counts as part of the absence. The account can be read from the absence's first day.
 - Every personal conversation that was open during an absence counts as held, even if its owner answered it while away.
 - A settled conversation stays in its sender's Sent list until they've read it, for up to 30 days.
-- Someone who isn't on the team can send up to 300 messages, and 1 MB in all, in any 24 hours. That counts their answers to personal conversations, and what they wrote in those hours before they left the team.
+- Someone who isn't on the team can send up to 300 messages, and 1 MB in all, from each account in any 24 hours. That counts their answers to personal conversations, and what they wrote in those hours before they left the team.
 - A search can have up to 200 characters.
 - People choose their own names, which needn't differ. So the address that someone signs in with is beside their name, for screen readers too, on the cards in New conversation, in the list of stand-ins, in the Team table, and at the top of someone else's absences screen. Namesakes are listed in the order of their addresses. A long address wraps, and the chosen stand-in's is repeated under the list, which can cut it off.
 - A conversation's heading has the addresses of both its people, even once its owner has left. The Team table and the absences screen have a leaver's for as long as they have work open.
