@@ -1,10 +1,14 @@
 // What someone keeps and loses while they're off the team.
+import calls { Seen }
+import tasks
 import test_tabs { css }
 import server/scenarios { becomes_true, wait }
 import ./handback
 import ./inbox { Summary }
 import ./main { play }
 import ./office { colleague, staff, supervisor, wait_until }
+import ./threads
+import ./people
 
 with scenarios
 
@@ -63,6 +67,35 @@ test "work goes from a leaver's open screen, and a reply that was on its way is 
     tab.type("Message", "Any news?")
     tab.click("Reply")
     expect bo.reads(sent).posts.map(it => it.text) == ["About Monitor", "Any news?"]
+  })
+}
+
+// The 403 is Stet's, for any call whose caller's role changes between its arrival and its turn.
+test "a settling that crosses with its owner's leaving is either saved first or refused" {
+  play(() => {
+    (ann, sue) = (staff("Ann"), supervisor())
+    id = sue.asks(ann, "Refund")
+    moves = [
+      (copy ann.client, Server.threads.settle(Seen.of(ann.reads(id).progress), none)),
+      (copy sue.client, Server.people.set_role(ann.id, :colleague)),
+    ]
+    simulate(only: [], () => {
+      statuses = tasks.map_index(2, i => moves[i].0.post_call(moves[i].1)).map(it => it.status())
+      expect (statuses[0], statuses[1], sue.reads(id).is_settled) is (200, 200, true)
+        | (403 | 404, 200, false)
+      ann.expect_shut_out(id)
+    })
+  })
+}
+
+// Each of these replies has 40,000 bytes, so 25 make the day's megabyte.
+test "a leaver answers personal conversations within a colleague's allowance" {
+  play(() => {
+    ann = staff("Ann")
+    lunch = supervisor().asks(ann, "Lunch", :personal)
+    ann.becomes(:colleague)
+    for _ in 0..25 { ann.replies(lunch, "😀".repeat(10_000)) }
+    expect ann.replies(lunch, "One more.") fails e and e.message.contains("in a day")
   })
 }
 

@@ -119,6 +119,13 @@ try {
   await time(bo, "team/weeks", { page: 0 });
   await time(bo, "team/upcoming");
   await time(admin, "people/list");
+  await time(bo, "threads/mark_read", { shown: { id, entry_count: 1 } });
+
+  // Once Ann has left, her lists have to pass over all of that work.
+  await call(admin, "people/set_role", { id: ann.id, role: "colleague" });
+  await time(ann, "inbox/open");
+  await time(ann, "inbox/settled", { count: 30 });
+  await time(ann, "inbox/search", { words: "printer", count: 30 });
 } finally {
   server.kill();
 }
