@@ -4,28 +4,30 @@
 There are none.
 
 ## Rules that must always hold
-1. Every open work conversation has exactly one responsible person. That's the staff member it was sent to, or if they're away, the first person along their chain of stand-ins who is here.
+1. Every open work conversation has exactly one responsible person. That's its owner, to whom it was sent or last handed over, or if they're away, the first person along their chain of stand-ins who is here.
 2. If the chain loops or runs out, the supervisor is responsible, even when they're away.
 3. A team never loses its supervisor.
 4. Nobody but its two people ever sees a personal conversation, or learns that it exists. That includes stand-ins, the supervisor and admins.
 5. Once an absence ends, the stand-in can't read, reply or settle, even from a screen that's still open. An early return is final, even if the server's clock is then set back.
-6. A conversation never changes its two people or its kind. Nothing that was said is edited or removed, and nobody writes in another's name.
-7. Nobody settles a conversation that has a message they haven't been shown.
+6. A conversation never changes its asker or its kind. Its owner changes only by a handover, and a personal one never changes hands. Nothing that was said is edited or removed, and nobody writes in another's name.
+7. Nobody settles or hands over a conversation that has a message they haven't been shown. A handover's line counts as one.
 8. Nobody has two absences at once, or stands in for themselves.
 9. Only the person themselves, or the supervisor, enters or changes an absence. Time that has passed is never rewritten.
-10. The account of an absence lists every conversation that was open during it exactly once: as settled, as still open, or as held. Only the person who was away sees it.
+10. The account of an absence lists every conversation that was both open and that person's at some time in it, exactly once: as settled, still open, held or handed on. No handover after the absence changes its figures. Only the person who was away sees it.
 11. The person who started a conversation never sees its handover notes, even if they're its stand-in.
 12. A stand-in can't read, reopen or add to a settled conversation of the owner's, unless they settled it during this cover.
 13. A conversation is settled just if its last entry settles it, and entries and notes are dated when they're saved. Accounts depend on both.
 14. Someone who is off the team can't see or change a work conversation unless they started it, even from an old screen.
 15. Leaving the team or rejoining it never shows a personal conversation to anyone new, or takes it from its two people.
+16. Only its owner, or whoever is responsible today, hands over a conversation, and only open work. It goes to someone on the team who isn't its asker, its owner or themselves.
+17. Someone who has lost a conversation by a handover can't change it, or learn what's written in it afterward, even from an old screen or an account, unless it comes to them again.
 
 | Who | May see | May do |
 |-|-|-|
 | A colleague | The conversations that they started. Who is on the team and their addresses, who is away today and until when, and who answers for them | Start a conversation with a staff member, reply in it, and reopen it |
 | Someone who has been made a colleague | Also the personal conversations that were sent to them | Also answer and settle those |
-| Staff | Also all the conversations sent to them, the team's absences, and how much open work each person has | Also settle their conversations, leave handover notes on the work ones, and enter their absences |
-| A stand-in, while the chain ends at them | The absent person's briefing and open work conversations, and those that they've settled in this absence | Reply in those, leave handover notes, and settle them |
+| Staff | Also all the conversations that they own, the team's absences, and how much open work each person has | Also settle their conversations, hand over the work ones or leave notes on them, and enter their absences |
+| A stand-in, while the chain ends at them | The absent person's briefing and open work conversations, and those that they've settled in this absence | Reply in those, leave handover notes, and settle them or hand them over |
 | The supervisor | As a stand-in, for the work that falls to them. Everyone's briefings | Also enter, change or end anyone's absence, as when someone calls in sick |
 | An admin | As staff | Also invite people, give roles, disable accounts and appoint the supervisor |
 
@@ -35,23 +37,32 @@ There are none.
 - While the supervisor is away, their own conversations follow their stand-in, like anyone's. Work that falls to them stays with them, so it could sit. The Team screen warns of that, and an admin can appoint another supervisor.
 - The chain is followed even if it ends at the person who asked, who is then responsible for their own request.
 - Work isn't private from the supervisor or an admin, who can arrange to read it, as README.md describes. Its owner isn't told.
-- A former stand-in sees how much open work the owner has, like the rest of the team. From that count they can tell that something was started, settled or reopened, but not what.
+- A former stand-in or owner sees how much open work the owner has, like the rest of the team. From that count they can tell that something was started, settled or reopened, but not what.
 - Someone who is away and only passes work along the chain doesn't see it.
 - While a page can't reach the server, it hides the conversations and briefings that its user only has as a stand-in, since it can't tell whether the absence has ended. What they've typed is kept.
 - People can still read and answer their own conversations while they're away. That doesn't make them responsible.
 - A reply to a settled conversation reopens it.
+- Whoever is responsible for a conversation reads "You are responsible" there, in place of their name.
+- A handover gives the new owner the conversation with all its messages and notes. It doesn't go back when an absence ends or a leaver rejoins. The new owner can be away, and the form says who would be responsible today.
+- Whoever hands over can add a note, unless they're the asker. They're then taken to their inbox. After a refusal, the form keeps what was typed.
+- A handover adds a dated line, which the asker sees too. It counts as a message for unread marks and the order of lists and accounts, and a list shows it as the preview. It isn't a reply or an answer, isn't searched, and isn't counted in the daily allowance.
+- A message's byline goes by whose the conversation was when it was written.
+- The former owner and their stand-in lose a conversation at its handover, unless they asked it or the new owner's chain ends at them. It goes from their screens within seconds. An owner's screen that's offline keeps what it had.
 - The chain runs out at someone who has left the team, by being disabled or made a colleague. Their own open work goes to the supervisor, and their personal conversations go to nobody.
 - The supervisor keeps what they've settled for a leaver for as long as that person is off the team, unless it was during an absence that has ended.
-- While someone is off the team, the work that was sent to them, open or settled, is refused as if it didn't exist, and is in none of their lists, counts or searches. It goes from their screen within seconds, unless that's offline. They aren't offered the accounts of their absences, and can't open or review them. If they rejoin, all of it comes back, with what was written meanwhile.
+- While someone is off the team, the work that they own, open or settled, is refused as if it didn't exist, and is in none of their lists, counts or searches. It goes from their screen within seconds, unless that's offline. They aren't offered the accounts of their absences, and can't open or review them. If they rejoin, all that hasn't been handed over comes back, with what was written meanwhile.
 - Anyone who confirms an email address is a colleague, unless share/joining.stet says that people have to be invited.
 - Someone who has been invited isn't on the team until they've accepted.
 - The first admin is the supervisor until an admin appoints another.
 - A conversation is unread for someone if another person wrote last, and they haven't opened it since.
-- An account says how things stood when the absence ended, and marks what has been settled or reopened since. What's saved in that very millisecond counts as part of the absence. The account can be read from the absence's first day.
+- An account says how things stood when the absence ended, and marks what has been settled or reopened since. What's saved in that very millisecond counts as part of the absence, apart from a handover that's made once it's over, and whatever follows that. The account can be read from the absence's first day.
+- Work that was someone else's when the absence ended is under "Handed on", as it stood at the last handover that took it from them in that absence. That heading, and its figure in the welcome, appear only if there's any. An item under another heading that's someone else's by now is marked as handed on since.
+- An item in an account that the person can no longer open has no link, and no mark of being settled or reopened since.
+- An account counts helpers only for replying and settling while the conversation was that person's. Handing it over doesn't make someone a helper.
 - Every personal conversation that was open during an absence counts as held, even if its owner answered it while away.
 - A settled conversation stays in its sender's Sent list until they've read it, for up to 30 days.
 - Someone who isn't on the team can send up to 300 messages, and 1 MB in all, from each account in any 24 hours. That counts their answers to personal conversations, and what they wrote in those hours before they left the team.
 - A search can have up to 200 characters.
-- People choose their own names, which needn't differ. So the address that someone signs in with is beside their name, for screen readers too, on the cards in New conversation, in the list of stand-ins, in the Team table, and at the top of someone else's absences screen. Namesakes are listed in the order of their addresses. A long address wraps, and the chosen stand-in's is repeated under the list, which can cut it off.
+- People choose their own names, which needn't differ. So the address that someone signs in with is beside their name, for screen readers too, on the cards in New conversation, in the lists of stand-ins and of new owners, in the Team table, and at the top of someone else's absences screen. Namesakes are listed in the order of their addresses. A long address wraps, and the chosen one is repeated under a list, which can cut it off.
 - A conversation's heading has the addresses of both its people, even once its owner has left. The Team table and the absences screen have a leaver's for as long as they have work open.
 - A colleague learns only the addresses of the team, and of those they have conversations with.
