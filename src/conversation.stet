@@ -14,7 +14,7 @@ pub type Kind = work | personal
 
 pub data Settlement { by_id: Text, at: Moment }
 
-// The requester started it, and the owner is the staff member to whom it was sent.
+// The requester started it, and the owner is the staff member to whom it was sent or last handed over.
 pub data Conversation {
   requester_id: Text,
   owner_id: Text,
@@ -48,9 +48,22 @@ pub ConversationIndexes is store.Indexes<Text, Private<Conversation>> {
 // What an entry does to its conversation.
 pub type Effect = continues | settles | reopens
 
-// Only an entry that settles the conversation can be without a message.
-pub data Entry { author_id: Text, at: Moment, effect: Effect, text: Message? }
-  where text is not none or effect is :settles
+// A change of owner. Times can tie, so `note_count` says which notes the former owner could read.
+// It includes any that came with the handover.
+pub data Handover { from_id: Text, to_id: Text, note_count: Size }
+
+// A handover's line has no message, and an entry that settles the conversation needn't have one.
+pub data Entry {
+  author_id: Text,
+  at: Moment,
+  effect: Effect,
+  text: Message?,
+  handover: Handover? = none,
+} where if handover is none {
+  text is not none or effect is :settles
+} else {
+  text is none and effect is :continues
+}
 
 pub data Note { author_id: Text, at: Moment, text: Message }
 

@@ -102,12 +102,42 @@ pub fn only_absentees_review(before: State, after: State, tx: Tx) -> Bool {
 // ## Conversations
 
 // A conversation is started in its requester's own name. It's never removed, and all that changes
-// is whether it's settled.
+// is its owner and whether it's settled.
 pub fn conversations_keep_terms(before: State, after: State, tx: Tx) -> Bool {
   after.conversations.all_changes(before.conversations, (id, old_row, new_row) => {
     saved = inside(new_row, id) else return false
     was = inside(old_row, id) else return saved.requester_id == tx.user_id
-    saved == Conversation { ..was, settled: saved.settled }
+    saved == Conversation { ..was, owner_id: saved.owner_id, settled: saved.settled }
+  })
+}
+
+// Accounts and bylines tell who had a conversation from its lines, so those have to match its row.
+pub fn owners_change_by_handover(before: State, after: State) -> Bool {
+  after.conversations.all_changes(before.conversations, (id, old_row, new_row) => {
+    was = inside(old_row, id) else return true
+    saved = inside(new_row, id) else return true
+    saved.owner_id == was.owner_id
+      or inside(after.entries.get((id, before.entries.count_under(id))), id)?.handover is not none
+  })
+    and after.entries.all_changes(before.entries, (key, _, new_row) => {
+      handover = inside(new_row, key.0)?.handover else return true
+      inside(before.conversations.get(key.0), key.0)?.owner_id == handover.from_id
+        and inside(after.conversations.get(key.0), key.0)?.owner_id == handover.to_id
+        and after.entries.count_under(key.0) == before.entries.count_under(key.0) + 1
+        and handover.note_count == after.notes.count_under(key.0)
+    })
+}
+
+pub fn only_answerers_hand_over(before: State, after: State, tx: Tx) -> Bool {
+  after.entries.all_changes(before.entries, (key, _, new_row) => {
+    to_id = inside(new_row, key.0)?.handover?.to_id else return true
+    was = inside(before.conversations.get(key.0), key.0) else return false
+    was.kind is :work
+      and was.settled is none
+      and answers_for(before, was, tx.user_id, tx.now)
+      and after.is_on_team(to_id)
+      and to_id != was.owner_id
+      and to_id != tx.user_id
   })
 }
 
@@ -151,7 +181,7 @@ fn may_revisit(db: State, id: Str, tx: Tx) -> Bool {
 pub fn only_parties_write(before: State, after: State, tx: Tx) -> Bool {
   after.entries.all_changes(before.entries, (key, _, new_row) => {
     entry = inside(new_row, key.0) else return new_row is none
-    saved = inside(after.conversations.get(key.0), key.0) else return false
+    saved = as_found(before, after, key.0) else return false
     entry.author_id == tx.user_id
       and (tx.user_id == saved.requester_id or answers_for(before, saved, tx.user_id, tx.now))
   })
@@ -160,9 +190,14 @@ pub fn only_parties_write(before: State, after: State, tx: Tx) -> Bool {
 pub fn only_answerers_leave_notes(before: State, after: State, tx: Tx) -> Bool {
   after.notes.all_changes(before.notes, (key, _, new_row) => {
     note = inside(new_row, key.0) else return new_row is none
-    saved = inside(after.conversations.get(key.0), key.0) else return false
+    saved = as_found(before, after, key.0) else return false
     note.author_id == tx.user_id and answers_for(before, saved, tx.user_id, tx.now)
   })
+}
+
+// A conversation before any handover in this change, or as it's started if it's new.
+fn as_found(before: State, after: State, id: Str) -> Conversation? {
+  inside(before.conversations.get(id), id) else inside(after.conversations.get(id), id)
 }
 
 // Whether the person owns the conversation, or it's work and its owner's chain ends at them.
@@ -222,10 +257,11 @@ fn sizes_written(db: State, author_id: Str, since: Moment) -> List<Int> {
 
 // ## Reading
 
-pub fn settlers_have_read(before: State, after: State) -> Bool {
+pub fn deciders_have_read(before: State, after: State) -> Bool {
   after.entries.all_changes(before.entries, (key, _, new_row) => {
     entry = inside(new_row, key.0) else return true
-    entry.effect is not :settles or after.read_count(entry.author_id, key.0) >= key.1
+    is_deciding = entry.effect is :settles or entry.handover is not none
+    not is_deciding or after.read_count(entry.author_id, key.0) >= key.1
   })
 }
 

@@ -1,6 +1,6 @@
 // These tests break each rule on purpose. The mutations never do, so nothing else would notice if
 // one were weakened or removed.
-import ./conversation { Effect, Entry, Kind, Note }
+import ./conversation { Effect, Entry, Handover, Kind, Note }
 import ./cover { Absence }
 import ./state { Person, put_read_count, supervised_by }
 
@@ -179,14 +179,83 @@ test "only the person who is back puts their account away" {
   }) == rule
 }
 
-test "a conversation keeps its people and its kind" {
-  rule = "a conversation keeps its people and its kind"
+test "a conversation keeps its asker and its kind" {
+  rule = "a conversation keeps its asker and its kind"
   expect broken_by("kim", db => begin(edit db, "new", kims_request(:work))) == ""
   expect broken_by("bo", db => begin(edit db, "new", kims_request(:work))) == rule
   expect broken_by("kim", db => put(edit db, "personal", kims_request(:work))) == rule
   expect broken_by("kim", db => db.conversations.remove("work")) == rule
-  taken_over = Conversation { ..kims_request(:work), owner_id: "bo" }
+  taken_over = Conversation { ..kims_request(:work), requester_id: "bo" }
   expect broken_by("bo", db => put(edit db, "work", taken_over)) == rule
+}
+
+fn write_line(edit db: State, id: Str, author_id: Str, handover: Handover) {
+  position = db.entries.count_under(id)
+  put_read_count(edit db, author_id, id, position)
+  line = Entry { author_id, at: now, effect: :continues, text: none, handover }
+  db.entries.put((id, position), Private(id, line))
+}
+
+fn hand_over(edit db: State, by_id: Str, to_id: Str, kind: Kind = :work) {
+  note_count = db.notes.count_under(kind.name)
+  write_line(edit db, kind.name, by_id, Handover { from_id: "ann", to_id, note_count })
+  put(edit db, kind.name, Conversation { ..kims_request(kind), owner_id: to_id })
+}
+
+test "a conversation changes hands just as a handover's line says" {
+  rule = "a conversation changes hands just as a handover's line says"
+  (to_cy, cys) = (
+    Handover { from_id: "ann", to_id: "cy", note_count: 0 },
+    Conversation { ..kims_request(:work), owner_id: "cy" },
+  )
+
+  expect broken_by("bo", db => put(edit db, "work", cys)) == rule
+  expect broken_by("bo", db => write_line(edit db, "work", "bo", to_cy)) == rule
+  for (line, broken) in [
+    (copy to_cy, ""),
+    (Handover { ..to_cy, from_id: "bo" }, rule),
+    (Handover { ..to_cy, to_id: "sue" }, rule),
+    (Handover { ..to_cy, note_count: 1 }, rule),
+  ] {
+    expect broken_by("bo", db => {
+      write_line(edit db, "work", "bo", line)
+      put(edit db, "work", cys)
+    }) == broken
+  }
+
+  expect broken_by("bo", db => {
+    hand_over(edit db, "bo", "cy")
+    write(edit db, "work", "bo", position: 2)
+  }) == rule
+}
+
+test "only open work is handed over, by someone who answers for it, to another on the team" {
+  rule = "only open work is handed over, by someone who answers for it, to another on the team"
+  for (by_id, to_id) in [("ann", "bo"), ("ann", "cy"), ("bo", "cy")] {
+    expect broken_by(by_id, db => {
+      leave_note(edit db, "work", by_id)
+      hand_over(edit db, by_id, to_id)
+    }) == ""
+  }
+
+  for (by_id, to_id) in [("kim", "cy"), ("sue", "cy"), ("bo", "bo"), ("bo", "ann"), ("bo", "lee")] {
+    expect broken_by(by_id, db => hand_over(edit db, by_id, to_id)) == rule
+  }
+
+  expect broken_by("ann", db => hand_over(edit db, "ann", "cy", kind: :personal)) == rule
+  expect broken_in(settled_by("ann"), "ann", db => hand_over(edit db, "ann", "cy")) == rule
+}
+
+test "after a handover, the former owner and their stand-in write nothing" {
+  var db = sample()
+  hand_over(edit db, "ann", "cy")
+  expect broken_in(db, "cy", it => write(edit it, "work", "cy", position: 2)) == ""
+  for id in ["ann", "bo"] {
+    expect broken_in(db, id, it => write(edit it, "work", id, position: 2))
+      == "only its two people or today's stand-in write in a conversation"
+    expect broken_in(db, id, it => leave_note(edit it, "work", id))
+      == "only the owner or today's stand-in leaves a note"
+  }
 }
 
 test "a conversation is started with someone on the team" {
@@ -308,11 +377,12 @@ test "a colleague writes no more than a day's allowance" {
     == ""
 }
 
-test "nobody settles over a message that they haven't read" {
+test "nobody settles or hands over with a message unread" {
+  is_settling = each(true, false)
   expect broken_by("ann", db => {
-    settle(edit db, :work, "ann")
+    if is_settling { settle(edit db, :work, "ann") } else { hand_over(edit db, "ann", "cy") }
     put_read_count(edit db, "ann", "work", 0)
-  }) == "nobody settles over a message that they haven't read"
+  }) == "nobody settles or hands over with a message unread"
 }
 
 test "people only mark as read what's there, and only for themselves" {

@@ -137,10 +137,20 @@ pub State is saved_state.Stored {
     proved require kept_reviewers
 
     kept_terms = tx.keeps_rule(
-      "a conversation keeps its people and its kind",
+      "a conversation keeps its asker and its kind",
       rules.conversations_keep_terms(before, after, tx),
     )
     proved require kept_terms
+    kept_lines = tx.keeps_rule(
+      "a conversation changes hands just as a handover's line says",
+      rules.owners_change_by_handover(before, after),
+    )
+    proved require kept_lines
+    kept_handovers = tx.keeps_rule(
+      "only open work is handed over, by someone who answers for it, to another on the team",
+      rules.only_answerers_hand_over(before, after, tx),
+    )
+    proved require kept_handovers
     kept_owners = tx.keeps_rule(
       "a conversation is started with someone on the team",
       rules.owners_begin_on_team(before, after),
@@ -191,8 +201,8 @@ pub State is saved_state.Stored {
     )
 
     kept_seen = tx.keeps_rule(
-      "nobody settles over a message that they haven't read",
-      rules.settlers_have_read(before, after),
+      "nobody settles or hands over with a message unread",
+      rules.deciders_have_read(before, after),
     )
     proved require kept_seen
     kept_reads = tx.keeps_rule(
