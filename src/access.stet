@@ -87,6 +87,10 @@ pub fn Viewer.may_settle(self, opened: Opened) -> Bool {
   opened.conversation.may_be_settled_by(@id, @rota, @now)
 }
 
+pub fn Viewer.may_hand_over(self, opened: Opened) -> Bool {
+  opened.conversation.kind is :work and @may_settle(opened)
+}
+
 pub fn conversation_to_settle(db: State, viewer: Viewer, id: Str) -> Conversation {
   claim if succeeds {
     promises.conversation(db, id) == result
@@ -94,15 +98,54 @@ pub fn conversation_to_settle(db: State, viewer: Viewer, id: Str) -> Conversatio
   }
 
   opened = open(db, viewer, id)
-  if opened.conversation.settled is some(settlement) {
-    fail calls.invalid("{db.name_of(settlement.by_id)} has already settled this.")
-  }
-
+  check_not_settled(db, opened)
   if not viewer.may_settle(opened) {
     fail calls.forbidden("Only the person who is answering can settle this.")
   }
 
   opened.conversation
+}
+
+pub fn conversation_to_hand_over(
+  db: State,
+  viewer: Viewer,
+  id: Str,
+  has_note: Bool,
+) -> Conversation {
+  claim if succeeds {
+    promises.conversation(db, id) == result
+      and promises.may_hand_over(db, viewer.rota, result, viewer.id, viewer.now)
+  }
+
+  opened = open(db, viewer, id)
+  if opened.conversation.kind is :personal {
+    fail calls.invalid("A personal conversation can't be handed over.")
+  }
+
+  check_not_settled(db, opened)
+  if not viewer.may_hand_over(opened) {
+    fail calls.forbidden("Only the person who is answering can hand this over.")
+  }
+
+  if has_note and not opened.allows_notes() {
+    fail calls.forbidden("You can't leave a note on your own request.")
+  }
+
+  opened.conversation
+}
+
+fn check_not_settled(db: State, opened: Opened) {
+  if opened.conversation.settled is some(settlement) {
+    fail calls.invalid("{db.name_of(settlement.by_id)} has already settled this.")
+  }
+}
+
+// A stand-in can't choose themselves, or they could keep the work past its handback.
+pub fn check_new_owner(db: State, user: User, saved: Conversation, to_id: Str) {
+  has_part = to_id == saved.requester_id or to_id == saved.owner_id or to_id == user.id
+  if has_part or not db.is_on_team(to_id) {
+    fail calls.invalid("Choose someone else who is on the team.", field: "to_id")
+  }
 }
 
 // ## Absences

@@ -19,6 +19,7 @@ test "each route keeps users apart" with scenarios {
     :shared_reply("/_calls/team/*"),  // The team sees who is away, and who covers.
     :shared_input("/_calls/absences/*", "stand_in_id"),  // Anyone on the team can be named.
     :shared_input("/_calls/threads/start", "owner_id"),  // Or written to.
+    :shared_input("/_calls/threads/hand_over", "to_id"),  // Or handed work.
   ])
 }
 
@@ -56,6 +57,7 @@ fn set_up_users(name: Str) -> Customer {
   asker = colleague("asker-{name}")
   _ = asker.asks(owner, "Open for {name}")
   owner.settles(asker.asks(owner, "Settled by {name}"))
+  owner.hands(asker.asks(owner, "Handed over by {name}"), leaver)
   Customer {
     people: [owner.client],
     staff: [copy admin],

@@ -4,7 +4,7 @@ import test_tabs { BrowserTab, css }
 import server/scenarios
 import ./account
 import ./main { play }
-import ./office { Actor, colleague, staff, supervisor }
+import ./office { Actor, colleague, staff, sue_takes_over, supervisor }
 import ./people
 
 with scenarios
@@ -12,15 +12,6 @@ with scenarios
 fn rename(person: Actor, name: Text) {
   was = person.client.send(Server.account.me()).name
   _ = person.client.send(Server.account.rename(Edit.of(was, name)))
-}
-
-// Sue takes the first admin's place.
-fn sue_takes_over() -> Actor {
-  (first, sue) = (supervisor(), staff("Sue"))
-  sue.becomes(:admin)
-  first.client.send(Server.people.appoint_supervisor(sue.id))
-  sue.client.send(Server.people.set_disabled(first.id, true))
-  sue
 }
 
 test "a stand-in who takes the owner's name can be told from her" with test_tabs {

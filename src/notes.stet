@@ -30,9 +30,9 @@ export mutation add(user: User, edit db: State, edit tx: Tx, id: Text, note: Mes
 
   prove rules.answers_for(db, opened.conversation, user.id, tx.now)
 
-  db.notes.insert((id, db.notes.count_under(id)), Private(id, Note {
-    author_id: user.id,
-    at: tx.now,
-    text: note,
-  }))
+  append(edit db, id, Note { author_id: user.id, at: tx.now, text: note })
+}
+
+pub fn append(edit db: State, id: Str, take note: Note) {
+  db.notes.insert((id, db.notes.count_under(id)), Private(id, note))
 }

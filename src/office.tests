@@ -27,6 +27,20 @@ pub fn supervisor() -> Actor {
   Actor { id: client.send(Server.account.me()).id, client }
 }
 
+// Sue takes the first admin's place.
+pub fn sue_takes_over() -> Actor {
+  (first, sue) = (supervisor(), staff("Sue"))
+  sue.becomes(:admin)
+  first.client.send(Server.people.appoint_supervisor(sue.id))
+  sue.client.send(Server.people.set_disabled(first.id, true))
+  sue
+}
+
+// Ann, Bo and Cy, who are staff, Kim, who is a colleague, and Sue, who is the supervisor.
+pub fn everyone() -> (Actor, Actor, Actor, Actor, Actor) {
+  (staff("Ann"), staff("Bo"), staff("Cy"), colleague("Kim"), sue_takes_over())
+}
+
 // Has the first admin change their role.
 pub fn Actor.becomes(self, role: Role) {
   signed_in("admin").send(Server.people.set_role(@id, role))
@@ -71,6 +85,10 @@ pub fn Actor.settles(self, id: Str, text: Message? = none) {
   @client.send(Server.threads.settle(Seen.of(@reads(id).progress), text))
 }
 
+pub fn Actor.hands(self, id: Str, to: Actor, note: Message? = none) {
+  @client.send(Server.threads.hand_over(Seen.of(@reads(id).progress), to.id, note))
+}
+
 // This query has too many inputs for two_worlds to find a valid call by itself.
 pub fn previews_cover_by(outsider: Actor, stand_in: Actor) {
   _ = outsider.client.post_call(Server.absences.preview(outsider.id, plan(1, 31, stand_in.id)))
@@ -82,7 +100,11 @@ pub fn Actor.expect_shut_out(self, id: Str) {
   expect @replies(id, "Let me in.") fails e and e.kind is :not_found
   expect @leaves_note(id, "Psst") fails e and e.kind is :not_found
   shown = Seen.of(Progress { id, entry_count: 1 })
-  for call in [Server.threads.mark_read(shown), Server.threads.settle(shown, none)] {
+  for call in [
+    Server.threads.mark_read(shown),
+    Server.threads.settle(shown, none),
+    Server.threads.hand_over(shown, "anyone", none),
+  ] {
     expect @client.send(call) fails e and e.kind is :not_found
   }
 }

@@ -66,6 +66,16 @@ pub spec fn may_settle(
   saved.settled is none and (person_id == saved.owner_id or is_responsible)
 }
 
+pub spec fn may_hand_over(
+  db: State,
+  rota: Rota,
+  saved: Conversation,
+  person_id: Str,
+  now: Moment,
+) -> Bool {
+  saved.kind is :work and may_settle(db, rota, saved, person_id, now)
+}
+
 // Whether `at` is in the absence that's under way. For an owner who has left the team, so is any
 // time outside their absences.
 pub spec fn is_in_this_cover(db: State, owner_id: Str, at: Moment, now: Moment) -> Bool {

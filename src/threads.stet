@@ -1,9 +1,11 @@
-// Starting, reading, answering and settling one conversation.
+// Starting, reading, answering, settling and handing over one conversation.
 import calls { Seen }
 import server/backend { Now, ServerZone, Tx, User }
 import server/private_rows { Private }
 import ./access
-import ./conversation { Conversation, Effect, Entry, Kind, Message, Progress, Settlement, Subject }
+import ./conversation {
+  Conversation, Effect, Entry, Handover, Kind, Message, Note, Progress, Settlement, Subject,
+}
 import ./notes { SignedNote }
 import ./promises
 import ./routing { Availability, Named, Route }
@@ -186,6 +188,55 @@ export mutation settle(
   append(edit db, id, Entry { author_id: user.id, at: tx.now, effect: :settles, text })
   settled = Settlement { by_id: user.id, at: tx.now }
   db.conversations.put(id, Private(id, Conversation { ..saved, settled }))
+}
+
+// Gives a conversation to a new owner for good, with a note if there is one.
+export mutation hand_over(
+  user: User,
+  edit db: State,
+  edit tx: Tx,
+  seen: Seen<Progress>,
+  to_id: Text,
+  note: Message?,
+) {
+  // It's handed over just if it's open work that the user answers for, to someone on the team who
+  // has no part in it, with no note from its asker, and their screen had every entry.
+  claim succeeds
+    == (promises.conversation(old db, seen.value.id) is some(it)
+      and promises.may_hand_over(old db, (old db).rota((old tx).now), it, user.id, (old tx).now)
+      and (old db).is_on_team(to_id)
+      and to_id != it.requester_id
+      and to_id != it.owner_id
+      and to_id != user.id
+      and (note is none or user.id != it.requester_id)
+      and seen.value.entry_count == (old db).entries.count_under(seen.value.id))
+  claim if succeeds { promises.open_work_owner(db, seen.value.id) == to_id }
+
+  (id, viewer) = (seen.value.id, access.viewer_for(db, user, tx.now))
+  saved = access.conversation_to_hand_over(db, viewer, id, note is not none)
+  prove rules.answers_for(db, saved, user.id, tx.now)
+
+  access.check_new_owner(db, user, saved, to_id)
+  seen.check_unchanged(
+    Progress { id, entry_count: db.entries.count_under(id) },
+    message: "There's a new message. Read it before you hand this over.",
+  )
+
+  db.record_reading(user.id, seen)
+  if note is some(text) {
+    notes.append(edit db, id, Note { author_id: user.id, at: tx.now, text })
+  }
+
+  handover = Handover { from_id: saved.owner_id, to_id, note_count: db.notes.count_under(id) }
+  append(edit db, id, Entry {
+    author_id: user.id,
+    at: tx.now,
+    effect: :continues,
+    text: none,
+    handover,
+  })
+
+  db.conversations.put(id, Private(id, Conversation { ..saved, owner_id: to_id }))
 }
 
 export mutation mark_read(user: User, edit db: State, edit tx: Tx, shown: Seen<Progress>) {

@@ -71,7 +71,7 @@ test "a message that crosses with the settling always leaves the conversation op
 }
 
 // This finds each call by itself, and gives it all that Ann's screen knows.
-test "no call settles a conversation, or marks it as read, past what the screen has shown" {
+test "no call settles a conversation, hands it over or marks it as read, past what the screen has shown" {
   play(() => {
     (ann, kim) = (staff("ann"), colleague("kim"))
     id = kim.asks(ann, "Printer")
@@ -82,7 +82,11 @@ test "no call settles a conversation, or marks it as read, past what the screen 
       and e.message == "There's a new message. Read it before you settle this."
 
     progress = "\{\"id\": \"{id}\", \"entry_count\": {shown.entry_count}}"
-    bodies = ["\{\"id\": \"{id}\"}", "\{\"seen\": {progress}}", "\{\"shown\": {progress}}"]
+    to = "\"to_id\": \"{supervisor().id}\""
+    bodies = ["\"id\": \"{id}\"", "\"seen\": {progress}", "\"shown\": {progress}"].flat_map(it => [
+      "\{{it}}",
+      "\{{it}, {to}}",
+    ])
     for (method, path) in scenarios.served_routes() {
       if method != "POST" or path == "/_calls/sign_out" { continue }
       for body in bodies { _ = ann.client.post(path, body) }

@@ -1,0 +1,216 @@
+// Handing a work conversation to someone else.
+import calls { Seen }
+import tasks
+import server/scenarios { kill, start }
+import ./inbox
+import ./main { play }
+import ./office { Actor, everyone, wait_until }
+import ./people
+import ./team
+import ./threads
+
+with scenarios
+
+fn own_subjects(actor: Actor) -> List<Text> {
+  actor.client.send(Server.inbox.open()).own.map(it => it.subject)
+}
+
+fn covered(actor: Actor) -> List<Text> {
+  actor.client.send(Server.inbox.open()).covers
+    .flat_map(cover => cover.conversations.map(it => "{cover.owner.name}: {it.subject}"))
+}
+
+fn notes_on(id: Str, reader: Actor) -> List<Text> {
+  (reader.reads(id).notes else []).map(it => "{it.author}: {it.text}")
+}
+
+test "a conversation that's handed over is the new owner's, and the former one is shut out" {
+  play(() => {
+    (ann, _, cy, kim, sue) = everyone()
+    id = kim.asks(ann, "Refund")
+    ann.replies(id, "Let me see.")
+    ann.leaves_note(id, "Third time")
+    _ = kim.asks(cy, "Headset")
+    ann.hands(id, cy, "Billing is yours")
+
+    expect own_subjects(cy) == ["Refund", "Headset"] and own_subjects(ann) == []
+    expect notes_on(id, cy) == ["Ann: Third time", "Ann: Billing is yours"]
+    expect kim.reads(id).notes is none and kim.reads(id).owner_email == "cy@example.com"
+    expect ann.client.send(Server.inbox.search("Refund", 9)).conversations.is_empty()
+    expect cy.client.send(Server.inbox.search("Refund Cy", 9)).conversations.size == 1
+    ann.expect_shut_out(id)
+
+    cy.settles(kim.client.send(Server.inbox.open()).sent[1].id)
+    expect sue.client.send(Server.team.today())
+        .map(it => "{it.name} {it.sent_to_them} {it.responsible_for}")
+      == ["Ann 0 0", "Bo 0 0", "Cy 1 1", "Sue 0 0"]
+    cy.settles(id)
+    kim.replies(id, "It hasn't come.")
+    expect own_subjects(cy) == ["Refund"]
+    ann.expect_shut_out(id)
+
+    cy.hands(id, ann)
+    expect own_subjects(ann) == ["Refund"]
+    cy.expect_shut_out(id)
+  })
+}
+
+test "a handover is unread for everyone but whoever made it" {
+  play(() => {
+    (ann, _, cy, kim, _) = everyone()
+    id = kim.asks(ann, "Refund")
+    _ = cy.goes_away(1, 5, ann.id)
+    ann.hands(id, cy)
+    expect kim.client.send(Server.inbox.open()).sent[0].is_unread
+    expect cy.client.send(Server.inbox.open()).own[0].is_unread
+    expect not ann.client.send(Server.inbox.open()).covers[0].conversations[0].is_unread
+  })
+}
+
+test "work that's handed to someone who is away follows their chain until they're back" {
+  play(() => {
+    (ann, bo, cy, kim, sue) = everyone()
+    holder = [copy bo, copy sue, copy ann][each(0..3)]
+    _ = cy.goes_away(1, 5, if holder.id == sue.id { none } else { some(copy holder.id) })
+    id = kim.asks(ann, "Refund")
+    wait_until(2)
+    ann.hands(id, cy)
+
+    wait_until(6, -1s)
+    expect covered(holder) == ["Cy: Refund"] and kim.reads(id).route.responsible.id == holder.id
+    wait_until(6, 0s)
+    for other in [ann, bo, sue] { other.expect_shut_out(id) }
+    expect own_subjects(cy) == ["Refund"]
+  })
+}
+
+test "a stand-in can't take work, but can be given it" {
+  play(() => {
+    (ann, bo, _, kim, _) = everyone()
+    (id, _) = (kim.asks(ann, "VPN"), ann.goes_away(1, 5, bo.id))
+    for to in [copy bo, copy ann] { expect bo.hands(id, to) fails e and e.kind is :invalid }
+    ann.hands(id, bo)
+    wait_until(8)
+    expect own_subjects(bo) == ["VPN"]
+    ann.expect_shut_out(id)
+  })
+}
+
+test "a stand-in can hand over their own request, but with no note" {
+  play(() => {
+    (ann, bo, cy, _, _) = everyone()
+    (id, _) = (bo.asks(ann, "Monitor"), ann.goes_away(1, 5, bo.id))
+    expect bo.hands(id, cy, "Psst") fails e and e.kind is :forbidden
+    bo.hands(id, cy)
+    expect bo.reads(id).owner.id == cy.id and notes_on(id, cy) == []
+  })
+}
+
+test "a handover that's refused saves nothing" {
+  play(() => {
+    (ann, bo, cy, kim, sue) = everyone()
+    (refund, badge) = (kim.asks(ann, "Refund"), kim.asks(ann, "Badge"))
+    (lunch, monitor) = (kim.asks(ann, "Lunch", :personal), bo.asks(ann, "Monitor"))
+    ann.settles(badge)
+    sue.client.send(Server.people.invite("Max", "max@example.com", :staff))
+    max = sue.client.send(Server.people.list()).first_where(it => it.name == "Max") else never
+    saved = [refund, badge, lunch, monitor].map(id => ann.reads(id))
+
+    bad_choice = "Choose someone else who is on the team."
+    for (id, to_id, message) in [
+      (lunch, cy.id, Text("A personal conversation can't be handed over.")),
+      (badge, cy.id, "Ann has already settled this."),
+      (monitor, bo.id, bad_choice),
+      (refund, kim.id, bad_choice),
+      (refund, max.id, bad_choice),
+      (refund, ann.id, bad_choice),
+    ] {
+      call = Server.threads.hand_over(Seen.of(ann.reads(id).progress), to_id, "Yours")
+      expect ann.client.send(call) fails e and e.message == message
+    }
+
+    to_cy = Server.threads.hand_over(Seen.of(ann.reads(refund).progress), cy.id, none)
+    expect kim.client.send(to_cy) fails e and e.kind is :forbidden
+    expect sue.client.send(to_cy) fails e and e.kind is :not_found
+    expect saved.all(it => ann.reads(it.progress.id) == it)
+    expect ann.client.send(Server.inbox.open()).own.all(it => it.is_unread)
+  })
+}
+
+test "a screen that hasn't shown a handover's line can't settle or hand over" {
+  play(() => {
+    (ann, bo, cy, kim, _) = everyone()
+    id = kim.asks(ann, "Refund")
+    seen = Seen.of(ann.reads(id).progress)
+    ann.hands(id, cy)
+    cy.hands(id, ann)
+    for call in [Server.threads.settle(seen, none), Server.threads.hand_over(seen, bo.id, none)] {
+      expect ann.client.send(call) fails e and e.message.starts_with("There's a new message.")
+    }
+  })
+}
+
+test "of two handovers at the same moment, just one is saved" {
+  play(() => {
+    (ann, bo, cy, kim, sue) = everyone()
+    (id, _) = (kim.asks(ann, "VPN"), ann.goes_away(1, 5, bo.id))
+    seen = Seen.of(ann.reads(id).progress)
+    moves = [
+      (copy ann.client, Server.threads.hand_over(seen, cy.id, "For Cy")),
+      (copy bo.client, Server.threads.hand_over(seen, sue.id, "For Sue")),
+    ]
+    simulate(only: [], () => {
+      statuses = tasks.map_index(2, i => moves[i].0.post_call(moves[i].1).status())
+      expect statuses.sorted() == [200, 404]
+      (by, to) = if statuses[0] == 200 { (copy ann, copy cy) } else { (copy bo, copy sue) }
+      thread = to.reads(id)
+      expect thread.owner.id == to.id and thread.posts.map(it => it.author.id) == [kim.id, by.id]
+      expect notes_on(id, to) == ["{thread.posts[1].author.name}: For {thread.owner.name}"]
+      for former in [copy ann, copy bo] { former.expect_shut_out(id) }
+    })
+  })
+}
+
+test "a handover is saved whole and once, even if the server crashes and it's sent again" {
+  play(() => {
+    (ann, _, cy, kim, _) = everyone()
+    id = kim.asks(ann, "Refund")
+    same_call = ann.client.with_header("idempotency-key", "k1")
+    handing = Server.threads.hand_over(Seen.of(ann.reads(id).progress), cy.id, "Yours")
+    _ = simulate(() => same_call.post_call(handing))
+    kill()
+    start([])
+    same_call.send(handing)
+    expect cy.reads(id).posts.size == 2 and notes_on(id, cy) == ["Ann: Yours"]
+  })
+}
+
+test "a leaver's work that's handed over doesn't come back when they rejoin" {
+  play(() => {
+    (ann, bo, _, kim, sue) = everyone()
+    (refund, badge) = (kim.asks(ann, "Refund"), kim.asks(ann, "Badge"))
+    sue.client.send(Server.people.set_role(ann.id, :colleague))
+    sue.hands(refund, bo)
+    kill()
+    start([])
+    sue.client.send(Server.people.set_role(ann.id, :staff))
+
+    expect own_subjects(ann) == ["Badge"] and own_subjects(bo) == ["Refund"]
+    ann.expect_shut_out(refund)
+    for id in [refund, badge] { sue.expect_shut_out(id) }
+  })
+}
+
+test "an owner who has left the team can't hand over from an old screen" {
+  play(() => {
+    (ann, bo, _, kim, sue) = everyone()
+    id = kim.asks(ann, "Refund")
+    handing = Server.threads.hand_over(Seen.of(ann.reads(id).progress), bo.id, none)
+    (leaving, refusal) = [
+      (Server.people.set_role(ann.id, :colleague), 404),
+      (Server.people.set_disabled(ann.id, true), 401),
+    ][each(0, 1)]
+    sue.client.send(leaving)
+    expect ann.client.post_call(handing).status() == refusal and kim.reads(id).owner.id == ann.id
+  })
+}
