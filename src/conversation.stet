@@ -65,6 +65,19 @@ pub data Entry {
   text is none and effect is :continues
 }
 
+// Whose the conversation was as each entry was written, if it's `owner_id`'s after the last.
+pub fn owners_at(entries: [Entry], owner_id: Str) -> List<Text> {
+  claim result.size == entries.size
+
+  var owners = List.filled(entries.size, Text(owner_id)), owner = Text(owner_id)
+  for i, entry in reverse entries {
+    if entry.handover is some(it) { owner = it.from_id }
+    owners[i] = owner
+  }
+
+  owners
+}
+
 pub data Note { author_id: Text, at: Moment, text: Message }
 
 // How much of a conversation a screen shows.

@@ -5,7 +5,7 @@ import ./access { Opened, Viewer }
 import ./conversation { Kind }
 import ./cover { Rota }
 import ./promises
-import ./routing { Availability, Named, Route }
+import ./routing { Availability, HandoverLine, Named, Route }
 import ./state { State }
 
 pub data Summary {
@@ -19,6 +19,7 @@ pub data Summary {
   is_settled: Bool,
   is_unread: Bool,
   preview: Text,
+  handover: HandoverLine?,  // If that's the last entry, it takes the preview's place.
   changed_at: Moment,
 }
 
@@ -203,6 +204,7 @@ fn summary(db: State, viewer: Viewer, opened: Opened) -> Summary {
     is_settled: saved.settled is not none,
     is_unread: last.author_id != viewer.id and read_count < db.entries.count_under(opened.id),
     preview: (last.text else "").first_bytes(preview_bytes),
+    handover: routing.handover_line(db, last),
     changed_at: last.at,
   }
 }

@@ -1,7 +1,8 @@
 // Handing a work conversation to someone else.
 import calls { Seen }
 import tasks
-import server/scenarios { kill, start }
+import test_tabs { BrowserTab, css }
+import server/scenarios { becomes_true, kill, start, wait }
 import ./inbox
 import ./main { play }
 import ./office { Actor, everyone, wait_until }
@@ -212,5 +213,61 @@ test "an owner who has left the team can't hand over from an old screen" {
     ][each(0, 1)]
     sue.client.send(leaving)
     expect ann.client.post_call(handing).status() == refusal and kim.reads(id).owner.id == ann.id
+  })
+}
+
+// ## Through the page
+
+fn history_on(tab: BrowserTab) -> List<Text> {
+  tab.texts(css(".byline strong, .byline .badge, .post p, .event"))
+}
+
+test "a handover has a line, and each message keeps the byline that it was written with"
+    with test_tabs {
+  play(() => {
+    (ann, bo, cy, kim, _) = everyone()
+    (id, _) = (kim.asks(ann, "VPN"), ann.goes_away(1, 5, bo.id))
+    ann.replies(id, "Ask Bo.")
+    bo.replies(id, "Ask Cy.")
+    bo.hands(id, cy, "Needs a certificate")
+    wait_until(8)
+    _ = cy.goes_away(8, 9, ann.id)
+    ann.replies(id, "Me again.")
+    cy.replies(id, "Sorry.")
+    cy.hands(id, bo)
+
+    tab = kim.client.open_tab("/conversations/{id}")
+    expect history_on(tab) == [
+      "Kim",
+      "About VPN",
+      "Ann",
+      "Ask Bo.",
+      "Bo",
+      "for Ann",
+      "Ask Cy.",
+      "Bo handed this from Ann to Cy on Mar 1, 2027",
+      "Ann",
+      "for Cy",
+      "Me again.",
+      "Cy",
+      "Sorry.",
+      "Cy handed this to Bo on Mar 8, 2027",
+    ]
+    expect tab.texts(css(".preview, .whereabouts"))
+      == ["Cy handed this to Bo", "Bo is responsible."]
+    expect tab.is_visible("From Kim (kim@example.com) to Bo (bo@example.com)")
+    expect not tab.received_text().contains("certificate")
+  })
+}
+
+test "only whoever is responsible reads that they are" with test_tabs {
+  play(() => {
+    (ann, bo, cy, kim, sue) = everyone()
+    (id, _) = (kim.asks(ann, "Refund"), bo.goes_away(1, 5, cy.id))
+    sue.client.send(Server.people.set_role(ann.id, :colleague))
+    sue.hands(id, bo)
+    [bos, cys] = [bo, cy].map(it => it.client.open_tab("/conversations/{id}")) else never
+    expect bos.is_visible("Cy is responsible.") and cys.is_visible("You are responsible.")
+    expect bos.is_visible("Sue handed this from Ann to Bo on Mar 1, 2027")
   })
 }

@@ -1,13 +1,26 @@
-// A chain of stand-ins as the page shows it, with names in place of ids.
+// A chain of stand-ins or a handover as the page shows it, with names in place of ids.
 import time { Date }
 import zone { Zone }
 import ./calendar { Days }
+import ./conversation { Entry }
 import ./cover { Chain, Rota, Stretch }
 import ./state { State }
 
 pub data Named { key id: Text, name: Text }
 
 pub fn named(db: State, id: Str) -> Named { Named { id, name: db.name_of(id) } }
+
+pub data HandoverLine { by: Named, from: Named, to: Named, at: Moment }
+
+pub fn handover_line(db: State, entry: Entry) -> HandoverLine? {
+  handover = try entry.handover
+  HandoverLine {
+    by: named(db, entry.author_id),
+    from: named(db, handover.from_id),
+    to: named(db, handover.to_id),
+    at: entry.at,
+  }
+}
 
 // Why the responsible person has the work.
 pub type Reason = own | standing_in | looped | ran_out

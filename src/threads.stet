@@ -8,7 +8,7 @@ import ./conversation {
 }
 import ./notes { SignedNote }
 import ./promises
-import ./routing { Availability, Named, Route }
+import ./routing { Availability, HandoverLine, Named, Route }
 import ./rules
 import ./state { State }
 
@@ -17,6 +17,8 @@ pub data Post {
   at: Moment,
   effect: Effect,
   text: Text,
+  handover: HandoverLine?,
+  owner: Text,  // Whose the conversation was then.
   is_by_stand_in: Bool,
   is_mine: Bool,
 }
@@ -79,13 +81,20 @@ export query show(user: User, db: State, now: Now, zone: ServerZone, id: Text) -
   viewer = access.viewer_for(db, user, now)
   opened = access.open(db, viewer, id)
   Conversation { requester_id, owner_id, kind, subject, settled } = opened.conversation
-  posts = opened.entries(db).map(entry => Post {
-    author: routing.named(db, entry.author_id),
-    at: entry.at,
-    effect: entry.effect,
-    text: entry.text else "",
-    is_by_stand_in: entry.author_id != requester_id and entry.author_id != owner_id,
-    is_mine: entry.author_id == user.id,
+  entries = opened.entries(db)
+  owner_ids = conversation.owners_at(entries, owner_id)
+  posts = List.filled_by(entries.size, i => {
+    entry = entries[i]
+    Post {
+      author: routing.named(db, entry.author_id),
+      at: entry.at,
+      effect: entry.effect,
+      text: entry.text else "",
+      handover: routing.handover_line(db, entry),
+      owner: db.name_of(owner_ids[i]),
+      is_by_stand_in: entry.author_id != requester_id and entry.author_id != owner_ids[i],
+      is_mine: entry.author_id == user.id,
+    }
   })
 
   Thread {

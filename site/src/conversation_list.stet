@@ -5,6 +5,7 @@ import router
 import widgets/relative_time { RelativeTime }
 import ../../src/inbox { Summary }
 import ./connection
+import ./wording
 
 pub view ConversationList(listed: [Summary], my_id: Str, empty: Str) {
   live shown =
@@ -36,7 +37,9 @@ view Row(summary: Summary, my_id: Str) {
           "{@other} · "
           <RelativeTime at={summary.changed_at} is_past={true}/>
         </small>
-        <small class="preview">{summary.preview}</small>
+        <small class="preview">
+          if summary.handover is some(line) { {wording.handover(line)} } else { {summary.preview} }
+        </small>
         <Badges summary={summary} my_id={my_id}/>
       </div>
     </a>

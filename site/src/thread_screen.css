@@ -4,7 +4,7 @@ header { display: grid; gap: 0.4rem }
 h1 { margin: 0; font-size: 1.4rem; overflow-wrap: anywhere }
 p { margin: 0 }
 .about, .byline { display: flex; flex-wrap: wrap; align-items: center; gap: 0.15rem 0.5rem }
-.about, .whereabouts { overflow-wrap: anywhere }
+.about, .whereabouts, .event { overflow-wrap: anywhere }
 .about, .byline small, .event { font-size: 0.85rem; color: var(--muted-foreground) }
 
 .whereabouts {

@@ -3,6 +3,7 @@ import avatar { Avatar }
 import calls
 import icons { Icon }
 import locale
+import ../../src/account
 import ../../src/conversation { Message }
 import ../../src/threads { Post, Thread }
 import ./chain { Chain }
@@ -12,6 +13,7 @@ import ./mailbox { Mailbox }
 import ./wording
 
 view ThreadScreen(id: Text) at "/conversations/{id}" in Mailbox {
+  live me = await Server.account.me()
   live thread = await Server.threads.show(id)
   live is_withheld = @thread.is_covered and connection.is_lost
 
@@ -26,10 +28,10 @@ view ThreadScreen(id: Text) at "/conversations/{id}" in Mailbox {
   if @is_withheld { <connection.Withheld/> } else { <title>{@thread.subject}</title> }
 
   // It's hidden and not removed, so that it keeps what has been typed.
-  <div class="thread" hidden={@is_withheld}><Contents thread={@thread}/></div>
+  <div class="thread" hidden={@is_withheld}><Contents thread={@thread} my_id={@me.id}/></div>
 }
 
-view Contents(thread: Thread) {
+view Contents(thread: Thread, my_id: Str) {
   <header>
     <a class="narrow-only" href="/">"← All conversations"</a>
     <h1>{thread.subject}</h1>
@@ -46,7 +48,7 @@ view Contents(thread: Thread) {
       </span>
     </p>
   </header>
-  if not thread.is_settled { <Whereabouts thread={thread}/> }
+  if not thread.is_settled { <Whereabouts thread={thread} my_id={my_id}/> }
   if thread.notes is some(notes) {
     <HandoverNotes id={thread.progress.id} listed={notes} requester={thread.requester.name}/>
   }
@@ -56,13 +58,14 @@ view Contents(thread: Thread) {
     tabindex="0"
     follow={thread.posts.count(it => it.is_mine)}
   >
-    for i, post in thread.posts key i { <PostItem post={post} owner={thread.owner.name}/> }
+    for i, post in thread.posts key i { <PostItem post={post}/> }
   </ol>
   <Composer thread={thread}/>
 }
 
-view Whereabouts(thread: Thread) {
+view Whereabouts(thread: Thread, my_id: Str) {
   live owner = thread.owner.name
+  live holder = thread.route.responsible
 
   if thread.kind is :personal {
     <p class="whereabouts personal">
@@ -76,7 +79,9 @@ view Whereabouts(thread: Thread) {
   } else {
     <div class="whereabouts" class.covered={thread.owner_is is not :here}>
       <p>
-        <strong>"{thread.route.responsible.name} is responsible."</strong>
+        <strong>
+          if @holder.id == my_id { "You are responsible." } else { "{@holder.name} is responsible." }
+        </strong>
         match thread.owner_is {
           :here => ""
           :away(back_on) => " {@owner} is back on {wording.day(back_on)}."
@@ -88,7 +93,12 @@ view Whereabouts(thread: Thread) {
   }
 }
 
-view PostItem(post: Post, owner: Str) {
+view PostItem(post: Post) {
+  if post.handover is some(line) {
+    <li class="event">
+      <Icon name={icons.forward}/>"{wording.handover(line)} on {locale.moment_date(line.at)}"
+    </li>
+  }
   if post.effect is :reopens { <li class="event">"{post.author.name} reopened this"</li> }
   if not post.text.is_empty() {
     <li class="post" class.mine={post.is_mine}>
@@ -96,7 +106,7 @@ view PostItem(post: Post, owner: Str) {
       <div>
         <div class="byline">
           <strong>{post.author.name}</strong>
-          if post.is_by_stand_in { <span class="badge warning">"for {owner}"</span> }
+          if post.is_by_stand_in { <span class="badge warning">"for {post.owner}"</span> }
           <small>{locale.date_time(post.at)}</small>
         </div>
         <p>{post.text}</p>

@@ -2,7 +2,7 @@
 import locale
 import messages { DateStyle }
 import time { Date }
-import ../../src/routing { Availability, Route }
+import ../../src/routing { Availability, HandoverLine, Route }
 
 var this_year = time.date(Clock.now()).year
 
@@ -28,6 +28,11 @@ pub fn days(first: Date, last: Date) -> Text {
 
 // Names needn't differ, so this tells people apart.
 pub fn with_address(name: Str, email: Str) -> Text { "{name} ({email})" }
+
+pub fn handover(line: HandoverLine) -> Text {
+  from = if line.by.id == line.from.id { "" } else { " from {line.from.name}" }
+  "{line.by.name} handed this{from} to {line.to.name}"
+}
 
 pub fn availability(person_is: Availability) -> Text {
   match person_is {
