@@ -144,7 +144,8 @@ fn check_not_settled(db: State, opened: Opened) {
 pub fn check_new_owner(db: State, user: User, saved: Conversation, to_id: Str) {
   has_part = to_id == saved.requester_id or to_id == saved.owner_id or to_id == user.id
   if has_part or not db.is_on_team(to_id) {
-    fail calls.invalid("Choose someone else who is on the team.", field: "to_id")
+    // This names no field, since a field's message would go when the choice leaves its list.
+    fail calls.invalid("Choose someone else who is on the team.")
   }
 }
 

@@ -14,7 +14,8 @@ pub type Kind = work | personal
 
 pub data Settlement { by_id: Text, at: Moment }
 
-// The requester started it, and the owner is the staff member to whom it was sent or last handed over.
+// The requester started it, and the owner is the staff member to whom it was sent or last handed
+// over.
 pub data Conversation {
   requester_id: Text,
   owner_id: Text,
@@ -59,11 +60,12 @@ pub data Entry {
   effect: Effect,
   text: Message?,
   handover: Handover? = none,
-} where if handover is none {
-  text is not none or effect is :settles
-} else {
-  text is none and effect is :continues
 }
+  where if handover is none {
+    text is not none or effect is :settles
+  } else {
+    text is none and effect is :continues
+  }
 
 // Whose the conversation was as each entry was written, if it's `owner_id`'s after the last.
 pub fn owners_at(entries: [Entry], owner_id: Str) -> List<Text> {

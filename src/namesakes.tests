@@ -5,7 +5,6 @@ import server/scenarios
 import ./account
 import ./main { play }
 import ./office { Actor, colleague, staff, sue_takes_over, supervisor }
-import ./people
 
 with scenarios
 
@@ -45,7 +44,14 @@ test "a stand-in who takes the owner's name can be told from her" with test_tabs
   })
 }
 
-type Place = cards | stand_ins | team_table | absences_screen | heading | leavers_heading
+type Place =
+  | cards
+  | stand_ins
+  | new_owners
+  | team_table
+  | absences_screen
+  | heading
+  | leavers_heading
 
 // Goes to that place, and returns how it names the person, on the screen and to a screen reader.
 fn look_up(person: Actor, place: Place, sue: Actor, tab: BrowserTab) -> List<Text> {
@@ -61,6 +67,15 @@ fn look_up(person: Actor, place: Place, sue: Actor, tab: BrowserTab) -> List<Tex
       labels = tab.texts(css("option[value='{person.id}']"))
       tab.type("Stand-in", labels[0])
       [whole_address] = tab.texts(css("dialog small")) else panic("it's under the select")
+      expect labels[0].ends_with("({whole_address})")
+      labels
+    }
+    :new_owners => {
+      tab.visit("/conversations/{colleague("asker-{person.id}").asks(sue, "Refund")}")
+      tab.click("Hand over")
+      labels = tab.texts(css("option[value='{person.id}']"))
+      tab.type("New owner", labels[0])
+      [whole_address] = tab.texts(css("form .addressed")) else panic("it's under the select")
       expect labels[0].ends_with("({whole_address})")
       labels
     }

@@ -2,7 +2,7 @@
 import calls { Seen }
 import tasks
 import test_tabs { BrowserTab, css }
-import server/scenarios { becomes_true, kill, start, wait }
+import server/scenarios { kill, start, wait }
 import ./inbox
 import ./main { play }
 import ./office { Actor, everyone, wait_until }
@@ -269,5 +269,150 @@ test "only whoever is responsible reads that they are" with test_tabs {
     [bos, cys] = [bo, cy].map(it => it.client.open_tab("/conversations/{id}")) else never
     expect bos.is_visible("Cy is responsible.") and cys.is_visible("You are responsible.")
     expect bos.is_visible("Sue handed this from Ann to Bo on Mar 1, 2027")
+  })
+}
+
+fn choices_on(tab: BrowserTab) -> List<Text> { tab.texts(css("option:not([value=''])")) }
+
+// Opens the conversation and its form, and chooses Cy.
+fn choose_cy(actor: Actor, id: Str) -> BrowserTab {
+  tab = actor.client.open_tab("/conversations/{id}")
+  tab.click("Hand over")
+  tab.type("New owner", "Cy (cy@example.com)")
+  tab
+}
+
+test "Ann hands a conversation to Cy, who finds it unread, with her note" with test_tabs {
+  play(() => {
+    (ann, _, cy, kim, _) = everyone()
+    id = kim.asks(ann, "Refund")
+    ann.replies(id, "Let me see.")
+    anns = choose_cy(ann, id)
+    expect choices_on(anns)
+      == ["Bo (bo@example.com)", "Cy (cy@example.com)", "Sue (sue@example.com)"]
+    expect anns.is_visible("Cy would be responsible today.")
+    anns.type("Handover note", "Billing is yours")
+    anns.click("Hand it over")
+    expect anns.address() == "/" and anns.is_visible("Handed to Cy.")
+    expect not anns.screen().contains("Refund") and not anns.screen().contains("isn't with you")
+
+    cys = cy.client.open_tab("/")
+    cys.click(css(".unread .subject", text: "Refund"))
+    expect history_on(cys)
+      == ["Kim", "About Refund", "Ann", "Let me see.", "Ann handed this to Cy on Mar 1, 2027"]
+    expect cys.texts(css(".whereabouts, .note"))
+      == ["You are responsible.", "Ann's note, Mar 1: Billing is yours"]
+
+    kims = kim.client.open_tab("/conversations/{id}")
+    expect kims.is_visible("From Kim (kim@example.com) to Cy (cy@example.com)")
+    expect history_on(kims) == history_on(cys) and not kims.received_text().contains("Billing")
+  })
+}
+
+test "only open work offers a handover, and only to those who answer for it" with test_tabs {
+  set_time_limit(2m)
+  play(() => {
+    (ann, bo, _, kim, _) = everyone()
+    (work, settled) = (kim.asks(ann, "VPN"), kim.asks(ann, "Badge"))
+    (personal, own_request) = (kim.asks(ann, "Lunch", :personal), bo.asks(ann, "Monitor"))
+    ann.settles(settled)
+    _ = ann.goes_away(1, 5, bo.id)
+    for (actor, id) in [(kim, work), (ann, settled), (ann, personal)] {
+      expect not actor.client.open_tab("/conversations/{id}").is_visible("Hand over")
+    }
+
+    for (actor, id, has_note) in [
+      (bo, work, true),
+      (ann, own_request, true),
+      (bo, own_request, false),
+    ] {
+      tab = choose_cy(actor, id)
+      expect choices_on(tab) == ["Cy (cy@example.com)", "Sue (sue@example.com)"]
+      expect tab.is_visible("Handover note") == has_note
+      if has_note { tab.click("Cancel") } else { tab.click("Hand it over") }
+      tab.close()
+    }
+
+    expect [work, own_request].map(id => bo.reads(id).owner.name) == ["Ann", "Cy"]
+  })
+}
+
+test "the form says who would be responsible for someone who is away" with test_tabs {
+  play(() => {
+    (ann, bo, cy, kim, sue) = everyone()
+    cases: List<(Text?, Bool, Text)> = [
+      (some(bo.id), false, "Bo would be responsible today."),
+      (some(ann.id), false, "You would be responsible today."),
+      (none, false, "Sue would be responsible today."),
+      (none, true, "Sue would be responsible today. Nobody is here to cover it."),
+    ]
+    (stand_in_id, is_sue_away, told) = cases[each(0..4)]
+    (id, _) = (kim.asks(ann, "Refund"), cy.goes_away(1, 5, stand_in_id))
+    if is_sue_away { _ = sue.goes_away(1, 5, none) }
+    wait_until(2)
+    tab = choose_cy(ann, id)
+    expect tab.is_visible("Cy is back on Sat, Mar 6. {told}")
+    tab.click("Hand it over")
+    expect cy.reads(id).notes?.size == 0
+    expect tab.is_visible("Covering for Cy") == (stand_in_id == ann.id)
+  })
+}
+
+type Mishap = message_on_its_way | message_just_drawn | choice_leaves_unseen | choice_leaves
+
+test "a refused handover keeps its note, and can be sent again" with test_tabs {
+  set_time_limit(2m)
+  play(() => {
+    (ann, bo, cy, kim, sue) = everyone()
+    (id, mishap) = (kim.asks(ann, "Refund"), each(Mishap.all))
+    tab = choose_cy(ann, id)
+    tab.type("Handover note", "Billing is yours")
+    is_late = mishap is :message_on_its_way | :choice_leaves_unseen
+    if is_late {
+      tab.set_network(:late_request(2s), only: "/_calls/threads/hand_over")
+      tab.click("Hand it over")
+    }
+
+    if mishap is :message_on_its_way | :message_just_drawn {
+      kim.replies(id, "And the postage.")
+    } else {
+      sue.client.send(Server.people.set_role(cy.id, :colleague))
+    }
+
+    wait(5s)
+    tab.set_network(:ok)
+    if not is_late { tab.click("Hand it over") }
+    expect tab.screen().contains(match mishap {
+      :message_on_its_way => "There's a new message. Read it before you hand this over."
+      :message_just_drawn => "has changed since"
+      :choice_leaves_unseen | :choice_leaves => "Choose someone else who is on the team."
+    })
+
+    expect tab.value("Handover note") == "Billing is yours" and notes_on(id, ann) == []
+
+    tab.type("New owner", "Bo (bo@example.com)")
+    tab.click("Hand it over")
+    expect notes_on(id, bo) == ["Ann: Billing is yours"]
+  })
+}
+
+test "after two handovers at once, neither screen has the conversation" with test_tabs {
+  play(() => {
+    (ann, bo, cy, kim, sue) = everyone()
+    (id, _) = (kim.asks(ann, "VPN"), ann.goes_away(1, 5, bo.id))
+    (anns, bos) = (choose_cy(ann, id), choose_cy(bo, id))
+    bos.type("New owner", "Sue (sue@example.com)")
+    for tab in [anns, bos] {
+      tab.type("Handover note", "Yours")
+      tab.set_network(:late_request(2s), only: "/_calls/threads/hand_over")
+    }
+
+    for tab in [anns, bos] { tab.click("Hand it over") }
+    wait(5s)
+    for tab in [anns, bos] { expect not (tab.title() + tab.screen()).contains("VPN") }
+    bo.expect_shut_out(id)
+    thread = kim.reads(id)
+    expect thread.posts.size == 2
+      and notes_on(id, if thread.owner.id == cy.id { cy } else { sue }).size == 1
   })
 }

@@ -80,15 +80,20 @@ test "an outage hides nobody's own conversations, and a stand-in's typing outlas
       it => it.client.open_tab("/conversations/{week.vpn_id}")
     ) else never
     cy.type("Message", "It has come.")
+    cy.click("Hand over")
+    cy.type("Handover note", "Yours")
     for tab in [cy, ann, kim] { tab.set_network(:offline) }
     wait(10s)
     expect cy.texts(css(".subject")) == ["Headset"] and not cy.is_visible("About VPN")
+    expect not cy.is_visible("Handover note")
     for tab in [ann, kim] {
       expect tab.is_visible("About VPN") and tab.texts(css(".subject")).has("VPN")
     }
 
     cy.set_network(:ok)
     expect becomes_true(10s, () => cy.is_visible("About VPN"))
+    expect cy.value("Handover note") == "Yours"
+    cy.click("Cancel")
     expect cy.value("Message") == "It has come." and cy.is_visible("Inbox 4")
   })
 }

@@ -35,6 +35,7 @@ pub data Thread {
   is_settled: Bool,
   is_covered: Bool,  // Whether the user only has it as a stand-in.
   may_settle: Bool,
+  may_hand_over: Bool,
   route: Route,  // Where the owner's work goes today.
   posts: List<Post>,
   notes: List<SignedNote>?,
@@ -109,6 +110,7 @@ export query show(user: User, db: State, now: Now, zone: ServerZone, id: Text) -
     is_settled: settled is not none,
     is_covered: opened.part is :cover,
     may_settle: viewer.may_settle(opened),
+    may_hand_over: viewer.may_hand_over(opened),
     route: routing.route(db, viewer.rota.chain(owner_id, now)),
     posts,
     notes: opened.notes(db).map(all => all.map(note => notes.signed(db, note))),

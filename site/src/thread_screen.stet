@@ -8,6 +8,7 @@ import ../../src/conversation { Message }
 import ../../src/threads { Post, Thread }
 import ./chain { Chain }
 import ./connection
+import ./handover_form { HandoverForm }
 import ./handover_notes { HandoverNotes }
 import ./mailbox { Mailbox }
 import ./wording
@@ -60,7 +61,7 @@ view Contents(thread: Thread, my_id: Str) {
   >
     for i, post in thread.posts key i { <PostItem post={post}/> }
   </ol>
-  <Composer thread={thread}/>
+  <Composer thread={thread} my_id={my_id}/>
 }
 
 view Whereabouts(thread: Thread, my_id: Str) {
@@ -80,7 +81,11 @@ view Whereabouts(thread: Thread, my_id: Str) {
     <div class="whereabouts" class.covered={thread.owner_is is not :here}>
       <p>
         <strong>
-          if @holder.id == my_id { "You are responsible." } else { "{@holder.name} is responsible." }
+          if @holder.id == my_id {
+            "You are responsible."
+          } else {
+            "{@holder.name} is responsible."
+          }
         </strong>
         match thread.owner_is {
           :here => ""
@@ -122,9 +127,11 @@ view PostItem(post: Post) {
 
 type Intent = reply | settle
 
-view Composer(thread: Thread) {
+view Composer(thread: Thread, my_id: Str) {
   live id = thread.progress.id
   live decision = calls.deciding_on(thread.progress)
+  var wants_handover = false
+  live is_handing_over = @wants_handover and thread.may_hand_over
 
   fn send(text: Message?, intent: Intent) {
     if intent is :settle { return await Server.threads.settle(@decision.seen, text) }
@@ -132,8 +139,17 @@ view Composer(thread: Thread) {
     await Server.threads.reply(@id, written)
   }
 
+  if @is_handing_over {
+    <HandoverForm
+      thread={thread}
+      seen={@decision.seen}
+      my_id={my_id}
+      on.cancel={@wants_handover = false}
+    />
+  }
   <form
     key={@id}
+    hidden={@is_handing_over}
     on.submit={
       await send(form)
       form.reset()
@@ -147,6 +163,11 @@ view Composer(thread: Thread) {
       if thread.may_settle {
         <button name="intent" value="settle"><Icon name={icons.check}/>"Mark settled"</button>
         <small class="muted wide-only">"Settling also sends what you've written."</small>
+      }
+      if thread.may_hand_over {
+        <button type="button" class="end" on.click={@wants_handover = true}>
+          <Icon name={icons.forward}/>"Hand over"
+        </button>
       }
     </div>
   </form>
