@@ -3,7 +3,7 @@
 import calls
 import server/backend { Now, User }
 import server/private_rows { Reader }
-import ./conversation { Conversation, Entry, Note, Part, Settlement }
+import ./conversation { Conversation, Entry, Kind, Note, Part, Settlement }
 import ./cover { Absence, Rota }
 import ./promises
 import ./state { State }
@@ -18,7 +18,8 @@ pub fn viewer_for(db: State, user: User, now: Now) -> Viewer {
   Viewer { id: user.id, now, rota: db.rota(now) }
 }
 
-// A conversation that the viewer may read. It's the only way to what was written there.
+// A conversation that the viewer may read. Only this and `Recalled` lead to what's written
+// there.
 pub check Opened {
   pub readonly id: Text,
   pub readonly conversation: Conversation,
@@ -67,7 +68,13 @@ pub fn open(db: State, viewer: Viewer, id: Str) -> Opened {
 pub fn Opened.entries(self, db: State) -> List<Entry> {
   claim if @reader.owner == @id { result == promises.entries(db, @id) }
 
-  db.entries.all().under(@id).values().filter_map(stored => copy stored.read(@reader))
+  entries_of(db, @id, @reader)
+}
+
+fn entries_of(db: State, id: Str, reader: Reader) -> List<Entry> {
+  claim if reader.owner == id { result == promises.entries(db, id) }
+
+  db.entries.all().under(id).values().filter_map(stored => copy stored.read(reader))
 }
 
 pub fn Opened.last_entry(self, db: State) -> Entry {
@@ -167,6 +174,59 @@ pub fn absence_to_change(db: State, user: User, id: Str) -> Absence {
   absence = db.absences.get(id) else fail calls.not_found("That absence has been canceled.")
   check_may_plan_for(db, user, absence.person_id)
   absence
+}
+
+// A conversation as its owner had it in an absence, which they may since have lost. It stops at a
+// handover that took it from them, if there's one, so it has nothing that was written afterward.
+pub check Recalled {
+  pub readonly id: Text,
+  pub readonly requester_id: Text,
+  pub readonly kind: Kind,
+  pub readonly subject: Text,
+  pub readonly entries: List<Entry>,
+  pub readonly handed_on: Entry?,  // The handover that follows those, if it was in the absence.
+  note_count: Int,
+  reader: Reader,
+}
+
+// Returns none unless it was the viewer's when the absence ended, or was handed from them in it.
+pub fn recall(db: State, viewer: Viewer, absence: Absence, id: Str) -> Recalled? {
+  (stored, reader) = (try db.conversations.get(id), private_rows.read_as(id))
+  Conversation { requester_id, owner_id, kind, subject, .. } = try stored.read(reader)
+  if viewer.id == requester_id or not db.is_on_team(viewer.id) { return none }
+
+  var entries = entries_of(db, id, reader)
+  end = entries.find_where(it => it.handover is not none and it.at > absence.ends) else entries.size
+  was_kept = (entries.get(end)?.handover?.from_id else owner_id) == viewer.id
+  count = if was_kept {
+    end
+  } else {
+    try entries[..end].find_last_where(
+      it => it.handover?.from_id == viewer.id and it.at >= absence.starts
+    )
+  }
+
+  next = copy entries.get(count)
+  note_count = next?.handover?.note_count else db.notes.count_under(id)
+  entries.truncate(count)
+  Recalled {
+    id,
+    requester_id,
+    kind,
+    subject,
+    entries,
+    handed_on: if was_kept { none } else { next },
+    note_count,
+    reader,
+  }
+}
+
+pub fn Recalled.notes(self, db: State) -> List<Note> {
+  db.notes.all()
+    .under(@id)
+    .limit(@note_count)
+    .values()
+    .filter_map(stored => copy stored.read(@reader))
 }
 
 // An absence's account names personal conversations, so not even the supervisor gets it.

@@ -67,6 +67,14 @@ pub data Entry {
     text is none and effect is :continues
   }
 
+pub data EntryIndexes { handed_from: store.Index<Text> }
+
+pub EntryIndexes is store.Indexes<(Text, Int), Private<Entry>> {
+  fn add_keys(edit self, _key: (Text, Int), stored: Private<Entry>) {
+    if stored.read_for_index(@handed_from).handover is some(it) { @handed_from.add(it.from_id) }
+  }
+}
+
 // Whose the conversation was as each entry was written, if it's `owner_id`'s after the last.
 pub fn owners_at(entries: [Entry], owner_id: Str) -> List<Text> {
   claim result.size == entries.size

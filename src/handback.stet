@@ -3,18 +3,19 @@
 import calls
 import time { Date }
 import server/backend { Now, ServerZone, Tx, User }
-import ./access { Opened, Viewer }
+import ./access { Recalled, Viewer }
 import ./calendar { Days }
 import ./conversation { Entry, Kind }
 import ./cover { Absence }
 import ./notes { SignedNote }
 import ./promises
-import ./routing { Route }
+import ./routing { HandoverLine, Route }
 import ./state { State }
 
-pub type Outcome = settled | still_open | held
+pub type Outcome = settled | still_open | held | handed_on
 
 // A conversation as it stood when the absence ended, or as it stands if that's still under way.
+// One that was handed on is as it stood at that handover.
 pub data Item {
   key id: Text,
   outcome: Outcome,
@@ -24,10 +25,13 @@ pub data Item {
   last_author: Text,
   last_text: Text,
   last_at: Moment,
+  handover: HandoverLine?,
+  changed_at: Moment,       // Unlike the last message, this counts a handover.
   notes: List<SignedNote>,  // Those that were left during the absence.
   awaits_answer: Bool,
   was_settled: Bool,
-  is_settled_now: Bool,
+  is_settled_now: Bool?,  // This is none if the person can no longer open it.
+  is_handed_on_since: Bool,
 }
 
 pub data Helper { key id: Text, name: Text, replies: Int = 0, settled: Int = 0 }
@@ -41,7 +45,15 @@ pub data Account {
 }
 
 pub data Away { absence_id: Text, back_on: Date, route: Route }
-pub data Tally { key absence_id: Text, days: Days, settled: Int, still_open: Int, held: Int }
+
+pub data Tally {
+  key absence_id: Text,
+  days: Days,
+  settled: Int,
+  still_open: Int,
+  held: Int,
+  handed_on: Int,
+}
 
 // Someone who is here is offered the accounts that they haven't been through, one at a time.
 pub type Status = away(Away) | here(unreviewed: Tally?)
@@ -108,6 +120,7 @@ fn tally(absence_id: Str, full: Account) -> Tally {
     settled: full.items.count(it => it.outcome is :settled),
     still_open: full.items.count(it => it.outcome is :still_open),
     held: full.items.count(it => it.outcome is :held),
+    handed_on: full.items.count(it => it.outcome is :handed_on),
   }
 }
 
@@ -121,7 +134,7 @@ fn account_of(db: State, viewer: Viewer, absence: Absence, zone: ServerZone) -> 
   }
 
   var items = List<Item>(), helpers = Map<Text, Helper>()
-  ids = not_settled_before(db, absence)
+  ids = candidates(db, absence)
   for done, id in ids {
     invariant every it in items { due_outcome(db, absence, it.id) == it.outcome }
     invariant every due: Text {
@@ -130,26 +143,25 @@ fn account_of(db: State, viewer: Viewer, absence: Absence, zone: ServerZone) -> 
       }
     }
 
-    opened = access.try_open(db, viewer, id) else continue
-    if opened.part is not :owner { continue }
-
-    // An entry that's saved just before an early return can have the same time as it.
-    entries = opened.entries(db).filter(entry => entry.at <= absence.ends)
-    items.push(item_of(db, opened, entries, absence) else continue)
-    add_help(edit helpers, db, opened, entries.filter(entry => entry.at >= absence.starts))
+    past = access.recall(db, viewer, absence, id) else continue
+    entries = entries_to_show(past, absence) else continue
+    items.push(item_of(db, viewer, past, entries, absence))
+    add_help(edit helpers, db, past, entries, absence)
   }
 
   Account {
     days: calendar.days_of(zone, absence.starts, absence.ends),
     is_over: absence.is_over(viewer.now),
     is_reviewed: absence.is_reviewed,
-    items: items.sorted_by(it => it.last_at),
+    items: items.sorted_by(it => it.changed_at),
     helpers: helpers.values().sorted_by(it => it.name),
   }
 }
 
-// The person's conversations, apart from those that have stayed settled since before they left.
-fn not_settled_before(db: State, absence: Absence) -> List<Text> {
+// The person's conversations, apart from those that have stayed settled since before they left, and
+// all that have been handed from them. Those come last whether or not they're settled, or the order
+// of two items with the same time would tell.
+fn candidates(db: State, absence: Absence) -> List<Text> {
   claim every due: Text {
     if due_outcome(db, absence, due) is not none and promises.is_open(db, due) {
       result.count(it => it == due) == 1
@@ -165,56 +177,85 @@ fn not_settled_before(db: State, absence: Absence) -> List<Text> {
     if settled.has(due) { not promises.is_open(db, due) }
   }
 
-  db.open_for(id) + settled
+  handed = db.handed_from(id)
+  (db.open_for(id) + settled).filter(it => not handed.has(it)) + handed.keys()
 }
 
-// `entries` go up to the absence's end. Returns none if the conversation wasn't open during it.
-fn item_of(db: State, opened: Opened, entries: [Entry], absence: Absence) -> Item? {
-  (saved, first, last) = (opened.conversation, try entries.first(), try entries.last())
-  was_settled = last.effect is :settles
-  if was_settled and last.at < absence.starts { return none }
+// Returns none if the conversation wasn't open during the absence.
+fn entries_to_show(past: Recalled, absence: Absence) -> List<Entry>? {
+  if past.handed_on is not none { return past.entries }
 
+  // An entry that's saved just before an early return can have the same time as it.
+  entries = past.entries.filter(entry => entry.at <= absence.ends)
+  last = try entries.last_where(it => it.handover is none)
+  if last.effect is :settles and last.at < absence.starts { return none }
+  entries
+}
+
+fn item_of(db: State, viewer: Viewer, past: Recalled, entries: [Entry], absence: Absence) -> Item {
+  last = entries.last_where(it => it.handover is none) else panic("it begins with a message")
+  was_settled = last.effect is :settles
+  opened = access.try_open(db, viewer, past.id)
   Item {
-    id: opened.id,
-    outcome: outcome_of(saved.kind, was_settled),
-    subject: saved.subject,
-    requester: db.name_of(saved.requester_id),
-    is_new: first.at >= absence.starts,
+    id: past.id,
+    outcome: outcome_of(past.kind, was_settled, past.handed_on is not none),
+    subject: past.subject,
+    requester: db.name_of(past.requester_id),
+    is_new: entries[0].at >= absence.starts,
     last_author: db.name_of(last.author_id),
     last_text: last.text else "",
     last_at: last.at,
-    notes: (opened.notes(db) else [])
+    handover: if past.handed_on is some(entry) { routing.handover_line(db, entry) } else { none },
+    changed_at: past.handed_on?.at else entries[entries.size - 1].at,
+    notes: past.notes(db)
       .filter(note => absence.starts <= note.at and note.at <= absence.ends)
       .map(note => notes.signed(db, note)),
-    awaits_answer: not was_settled and last.author_id == saved.requester_id,
+    awaits_answer: not was_settled and last.author_id == past.requester_id,
     was_settled,
-    is_settled_now: saved.settled is not none,
+    is_settled_now: opened.map(it => it.conversation.settled is not none),
+    is_handed_on_since: past.handed_on is none and opened?.part != :owner,
   }
 }
 
-table outcome_of(kind: Kind, was_settled: Bool) -> Outcome {
-  :personal | _     => :held
-  :work     | true  => :settled
-  :work     | false => :still_open
+table outcome_of(kind: Kind, was_settled: Bool, was_handed_on: Bool) -> Outcome {
+  _         | _     | true  => :handed_on
+  :personal | _     | false => :held
+  :work     | true  | false => :settled
+  :work     | false | false => :still_open
 }
 
 // A stand-in who started the conversation is only counted for settling it.
-fn add_help(edit helpers: Map<Text, Helper>, db: State, opened: Opened, entries: [Entry]) {
-  for Entry { author_id: id, effect, text, .. } in entries {
-    is_asking = id == opened.conversation.requester_id and effect is not :settles
-    if id == opened.conversation.owner_id or is_asking { continue }
+fn add_help(
+  edit helpers: Map<Text, Helper>,
+  db: State,
+  past: Recalled,
+  entries: [Entry],
+  absence: Absence,
+) {
+  owner_ids = conversation.owners_at(entries, absence.person_id)
+  for i, Entry { author_id: id, at, effect, text, handover } in entries {
+    if at < absence.starts or owner_ids[i] != absence.person_id { continue }
+    is_asking = id == past.requester_id and effect is not :settles
+    if id == absence.person_id or is_asking or handover is not none { continue }
     edit counts = helpers.get_or_insert(id, Helper { id, name: db.name_of(id) })
     if text is not none { counts.replies += 1 }
     if effect is :settles { counts.settled += 1 }
   }
 }
 
-// How the account should list a conversation. That's none if it's someone else's, or wasn't open at
-// any time in the absence.
+// How the account should list a conversation. That's none unless it was both open and the person's
+// at some time in the absence.
 spec fn due_outcome(db: State, absence: Absence, id: Str) -> Outcome? {
   saved = try promises.conversation(db, id)
-  last = try promises.entries(db, id).filter(it => it.at <= absence.ends).last()
-  if saved.owner_id != absence.person_id { return none }
+  all = promises.entries(db, id)
+  end = all.find_where(it => it.handover is not none and it.at > absence.ends) else all.size
+  if (all.get(end)?.handover?.from_id else saved.owner_id) != absence.person_id {
+    was_theirs =
+      all[..end].any(it => it.handover?.from_id == absence.person_id and it.at >= absence.starts)
+    return if was_theirs { :handed_on } else { none }
+  }
+
+  last = try all[..end].filter(it => it.at <= absence.ends).last_where(it => it.handover is none)
   if last.effect is :settles and last.at < absence.starts { return none }
   if saved.kind is :personal {
     :held

@@ -110,8 +110,8 @@ test "a settling that crosses with the handback is either refused or in the acco
       status = tasks.map_index(2, i => moves[i].0.post_call(moves[i].1))[0].status()
       [item] =
         ann.client.send(Server.handback.account(absence_id)).items else panic("it's listed once")
-      expect (status, item.outcome, item.is_settled_now) is (200, :settled, true)
-        | (404, :still_open, false)
+      expect (status, item.outcome, item.is_settled_now) is (200, :settled, some(true))
+        | (404, :still_open, some(false))
       bo.expect_shut_out(id)
     })
   })

@@ -21,6 +21,7 @@ import ./state { database }
 // Only these can look inside a saved conversation, so no query can show one without asking access.
 claim never uses private_rows.read_as except [
   access.try_open,
+  access.recall,
   state.State.rules,
   state.State.invariants,
 ]

@@ -6,7 +6,7 @@ import server/members
 import server/private_rows { Private }
 import server/saved_state
 import server/store
-import ./conversation { Conversation, ConversationIndexes, Entry, Note, Progress }
+import ./conversation { Conversation, ConversationIndexes, Entry, EntryIndexes, Note, Progress }
 import ./cover { Absence, Rota }
 import ./promises
 import ./roles { Role }
@@ -51,7 +51,8 @@ pub type State {
   // Each of these rows is private to its conversation's id. The number in a key is a position.
   pub conversations: store.Table<Text, Private<Conversation>, store.InMemory, ConversationIndexes> =
     store.Table(),
-  pub entries: store.Table<(Text, Int), Private<Entry>> = store.Table(),
+  pub entries: store.Table<(Text, Int), Private<Entry>, store.InMemory, EntryIndexes> =
+    store.Table(),
   pub notes: store.Table<(Text, Int), Private<Note>> = store.Table(),
 
   // How many entries someone has read, by their id and the conversation's. The rule on settling
@@ -306,7 +307,7 @@ pub fn State.record_reading(edit self, person_id: Str, shown: Seen<Progress>) {
   if count > @read_count(person_id, id) { @read_counts.put((person_id, id), count) }
 }
 
-// The open conversations that the person started or was sent.
+// The open conversations that the person started or owns.
 pub fn State.open_for(self, person_id: Str) -> List<Text> {
   claim every id: Text {
     if promises.conversation(self, id) is some(saved)
@@ -325,6 +326,11 @@ pub fn State.open_work_of(self, owner_id: Str) -> List<Text> {
   }
 
   @conversations.all_with_key(it => it.open_work_of, owner_id).keys()
+}
+
+// The conversations that have ever been handed from the person to someone else.
+pub fn State.handed_from(self, person_id: Str) -> Set<Text> {
+  Set.of(@entries.all_with_key(it => it.handed_from, person_id).keys().map(key => key.0))
 }
 
 // The team, and anyone who has left it with work still open, in the order of their names.

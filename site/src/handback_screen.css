@@ -7,12 +7,13 @@ small { display: block; color: var(--muted-foreground) }
 .open { --outcome: var(--away) }
 .held { --outcome: var(--personal) }
 .settled { --outcome: light-dark(#2c7a4b, #7ccf9c) }
+.handed_on { --outcome: var(--primary-text) }
 h2 { margin: 0; font-size: 1rem }
 .figure { font-size: 2rem; color: var(--outcome) }
 
 .card { position: relative; display: grid; justify-items: start; gap: 0.3rem; padding: 0.9rem 1rem; overflow-wrap: anywhere }
 .card > * { margin: 0 }
-.card:hover { border-color: var(--outcome) }
+.card:has(a):hover { border-color: var(--outcome) }
 h3 { margin: 0; font-size: 1rem }
 h3 a { color: inherit; text-decoration: none }
 

@@ -1,4 +1,4 @@
-// The account of an absence: what's still open, what was held, and what was settled.
+// The account of an absence: what's still open, what was held, settled or handed on.
 import avatar { Avatar }
 import router
 import ../../src/handback { Account, Item, Outcome }
@@ -6,11 +6,13 @@ import ./handover_notes { NoteText }
 import ./layout { Shell }
 import ./wording
 
-// These are in the order that someone who has just come back needs them.
-table Heading | outcome: Outcome | title: Str         | when_empty: Str {
+// These are in the order that someone who has just come back needs them. One that has nothing to
+// say when it's empty is then left out.
+table Heading | outcome: Outcome | title: Str         | when_empty: Str? {
   open        | :still_open      | "Still open"       | "No work was left open."
   held        | :held            | "Held as personal" | "Nothing personal was waiting."
   settled     | :settled         | "Settled"          | "Nothing was settled."
+  handed_on   | :handed_on       | "Handed on"        | none
 }
 
 view HandbackScreen(id: Text) at "/handback/{id}" in Shell {
@@ -67,16 +69,23 @@ view Helpers(account: Account) {
 }
 
 view Column(heading: Heading, items: [Item]) {
+  if items.is_empty() and heading.when_empty is none { return }
   <div class="outcome {heading.name}">
     <h2><span class="figure">"{items.size} "</span>{heading.title}</h2>
-    if items.is_empty() { <p class="muted">{heading.when_empty}</p> }
+    if items.is_empty() and heading.when_empty is some(text) { <p class="muted">{text}</p> }
     for item in items { <ItemCard item={item}/> }
   </div>
 }
 
 view ItemCard(item: Item) {
   <article class="card">
-    <h3><a href="/conversations/{item.id}">{item.subject}</a></h3>
+    <h3>
+      if item.is_settled_now is none {
+        {item.subject}
+      } else {
+        <a href="/conversations/{item.id}">{item.subject}</a>
+      }
+    </h3>
     <small>
       "From {item.requester}" if not item.is_new { ", before you left" }
     </small>
@@ -85,11 +94,15 @@ view ItemCard(item: Item) {
       if item.was_settled { "Settled by " } else { "Last from " }
       "{item.last_author} on {wording.day_of(item.last_at)}"
     </small>
+    if item.handover is some(line) {
+      <small>"{wording.handover(line)} on {wording.day_of(line.at)}"</small>
+    }
     for i, note in item.notes key i { <NoteText note={note}/> }
     match (item.was_settled, item.is_settled_now) {
-      (false, true) => <span class="badge success">"Settled since"</span>
-      (true, false) => <span class="badge warning">"Reopened since"</span>
+      (false, some(true)) => <span class="badge success">"Settled since"</span>
+      (true, some(false)) => <span class="badge warning">"Reopened since"</span>
       else => if item.awaits_answer { <span class="badge warning">"Left unanswered"</span> }
     }
+    if item.is_handed_on_since { <span class="badge">"Handed on since"</span> }
   </article>
 }

@@ -32,7 +32,9 @@ view WelcomeBanner(tally: Tally) {
     <Icon name={icons.sunrise}/>
     <p>
       <strong>"Welcome back. "</strong>
-      "{wording.days(tally.days.first, tally.days.last)}: {tally.settled} settled, {tally.still_open} still open, {tally.held} held as personal."
+      "{wording.days(tally.days.first, tally.days.last)}: {tally.settled} settled, {tally.still_open} still open, {tally.held} held as personal"
+      if tally.handed_on > 0 { ", {tally.handed_on} handed on" }
+      "."
     </p>
     <a class="button small" href="/handback/{tally.absence_id}">"See what happened"</a>
   </aside>
