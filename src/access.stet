@@ -190,13 +190,13 @@ pub check Recalled {
 }
 
 // Returns none unless it was the viewer's when the absence ended, or was handed from them in it.
-pub fn recall(db: State, viewer: Viewer, absence: Absence, id: Str) -> Recalled? {
+pub fn recall(db: State, viewer: Viewer, absence_id: Str, absence: Absence, id: Str) -> Recalled? {
   (stored, reader) = (try db.conversations.get(id), private_rows.read_as(id))
   Conversation { requester_id, owner_id, kind, subject, .. } = try stored.read(reader)
   if viewer.id == requester_id or not db.is_on_team(viewer.id) { return none }
 
   var entries = entries_of(db, id, reader)
-  end = entries.find_where(it => it.handover is not none and it.at > absence.ends) else entries.size
+  end = entries.find_where(it => it.is_handover_after(absence_id, absence)) else entries.size
   was_kept = (entries.get(end)?.handover?.from_id else owner_id) == viewer.id
   count = if was_kept {
     end

@@ -1,7 +1,7 @@
 // A conversation as it's saved, and who has a part in it.
 import server/private_rows { Private }
 import server/store
-import ./cover { Rota }
+import ./cover { Absence, Rota }
 
 pub type Subject = Text
   where not it.is_blank() and it.char_count() <= 120, "Enter a subject of up to 120 characters."
@@ -49,9 +49,13 @@ pub ConversationIndexes is store.Indexes<Text, Private<Conversation>> {
 // What an entry does to its conversation.
 pub type Effect = continues | settles | reopens
 
-// A change of owner. Times can tie, so `note_count` says which notes the former owner could read.
-// It includes any that came with the handover.
-pub data Handover { from_id: Text, to_id: Text, note_count: Size }
+// A change of owner. Times can tie, and the clock can be set back, so it records what it follows.
+pub data Handover {
+  from_id: Text,
+  to_id: Text,
+  note_count: Size,  // The notes that the former owner could read, with any that came with this.
+  ended_absence_ids: List<Text> = [],  // Those that were over, though the clock wasn't past them.
+}
 
 // A handover's line has no message, and an entry that settles the conversation needn't have one.
 pub data Entry {
@@ -66,6 +70,10 @@ pub data Entry {
   } else {
     text is none and effect is :continues
   }
+
+pub fn Entry.is_handover_after(self, absence_id: Str, absence: Absence) -> Bool {
+  @handover is some(it) and (@at > absence.ends or it.ended_absence_ids.has(absence_id))
+}
 
 pub data EntryIndexes { handed_from: store.Index<Text> }
 

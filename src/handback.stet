@@ -67,14 +67,14 @@ export query account(user: User, db: State, now: Now, zone: ServerZone, id: Text
 
   // All that's listed belongs there, under the right heading.
   claim if succeeds and db.absences.row(id) is some(away) {
-    every it in result.items { due_outcome(db, away, it.id) == it.outcome }
+    every it in result.items { due_outcome(db, id, away, it.id) == it.outcome }
   }
 
   // Nothing that still needs the person is left out or listed twice. For what's settled that's only
   // tested, since the prover can't follow a range of the `settled_for` index.
   claim if succeeds and db.absences.row(id) is some(away) {
     every due: Text {
-      if due_outcome(db, away, due) is not none and promises.is_open(db, due) {
+      if due_outcome(db, id, away, due) is not none and promises.is_open(db, due) {
         result.items.count(it => it.id == due) == 1
       }
     }
@@ -85,7 +85,7 @@ export query account(user: User, db: State, now: Now, zone: ServerZone, id: Text
     fail calls.invalid("That absence hasn't begun, so it has no account yet.")
   }
 
-  account_of(db, access.viewer_for(db, user, now), absence, zone)
+  account_of(db, access.viewer_for(db, user, now), id, absence, zone)
 }
 
 export query status(user: User, db: State, now: Now, zone: ServerZone) -> Status {
@@ -104,7 +104,7 @@ export query status(user: User, db: State, now: Now, zone: ServerZone) -> Status
   }
 
   unreviewed = absences.first_where(((_, it)) => it.is_over(now) and not it.is_reviewed)
-  :here(unreviewed.map(((id, absence)) => tally(id, account_of(db, viewer, absence, zone))))
+  :here(unreviewed.map(((id, absence)) => tally(id, account_of(db, viewer, id, absence, zone))))
 }
 
 export mutation mark_reviewed(user: User, edit db: State, edit tx: Tx, id: Text) {
@@ -124,26 +124,32 @@ fn tally(absence_id: Str, full: Account) -> Tally {
   }
 }
 
-fn account_of(db: State, viewer: Viewer, absence: Absence, zone: ServerZone) -> Account {
+fn account_of(
+  db: State,
+  viewer: Viewer,
+  absence_id: Str,
+  absence: Absence,
+  zone: ServerZone,
+) -> Account {
   proved require viewer.id == absence.person_id and db.is_on_team(viewer.id)
-  claim every it in result.items { due_outcome(db, absence, it.id) == it.outcome }
+  claim every it in result.items { due_outcome(db, absence_id, absence, it.id) == it.outcome }
   claim every due: Text {
-    if due_outcome(db, absence, due) is not none and promises.is_open(db, due) {
+    if due_outcome(db, absence_id, absence, due) is not none and promises.is_open(db, due) {
       result.items.count(it => it.id == due) == 1
     }
   }
 
   var items = List<Item>(), helpers = Map<Text, Helper>()
-  ids = candidates(db, absence)
+  ids = candidates(db, absence_id, absence)
   for done, id in ids {
-    invariant every it in items { due_outcome(db, absence, it.id) == it.outcome }
+    invariant every it in items { due_outcome(db, absence_id, absence, it.id) == it.outcome }
     invariant every due: Text {
-      if due_outcome(db, absence, due) is not none {
+      if due_outcome(db, absence_id, absence, due) is not none {
         items.count(it => it.id == due) == ids[..done].count(it => it == due)
       }
     }
 
-    past = access.recall(db, viewer, absence, id) else continue
+    past = access.recall(db, viewer, absence_id, absence, id) else continue
     entries = entries_to_show(past, absence) else continue
     items.push(item_of(db, viewer, past, entries, absence))
     add_help(edit helpers, db, past, entries, absence)
@@ -161,9 +167,9 @@ fn account_of(db: State, viewer: Viewer, absence: Absence, zone: ServerZone) -> 
 // The person's conversations, apart from those that have stayed settled since before they left, and
 // all that have been handed from them. Those come last whether or not they're settled, or the order
 // of two items with the same time would tell.
-fn candidates(db: State, absence: Absence) -> List<Text> {
+fn candidates(db: State, absence_id: Str, absence: Absence) -> List<Text> {
   claim every due: Text {
-    if due_outcome(db, absence, due) is not none and promises.is_open(db, due) {
+    if due_outcome(db, absence_id, absence, due) is not none and promises.is_open(db, due) {
       result.count(it => it == due) == 1
     }
   }
@@ -245,10 +251,10 @@ fn add_help(
 
 // How the account should list a conversation. That's none unless it was both open and the person's
 // at some time in the absence.
-spec fn due_outcome(db: State, absence: Absence, id: Str) -> Outcome? {
+spec fn due_outcome(db: State, absence_id: Str, absence: Absence, id: Str) -> Outcome? {
   saved = try promises.conversation(db, id)
   all = promises.entries(db, id)
-  end = all.find_where(it => it.handover is not none and it.at > absence.ends) else all.size
+  end = all.find_where(it => it.is_handover_after(absence_id, absence)) else all.size
   if (all.get(end)?.handover?.from_id else saved.owner_id) != absence.person_id {
     was_theirs =
       all[..end].any(it => it.handover?.from_id == absence.person_id and it.at >= absence.starts)

@@ -1,6 +1,7 @@
 // What handovers do to the account of an absence.
 import test_tabs { BrowserTab, css }
 import server/scenarios
+import ./absences
 import ./handback { Account }
 import ./main { play }
 import ./office { Actor, everyone, wait_until }
@@ -178,5 +179,35 @@ test "an account has nothing that was written in the very millisecond after a ha
     [item] = account(ann, absence_id).items else panic("it's listed once")
     expect item.last_text == "Any news?" and item.notes.map(it => it.text) == ["Yours"]
     expect item.handover?.at == cy.reads(id).posts[3].at
+  })
+}
+
+type Return = at_midnight | early | early_and_clock_set_back
+
+test "a handover just before the return is in the account, and one just after it isn't" {
+  play(() => {
+    (ann, bo, cy, kim, _) = everyone()
+    absence_id = ann.goes_away(1, 1, bo.id)
+    (before, after, incoming) = (kim.asks(ann, "VPN"), kim.asks(ann, "Badge"), kim.asks(cy, "Desk"))
+    how = each(Return.all)
+    wait_until(1, 9h + 10m)
+    if how is :early {
+      kim.replies(before, "Any news?")
+      scenarios.move_clock(-30s)
+    }
+
+    ann.hands(before, cy)
+    if how is :at_midnight {
+      wait_until(2, 0s)
+    } else {
+      ann.client.send(Server.absences.end_now(absence_id))
+    }
+
+    if how is :early_and_clock_set_back { scenarios.move_clock(-1h) }
+    ann.hands(after, cy)
+    cy.hands(incoming, ann)
+    cy.settles(after)
+    wait_until(8)
+    expect outcomes(account(ann, absence_id)) == ["Badge: still_open", "VPN: handed_on"]
   })
 }

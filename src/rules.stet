@@ -112,7 +112,7 @@ pub fn conversations_keep_terms(before: State, after: State, tx: Tx) -> Bool {
 }
 
 // Accounts and bylines tell who had a conversation from its lines, so those have to match its row.
-pub fn owners_change_by_handover(before: State, after: State) -> Bool {
+pub fn owners_change_by_handover(before: State, after: State, now: Moment) -> Bool {
   after.conversations.all_changes(before.conversations, (id, old_row, new_row) => {
     was = inside(old_row, id) else return true
     saved = inside(new_row, id) else return true
@@ -125,6 +125,7 @@ pub fn owners_change_by_handover(before: State, after: State) -> Bool {
         and inside(after.conversations.get(key.0), key.0)?.owner_id == handover.to_id
         and after.entries.count_under(key.0) == before.entries.count_under(key.0) + 1
         and handover.note_count == after.notes.count_under(key.0)
+        and handover.ended_absence_ids == before.just_ended(now)
     })
 }
 

@@ -216,6 +216,7 @@ test "a conversation changes hands just as a handover's line says" {
     (Handover { ..to_cy, from_id: "bo" }, rule),
     (Handover { ..to_cy, to_id: "sue" }, rule),
     (Handover { ..to_cy, note_count: 1 }, rule),
+    (Handover { ..to_cy, ended_absence_ids: ["current"] }, rule),
   ] {
     expect broken_by("bo", db => {
       write_line(edit db, "work", "bo", line)
@@ -227,6 +228,10 @@ test "a conversation changes hands just as a handover's line says" {
     hand_over(edit db, "bo", "cy")
     write(edit db, "work", "bo", position: 2)
   }) == rule
+
+  var back = sample()
+  back.absences.put("current", early_return())
+  expect broken_in(back, "ann", db => hand_over(edit db, "ann", "cy")) == rule
 }
 
 test "only open work is handed over, by someone who answers for it, to another on the team" {

@@ -144,7 +144,7 @@ pub State is saved_state.Stored {
     proved require kept_terms
     kept_lines = tx.keeps_rule(
       "a conversation changes hands just as a handover's line says",
-      rules.owners_change_by_handover(before, after),
+      rules.owners_change_by_handover(before, after, tx.now),
     )
     proved require kept_lines
     kept_handovers = tx.keeps_rule(
@@ -281,6 +281,16 @@ pub fn State.rota(self, now: Moment) -> Rota {
 
 pub fn State.absences_of(self, person_id: Str) -> List<(Text, Absence)> {
   @absences.all_with_key(it => it.person, person_id).to_list()
+}
+
+// The absences that are over, though `now` isn't past their ends. There are seldom any.
+pub fn State.just_ended(self, now: Moment) -> List<Text> {
+  @absences
+    .all_by(it => it.ends)
+    .from(now)
+    .to_list()
+    .filter(row => row.1.is_over(now))
+    .map(row => row.0)
 }
 
 // Whether this absence overlaps another of the same person's.

@@ -233,12 +233,19 @@ export mutation hand_over(
     message: "There's a new message. Read it before you hand this over.",
   )
 
+  ended_absence_ids = db.just_ended(tx.now)
   db.record_reading(user.id, seen)
   if note is some(text) {
     notes.append(edit db, id, Note { author_id: user.id, at: tx.now, text })
   }
 
-  handover = Handover { from_id: saved.owner_id, to_id, note_count: db.notes.count_under(id) }
+  handover = Handover {
+    from_id: saved.owner_id,
+    to_id,
+    note_count: db.notes.count_under(id),
+    ended_absence_ids,
+  }
+
   append(edit db, id, Entry {
     author_id: user.id,
     at: tx.now,
