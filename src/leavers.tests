@@ -99,6 +99,17 @@ test "a leaver answers personal conversations within a colleague's allowance" {
   })
 }
 
+test "handing over a leaver's work doesn't give them back their allowance" {
+  play(() => {
+    (ann, bo, sue) = (staff("Ann"), staff("Bo"), supervisor())
+    (refund, lunch) = (colleague("Kim").asks(ann, "Refund"), sue.asks(ann, "Lunch", :personal))
+    for _ in 0..25 { ann.replies(refund, "😀".repeat(10_000)) }
+    ann.becomes(:colleague)
+    sue.hands(refund, bo)
+    expect ann.replies(lunch, "One more.") fails e and e.message.contains("in a day")
+  })
+}
+
 test "a leaver's account waits until they rejoin" with test_tabs {
   play(() => {
     (ann, bo, kim) = (staff("Ann"), staff("Bo"), colleague("Kim"))

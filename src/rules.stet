@@ -241,15 +241,17 @@ pub fn colleagues_keep_to_allowance(before: State, after: State, tx: Tx) -> Bool
   sizes.size <= messages_a_day and sizes.sum() <= bytes_a_day
 }
 
-// A conversation that has been written in since then is either open, or was settled since.
+// A conversation that has been written in since then is open, was settled since or was handed on.
 fn sizes_written(db: State, author_id: Str, since: Moment) -> List<Int> {
   settled = db.conversations.all_by(it => it.settled_for).under(author_id).from((author_id, since))
   var sizes = List<Int>()
-  for id in db.open_for(author_id) + settled.keys() {
+  for id in Set.of(db.open_for(author_id) + settled.keys()).union(db.handed_from(author_id)) {
     for row in db.entries.all().under(id).reversed() {
       entry = row.value().read(private_rows.read_as(id)) else panic("it's in its conversation")
       if entry.at <= since { break }
-      if entry.author_id == author_id { sizes.push(entry.text?.size else 0) }
+      if entry.author_id == author_id and entry.handover is none {
+        sizes.push(entry.text?.size else 0)
+      }
     }
   }
 

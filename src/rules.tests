@@ -382,6 +382,16 @@ test "a colleague writes no more than a day's allowance" {
     == ""
 }
 
+test "a handover's line isn't counted in the allowance" {
+  var db = after_ann_left()
+  for position in 1..300 { write(edit db, "work", "ann", position: position) }
+  hand_over(edit db, "ann", "cy")
+  expect broken_in(db, "ann", it => write(edit it, "personal", "ann")) == ""
+  write(edit db, "personal", "ann")
+  expect broken_in(db, "ann", it => write(edit it, "personal", "ann", position: 2))
+    .contains("in a day")
+}
+
 test "nobody settles or hands over with a message unread" {
   is_settling = each(true, false)
   expect broken_by("ann", db => {
