@@ -4,7 +4,7 @@
 import server/scenarios { wait }
 import ./absences
 import ./conversation { Kind }
-import ./handback
+import ./handback { Account }
 import ./inbox { Summary }
 import ./main { play }
 import ./office { Actor, colleague, march, plan, staff, supervisor, wait_until }
@@ -21,6 +21,8 @@ type Step =
   | reply(Name, Few)
   | settle(Name, Few)
   | holder_settles(Few)
+  | hand(Name, Few, to: Name)
+  | holder_hands(Few, to: Name)
   | book(Name, stand_in: Name?, days_ahead: Few, extra_days: Few)
   | come_back(Name)
   | leave_or_rejoin(Name)
@@ -48,6 +50,7 @@ data Leave {
   last: Int,
   stage: Stage = :planned,
   account: Map<Text, Text> = Map(),
+  help: List<Text> = [],  // A line for each reply or settling by someone else.
 }
 
 data Office {
@@ -101,6 +104,8 @@ fn Office.take_step(edit self, step: Step) {
     :reply(who, back) => @reply(who, newest - back)
     :settle(who, back) => @settle(who, newest - back)
     :holder_settles(back) => @settle(@holder(@requests[newest - back].to), newest - back)
+    :hand(who, back, to) => @hand(who, newest - back, to)
+    :holder_hands(back, to) => @hand(@holder(@requests[newest - back].to), newest - back, to)
     :book(who, stand_in, ahead, extra) => @book(who, stand_in, @day + ahead, @day + ahead + extra)
     :come_back(who) => if @leave_of(who) is some(leave) {
       @actor(:sue).client.send(Server.absences.end_now(leave.id))
@@ -130,6 +135,7 @@ fn Office.reply(edit self, who: Name, index: Int) {
   request = copy @requests[index]
   if not @sees(who, request) { return @actor(who).expect_shut_out(request.id) }
   @actor(who).replies(request.id, "More")
+  if who != request.from { @credit(who, request, "replied") }
   @requests[index] = Request { ..request, is_open: true, kept_by: none }
 }
 
@@ -142,8 +148,32 @@ fn Office.settle(edit self, who: Name, index: Int) {
   }
 
   @actor(who).settles(request.id)
+  @credit(who, request, "settled")
   is_inherited = @leave_of(request.to) is none
   @requests[index] = Request { ..request, is_open: false, kept_by: who, is_inherited }
+}
+
+fn Office.credit(edit self, who: Name, request: Request, deed: Str) {
+  line = "{@actor(who).id} {deed}"
+  for edit leave in @leaves {
+    if leave.who == request.to and leave.who != who and leave.stage is :under_way {
+      leave.help.push(line)
+    }
+  }
+}
+
+fn Office.hand(edit self, who: Name, index: Int, to: Name) {
+  request = copy @requests[index]
+  if not @sees(who, request) { return @actor(who).expect_shut_out(request.id) }
+  may_hand =
+    request.kind is :work and request.is_open and (who == request.to or @has_work(who, request))
+  if not may_hand or not @team.has(to) or [who, request.from, request.to].has(to) {
+    expect @actor(who).hands(request.id, @actor(to)) fails e and e.kind is :forbidden | :invalid
+    return
+  }
+
+  @actor(who).hands(request.id, @actor(to))
+  @requests[index].to = to
 }
 
 fn Office.book(edit self, who: Name, stand_in: Name?, first: Int, last: Int) {
@@ -171,6 +201,7 @@ fn Office.keep_accounts(edit self) {
     if leave.stage is :planned and leave.first == @day { leave.stage = :under_way }
     if leave.stage is not :under_way { continue }
     for it in @requests {
+      if it.to != leave.who and leave.account.has(it.id) { leave.account[it.id] = "handed_on" }
       if it.to != leave.who or not (it.is_open or leave.account.has(it.id)) { continue }
       leave.account[it.id] = if it.kind is :personal {
         "held"
@@ -252,9 +283,22 @@ fn Office.expect_same(self) {
       continue
     }
 
-    items = client.send(opening).items
+    Account { items, helpers, .. } = client.send(opening)
     expect items.map(it => "{it.id} {it.outcome.name}").sorted()
       == leave.account.map((id, outcome) => "{id} {outcome}").sorted()
+    expect helpers
+        .flat_map(
+          it => List.filled(it.replies, "{it.id} replied")
+            + List.filled(it.settled, "{it.id} settled")
+        )
+        .sorted()
+      == leave.help.sorted()
+    for item in items {
+      request = @requests.first_where(it => it.id == item.id) else never
+      expect item.is_settled_now
+        == if @sees(leave.who, request) { some(not request.is_open) } else { none }
+      expect item.is_handed_on_since == (request.to != leave.who and item.outcome is not :handed_on)
+    }
   }
 }
 
@@ -288,5 +332,17 @@ test "they agree as an owner leaves, rejoins and is away again" with scenarios {
     :reply(:kim, 0), :holder_settles(0), :next_day,
     :leave_or_rejoin(:ann), :book(:ann, none, 0, 1), :reply(:sue, 1), :reply(:bo, 1),
     :come_back(:ann),
+  ])
+}
+
+test "they agree as work is handed on, back, to someone who is away and from a leaver"
+    with scenarios {
+  set_time_limit(2m)
+  compare([
+    :book(:cy, :ann, 0, 1), :reply(:bo, 0), :holder_hands(0, :cy), :holder_hands(1, :sue),
+    :holder_settles(0), :reply(:sue, 1), :hand(:sue, 1, :ann), :holder_hands(2, :cy), :next_day,
+    :reply(:kim, 0), :reply(:ann, 0), :hand(:ann, 1, :cy), :holder_settles(1), :next_day,
+    :hand(:cy, 0, :ann), :leave_or_rejoin(:ann), :holder_hands(0, :sue), :holder_hands(0, :bo),
+    :leave_or_rejoin(:ann), :holder_settles(0),
   ])
 }
