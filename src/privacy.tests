@@ -5,7 +5,7 @@ import calls { Edit, Seen }
 import server/scenarios { Reply, wait }
 import server/two_worlds
 import ./absences { Booking, Plan }
-import ./conversation { Kind }
+import ./conversation { Kind, Progress }
 import ./handback
 import ./main { play }
 import ./notes
@@ -30,6 +30,14 @@ fn converse(requester: Actor, owner: Actor, kind: Kind) -> Reply {
   requester.client.post_call(Server.threads.show(settled))
 }
 
+// This has too many inputs for two_worlds to find by itself. A wrong count has its own refusal.
+fn tries_handing(outsider: Actor, id: Str, to: Actor) {
+  for entry_count in 1..=3 {
+    seen = Seen.of(Progress { id, entry_count })
+    _ = outsider.client.post_call(Server.threads.hand_over(seen, to.id, "Mine"))
+  }
+}
+
 // ## Personal conversations
 
 type Owner = away | back | gone
@@ -41,8 +49,10 @@ fn keep_personal_conversations_secret(owner_ends_up: Owner) {
     _ = (ann.goes_away(2, 2, bo.id), kim.asks(ann, "Printer"))
     _ = worlds.secretly(owner: kim.client, outsiders, () => converse(kim, ann, :personal))
     wait_until(2)
-    _ = worlds.secretly(owner: kim.client, outsiders, () => converse(kim, ann, :personal))
+    shown = worlds.secretly(owner: kim.client, outsiders, () => converse(kim, ann, :personal))
     bo.settles(kim.asks(ann, "Mouse"))
+    tries_handing(bo, shown.text_at("progress.id"), sue)
+    tries_handing(sue, shown.text_at("progress.id"), bo)
     previews_cover_by(bo, ann)
     match owner_ends_up {
       :away => {}
@@ -150,6 +160,47 @@ test "a leaver can't tell what work was sent to them, or what has become of it" 
   })
 }
 
+// ## Work that was handed over
+
+// Ann loses one conversation in her absence and one after it, and both are in her account. The team
+// may know how much open work Cy and Sue have, so that's the same in both worlds.
+test "a former owner and her stand-in can't tell what became of work that was handed over" {
+  set_time_limit(10m)
+  two_worlds.run(play, worlds => {
+    (ann, bo, cy, kim, sue) =
+      (staff("ann"), staff("bo"), staff("cy"), colleague("kim"), supervisor())
+    outsiders = [copy ann.client, copy bo.client]
+    _ = ann.goes_away(1, 1, bo.id)
+    [during, later, _] = ["Printer", "Mouse", "Desk"].map(it => kim.asks(ann, it)) else never
+    spare = kim.asks(cy, "Headset")
+    cy.settles(spare)
+    bo.hands(during, cy, "Yours")
+    _ = worlds.secretly(owner: cy.client, outsiders, () => {
+      cy.replies(during, "Botched")
+      cy.leaves_note(during, "Botched")
+      cy.hands(during, sue, "Botched")
+      sue.settles(during, "Sorry")
+      kim.replies(during, "Botched")
+      sue.hands(during, cy)
+      cy.client.post_call(Server.threads.show(during))
+    })
+
+    wait_until(2)
+    ann.hands(later, cy)
+    _ = worlds.secretly(owner: cy.client, outsiders, () => {
+      cy.leaves_note(later, "Botched")
+      cy.settles(later, "Sorry")
+      kim.replies(spare, "Botched")
+      cy.client.post_call(Server.threads.show(later))
+    })
+
+    for outsider in [ann, bo] {
+      for id in [during, later] { tries_handing(outsider, id, sue) }
+      previews_cover_by(outsider, cy)
+    }
+  })
+}
+
 // ## Addresses
 
 // Signing in is left out, since Kim would be given Lee's address and password to try it with.
@@ -185,6 +236,22 @@ test "a stand-in can't tell that there are notes on their own request" {
     wait_until(2)
     bo.settles(settled)
     previews_cover_by(bo, ann)
+  })
+}
+
+test "the asker can't tell that a handover came with a note" {
+  set_time_limit(10m)
+  two_worlds.run(play, worlds => {
+    (ann, bo, kim) = (staff("ann"), staff("bo"), colleague("kim"))
+    seen = Seen.of(ann.reads(kim.asks(ann, "Printer")).progress)
+    _ = worlds.secretly_either(
+      owner: bo.client,
+      outsiders: [copy kim.client],
+      () => ann.client.post_call(Server.threads.hand_over(seen, bo.id, "Unplugged")),
+      () => ann.client.post_call(Server.threads.hand_over(seen, bo.id, none)),
+    )
+    _ = bo.reads(seen.value.id)
+    previews_cover_by(kim, ann)
   })
 }
 
