@@ -121,6 +121,29 @@ try {
   await time(admin, "people/list");
   await time(bo, "threads/mark_read", { shown: { id, entry_count: 1 } });
 
+  // While Cy is away, 400 of his conversations are handed on, and one goes to and fro 200 times.
+  const [cy, di] = team.slice(2);
+  const cysAbsenceId = await call(cy, "absences/add", { person_id: cy.id, plan: plan(0, bo) });
+  const handOver = (person, id, entry_count, to) =>
+    call(person, "threads/hand_over", { seen: { id, entry_count }, to_id: to.id, note: "Yours." });
+  await Promise.all(team.slice(4, 44).map(async person => {
+    for (let i = 0; i < 10; i++) {
+      await handOver(bo, await call(person, "threads/start", { ...request, owner_id: cy.id }), 1, di);
+    }
+  }));
+
+  id = await call(admin, "threads/start", { ...request, owner_id: cy.id });
+  for (let count = 1; count < 200; count += 2) {
+    await handOver(cy, id, count, di);
+    await handOver(di, id, count + 1, cy);
+  }
+
+  await call(cy, "absences/end_now", { id: cysAbsenceId });
+  await time(cy, "handback/status");
+  await time(cy, "handback/account", { id: cysAbsenceId });
+  await time(cy, "threads/show", { id });
+  await time(di, "inbox/open");
+
   // Once Ann has left, her lists have to pass over all of that work.
   await call(admin, "people/set_role", { id: ann.id, role: "colleague" });
   await time(ann, "inbox/open");
