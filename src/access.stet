@@ -1,9 +1,9 @@
 // Who may see and do what. Queries and mutations get their rows from these functions, and don't
 // test the user themselves.
-import calls
+import calls { Seen }
 import server/backend { Now, User }
 import server/private_rows { Reader }
-import ./conversation { Conversation, Entry, Kind, Note, Part, Settlement }
+import ./conversation { Conversation, Entry, Kind, Note, Part, Progress, Settlement }
 import ./cover { Absence, Rota }
 import ./promises
 import ./state { State }
@@ -73,6 +73,11 @@ pub fn Opened.entries(self, db: State) -> List<Entry> {
 
 fn entries_of(db: State, id: Str, reader: Reader) -> List<Entry> {
   claim if reader.owner == id { result == promises.entries(db, id) }
+  claim if reader.owner == id {
+    every it in result {
+      any key: (Text, Int) { key.0 == id and promises.entry(db, key) == it }
+    }
+  }
 
   db.entries.all().under(id).values().filter_map(stored => copy stored.read(reader))
 }
@@ -98,17 +103,23 @@ pub fn Viewer.may_hand_over(self, opened: Opened) -> Bool {
   opened.conversation.kind is :work and @may_settle(opened)
 }
 
-pub fn conversation_to_settle(db: State, viewer: Viewer, id: Str) -> Conversation {
-  claim if succeeds {
-    promises.conversation(db, id) == result
-      and promises.may_settle(db, viewer.rota, result, viewer.id, viewer.now)
-  }
+pub fn conversation_to_settle(db: State, viewer: Viewer, seen: Seen<Progress>) -> Conversation {
+  claim succeeds
+    == (promises.conversation(db, seen.value.id) is some(it)
+      and promises.may_settle(db, viewer.rota, it, viewer.id, viewer.now)
+      and seen.value.entry_count == db.entries.count_under(seen.value.id))
+  claim if succeeds { promises.conversation(db, seen.value.id) == result }
 
-  opened = open(db, viewer, id)
+  opened = open(db, viewer, seen.value.id)
   check_not_settled(db, opened)
   if not viewer.may_settle(opened) {
     fail calls.forbidden("Only the person who is answering can settle this.")
   }
+
+  seen.check_unchanged(
+    Progress { id: opened.id, entry_count: db.entries.count_under(opened.id) },
+    message: "There's a new message. Read it before you settle this.",
+  )
 
   opened.conversation
 }
@@ -116,16 +127,27 @@ pub fn conversation_to_settle(db: State, viewer: Viewer, id: Str) -> Conversatio
 pub fn conversation_to_hand_over(
   db: State,
   viewer: Viewer,
-  id: Str,
+  seen: Seen<Progress>,
+  to_id: Str,
   has_note: Bool,
 ) -> Conversation {
-  claim if succeeds {
-    promises.conversation(db, id) == result
-      and promises.may_hand_over(db, viewer.rota, result, viewer.id, viewer.now)
-  }
+  // It's allowed just if it's open work that the viewer answers for, to someone on the team who has
+  // no part in it, with no note from its asker, and their screen had every entry.
+  claim succeeds
+    == (promises.conversation(db, seen.value.id) is some(it)
+      and it.kind is :work
+      and promises.may_settle(db, viewer.rota, it, viewer.id, viewer.now)
+      and db.is_on_team(to_id)
+      and to_id != it.requester_id
+      and to_id != it.owner_id
+      and to_id != viewer.id
+      and not (has_note and viewer.id == it.requester_id)
+      and seen.value.entry_count == db.entries.count_under(seen.value.id))
+  claim if succeeds { promises.conversation(db, seen.value.id) == result }
 
-  opened = open(db, viewer, id)
-  if opened.conversation.kind is :personal {
+  opened = open(db, viewer, seen.value.id)
+  saved = opened.conversation
+  if saved.kind is :personal {
     fail calls.invalid("A personal conversation can't be handed over.")
   }
 
@@ -138,21 +160,24 @@ pub fn conversation_to_hand_over(
     fail calls.forbidden("You can't leave a note on your own request.")
   }
 
-  opened.conversation
+  // A stand-in can't choose themselves, or they could keep the work past its handback. The refusal
+  // names no field, since a field's message would go when the choice leaves its list.
+  has_part = to_id == saved.requester_id or to_id == saved.owner_id or to_id == viewer.id
+  if has_part or not db.is_on_team(to_id) {
+    fail calls.invalid("Choose someone else who is on the team.")
+  }
+
+  seen.check_unchanged(
+    Progress { id: opened.id, entry_count: db.entries.count_under(opened.id) },
+    message: "There's a new message. Read it before you hand this over.",
+  )
+
+  saved
 }
 
 fn check_not_settled(db: State, opened: Opened) {
   if opened.conversation.settled is some(settlement) {
     fail calls.invalid("{db.name_of(settlement.by_id)} has already settled this.")
-  }
-}
-
-// A stand-in can't choose themselves, or they could keep the work past its handback.
-pub fn check_new_owner(db: State, user: User, saved: Conversation, to_id: Str) {
-  has_part = to_id == saved.requester_id or to_id == saved.owner_id or to_id == user.id
-  if has_part or not db.is_on_team(to_id) {
-    // This names no field, since a field's message would go when the choice leaves its list.
-    fail calls.invalid("Choose someone else who is on the team.")
   }
 }
 
@@ -191,6 +216,23 @@ pub check Recalled {
 
 // Returns none unless it was the viewer's when the absence ended, or was handed from them in it.
 pub fn recall(db: State, viewer: Viewer, absence_id: Str, absence: Absence, id: Str) -> Recalled? {
+  // Whoever has lost it is given nothing from after a handover that took it from them.
+  spec all = promises.entries(db, id)
+  claim if result is some(past) {
+    past.entries.size <= all.size
+      and past.entries == all[..past.entries.size]
+      and if all.get(past.entries.size) is some(next) {
+        next.handover is some(it) and it.from_id == viewer.id and past.note_count == it.note_count
+      } else {
+        promises.conversation(db, id)?.owner_id == viewer.id
+      }
+  }
+
+  claim if result is not none {
+    promises.conversation(db, id)?.owner_id == viewer.id
+      or promises.was_handed_from(db, id, viewer.id)
+  }
+
   (stored, reader) = (try db.conversations.get(id), private_rows.read_as(id))
   Conversation { requester_id, owner_id, kind, subject, .. } = try stored.read(reader)
   if viewer.id == requester_id or not db.is_on_team(viewer.id) { return none }

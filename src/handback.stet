@@ -80,6 +80,13 @@ export query account(user: User, db: State, now: Now, zone: ServerZone, id: Text
     }
   }
 
+  // Only someone who can open a conversation is told whether it's settled now.
+  claim if succeeds {
+    every it in result.items {
+      (it.is_settled_now is not none) == promises.may_open(db, db.rota(now), it.id, user.id, now)
+    }
+  }
+
   absence = access.own_absence(db, user, id)
   if now < absence.starts {
     fail calls.invalid("That absence hasn't begun, so it has no account yet.")
@@ -132,6 +139,11 @@ fn account_of(
   zone: ServerZone,
 ) -> Account {
   proved require viewer.id == absence.person_id and db.is_on_team(viewer.id)
+  claim every it in result.items {
+    (it.is_settled_now is not none)
+      == promises.may_open(db, viewer.rota, it.id, viewer.id, viewer.now)
+  }
+
   claim every it in result.items { due_outcome(db, absence_id, absence, it.id) == it.outcome }
   claim every due: Text {
     if due_outcome(db, absence_id, absence, due) is not none and promises.is_open(db, due) {
@@ -149,8 +161,7 @@ fn account_of(
       }
     }
 
-    past = access.recall(db, viewer, absence_id, absence, id) else continue
-    entries = entries_to_show(past, absence) else continue
+    (past, entries) = history_of(db, viewer, absence_id, absence, id) else continue
     items.push(item_of(db, viewer, past, entries, absence))
     add_help(edit helpers, db, past, entries, absence)
   }
@@ -184,22 +195,65 @@ fn candidates(db: State, absence_id: Str, absence: Absence) -> List<Text> {
   }
 
   handed = db.handed_from(id)
-  (db.open_for(id) + settled).filter(it => not handed.has(it)) + handed.keys()
+  prove every due: Text {
+    handed.keys().count(it => it == due) == if handed.has(due) { 1 } else { 0 }
+  }
+
+  current = db.open_for(id) + settled
+  kept = current.filter(it => not handed.has(it))
+  prove every due: Text {
+    if promises.conversation(db, due)?.owner_id == id and promises.is_open(db, due) {
+      current.count(it => it == due) == 1
+    }
+  }
+
+  prove every due: Text {
+    kept.count(it => it == due) == if handed.has(due) { 0 } else { current.count(it => it == due) }
+  }
+
+  kept + handed.keys()
 }
 
-// Returns none if the conversation wasn't open during the absence.
-fn entries_to_show(past: Recalled, absence: Absence) -> List<Entry>? {
-  if past.handed_on is not none { return past.entries }
+// The entries that the account goes by. Returns none if the conversation doesn't belong there.
+fn history_of(
+  db: State,
+  viewer: Viewer,
+  absence_id: Str,
+  absence: Absence,
+  id: Str,
+) -> (Recalled, List<Entry>)? {
+  proved require viewer.id == absence.person_id and db.is_on_team(viewer.id)
+  spec due = due_outcome(db, absence_id, absence, id)
+  claim (result is none) == (due is none)
+  claim if result is some((past, shown)) {
+    past.id == id
+      and due == outcome_of(
+        past.kind,
+        last_message(shown)?.effect == :settles,
+        past.handed_on is not none,
+      )
+  }
+
+  past = try access.recall(db, viewer, absence_id, absence, id)
+  if past.handed_on is not none { return (past, past.entries) }
 
   // An entry that's saved just before an early return can have the same time as it.
   entries = past.entries.filter(entry => entry.at <= absence.ends)
-  last = try entries.last_where(it => it.handover is none)
+  last = try last_message(entries)
   if last.effect is :settles and last.at < absence.starts { return none }
-  entries
+  (past, entries)
 }
 
+fn last_message(entries: [Entry]) -> Entry? { entries.last_where(it => it.handover is none) }
+
 fn item_of(db: State, viewer: Viewer, past: Recalled, entries: [Entry], absence: Absence) -> Item {
-  last = entries.last_where(it => it.handover is none) else panic("it begins with a message")
+  claim result.id == past.id
+  claim result.outcome
+    == outcome_of(past.kind, last_message(entries)?.effect == :settles, past.handed_on is not none)
+  claim (result.is_settled_now is not none)
+    == promises.may_open(db, viewer.rota, past.id, viewer.id, viewer.now)
+
+  last = last_message(entries) else panic("it begins with a message")
   was_settled = last.effect is :settles
   opened = access.try_open(db, viewer, past.id)
   Item {
@@ -252,10 +306,24 @@ fn add_help(
 // How the account should list a conversation. That's none unless it was both open and the person's
 // at some time in the absence.
 spec fn due_outcome(db: State, absence_id: Str, absence: Absence, id: Str) -> Outcome? {
+  opaque
+
   saved = try promises.conversation(db, id)
-  all = promises.entries(db, id)
+  was_ever_theirs =
+    saved.owner_id == absence.person_id or promises.was_handed_from(db, id, absence.person_id)
+  if not was_ever_theirs or saved.requester_id == absence.person_id { return none }
+  outcome_by(absence_id, absence, saved.kind, saved.owner_id, promises.entries(db, id))
+}
+
+spec fn outcome_by(
+  absence_id: Str,
+  absence: Absence,
+  kind: Kind,
+  owner_id: Str,
+  all: [Entry],
+) -> Outcome? {
   end = all.find_where(it => it.is_handover_after(absence_id, absence)) else all.size
-  if (all.get(end)?.handover?.from_id else saved.owner_id) != absence.person_id {
+  if (all.get(end)?.handover?.from_id else owner_id) != absence.person_id {
     was_theirs =
       all[..end].any(it => it.handover?.from_id == absence.person_id and it.at >= absence.starts)
     return if was_theirs { :handed_on } else { none }
@@ -263,11 +331,19 @@ spec fn due_outcome(db: State, absence_id: Str, absence: Absence, id: Str) -> Ou
 
   last = try all[..end].filter(it => it.at <= absence.ends).last_where(it => it.handover is none)
   if last.effect is :settles and last.at < absence.starts { return none }
-  if saved.kind is :personal {
-    :held
-  } else if last.effect is :settles {
-    :settled
-  } else {
-    :still_open
+  if kind is :personal { :held } else if last.effect is :settles { :settled } else { :still_open }
+}
+
+// Whoever it's from and whoever it's to, a handover after an absence changes nothing that's due.
+pub proof fn later_handover_changes_nothing(
+  absence_id: Str,
+  absence: Absence,
+  kind: Kind,
+  all: [Entry],
+  line: Entry,
+) {
+  claim if line.handover is some(it) and line.is_handover_after(absence_id, absence) {
+    outcome_by(absence_id, absence, kind, it.to_id, all + [line])
+      == outcome_by(absence_id, absence, kind, it.from_id, all)
   }
 }

@@ -10,8 +10,19 @@ pub spec fn conversation(db: State, id: Str) -> Conversation? {
   stored.read(private_rows.read_as(id))
 }
 
+pub spec fn entry(db: State, key: (Text, Int)) -> Entry? {
+  stored = try db.entries.row(key)
+  stored.read(private_rows.read_as(key.0))
+}
+
 pub spec fn entries(db: State, id: Str) -> [Entry] {
   db.entries.all().under(id).values().filter_map(stored => stored.read(private_rows.read_as(id)))
+}
+
+pub spec fn was_handed_from(db: State, id: Str, person_id: Str) -> Bool {
+  any key: (Text, Int) {
+    key.0 == id and entry(db, key)?.handover?.from_id == person_id
+  }
 }
 
 pub spec fn is_open(db: State, id: Str) -> Bool {
@@ -64,16 +75,6 @@ pub spec fn may_settle(
   is_responsible =
     saved.kind is :work and rota.chain(saved.owner_id, now).responsible_id == person_id
   saved.settled is none and (person_id == saved.owner_id or is_responsible)
-}
-
-pub spec fn may_hand_over(
-  db: State,
-  rota: Rota,
-  saved: Conversation,
-  person_id: Str,
-  now: Moment,
-) -> Bool {
-  saved.kind is :work and may_settle(db, rota, saved, person_id, now)
 }
 
 // Whether `at` is in the absence that's under way. For an owner who has left the team, so is any

@@ -285,6 +285,10 @@ pub fn State.absences_of(self, person_id: Str) -> List<(Text, Absence)> {
 
 // The absences that are over, though `now` isn't past their ends. There are seldom any.
 pub fn State.just_ended(self, now: Moment) -> List<Text> {
+  claim every id: Text {
+    result.has(id) == (@absences.row(id) is some(it) and it.is_over(now) and now <= it.ends)
+  }
+
   @absences
     .all_by(it => it.ends)
     .from(now)
@@ -305,6 +309,11 @@ pub fn State.read_count(self, person_id: Str, conversation_id: Str) -> Int {
 
 // A Seen comes from the page, so a mutation can't pass off the stored count as read.
 pub fn State.record_reading(edit self, person_id: Str, shown: Seen<Progress>) {
+  spec key = (person_id, shown.value.id)
+  spec reached = min(shown.value.entry_count, (old self).entries.count_under(shown.value.id))
+  claim @read_counts.differs_only_at((old self).read_counts, key)
+  claim @read_counts.row(key) == (old self).read_counts.row(key) or @read_counts.row(key) == reached
+  claim @read_count(person_id, shown.value.id) >= reached
   claim every reader_id: Text, id: Text {
     @read_count(reader_id, id) == (old self).read_count(reader_id, id)
       or (reader_id == person_id
@@ -340,6 +349,10 @@ pub fn State.open_work_of(self, owner_id: Str) -> List<Text> {
 
 // The conversations that have ever been handed from the person to someone else.
 pub fn State.handed_from(self, person_id: Str) -> Set<Text> {
+  claim every id: Text {
+    if promises.was_handed_from(self, id, person_id) { result.has(id) }
+  }
+
   Set.of(@entries.all_with_key(it => it.handed_from, person_id).keys().map(key => key.0))
 }
 

@@ -187,13 +187,8 @@ export mutation settle(
   }
 
   id = seen.value.id
-  saved = access.conversation_to_settle(db, access.viewer_for(db, user, tx.now), id)
+  saved = access.conversation_to_settle(db, access.viewer_for(db, user, tx.now), seen)
   prove rules.answers_for(db, saved, user.id, tx.now)
-
-  seen.check_unchanged(
-    Progress { id, entry_count: db.entries.count_under(id) },
-    message: "There's a new message. Read it before you settle this.",
-  )
 
   db.record_reading(user.id, seen)
   append(edit db, id, Entry { author_id: user.id, at: tx.now, effect: :settles, text })
@@ -201,7 +196,9 @@ export mutation settle(
   db.conversations.put(id, Private(id, Conversation { ..saved, settled }))
 }
 
-// Gives a conversation to a new owner for good, with a note if there is one.
+// Gives a conversation to a new owner for good, with a note if there is one. The claim on when
+// that's allowed is in src/access.stet, since one here puts the rules' proofs beyond the prover's
+// limit.
 export mutation hand_over(
   user: User,
   edit db: State,
@@ -210,28 +207,9 @@ export mutation hand_over(
   to_id: Text,
   note: Message?,
 ) {
-  // It's handed over just if it's open work that the user answers for, to someone on the team who
-  // has no part in it, with no note from its asker, and their screen had every entry.
-  claim succeeds
-    == (promises.conversation(old db, seen.value.id) is some(it)
-      and promises.may_hand_over(old db, (old db).rota((old tx).now), it, user.id, (old tx).now)
-      and (old db).is_on_team(to_id)
-      and to_id != it.requester_id
-      and to_id != it.owner_id
-      and to_id != user.id
-      and (note is none or user.id != it.requester_id)
-      and seen.value.entry_count == (old db).entries.count_under(seen.value.id))
-  claim if succeeds { promises.open_work_owner(db, seen.value.id) == to_id }
-
   (id, viewer) = (seen.value.id, access.viewer_for(db, user, tx.now))
-  saved = access.conversation_to_hand_over(db, viewer, id, note is not none)
+  saved = access.conversation_to_hand_over(db, viewer, seen, to_id, note is not none)
   prove rules.answers_for(db, saved, user.id, tx.now)
-
-  access.check_new_owner(db, user, saved, to_id)
-  seen.check_unchanged(
-    Progress { id, entry_count: db.entries.count_under(id) },
-    message: "There's a new message. Read it before you hand this over.",
-  )
 
   ended_absence_ids = db.just_ended(tx.now)
   db.record_reading(user.id, seen)
