@@ -322,7 +322,7 @@ spec fn outcome_by(
   owner_id: Str,
   all: [Entry],
 ) -> Outcome? {
-  end = all.find_where(it => it.is_handover_after(absence_id, absence)) else all.size
+  end = all.find_where(it => is_later_handover(it, absence_id, absence)) else all.size
   if (all.get(end)?.handover?.from_id else owner_id) != absence.person_id {
     was_theirs =
       all[..end].any(it => it.handover?.from_id == absence.person_id and it.at >= absence.starts)
@@ -334,6 +334,11 @@ spec fn outcome_by(
   if kind is :personal { :held } else if last.effect is :settles { :settled } else { :still_open }
 }
 
+spec fn is_later_handover(entry: Entry, absence_id: Str, absence: Absence) -> Bool {
+  handover = entry.handover else return false
+  absence.ends < entry.at or handover.ended_absence_ids.has(absence_id)
+}
+
 // Whoever it's from and whoever it's to, a handover after an absence changes nothing that's due.
 pub proof fn later_handover_changes_nothing(
   absence_id: Str,
@@ -342,7 +347,7 @@ pub proof fn later_handover_changes_nothing(
   all: [Entry],
   line: Entry,
 ) {
-  claim if line.handover is some(it) and line.is_handover_after(absence_id, absence) {
+  claim if line.handover is some(it) and is_later_handover(line, absence_id, absence) {
     outcome_by(absence_id, absence, kind, it.to_id, all + [line])
       == outcome_by(absence_id, absence, kind, it.from_id, all)
   }
