@@ -2,7 +2,7 @@
 .helpers li { margin: 0 }
 small { display: block; color: var(--muted-foreground) }
 
-.outcomes { display: grid; grid-template-columns: repeat(auto-fit, minmax(17rem, 1fr)); gap: 1.5rem; align-items: start }
+.outcomes { display: grid; grid-template-columns: repeat(auto-fit, minmax(16rem, 1fr)); gap: 1.5rem; align-items: start }
 .outcome { display: grid; gap: 0.75rem; padding-top: 0.75rem; border-top: 3px solid var(--outcome) }
 .open { --outcome: var(--away) }
 .held { --outcome: var(--personal) }
