@@ -1,7 +1,7 @@
 # Notes
 
 ## Open questions
-There are none.
+- **Should "Longest wait" leave out personal conversations for everyone?** It was asked for as the longest among all that a person owns, shown to the whole team. That would tell the team of personal conversations, against rule 4. So a personal one counts only when one of its two people is looking. Someone's own row then agrees with their inbox, but can show a longer wait than the supervisor sees for them.
 
 ## Rules that must always hold
 1. Every open work conversation has exactly one responsible person. That's its owner, to whom it was sent or last handed over, or if they're away, the first person along their chain of stand-ins who is here.
@@ -21,12 +21,14 @@ There are none.
 15. Leaving the team or rejoining it never shows a personal conversation to anyone new, or takes it from its two people.
 16. Only its owner, or whoever is responsible today, hands over a conversation, and only open work. It goes to someone on the team who isn't its asker, its owner or themselves.
 17. Someone who has lost a conversation by a handover can't change it, or learn what's written in it afterward, even from an old screen or an account, unless it comes to them again.
+18. Only settling, or a reply from someone other than the asker, ends a wait. Chasing, reading, notes, handovers and absences never shorten it.
+19. A conversation that's settled, or whose last message isn't the asker's, never shows as waiting.
 
 | Who | May see | May do |
 |-|-|-|
 | A colleague | The conversations that they started. Who is on the team and their addresses, who is away today and until when, and who answers for them | Start a conversation with a staff member, reply in it, and reopen it |
 | Someone who has been made a colleague | Also the personal conversations that were sent to them | Also answer and settle those |
-| Staff | Also all the conversations that they own, the team's absences, and how much open work each person has | Also settle their conversations, hand over the work ones or leave notes on them, and enter their absences |
+| Staff | Also all the conversations that they own, the team's absences, how much open work each person has, and the longest that any of it has waited | Also settle their conversations, hand over the work ones or leave notes on them, and enter their absences |
 | A stand-in, while the chain ends at them | The absent person's briefing and open work conversations, and those that they've settled in this absence | Reply in those, leave handover notes, and settle them or hand them over |
 | The supervisor | As a stand-in, for the work that falls to them. Everyone's briefings | Also enter, change or end anyone's absence, as when someone calls in sick |
 | An admin | As staff | Also invite people, give roles, disable accounts and appoint the supervisor |
@@ -37,7 +39,7 @@ There are none.
 - While the supervisor is away, their own conversations follow their stand-in, like anyone's. Work that falls to them stays with them, so it could sit. The Team screen warns of that, and an admin can appoint another supervisor.
 - The chain is followed even if it ends at the person who asked, who is then responsible for their own request.
 - Work isn't private from the supervisor or an admin, who can arrange to read it, as README.md describes. Its owner isn't told.
-- A former stand-in or owner sees how much open work the owner has, like the rest of the team. From that count they can tell that something was started, settled or reopened, but not what.
+- A former stand-in or owner sees how much open work the owner has, and its longest wait, like the rest of the team. From those they can tell that something was started, answered, settled or reopened, and when, but not what was written. Neither says which conversation it is, or who asked.
 - Someone who is away and only passes work along the chain doesn't see it.
 - While a page can't reach the server, it hides the conversations and briefings that its user only has as a stand-in, since it can't tell whether the absence has ended. What they've typed is kept.
 - People can still read and answer their own conversations while they're away. That doesn't make them responsible.
@@ -55,6 +57,9 @@ There are none.
 - Someone who has been invited isn't on the team until they've accepted.
 - The first admin is the supervisor until an admin appoints another.
 - A conversation is unread for someone if another person wrote last, and they haven't opened it since.
+- An open conversation is waiting if its last message is the asker's. The wait begins at the asker's first message since anyone else replied or it was last settled. Notes and handover lines aren't messages here, and an asker who is also the stand-in still writes as the asker. It's counted in whole days of 24 hours, rounded down, weekends included.
+- The inbox marks each conversation that has waited a day or more, as in "Waiting 2 days", whether it's the reader's own or one that they're covering. That includes their personal ones, even while those are held. Sent, Settled and search results have no such mark.
+- "Longest wait" in the Team table is the longest among the conversations that the person owns, whoever is covering them. A personal one counts only for its two people. It's empty if none has waited a day, and sorts by length, with empty as the shortest.
 - An account says how things stood when the absence ended, and marks what has been settled or reopened since. What's saved in that very millisecond counts as part of the absence, apart from a handover that's made once it's over, and whatever follows that. The account can be read from the absence's first day.
 - Work that was someone else's when the absence ended is under "Handed on", as it stood at the last handover that took it from them in that absence. That heading, and its figure in the welcome, appear only if there's any. An item under another heading that's someone else's by now is marked as handed on since.
 - An item in an account that the person can no longer open has no link, and no mark of being settled or reopened since.
