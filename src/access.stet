@@ -181,6 +181,39 @@ fn check_not_settled(db: State, opened: Opened) {
   }
 }
 
+// ## Waits
+
+// How many whole days the asker has waited for an answer, or 0 if they aren't waiting. The whole
+// team may know that of work, even without opening it, but only its two people of a personal one.
+pub fn days_waiting(db: State, viewer: Viewer, id: Str) -> Int {
+  (stored, reader) = (db.conversations.get(id) else return 0, private_rows.read_as(id))
+  Conversation { requester_id, owner_id, kind, settled, .. } = stored.read(reader) else return 0
+  may_know = match kind {
+    :work => db.is_on_team(viewer.id)
+    :personal => viewer.id == requester_id or viewer.id == owner_id
+  }
+
+  if not may_know or settled is not none { return 0 }
+  since = waiting_since(db, id, reader, requester_id) else return 0
+  max(viewer.now - since, 0s) / 24h  // The clock may have been set back.
+}
+
+// Open screens keep asking for this, so it reads back no further than the last answer.
+fn waiting_since(db: State, id: Str, reader: Reader, asker_id: Str) -> Moment? {
+  var since: Moment? = none
+  for row in db.entries.all().under(id).reversed() {
+    change = row.read(stored => stored.read(reader)?.wait_change(asker_id))
+      else panic("an entry belongs to its conversation")
+    match change {
+      :asks(at) => since = at
+      :ends => break
+      :neither => {}
+    }
+  }
+
+  since
+}
+
 // ## Absences
 
 pub fn check_on_team(db: State, user: User) {

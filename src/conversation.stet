@@ -75,6 +75,15 @@ pub fn Entry.is_handover_after(self, absence_id: Str, absence: Absence) -> Bool 
   @handover is some(it) and (@at > absence.ends or it.ended_absence_ids.has(absence_id))
 }
 
+// What an entry does to the asker's wait for an answer.
+pub type WaitChange = asks(at: Moment) | ends | neither
+
+// An asker who is also the stand-in can settle their own request, or hand it over.
+pub fn Entry.wait_change(self, asker_id: Str) -> WaitChange {
+  if @handover is not none { return :neither }
+  if @effect is :settles or @author_id != asker_id { :ends } else { :asks(@at) }
+}
+
 pub data EntryIndexes { handed_from: store.Index<Text> }
 
 pub EntryIndexes is store.Indexes<(Text, Int), Private<Entry>> {

@@ -21,6 +21,7 @@ pub data Summary {
   preview: Text,
   handover: HandoverLine?,  // If that's the last entry, it takes the preview's place.
   changed_at: Moment,
+  days_waiting: Int = 0,  // Only the inbox says, and not Sent, Settled or a search.
 }
 
 // The work that the user has on someone else's behalf.
@@ -83,7 +84,7 @@ export query open(user: User, db: State, now: Now, zone: ServerZone) -> Inbox {
   viewer = access.viewer_for(db, user, now)
   mine = summaries(db, viewer, db.open_for(user.id))
   Inbox {
-    own: mine.filter(it => it.owner.id == user.id),
+    own: with_waits(db, viewer, mine.filter(it => it.owner.id == user.id)),
     covers: covers(db, viewer, zone),
     sent: unread_answers(db, viewer) + mine.filter(it => it.requester.id == user.id),
   }
@@ -162,8 +163,13 @@ fn covers(db: State, viewer: Viewer, zone: ServerZone) -> List<Cover> {
     route: routing.route(db, viewer.rota.chain(id, viewer.now)),
     owner_is: routing.availability(viewer.rota, id, viewer.now, zone),
     briefing: viewer.rota.absence_of(id, viewer.now)?.briefing else "",
-    conversations: summaries(db, viewer, db.open_work_of(id)),
+    conversations: with_waits(db, viewer, summaries(db, viewer, db.open_work_of(id))),
   })
+}
+
+fn with_waits(db: State, viewer: Viewer, take listed: List<Summary>) -> List<Summary> {
+  for edit it in listed { it.days_waiting = access.days_waiting(db, viewer, it.id) }
+  listed
 }
 
 // Leaves out any that the viewer may not see, and puts the latest first.

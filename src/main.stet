@@ -22,6 +22,7 @@ import ./state { database }
 claim never uses private_rows.read_as except [
   access.try_open,
   access.recall,
+  access.days_waiting,
   state.State.rules,
   state.State.invariants,
 ]

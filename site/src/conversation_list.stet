@@ -47,6 +47,9 @@ view Row(summary: Summary, my_id: Str) {
 }
 
 view Badges(summary: Summary, my_id: Str) {
+  if summary.days_waiting > 0 {
+    <span class="badge danger waiting">"Waiting {summary.days_waiting.with_noun("day", "days")}"</span>
+  }
   if summary.kind is :personal {
     <span class="badge personal">
       <Icon name={icons.lock}/>
