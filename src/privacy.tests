@@ -77,12 +77,46 @@ test "personal conversations leave no trace once their owner has left the team" 
   keep_personal_conversations_secret(:gone)
 }
 
+// In the scenes above, Ann's work has waited longer, which would hide these from the Team table.
+test "personal conversations leave no trace when they've waited longer than any work" {
+  set_time_limit(10m)
+  two_worlds.run(play, worlds => {
+    (ann, bo, kim, sue) = (staff("ann"), staff("bo"), colleague("kim"), supervisor())
+    outsiders = [copy bo.client, sue.client]
+    _ = ann.goes_away(2, 9, bo.id)
+    _ = worlds.secretly(owner: kim.client, outsiders, () => converse(kim, ann, :personal))
+    wait_until(3)
+    _ = kim.asks(ann, "Printer")
+    wait_until(5)
+    previews_cover_by(bo, ann)
+  })
+}
+
 // ## Work that isn't with the stand-in
 
-// The team may know how much open work Ann has, so that's the same in both worlds.
+test "the team can't tell which request has waited longest, or who asked" {
+  set_time_limit(10m)
+  two_worlds.run(play, worlds => {
+    (ann, bo, kim, lee) = (staff("ann"), staff("bo"), colleague("kim"), colleague("lee"))
+    (kims, lees) = (kim.asks(ann, "Printer"), lee.asks(ann, "Mouse"))
+    _ = worlds.secretly_either(
+      owner: ann.client,
+      outsiders: [copy bo.client],
+      () => ann.client.post_call(Server.threads.reply(kims, "Soon")),
+      () => ann.client.post_call(Server.threads.reply(lees, "Soon")),
+    )
+    wait_until(4, 12h)
+    _ = bo.reads(bo.asks(ann, "Desk"))
+    previews_cover_by(bo, ann)
+  })
+}
+
+// The team may know how much open work Ann has, and its longest wait. So those are the same in both
+// worlds, where nobody answers her oldest request.
 fn keep_handed_back_work_secret(for_time: Duration, except: List<Text>) {
   two_worlds.run(play, except: except, worlds => {
     (ann, bo, kim) = (staff("ann"), staff("bo"), colleague("kim"))
+    _ = kim.asks(ann, "Desk")
     absence_id = ann.goes_away(1, 1, bo.id)
     (left_open, settled) = (kim.asks(ann, "Printer"), kim.asks(ann, "Mouse"))
     bo.marks_read(left_open)

@@ -3,7 +3,7 @@ import calls
 import fields
 import time { Date }
 import server/backend { Now, ServerZone, User }
-import ./access
+import ./access { Opened, Viewer }
 import ./calendar { Days }
 import ./cover { Absence }
 import ./routing { Availability, Named, Route, Spell }
@@ -41,13 +41,16 @@ pub data Member {
   route: Route,
   sent_to_them: Int,
   responsible_for: Int,
+  longest_wait: Int,  // In days. It isn't optional, since the table would sort a blank last.
 }
 
 pub Member is fields.Fields
 
 export query today(user: User, db: State, now: Now, zone: ServerZone) -> List<Member> {
   access.check_on_team(db, user)
-  rota = db.rota(now)
+  viewer = access.viewer_for(db, user, now)
+  rota = viewer.rota
+  personal = own_personal(db, viewer)
   loads = db.owner_ids().map(id => (copy id, rota.chain(id, now), db.open_work_of(id).size))
   loads.map(((id, chain, count)) => Member {
     id,
@@ -62,7 +65,21 @@ export query today(user: User, db: State, now: Now, zone: ServerZone) -> List<Me
     } else {
       0
     }),
+    longest_wait: longest_wait(db, viewer, id, personal),
   })
+}
+
+// Nobody else may learn of a personal conversation, so its wait counts only for its two people.
+fn own_personal(db: State, viewer: Viewer) -> List<Opened> {
+  db.open_for(viewer.id)
+    .filter_map(id => access.try_open(db, viewer, id))
+    .filter(it => it.conversation.kind is :personal)
+}
+
+fn longest_wait(db: State, viewer: Viewer, owner_id: Str, personal: [Opened]) -> Int {
+  ids = db.open_work_of(owner_id)
+    + personal.filter(it => it.conversation.owner_id == owner_id).map(it => it.id)
+  ids.map(id => access.days_waiting(db, viewer, id)).max() else 0
 }
 
 pub data Lane { person: Named, spells: List<Spell> }

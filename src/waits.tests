@@ -20,23 +20,40 @@ fn inbox_of(actor: Actor) -> List<Text> {
   listed
 }
 
-test "a mark comes to an open screen after 24 hours, though nothing is saved" with test_tabs {
+// Each row of the Team table, as its first and last cells.
+fn figures(tab: BrowserTab) -> List<Text> {
+  (names, waits) = (tab.texts(css("td .addressed")), tab.texts(css("td:last-child")))
+  List.filled_by(names.size, i => "{names[i].cut(' ').0}: {waits[i]}".trim())
+}
+
+fn table_of(actor: Actor) -> List<Text> {
+  tab = actor.client.open_tab("/team")
+  rows = figures(tab)
+  tab.close()
+  rows
+}
+
+const nobody_waits: List<Text> = ["Ann:", "Bo:", "Cy:", "Sue:"]
+
+test "a wait comes to an open screen after 24 hours, though nothing is saved" with test_tabs {
   play(() => {
-    (ann, _, _, kim, _) = everyone()
+    (ann, _, _, kim, sue) = everyone()
     asked_at = ann.reads(kim.asks(ann, "VPN")).posts[0].at
     wait(asked_at + 24h - 10s - Clock.now())
-    inbox = ann.client.open_tab("/")
+    (inbox, team) = (ann.client.open_tab("/"), sue.client.open_tab("/team"))
     wait(asked_at + 24h - 1s - Clock.now())
-    expect listing(inbox) == ["VPN"]
+    expect listing(inbox) == ["VPN"] and figures(team) == nobody_waits
+    expect ann.client.send(Server.inbox.open()).own[0].days_waiting == 0
     wait(asked_at + 24h - Clock.now())
-    expect inbox_of(ann) == ["VPN", "Waiting 1 day"]
+    expect ann.client.send(Server.inbox.open()).own[0].days_waiting == 1
     expect becomes_true(3s, () => listing(inbox) == ["VPN", "Waiting 1 day"])
+    expect becomes_true(3s, () => figures(team) == ["Ann: 1 day", "Bo:", "Cy:", "Sue:"])
   })
 }
 
 test "a wait outlasts reading, a note and chasing, and ends with a reply" with test_tabs {
   play(() => {
-    (ann, _, _, kim, _) = everyone()
+    (ann, _, _, kim, sue) = everyone()
     id = kim.asks(ann, "VPN")
     wait_until(3)
     ann.marks_read(id)
@@ -52,9 +69,11 @@ test "a wait outlasts reading, a note and chasing, and ends with a reply" with t
     inbox.type("Search", "")
     expect listing(inbox) == ["VPN", "Waiting 8 days"]
 
+    team = sue.client.open_tab("/team")
+    expect figures(team) == ["Ann: 8 days", "Bo:", "Cy:", "Sue:"]
     ann.replies(id, "Try it now.")
-    expect becomes_true(3s, () => listing(inbox) == ["VPN"])
-    inbox.close()
+    expect becomes_true(3s, () => listing(inbox) == ["VPN"] and figures(team) == nobody_waits)
+    for tab in [inbox, team] { tab.close() }
 
     for day in [10, 11] {
       wait_until(day)
@@ -75,7 +94,7 @@ test "settling ends a wait, and only the asker's reopening begins another" with 
     wait_until(3, 12h)
     tab = ann.client.open_tab("/")
     tab.click(css("[role=tab]", text: "Settled"))
-    expect listing(tab) == ["Toner"]
+    expect listing(tab) == ["Toner"] and table_of(ann) == nobody_waits
     tab.close()
 
     wait_until(4)
@@ -88,7 +107,7 @@ test "settling ends a wait, and only the asker's reopening begins another" with 
 
 test "a stand-in sees the waits that they cover, and their reply ends one" with test_tabs {
   play(() => {
-    (ann, bo, _, kim, _) = everyone()
+    (ann, bo, cy, kim, _) = everyone()
     _ = ann.goes_away(1, 5, bo.id)
     vpn = kim.asks(ann, "VPN")
     wait_until(2)
@@ -101,10 +120,13 @@ test "a stand-in sees the waits that they cover, and their reply ends one" with 
       "Sent to you", "Monitor", "Waiting 1 day",
       "Covering for Ann", "Badge", "Waiting 2 days", "VPN", "Waiting 3 days",
     ]
+    expect table_of(cy) == ["Ann: 3 days", "Bo: 1 day", "Cy:", "Sue:"]
     bo.replies(vpn, "Try it now.")
+    expect table_of(cy) == ["Ann: 2 days", "Bo: 1 day", "Cy:", "Sue:"]
 
     wait_until(8, 12h)
     expect inbox_of(ann) == ["VPN", "Badge", "Waiting 6 days"]
+    expect table_of(bo) == ["Ann: 6 days", "Bo: 5 days", "Cy:", "Sue:"]
   })
 }
 
@@ -118,6 +140,7 @@ test "a wait outlasts a handover and a restart" with test_tabs {
     start([])
     wait_until(4, 12h)
     expect inbox_of(cy) == ["Refund", "Waiting 3 days"]
+    expect table_of(ann) == ["Ann:", "Bo:", "Cy: 3 days", "Sue:"]
   })
 }
 
@@ -158,7 +181,7 @@ test "an asker who hands over their own answered request doesn't begin a wait" w
   })
 }
 
-test "a leaver's work goes on waiting in the supervisor's inbox" with test_tabs {
+test "a leaver's work goes on waiting, and the table sorts by length" with test_tabs {
   play(() => {
     (ann, bo, _, kim, sue) = everyone()
     _ = kim.asks(ann, "Refund")
@@ -167,6 +190,12 @@ test "a leaver's work goes on waiting in the supervisor's inbox" with test_tabs 
     _ = kim.asks(bo, "Toner")
     wait_until(11, 12h)
     expect inbox_of(sue) == ["Sent to you", "Covering for Ann", "Refund", "Waiting 10 days"]
+
+    tab = sue.client.open_tab("/team")
+    tab.click("Longest wait")
+    expect figures(tab) == ["Cy:", "Sue:", "Bo: 2 days", "Ann: 10 days"]
+    tab.click("Longest wait")
+    expect figures(tab) == ["Ann: 10 days", "Bo: 2 days", "Cy:", "Sue:"]
   })
 }
 
@@ -178,6 +207,24 @@ test "a personal conversation is marked for its owner, even once she has left" w
     expect inbox_of(ann) == ["Lunch", "Waiting 2 days"]
     sue.client.send(Server.people.set_role(ann.id, :colleague))
     expect inbox_of(ann) == ["Lunch", "Waiting 2 days"]
+  })
+}
+
+test "a personal conversation is in the table only for its two people" with test_tabs {
+  play(() => {
+    (ann, bo, cy, kim, sue) = everyone()
+    _ = (ann.goes_away(1, 9, cy.id), kim.asks(ann, "Lunch", :personal))
+    wait_until(2)
+    _ = bo.asks(ann, "Gift", :personal)
+    wait_until(3)
+    _ = kim.asks(ann, "VPN")
+
+    wait_until(4, 12h)
+    expect table_of(ann) == ["Ann: 3 days", "Bo:", "Cy:", "Sue:"]
+    expect table_of(bo) == ["Ann: 2 days", "Bo:", "Cy:", "Sue:"]
+    for other in [cy, sue] {
+      expect table_of(other) == ["Ann: 1 day", "Bo:", "Cy:", "Sue:"]
+    }
   })
 }
 

@@ -48,7 +48,7 @@ view Row(summary: Summary, my_id: Str) {
 
 view Badges(summary: Summary, my_id: Str) {
   if summary.days_waiting > 0 {
-    <span class="badge danger waiting">"Waiting {summary.days_waiting.with_noun("day", "days")}"</span>
+    <span class="badge danger waiting">"Waiting {wording.wait(summary.days_waiting)}"</span>
   }
   if summary.kind is :personal {
     <span class="badge personal">

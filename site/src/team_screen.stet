@@ -39,10 +39,11 @@ view TeamScreen(edit page: u8 = 0) at "/team" in Shell {
 view MemberTable(members: List<Member>, may_plan: Bool) {
   live columns = [
     data_table.column("name", "Name", width: 270, cell_class: "wrap"),
-    data_table.column("status", "Status", width: 190, has_data: false),
+    data_table.column("status", "Status", width: 160, cell_class: "wrap", has_data: false),
     data_table.column("chain", "Who has their work", cell_class: "wrap", has_data: false),
-    data_table.column("sent_to_them", "Sent to them", width: 130),
+    data_table.column("sent_to_them", "Sent to them", width: 120),
     data_table.column("responsible_for", "Responsible for", width: 140),
+    data_table.column("longest_wait", "Longest wait", width: 120),
   ]
   live table = data_table.table(members, member => member.id, @columns, is_paged: false)
 
@@ -58,6 +59,7 @@ view MemberTable(members: List<Member>, may_plan: Bool) {
           {wording.availability(member.availability)}
         </span>
         "chain" => <Chain route={member.route}/>
+        "longest_wait" => if member.longest_wait > 0 { {wording.wait(member.longest_wait)} }
         else => "{@table.cell_text(member, field)}"
       }
     }

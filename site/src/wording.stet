@@ -26,6 +26,8 @@ pub fn days(first: Date, last: Date) -> Text {
   if first == last { day(first) } else { "{day(first)} – {day(last)}" }
 }
 
+pub fn wait(day_count: Int) -> Text { day_count.with_noun("day") }
+
 // Names needn't differ, so this tells people apart.
 pub fn with_address(name: Str, email: Str) -> Text { "{name} ({email})" }
 
