@@ -35,6 +35,7 @@ data Request {
   from: Name,
   to: Name,
   kind: Kind,
+  waiting_from: Int?,  // The day on which its wait began.
   is_open: Bool = true,
   kept_by: Name? = none,       // Who settled it for its owner, until that's handed back.
   is_inherited: Bool = false,  // Whether that was for a leaver, outside any absence.
@@ -99,7 +100,9 @@ fn Office.take_step(edit self, step: Step) {
     :ask(from, to, kind) => {
       id = @actor(from).asks(@actor(to), "Help", kind) catch _ { "" }
       expect (id != "") == (from != to and @team.has(to))
-      if id != "" { @requests.push(Request { id, from, to, kind }) }
+      if id != "" {
+        @requests.push(Request { id, from, to, kind, waiting_from: @day })
+      }
     }
     :reply(who, back) => @reply(who, newest - back)
     :settle(who, back) => @settle(who, newest - back)
@@ -122,8 +125,9 @@ fn Office.take_step(edit self, step: Step) {
         if @leave_of(who)?.last == @day { @hand_back(who) }
       }
 
+      // Each day's steps come later than the last's, so a wait is as long as its dates say.
       @day += 1
-      wait_until(@day)
+      wait_until(@day, 9h + 20m * @day)
     }
   }
 
@@ -136,7 +140,8 @@ fn Office.reply(edit self, who: Name, index: Int) {
   if not @sees(who, request) { return @actor(who).expect_shut_out(request.id) }
   @actor(who).replies(request.id, "More")
   if who != request.from { @credit(who, request, "replied") }
-  @requests[index] = Request { ..request, is_open: true, kept_by: none }
+  waiting_from = if who == request.from { some(request.waiting_from else @day) } else { none }
+  @requests[index] = Request { ..request, is_open: true, kept_by: none, waiting_from }
 }
 
 fn Office.settle(edit self, who: Name, index: Int) {
@@ -150,7 +155,13 @@ fn Office.settle(edit self, who: Name, index: Int) {
   @actor(who).settles(request.id)
   @credit(who, request, "settled")
   is_inherited = @leave_of(request.to) is none
-  @requests[index] = Request { ..request, is_open: false, kept_by: who, is_inherited }
+  @requests[index] = Request {
+    ..request,
+    is_open: false,
+    kept_by: who,
+    is_inherited,
+    waiting_from: none,
+  }
 }
 
 fn Office.credit(edit self, who: Name, request: Request, deed: Str) {
@@ -222,6 +233,8 @@ fn Office.ids_where(self, is_wanted: fn(Request) -> Bool) -> List<Text> {
   @requests.filter(it => is_wanted(it)).map(it => it.id).sorted()
 }
 
+fn Office.days_waited(self, request: Request) -> Int { @day - (request.waiting_from else @day) }
+
 fn Office.expect_same_lists(self, who: Name) {
   client = @actor(who).client
   open = client.send(Server.inbox.open())
@@ -230,10 +243,26 @@ fn Office.expect_same_lists(self, who: Name) {
     == @ids_where(it => it.is_open and it.from == who)
   expect ids_of(open.covers.flat_map(it => it.conversations))
     == @ids_where(it => it.is_open and it.to != who and @has_work(who, it))
-  expect ids_of(client.send(Server.inbox.settled(99)).conversations)
-    == @ids_where(it => not it.is_open and @sees(who, it))
-  expect ids_of(client.send(Server.inbox.search("help", 99)).conversations)
-    == @ids_where(it => @sees(who, it))
+  settled = client.send(Server.inbox.settled(99)).conversations
+  expect ids_of(settled) == @ids_where(it => not it.is_open and @sees(who, it))
+  found = client.send(Server.inbox.search("help", 99)).conversations
+  expect ids_of(found) == @ids_where(it => @sees(who, it))
+
+  for listed in open.own + open.covers.flat_map(it => it.conversations) {
+    request = @requests.first_where(it => it.id == listed.id) else never
+    expect listed.days_waiting == @days_waited(request)
+  }
+
+  expect (open.sent + settled + found).all(it => it.days_waiting == 0)
+}
+
+fn Office.expect_same_longest_waits(self, who: Name) {
+  known = @requests.filter(it => it.kind is :work or @sees(who, it))
+  members = @actor(who).client.send(Server.team.today())
+  for owner in Name.all {
+    longest = members.first_where(it => it.id == @actor(owner).id)?.longest_wait else 0
+    expect longest == (known.filter(it => it.to == owner).map(it => @days_waited(it)).max() else 0)
+  }
 }
 
 // How things will stand on a later day, if nobody changes their plans.
@@ -271,6 +300,7 @@ fn Office.expect_same(self) {
   for who in Name.all {
     @expect_same_lists(who)
     @expect_same_notice(who)
+    if @team.has(who) { @expect_same_longest_waits(who) }
     load = members.first_where(it => it.id == @actor(who).id)?.responsible_for else 0
     expect load == @requests.count(it => it.is_open and @has_work(who, it))
   }
@@ -344,5 +374,17 @@ test "they agree as work is handed on, back, to someone who is away and from a l
     :reply(:kim, 0), :reply(:ann, 0), :hand(:ann, 1, :cy), :holder_settles(1), :next_day,
     :hand(:cy, 0, :ann), :leave_or_rejoin(:ann), :holder_hands(0, :sue), :holder_hands(0, :bo),
     :leave_or_rejoin(:ann), :holder_settles(0),
+  ])
+}
+
+test "they agree as requests are chased, answered, settled by their asker and handed on"
+    with scenarios {
+  set_time_limit(2m)
+  compare([
+    :ask(:cy, :ann, :personal), :book(:ann, :bo, 1, 2), :next_day,
+    :reply(:kim, 1), :reply(:bo, 2), :next_day,
+    :reply(:bo, 1), :holder_settles(2), :reply(:bo, 2), :reply(:kim, 1), :next_day,
+    :holder_hands(2, :cy), :holder_hands(1, :sue), :next_day,
+    :leave_or_rejoin(:cy), :reply(:ann, 0), :next_day, :reply(:sue, 2),
   ])
 }
