@@ -144,6 +144,16 @@ try {
   await time(cy, "threads/show", { id });
   await time(di, "inbox/open");
 
+  // Ten of Ed's requests are each chased 500 times, and a wait goes back to before all of that.
+  const ed = team[4];
+  await Promise.all(team.slice(5, 15).map(async person => {
+    const id = await call(person, "threads/start", { ...request, owner_id: ed.id });
+    for (let i = 0; i < 500; i++) await call(person, "threads/reply", { id, text: request.text });
+  }));
+
+  await time(ed, "inbox/open");
+  await time(bo, "team/today");
+
   // Once Ann has left, her lists have to pass over all of that work.
   await call(admin, "people/set_role", { id: ann.id, role: "colleague" });
   await time(ann, "inbox/open");
