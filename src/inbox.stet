@@ -81,6 +81,15 @@ export query open(user: User, db: State, now: Now, zone: ServerZone) -> Inbox {
     }
   }
 
+  // Each conversation there has its own wait, and none that's in Sent has one.
+  claim if succeeds {
+    have_waits(db, result.own, now) and have_no_waits(result.sent)
+  }
+
+  claim if succeeds and db.is_on_team(user.id) {
+    every it in result.covers { have_waits(db, it.conversations, now) }
+  }
+
   viewer = access.viewer_for(db, user, now)
   mine = summaries(db, viewer, db.open_for(user.id))
   Inbox {
@@ -99,6 +108,7 @@ fn unread_answers(db: State, viewer: Viewer) -> List<Summary> {
 // The `count` conversations that were settled last.
 export query settled(user: User, db: State, now: Now, count: u16) -> Found {
   claim succeeds and are_readable(db, db.rota(now), result.conversations, user.id, now)
+  claim succeeds and have_no_waits(result.conversations)
 
   viewer = access.viewer_for(db, user, now)
   var found = Found { conversations: [], has_more: false }
@@ -114,6 +124,7 @@ export query settled(user: User, db: State, now: Now, count: u16) -> Found {
 // The latest `count` conversations that have every word, in their subject, names or messages.
 export query search(user: User, db: State, now: Now, words: Words, count: u16) -> Found {
   claim succeeds and are_readable(db, db.rota(now), result.conversations, user.id, now)
+  claim succeeds and have_no_waits(result.conversations)
 
   viewer = access.viewer_for(db, user, now)
   var ids = db.open_for(user.id)
@@ -158,6 +169,16 @@ fn covers(db: State, viewer: Viewer, zone: ServerZone) -> List<Cover> {
     }
   }
 
+  claim if db.is_on_team(viewer.id) {
+    every it in result { have_waits(db, it.conversations, viewer.now) }
+  }
+
+  claim every it in result {
+    viewer.rota.chain(it.owner.id, viewer.now).responsible_id == viewer.id
+      and are_readable(db, viewer.rota, it.conversations, viewer.id, viewer.now)
+      and it.briefing == (viewer.rota.absence_of(it.owner.id, viewer.now)?.briefing else "")
+  }
+
   covered_ids(db, viewer).map(id => Cover {
     owner: routing.named(db, id),
     route: routing.route(db, viewer.rota.chain(id, viewer.now)),
@@ -167,15 +188,23 @@ fn covers(db: State, viewer: Viewer, zone: ServerZone) -> List<Cover> {
   })
 }
 
-fn with_waits(db: State, viewer: Viewer, take listed: List<Summary>) -> List<Summary> {
-  for edit it in listed { it.days_waiting = access.days_waiting(db, viewer, it.id) }
-  listed
+fn with_waits(db: State, viewer: Viewer, listed: [Summary]) -> List<Summary> {
+  claim every it in listed { lists(result, it.id) }
+  claim every it in result { lists(listed, it.id) }
+  claim every it in result {
+    if promises.may_know_wait(db, it.id, viewer.id) {
+      promises.is_wait(db, it.id, viewer.now, it.days_waiting)
+    }
+  }
+
+  listed.map(it => Summary { ..it, days_waiting: access.days_waiting(db, viewer, it.id) })
 }
 
 // Leaves out any that the viewer may not see, and puts the latest first.
 fn summaries(db: State, viewer: Viewer, ids: [Text]) -> List<Summary> {
   claim are_readable(db, viewer.rota, result, viewer.id, viewer.now)
   claim every it in result { promises.conversation(db, it.id)?.owner_id == it.owner.id }
+  claim have_no_waits(result)
   claim every id in ids {
     if promises.may_open(db, viewer.rota, id, viewer.id, viewer.now) { lists(result, id) }
   }
@@ -195,6 +224,7 @@ fn summaries(db: State, viewer: Viewer, ids: [Text]) -> List<Summary> {
 
 fn summary(db: State, viewer: Viewer, opened: Opened) -> Summary {
   claim result.id == opened.id and result.owner.id == opened.conversation.owner_id
+  claim result.days_waiting == 0
 
   (saved, last) = (opened.conversation, opened.last_entry(db))
   read_count = db.read_count(viewer.id, opened.id)
@@ -221,4 +251,12 @@ spec fn lists(listed: [Summary], id: Str) -> Bool {
 
 spec fn are_readable(db: State, rota: Rota, listed: [Summary], by_id: Str, now: Moment) -> Bool {
   every it in listed { promises.may_open(db, rota, it.id, by_id, now) }
+}
+
+spec fn have_waits(db: State, listed: [Summary], now: Moment) -> Bool {
+  every it in listed { promises.is_wait(db, it.id, now, it.days_waiting) }
+}
+
+spec fn have_no_waits(listed: [Summary]) -> Bool {
+  every it in listed { it.days_waiting == 0 }
 }

@@ -109,3 +109,79 @@ pub spec fn has_no_overlap(db: State) -> Bool {
     }
   }
 }
+
+// Who wrote the message there, if there is one.
+pub spec fn writer(db: State, id: Str, position: Int) -> Text? {
+  it = try entry(db, (id, position))
+  if it.text is none { none } else { it.author_id }
+}
+
+// Whether the entry settles its conversation, or is a message from someone other than the asker.
+pub spec fn is_answer(db: State, id: Str, asker_id: Str, position: Int) -> Bool {
+  entry(db, (id, position)) is some(it)
+    and (it.effect is :settles or (it.text is not none and it.author_id != asker_id))
+}
+
+// Whether it's a message of the asker's, with no answer from there on.
+pub spec fn is_unanswered(db: State, id: Str, asker_id: Str, position: Int) -> Bool {
+  entry(db, (id, position)) is some(it)
+    and it.author_id == asker_id
+    and it.text is not none
+    and every later: Int { later < position or not is_answer(db, id, asker_id, later) }
+}
+
+pub spec fn begins_wait(db: State, id: Str, asker_id: Str, position: Int) -> Bool {
+  is_unanswered(db, id, asker_id, position) and every earlier: Int {
+    earlier >= position or not is_unanswered(db, id, asker_id, earlier)
+  }
+}
+
+// Whether the conversation is open, and its wait began at least that many days of 24 hours ago.
+pub spec fn has_waited(db: State, id: Str, now: Moment, days: Int) -> Bool {
+  conversation(db, id) is some(saved) and saved.settled is none and any position: Int {
+    begins_wait(db, id, saved.requester_id, position)
+      and entry(db, (id, position)) is some(first)
+      and now.micros() - first.at.micros() >= days * 86_400_000_000
+  }
+}
+
+// Whether its wait is just that many days, rounded down. One that isn't waiting has 0.
+pub spec fn is_wait(db: State, id: Str, now: Moment, days: Int) -> Bool {
+  (days == 0 or (days > 0 and has_waited(db, id, now, days)))
+    and not has_waited(db, id, now, days + 1)
+}
+
+// The team may know how long any work has waited, and its two people a personal conversation.
+pub spec fn may_know_wait(db: State, id: Str, person_id: Str) -> Bool {
+  conversation(db, id) is some(it)
+    and if it.kind is :work {
+      db.is_on_team(person_id)
+    } else {
+      person_id == it.requester_id or person_id == it.owner_id
+    }
+}
+
+// Whatever else happens between two states, a wait is no shorter unless an answer was added. The
+// rules in src/state.stet keep the asker and the entries, and add new ones only at the end.
+pub proof fn only_an_answer_shortens_a_wait(
+  before: State,
+  after: State,
+  id: Str,
+  asker_id: Str,
+  count: Int,
+  now: Moment,
+  later: Moment,
+  days: Int,
+) {
+  require conversation(before, id)?.requester_id == asker_id
+  require conversation(after, id)?.requester_id == asker_id and is_open(after, id)
+  require every position: Int {
+    if position < count {
+      entry(after, (id, position)) == entry(before, (id, position))
+    } else {
+      entry(before, (id, position)) is none and not is_answer(after, id, asker_id, position)
+    }
+  }
+
+  claim if now <= later and has_waited(before, id, now, days) { has_waited(after, id, later, days) }
+}

@@ -336,12 +336,22 @@ pub fn State.open_for(self, person_id: Str) -> List<Text> {
     }
   }
 
+  claim every id: Text {
+    if promises.is_open(self, id) and promises.conversation(self, id)?.requester_id == person_id {
+      result.has(id)
+    }
+  }
+
   @conversations.all_with_key(it => it.open_for, person_id).keys()
 }
 
 pub fn State.open_work_of(self, owner_id: Str) -> List<Text> {
   claim every id: Text {
     if promises.open_work_owner(self, id) == owner_id { result.has(id) }
+  }
+
+  claim every id in result {
+    if promises.conversation(self, id) is some(saved) { saved.owner_id == owner_id }
   }
 
   @conversations.all_with_key(it => it.open_work_of, owner_id).keys()

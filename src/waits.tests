@@ -1,12 +1,10 @@
 // How long an asker has waited, as the screens show it.
 import test_tabs { BrowserTab, css }
 import server/scenarios { becomes_true, kill, start, wait }
-import ./absences
 import ./main { play }
 import ./office { Actor, everyone, wait_until }
 import ./inbox
 import ./people
-import ./threads
 
 with scenarios
 
