@@ -260,8 +260,11 @@ fn Office.expect_same_longest_waits(self, who: Name) {
   known = @requests.filter(it => it.kind is :work or @sees(who, it))
   members = @actor(who).client.send(Server.team.today())
   for owner in Name.all {
-    longest = members.first_where(it => it.id == @actor(owner).id)?.longest_wait else 0
-    expect longest == (known.filter(it => it.to == owner).map(it => @days_waited(it)).max() else 0)
+    owned = known.filter(it => it.to == owner)
+    has_row = @team.has(owner) or owned.any(it => it.kind is :work and it.is_open)
+    longest = owned.map(it => @days_waited(it)).max() else 0
+    expect members.first_where(it => it.id == @actor(owner).id)?.longest_wait
+      == if has_row { some(longest) } else { none }
   }
 }
 
@@ -387,4 +390,8 @@ test "they agree as requests are chased, answered, settled by their asker and ha
     :holder_hands(2, :cy), :holder_hands(1, :sue), :next_day,
     :leave_or_rejoin(:cy), :reply(:ann, 0), :next_day, :reply(:sue, 2),
   ])
+}
+
+test "they agree that a personal conversation's wait gives a leaver no row" with scenarios {
+  compare([:leave_or_rejoin(:kim), :ask(:ann, :kim, :personal), :next_day, :leave_or_rejoin(:kim)])
 }
