@@ -378,6 +378,12 @@ pub fn State.owner_ids(self) -> List<Text> {
     .all_with_key(it => it.is_on_team, false)
     .keys()
     .filter(id => not @open_work_of(id).is_empty())
+  prove every id: Text {
+    if promises.open_work_owner(self, id) is some(owner_id) and @people.has(owner_id) {
+      @is_on_team(owner_id) or leavers.has(owner_id)
+    }
+  }
+
   @by_name(@team_ids() + leavers)
 }
 
