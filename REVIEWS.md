@@ -12,7 +12,7 @@ These were all right:
 
 ### Bugs
 1. **A stand-in loses their unsent reply if they leave the conversation during an outage.**
-   - Input: Ann is away from March 1 to 5, with Bo standing in. Kim sends Ann "VPN", and Bo "Own". Bo opens "VPN" and types "A long answer". His connection drops, and 10 seconds later the conversation is hidden. He clicks "Own". The connection comes back, and he returns to "VPN".
+   - Input: Ann is away from March 1 to 5, with Bo standing in. Kim sends "VPN" to Ann and "Own" to Bo. Bo opens "VPN" and types "A long answer". His connection drops, and 10 seconds later the conversation is hidden. He clicks "Own". The connection comes back, and he returns to "VPN".
    - Right answer: his text is still there. NOTES.md says of just this outage, "What they've typed is kept." When Ann takes the same steps in "VPN", hers is.
    - What happened: the box is empty, and no notice quotes the text. That's so whether he returns by the list or by Back, and also if he reloads during the outage instead. It's kept only if he stays on the hidden conversation.
 2. **An unsent reply is lost if its writer leaves while the handover form is open.**
