@@ -1,9 +1,11 @@
 // The server can only refuse a screen that asks. These tests are for one that can't reach it.
+import sim { always }
 import test_server
 import test_tabs { BrowserTab, css }
-import server/scenarios { becomes_true, kill, wait }
+import server/scenarios { becomes_true, kill, start, wait }
 import ./absences
 import ./busy_week { busy_week }
+import ./first_week { FirstWeek, first_week }
 import ./main { play }
 import ./office { wait_until }
 
@@ -41,7 +43,7 @@ fn go_to(place: Place, tab: BrowserTab) {
   }
 }
 
-// These are in the subjects, messages and notes that Cy has from Ann, and in her briefing.
+// These are in Ann's subjects, messages and notes, and in her briefing.
 const anns_words: List<Text> = ["VPN", "Badge", "certificate", "network team", "Spare toner"]
 
 fn anns_words_on(tab: BrowserTab) -> List<Text> {
@@ -95,5 +97,74 @@ test "an outage hides nobody's own conversations, and a stand-in's typing outlas
     expect cy.value("Handover note") == "Yours"
     cy.click("Cancel")
     expect cy.value("Message") == "It has come." and cy.is_visible("Inbox 4")
+  })
+}
+
+// ## An outage that catches a save on its way
+
+// Five minutes before Ann's absence ends, the server goes down just as Bo presses Reply.
+fn reply_into_outage(week: FirstWeek) -> BrowserTab {
+  wait_until(6, -5m)
+  tab = week.bo.client.open_tab("/conversations/{week.vpn_id}")
+  tab.type("Message", "A long answer")
+  expect anns_words_on(tab) == ["VPN", "Badge", "network team", "Spare toner"]
+  kill()
+  tab.click("Reply")
+  wait(40s)
+  expect anns_words_on(tab) == [] and not tab.screen().contains("You are responsible")
+  tab
+}
+
+test "an outage that catches a reply hides what's covered, which stays closed after the absence"
+    with test_tabs {
+  play(() => {
+    week = first_week()
+    tab = reply_into_outage(week)
+    wait_until(6, 25m)
+    expect anns_words_on(tab) == [] and tab.texts(css(".subject")) == ["Own"]
+
+    wait_until(6, 30m)
+    start([])
+    always(() => anns_words_on(tab).is_empty(), () => wait(1m))
+    expect tab.screen().contains("This conversation isn't with you.")
+    expect tab.screen().contains("A long answer") and week.vpn_messages() == ["About VPN"]
+  })
+}
+
+test "if that outage ends before the absence does, the conversation and the reply are back"
+    with test_tabs {
+  play(() => {
+    week = first_week()
+    tab = reply_into_outage(week)
+    wait_until(6, -2m)
+    start([])
+    expect becomes_true(30s, () => tab.is_visible("About VPN"))
+    expect tab.value("Message") == "A long answer" and week.vpn_messages() == ["About VPN"]
+    tab.click("Reply")
+    expect tab.value("Message") == "" and week.vpn_messages() == ["About VPN", "A long answer"]
+  })
+}
+
+// The connection drops once the conversation is shown, and before it's known to be marked as read.
+fn open_into_outage(tab: BrowserTab, subject: Str) {
+  tab.set_network(:late_reply(1h), only: "mark_read")
+  tab.click(css(".unread .subject", text: subject))
+  tab.set_network(:offline)
+  expect tab.is_visible("About {subject}")
+}
+
+test "an outage that catches a mark as read hides what's covered, and nothing from the asker"
+    with test_tabs {
+  play(() => {
+    week = first_week()
+    week.bo.replies(week.vpn_id, "Try it now.")
+    (bo, kim) = (week.bo.client.open_tab("/"), week.kim.client.open_tab("/"))
+    open_into_outage(bo, "Badge")
+    open_into_outage(kim, "VPN")
+    week.ann.client.send(Server.absences.end_now(week.absence_id))
+    for pause in [39s, 30m] {
+      wait(pause)
+      expect anns_words_on(bo) == [] and kim.is_visible("Try it now.")
+    }
   })
 }
