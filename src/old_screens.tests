@@ -2,7 +2,7 @@
 import sim { always }
 import test_server
 import test_tabs { BrowserTab, css }
-import server/scenarios { becomes_true, kill, start, wait }
+import server/scenarios { becomes_true, consistently, kill, start, wait }
 import ./absences
 import ./busy_week { busy_week }
 import ./first_week { FirstWeek, first_week }
@@ -117,6 +117,7 @@ fn reply_into_outage(week: FirstWeek) -> BrowserTab {
 
 test "an outage that catches a reply hides what's covered, which stays closed after the absence"
     with test_tabs {
+  set_time_limit(2m)
   play(() => {
     week = first_week()
     tab = reply_into_outage(week)
@@ -155,6 +156,7 @@ fn open_into_outage(tab: BrowserTab, subject: Str) {
 
 test "an outage that catches a mark as read hides what's covered, and nothing from the asker"
     with test_tabs {
+  set_time_limit(2m)
   play(() => {
     week = first_week()
     week.bo.replies(week.vpn_id, "Try it now.")
@@ -166,5 +168,105 @@ test "an outage that catches a mark as read hides what's covered, and nothing fr
       wait(pause)
       expect anns_words_on(bo) == [] and kim.is_visible("Try it now.")
     }
+  })
+}
+
+// ## Whatever the stand-in is doing
+
+type Doing =
+  | replying
+  | settling
+  | leaving_a_note
+  | handing_over
+  | opening_unread
+  | answering_own
+  | searching
+  | going_back
+  | leaving_and_returning
+  | using_another_tab
+
+// The screen may have hidden it by now.
+fn try_clicking(tab: BrowserTab, target: Str) {
+  if tab.count(target) == 1 and tab.is_visible(target) { tab.click(target) }
+}
+
+fn prepare(doing: Doing, tab: BrowserTab) {
+  match doing {
+    :replying | :settling => tab.type("Message", "Done")
+    :leaving_a_note => tab.type("Note", "Done")
+    :handing_over => {
+      tab.click("Hand over")
+      tab.type("New owner", "Cy (cy@example.com)")
+    }
+    :answering_own => {
+      tab.click(css(".subject", text: "Own"))
+      tab.type("Message", "Done")
+    }
+    :going_back => tab.click("Team")
+    else => {}
+  }
+}
+
+fn carry_out(doing: Doing, tab: BrowserTab) {
+  match doing {
+    :replying | :answering_own => try_clicking(tab, "Reply")
+    :settling => try_clicking(tab, "Mark settled")
+    :leaving_a_note => try_clicking(tab, "Add note")
+    :handing_over => try_clicking(tab, "Hand it over")
+    :opening_unread => try_clicking(tab, css(".subject", text: "Badge"))
+    :searching => tab.type("Search", "about")
+    :going_back => tab.back()
+    :leaving_and_returning => {
+      tab.click("Team")
+      tab.back()
+    }
+    :using_another_tab => tab.hide()
+  }
+}
+
+test "from 40 seconds into an outage nothing that's covered shows, whatever is done and when"
+    with test_tabs {
+  set_time_limit(10m)
+  play(() => {
+    week = first_week()
+    tab = week.bo.client.open_tab("/")
+    tab.click(css(".subject", text: "VPN"))
+    expect anns_words_on(tab) == ["VPN", "Badge", "network team", "Spare toner"]
+    doing = each(Doing.all)
+    prepare(doing, tab)
+    wait(20s)
+
+    (outage, lost_at) = (each(Outage.all), Clock.now())
+    begin(outage, tab)
+    if outage is not :server_down {
+      week.ann.client.send(Server.absences.end_now(week.absence_id))
+    }
+
+    wait(each(0s, 38s))
+    carry_out(doing, tab)
+    wait(lost_at + 40s - Clock.now())
+    always(
+      () => anns_words_on(tab).is_empty(),
+      () => {
+        wait(10s)
+        try_clicking(tab, "Dismiss")
+        tab.show()
+        wait(10s)
+      },
+    )
+  })
+}
+
+test "nothing is hidden while the server answers, even if the tab is left in the background"
+    with test_tabs {
+  set_time_limit(2m)
+  play(() => {
+    week = first_week()
+    tab = week.bo.client.open_tab("/conversations/{week.vpn_id}")
+    tab.type("Message", "A long answer")
+    if each(true, false) { tab.hide() }
+    expect consistently(90s, () => tab.title() == "VPN")
+    tab.show()
+    expect tab.is_visible("About VPN") and tab.is_focused("Message")
   })
 }
