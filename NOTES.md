@@ -23,6 +23,7 @@
 17. Someone who has lost a conversation by a handover can't change it, or learn what's written in it afterward, even from an old screen or an account, unless it comes to them again.
 18. Only settling, or a reply from someone other than the asker, ends a wait. Chasing, reading, notes, handovers and absences never shorten it.
 19. A conversation that's settled, or whose last message isn't the asker's, never shows as waiting.
+20. Within 40 seconds of losing the server, a screen shows nothing that its user is only covering, whatever they were doing.
 
 | Who | May see | May do |
 |-|-|-|
@@ -41,7 +42,7 @@
 - Work isn't private from the supervisor or an admin, who can arrange to read it, as README.md describes. Its owner isn't told.
 - A former stand-in or owner sees how much open work the owner has, and its longest wait, like the rest of the team. From those they can tell that something was started, answered, settled or reopened, and when, but not what was written. Neither says which conversation it is, or who asked.
 - Someone who is away and only passes work along the chain doesn't see it.
-- While a page can't reach the server, it hides the conversations and briefings that its user only has as a stand-in, since it can't tell whether the absence has ended. What they've typed is kept.
+- While a page can't reach the server, it hides the conversations and briefings that its user only has as a stand-in, since it can't tell whether the absence has ended. It also does once it has had no news for 30 seconds, as behind a save that's very slow, or after the device has slept. What they've typed is kept.
 - People can still read and answer their own conversations while they're away. That doesn't make them responsible.
 - A reply to a settled conversation reopens it.
 - Whoever is responsible for a conversation reads "You are responsible" there, in place of their name.

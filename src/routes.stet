@@ -8,6 +8,7 @@ import ./handback
 import ./inbox
 import ./notes
 import ./people
+import ./pulse
 import ./reset
 import ./state { database }
 import ./team
@@ -29,6 +30,7 @@ pub fn add(edit router: backend.Router) {
   inbox.add_routes(edit router)
   notes.add_routes(edit router)
   people.add_routes(edit router)
+  pulse.add_routes(edit router)
   reset.add_routes(edit router)
   team.add_routes(edit router)
   threads.add_routes(edit router)

@@ -1,8 +1,50 @@
 // A page that can't reach the server can't tell whether an absence has ended. So until it's back in
 // touch, it hides whatever the user only has as a stand-in.
 import notices { Notice, Notices }
+import tab
+import ../../src/pulse
 
-pub live is_lost = notices.all.any(says_lost)
+// Stet's notice is often quicker, but doesn't come while an unanswered save holds up the queries.
+pub live is_lost = @is_silent or notices.all.any(says_lost)
+
+const longest_silence = 30s
+
+var heard_at = Clock.now()
+var is_silent = false
+
+// Timers stop while a device sleeps, and its date can be set back, so this goes by both.
+task time_silence {
+  restart on @heard_at
+
+  @is_silent = false
+  began = Clock.monotonic()
+  while max(Clock.now() - @heard_at, Clock.monotonic() - began) < longest_silence {
+    await sleep(1s)
+  }
+
+  @is_silent = true
+}
+
+// The beat comes with the screen's other results, so they're up to date whenever it changes.
+pub view Listen(beat: Int) {
+  task hear_beat {
+    restart on beat
+
+    @heard_at = Clock.now()
+  }
+
+  // A tab in the background isn't kept up to date. It asks for itself, so that someone who comes
+  // back to it still has their place.
+  task ask_for_beat {
+    run while not tab.visible and not @is_silent
+
+    loop {
+      _ = await Server.pulse.beat() catch _ { return }
+      @heard_at = Clock.now()
+      await sleep(10s)
+    }
+  }
+}
 
 fn says_lost(notice: Notice) -> Bool { notice.kind is :out_of_date | :saved_but_out_of_date }
 

@@ -6,7 +6,8 @@ import widgets/dialog
 import widgets/menus
 import widgets/toasts
 import ../../src/account { Me }
-import ./connection { LostNotice }
+import ../../src/pulse
+import ./connection { Listen, LostNotice }
 import ./sign_in { SignInAgain }
 
 // Goes around every screen, including the sign-in form.
@@ -24,6 +25,7 @@ pub view Layout(children: view()) {
 // Goes around the screens that need an account.
 pub view Shell(children: view()) in Layout {
   live me = await Server.account.me()
+  live beat = await Server.pulse.beat()
 
   task live { await Server.follow_changes() }
 
@@ -34,6 +36,7 @@ pub view Shell(children: view()) in Layout {
       <div class="row end"><AccountMenu me={@me}/></div>
     </header>
     <div class="screen">
+      <Listen beat={@beat}/>
       <LostNotice/>
       children()
     </div>
