@@ -24,6 +24,7 @@
 18. Only settling, or a reply from someone other than the asker, ends a wait. Chasing, reading, notes, handovers and absences never shorten it.
 19. A conversation that's settled, or whose last message isn't the asker's, never shows as waiting.
 20. Within 40 seconds of losing the server, a screen shows nothing that its user is only covering, whatever they were doing.
+21. An unsent reply is never lost without notice, whatever has hidden its box.
 
 | Who | May see | May do |
 |-|-|-|
@@ -42,7 +43,8 @@
 - Work isn't private from the supervisor or an admin, who can arrange to read it, as README.md describes. Its owner isn't told.
 - A former stand-in or owner sees how much open work the owner has, and its longest wait, like the rest of the team. From those they can tell that something was started, answered, settled or reopened, and when, but not what was written. Neither says which conversation it is, or who asked.
 - Someone who is away and only passes work along the chain doesn't see it.
-- While a page can't reach the server, it hides the conversations and briefings that its user only has as a stand-in, since it can't tell whether the absence has ended. It also does once it has had no news for 30 seconds, as behind a save that's very slow, or after the device has slept. What they've typed is kept.
+- While a page can't reach the server, it hides the conversations and briefings that its user only has as a stand-in, since it can't tell whether the absence has ended. It also does once it has had no news for 30 seconds, as behind a save that's very slow, or after the device has slept.
+- A reply or a note that was typed and left is back in its box when its writer returns to the conversation. If it can't be, as when the handover form was open or the conversation is no longer with them, a notice there quotes it.
 - People can still read and answer their own conversations while they're away. That doesn't make them responsible.
 - A reply to a settled conversation reopens it.
 - Whoever is responsible for a conversation reads "You are responsible" there, in place of their name.

@@ -1,4 +1,8 @@
-.thread:not([hidden]) { display: contents }
+/* This keeps what has been typed. The page takes a form that's `hidden` or `display: none` for one
+   that was canceled, and drops its text when the screen is left. */
+.concealed { visibility: hidden; position: fixed }
+
+.thread { display: contents }
 header, .whereabouts, .posts, form { margin: 0; padding: 1rem clamp(1rem, 3vw, 2rem) }
 header { display: grid; gap: 0.4rem }
 h1 { margin: 0; font-size: 1.4rem; overflow-wrap: anywhere }

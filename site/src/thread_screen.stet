@@ -28,8 +28,7 @@ view ThreadScreen(id: Text) at "/conversations/{id}" in Mailbox {
 
   if @is_withheld { <connection.Withheld/> } else { <title>{@thread.subject}</title> }
 
-  // It's hidden and not removed, so that it keeps what has been typed.
-  <div class="thread" hidden={@is_withheld}><Contents thread={@thread} my_id={@me.id}/></div>
+  <div class="thread" class.concealed={@is_withheld}><Contents thread={@thread} my_id={@me.id}/></div>
 }
 
 view Contents(thread: Thread, my_id: Str) {
@@ -149,7 +148,7 @@ view Composer(thread: Thread, my_id: Str) {
   }
   <form
     key={@id}
-    hidden={@is_handing_over}
+    class.concealed={@is_handing_over}
     on.submit={
       await send(form)
       form.reset()
