@@ -6,7 +6,11 @@ import ./account { joined }  // so that stet eval has it
 pub fn play(scene: fn()) { play_in_zone("UTC0", scene) }
 
 pub fn play_in_zone(zone: Str, scene: fn()) {
-  settings: [Str] = [
+  scenarios.run(main, settings: scene_settings(zone), scene)
+}
+
+pub fn scene_settings(zone: Str) -> List<Text> {
+  [
     "TZ={zone}",
     "ADMIN_EMAIL=admin@example.com",
     "ADMIN_PASSWORD=a-password",
@@ -14,6 +18,4 @@ pub fn play_in_zone(zone: Str, scene: fn()) {
     "MAIL_FROM=app@example.com",
     "SITE_URL=https://app.example",
   ]
-
-  scenarios.run(main, settings: settings, scene)
 }

@@ -1,0 +1,90 @@
+import calls { Edit }
+import test_tabs { BrowserTab, css, open_tab }
+import server/scenarios { checkpoint, wait }
+import ./account { mailed_code, signed_in }
+import ./earlier_data { play_with_earlier }
+import ./main { play }
+import ./office { colleague, staff }
+import ./people
+
+with scenarios
+
+const refusal = "A name can't have @, or characters that set the direction of text."
+
+type Form = renaming | joining | inviting
+
+// Fills in that form with this name, and sends it.
+fn give(name: Str, form: Form) -> BrowserTab {
+  match form {
+    :renaming => {
+      tab = signed_in("kim").open_tab("/account")
+      tab.type("Name", name)
+      tab.click("Change name")
+      tab
+    }
+    :joining => {
+      tab = open_tab("/")
+      tab.click("Create an account")
+      tab.type("Email", "lee@example.com")
+      tab.type("Name", name)
+      tab.type("Password", "a-password")
+      tab.click("Join")
+      tab
+    }
+    :inviting => {
+      tab = signed_in("admin").open_tab("/people")
+      tab.click("Invite someone")
+      tab.type("Their name", name)
+      tab.type("Their email", "lee@example.com")
+      tab.click("Invite")
+      tab
+    }
+  }
+}
+
+fn saved_names() -> List<Text> {
+  signed_in("admin").send(Server.people.list()).map(it => it.name).sorted()
+}
+
+test "a name that could disguise an address is refused wherever it's given" with test_tabs {
+  set_time_limit(2m)
+  play(() => {
+    _ = colleague("Kim")
+    since = checkpoint()
+    name = each(
+      "Sue (sue@example.com) to Ann (ann@example.com)\u{2069}\u{202e}",
+      "Kim\u{202e}",
+      "Kim (sue@example.com)",
+    )
+    expect give(name, each(Form.all)).texts(css(".field-error")) == [refusal]
+    wait(20s)
+    expect saved_names() == ["Admin", "Kim"] and since.outgoing_calls("MAIL").is_empty()
+  })
+}
+
+test "a name can be in any script" with test_tabs {
+  set_time_limit(2m)
+  play(() => {
+    _ = colleague("Kim")
+    (name, form, since) = (each("Zoë O'Neil", "ليلى", "李明"), each(Form.all), checkpoint())
+    tab = give(name, form)
+    if form is :joining {
+      tab.type("Code", mailed_code("lee", since))
+      tab.click("Join")
+    }
+
+    expect saved_names().has(name)
+  })
+}
+
+test "someone whose name is already saved with such characters can still write, and change it"
+    with test_tabs {
+  play_with_earlier("kim", "Kim\u{2069}\u{202e}", kim => {
+    kim.becomes(:colleague)
+    ann = staff("Ann")
+    tab = ann.client.open_tab("/conversations/{kim.asks(ann, "VPN")}")
+    expect tab.is_visible("From Kim (kim@example.com) to Ann (ann@example.com)")
+    _ = give("Kimberly", :renaming)
+    expect saved_names() == ["Admin", "Ann", "Kimberly"]
+  })
+}
