@@ -4,8 +4,10 @@ import server/scenarios { checkpoint, wait }
 import ./account { mailed_code, signed_in }
 import ./earlier_data { play_with_earlier }
 import ./main { play }
-import ./office { colleague, staff }
+import ./office { colleague, staff, supervisor }
+import ./absences
 import ./people
+import ./state { UserName }
 
 with scenarios
 
@@ -86,5 +88,50 @@ test "someone whose name is already saved with such characters can still write, 
     expect tab.is_visible("From Kim (kim@example.com) to Ann (ann@example.com)")
     _ = give("Kimberly", :renaming)
     expect saved_names() == ["Admin", "Ann", "Kimberly"]
+  })
+}
+
+// ## Every such character, on every screen
+
+const direction_marks =
+  "\u{61c}\u{200e}\u{200f}\u{202a}\u{202b}\u{202c}\u{202d}\u{202e}\u{2066}\u{2067}\u{2068}\u{2069}"
+
+test "of all characters, a name is refused for just those and @" {
+  refused = "@" + direction_marks
+  for code in 0..0x11000 {
+    c = Char.of(code) else continue
+    expect is_allowed("K{c}m") != refused.chars.has(c)
+  }
+}
+
+test "a saved name brings no character that sets the direction to anyone else's screen"
+    with test_tabs {
+  set_time_limit(2m)
+  name: UserName = each("Kim{direction_marks}", Text(direction_marks))
+  play_with_earlier("kim", name, kim => {
+    (ann, sue) = (staff("Ann"), supervisor())
+    absence_id = ann.goes_away(1, 5, kim.id)
+    _ = kim.goes_away(4, 5, sue.id)
+    (asked, covered) = (kim.asks(ann, "VPN"), sue.asks(ann, "Badge"))
+    kim.replies(covered, "On it.")
+    kim.leaves_note(covered, "Chase them.")
+    kim.hands(colleague("Lee").asks(ann, "Toner"), sue)
+
+    for (reader, path) in [
+      (copy ann, "/conversations/{asked}"),
+      (copy ann, "/conversations/{covered}"),
+      (copy ann, "/conversations/new"),
+      (copy ann, "/handback/{absence_id}"),
+      (copy ann, "/absences/{ann.id}"),
+      (copy sue, "/absences/{kim.id}"),
+      (copy sue, "/team"),
+      (copy sue, "/people"),
+    ] {
+      tab = reader.client.open_tab(path)
+      shown = tab.title() + tab.screen() + tab.received_text()
+      expect tab.count(css(".refusal")) == 0 and shown.contains("Kim") == name.starts_with("Kim")
+      expect (path, shown.chars.any(c => direction_marks.chars.has(c))) == (path, false)
+      tab.close()
+    }
   })
 }

@@ -3,6 +3,7 @@ import server/private_rows { Private }
 import server/saved_state { Tx }
 import ./conversation { Conversation, Settlement }
 import ./cover { Absence }
+import ./names
 import ./roles { Role }
 import ./state { State }
 
@@ -37,6 +38,11 @@ pub fn members_keep_rows(before: State, after: State) -> Bool {
   after.people.all_changes(before.people, (_, old_row, new_row) => {
     old_row?.is_invited != false or new_row?.is_invited == false
   })
+}
+
+// A name that's already saved can stay.
+pub fn new_names_are_allowed(before: State, after: State) -> Bool {
+  after.people.all_new_values(before.people, person => person.name, name => names.is_allowed(name))
 }
 
 // ## Absences

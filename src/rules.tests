@@ -107,6 +107,17 @@ test "nobody who has joined is removed" {
     == rule
 }
 
+test "nobody is given a name that could disguise an address" {
+  disguised = Person { name: "Kim (sue@example.com)" }
+  expect broken_by("sue", db => db.people.put(each("kim", "lee"), disguised))
+    == "nobody is given a name that could disguise an address"
+
+  var earlier = sample()
+  earlier.people.put("kim", disguised)
+  expect broken_in(earlier, "sue", db => db.people.put("kim", Person { ..disguised, role: :staff }))
+    == ""
+}
+
 test "only an admin appoints the supervisor" {
   expect broken_by("sue", db => { db.supervisor_id = "ann" }) == ""
   expect broken_by("ann", db => { db.supervisor_id = "ann" })

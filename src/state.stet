@@ -108,6 +108,11 @@ pub State is saved_state.Stored {
     )
     proved require kept_supervisor
     tx.guard_rule("nobody who has joined is removed", rules.members_keep_rows(before, after))
+    kept_names = tx.keeps_rule(
+      "nobody is given a name that could disguise an address",
+      rules.new_names_are_allowed(before, after),
+    )
+    proved require kept_names
 
     kept_planners = tx.keeps_rule(
       "only the person or the supervisor changes an absence",
