@@ -25,6 +25,7 @@
 19. A conversation that's settled, or whose last message isn't the asker's, never shows as waiting.
 20. Within 40 seconds of losing the server, a screen shows nothing that its user is only covering, whatever they were doing.
 21. An unsent reply is never lost without notice, whatever has hidden its box.
+22. No name changes how the address beside it reads.
 
 | Who | May see | May do |
 |-|-|-|
@@ -71,6 +72,7 @@
 - A settled conversation stays in its sender's Sent list until they've read it, for up to 30 days.
 - Someone who isn't on the team can send up to 300 messages, and 1 MB in all, from each account in any 24 hours. That counts their answers to personal conversations, and what they wrote in those hours before they left the team.
 - A search can have up to 200 characters.
+- A name can be in any script. In joining, inviting and renaming, one is refused if it has @, or a character that sets the direction of text (U+061C, U+200E, U+200F, U+202A to U+202E, U+2066 to U+2069). One that was saved earlier stays, and is shown to others without those characters, though with any @.
 - People choose their own names, which needn't differ. So the address that someone signs in with is beside their name, for screen readers too, on the cards in New conversation, in the lists of stand-ins and of new owners, in the Team table, and at the top of someone else's absences screen. Namesakes are listed in the order of their addresses. A long address wraps, and the chosen one is repeated under a list, which can cut it off.
 - A conversation's heading has the addresses of both its people, even once its owner has left. The Team table and the absences screen have a leaver's for as long as they have work open.
 - A colleague learns only the addresses of the team, and of those they have conversations with.

@@ -3,6 +3,7 @@ import calls { Edit }
 import server/backend { Password, Session, User }
 import ../share/joining { anyone_may_join }
 import ./account_mail
+import ./names
 import ./state { database, Person, State }
 
 pub type UserName = state.UserName
@@ -23,6 +24,7 @@ export query me(user: User, db: State) -> Me {
 export mutation rename(user: User, edit db: State, name: Edit<UserName>) -> UserName {
   var person = db.people.get(user.id) else fail calls.not_found()
   person.name = name.over(person.name)
+  names.check(person.name)
   db.people.put(user.id, person)
   person.name
 }
@@ -41,6 +43,7 @@ export mutation join(
   safe to repeat
 
   if not anyone_may_join { fail calls.forbidden("You need an invitation to join.") }
+  names.check(name)
   account_mail.check_can_send()
   backend.sign_up_with_code(edit session, email, password, code, database, (draft, user) => {
     draft.state.people.insert(user.id, Person { name, email: user.name })

@@ -58,7 +58,7 @@ test "a name that could disguise an address is refused wherever it's given" with
       "Kim\u{202e}",
       "Kim (sue@example.com)",
     )
-    expect give(name, each(Form.all)).texts(css(".field-error")) == [refusal]
+    expect give(name, each(Form.all)).texts(css(".field-error, .form-error")) == [refusal]
     wait(20s)
     expect saved_names() == ["Admin", "Kim"] and since.outgoing_calls("MAIL").is_empty()
   })

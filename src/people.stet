@@ -10,6 +10,7 @@ import server/members
 import server/password_reset
 import ./account { UserName }
 import ./account_mail
+import ./names
 import ./roles { Role }
 import ./state { database, State }
 
@@ -74,6 +75,7 @@ data Invitation { name: UserName, email: Text, role: Role }
 
 Invitation is backend.Change {
   fn save(self, admin: Staff, edit db: State, edit tx: Tx) {
+    names.check(@name)
     member = password_reset.invite(edit tx, @email, members.as_staff(admin), database)
     members.set_role(edit tx, member.id, @role.rank(), members.as_staff(admin), database)
     check_can_leave(db, member.id)

@@ -8,6 +8,7 @@ import server/saved_state
 import server/store
 import ./conversation { Conversation, ConversationIndexes, Entry, EntryIndexes, Note, Progress }
 import ./cover { Absence, Rota }
+import ./names
 import ./promises
 import ./roles { Role }
 import ./rules
@@ -244,7 +245,7 @@ pub State is saved_state.Stored {
   }
 }
 
-pub fn State.name_of(self, id: Str) -> Text { @people.get(id)?.name else "" }
+pub fn State.name_of(self, id: Str) -> Text { names.for_showing(@people.get(id)?.name else "") }
 
 // Anyone can take any name, but this is the confirmed address that they sign in with.
 pub fn State.email_of(self, id: Str) -> Text { @people.get(id)?.email else "" }

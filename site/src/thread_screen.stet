@@ -43,8 +43,8 @@ view Contents(thread: Thread, my_id: Str) {
       }
       if thread.is_settled { <span class="badge success">"Settled"</span> }
       <span>
-        "From " <bdi>{thread.requester.name}</bdi> " ({thread.requester_email})"
-        " to " <bdi>{thread.owner.name}</bdi> " ({thread.owner_email})"
+        "From " <bdi>{thread.requester.name}</bdi> " {wording.bracketed(thread.requester_email)}"
+        " to " <bdi>{thread.owner.name}</bdi> " {wording.bracketed(thread.owner_email)}"
       </span>
     </p>
   </header>

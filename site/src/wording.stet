@@ -29,7 +29,13 @@ pub fn days(first: Date, last: Date) -> Text {
 pub fn wait(day_count: Int) -> Text { day_count.with_noun("day") }
 
 // Names needn't differ, so this tells people apart.
-pub fn with_address(name: Str, email: Str) -> Text { "{name} ({email})" }
+pub fn with_address(name: Str, email: Str) -> Text { "{name} {bracketed(email)}" }
+
+// Digits take the direction of what's before them, so after a name in Arabic, 12-34@example.com
+// would read as 34-12. A left-to-right mark stops that, as a letter does.
+pub fn bracketed(email: Str) -> Text {
+  if email.bytes.first() is some('a'..='z' | 'A'..='Z') { "({email})" } else { "\u{200e}({email})" }
+}
 
 pub fn handover(line: HandoverLine) -> Text {
   from = if line.by.id == line.from.id { "" } else { " from {line.from.name}" }
