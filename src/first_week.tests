@@ -3,13 +3,7 @@
 import ./absences { Plan }
 import ./office { Actor, everyone, plan }
 
-pub data FirstWeek {
-  ann: Actor,
-  bo: Actor,
-  kim: Actor,
-  absence_id: Text,
-  vpn_id: Text,
-}
+pub data FirstWeek { ann: Actor, bo: Actor, kim: Actor, absence_id: Text, vpn_id: Text }
 
 pub fn first_week() -> FirstWeek {
   (ann, bo, _, kim, _) = everyone()

@@ -11,6 +11,7 @@ import server/compression
 import server/config
 import server/earlier_pages
 import server/http
+import server/password_reset
 import server/private_rows
 import server/saved_state
 import ./access
@@ -30,6 +31,10 @@ claim never uses private_rows.read_as except [
 // Only a page can say what someone saw, and no change is let off the proofs of the rules.
 claim never uses calls.Seen.of
 claim never uses saved_state.Tx.skip_proof
+
+// No code to join is sent to, and nobody joins or is invited with, an address that isn't all ASCII.
+claim before backend.sign_up_with_code(email: address) { address.bytes.is_ascii() }
+claim before password_reset.invite(name: address) { address.bytes.is_ascii() }
 
 fn main() {
   system.private_file_modes()  // so that this machine's other users can't read what it saves

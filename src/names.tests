@@ -5,7 +5,6 @@ import ./account { mailed_code, signed_in }
 import ./earlier_data { play_with_earlier }
 import ./main { play }
 import ./office { colleague, staff, supervisor }
-import ./absences
 import ./people
 import ./state { UserName }
 

@@ -28,7 +28,9 @@ view ThreadScreen(id: Text) at "/conversations/{id}" in Mailbox {
 
   if @is_withheld { <connection.Withheld/> } else { <title>{@thread.subject}</title> }
 
-  <div class="thread" class.concealed={@is_withheld}><Contents thread={@thread} my_id={@me.id}/></div>
+  <div class="thread" class.concealed={@is_withheld}>
+    <Contents thread={@thread} my_id={@me.id}/>
+  </div>
 }
 
 view Contents(thread: Thread, my_id: Str) {
