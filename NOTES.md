@@ -58,6 +58,7 @@
 - The supervisor keeps what they've settled for a leaver for as long as that person is off the team, unless it was during an absence that has ended.
 - While someone is off the team, the work that they own, open or settled, is refused as if it didn't exist, and is in none of their lists, counts or searches. It goes from their screen within seconds, unless that's offline. They aren't offered the accounts of their absences, and can't open or review them. If they rejoin, all that hasn't been handed over comes back, with what was written meanwhile.
 - Anyone who confirms an email address is a colleague, unless share/joining.stet says that people have to be invited.
+- Nobody can join or be invited with an address that has any character outside ASCII, and no mail is sent to it. A domain's xn-- spelling is allowed, and is shown as it is. Accounts that already have such an address go on working.
 - Someone who has been invited isn't on the team until they've accepted.
 - The first admin is the supervisor until an admin appoints another.
 - A conversation is unread for someone if another person wrote last, and they haven't opened it since.

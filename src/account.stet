@@ -44,8 +44,9 @@ export mutation join(
 
   if not anyone_may_join { fail calls.forbidden("You need an invitation to join.") }
   names.check(name)
+  address = account_mail.new_address(email)
   account_mail.check_can_send()
-  backend.sign_up_with_code(edit session, email, password, code, database, (draft, user) => {
+  backend.sign_up_with_code(edit session, address, password, code, database, (draft, user) => {
     draft.state.people.insert(user.id, Person { name, email: user.name })
   })
 }

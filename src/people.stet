@@ -76,7 +76,8 @@ data Invitation { name: UserName, email: Text, role: Role }
 Invitation is backend.Change {
   fn save(self, admin: Staff, edit db: State, edit tx: Tx) {
     names.check(@name)
-    member = password_reset.invite(edit tx, @email, members.as_staff(admin), database)
+    address = account_mail.new_address(@email)
+    member = password_reset.invite(edit tx, address, members.as_staff(admin), database)
     members.set_role(edit tx, member.id, @role.rank(), members.as_staff(admin), database)
     check_can_leave(db, member.id)
     db.people.put(member.id, state.Person {

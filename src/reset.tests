@@ -7,6 +7,8 @@ test "a mailed link replaces a forgotten password, and works once" with scenario
   play(() => {
     (old_session, tab, since) = (joined("ann"), open_tab("/"), checkpoint())
     tab.click("Forgot your password?")
+    tab.click("Send a link")
+    expect tab.is_visible("Enter an email address.")
     tab.type("Email", "ann@example.com")
     tab.click("Send a link")
     code = mailed_code("ann", since)

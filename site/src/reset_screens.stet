@@ -1,4 +1,5 @@
 // A form that asks for a link by email, and the form that a reset link or an invitation opens.
+import calls
 import router
 import ../../src/reset
 import ./layout { Field, Layout }
@@ -6,17 +7,21 @@ import ./layout { Field, Layout }
 view ForgotPassword() at "/forgot-password" in Layout {
   var is_sent = false
 
+  // The browser's own test would refuse an earlier account's address if it has an accent.
+  fn send(email: Text) {
+    @is_sent = false
+    if not email.has('@') {
+      fail calls.invalid("Enter an email address.", field: "email")
+    }
+
+    await Server.reset.send_link(email)
+    @is_sent = true
+  }
+
   <title>"Forgot your password?"</title>
   <main class="flow narrow">
     <h1>"Forgot your password?"</h1>
-    <form
-      class="card"
-      on.submit={
-        @is_sent = false
-        await Server.reset.send_link(form)
-        @is_sent = true
-      }
-    >
+    <form class="card" novalidate on.submit={await send(form)}>
       <Field label="Email" name="email" type="email" required autocomplete="email" autofocus/>
       <button class="primary">"Send a link"</button>
       <p role="status">

@@ -2,7 +2,7 @@
 import calls
 import ../../share/joining { anyone_may_join }
 import ../../src/account
-import ./layout { Field }
+import ./layout { Field, NewAddressField }
 
 pub view SignInForm() {
   var is_joining = false
@@ -12,7 +12,8 @@ pub view SignInForm() {
     if @is_joining {
       <JoinForm/>
     } else {
-      <form on.submit={await Server.account.sign_in(form)}>
+      // A browser would refuse an earlier account's address if it has an accent.
+      <form novalidate on.submit={await Server.account.sign_in(form)}>
         <Field label="Email" name="email" type="email" required autocomplete="username"/>
         <Field
           label="Password"
@@ -53,15 +54,7 @@ view JoinForm() {
   }
 
   <form on.submit={join(form)}>
-    <Field
-      label="Email"
-      name="email"
-      type="email"
-      required
-      readonly={@needs_code}
-      autocomplete="username"
-      autofocus
-    />
+    <NewAddressField label="Email" readonly={@needs_code} autocomplete="username" autofocus/>
     <Field label="Name" name="name" required autocomplete="name"/>
     <Field label="Password" name="password" type="password" required autocomplete="new-password"/>
     <fieldset name="code">
