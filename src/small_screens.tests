@@ -1,0 +1,60 @@
+// What has to be in sight in a small window. These tests need Chromium's layout.
+import test_tabs { BrowserTab, css }
+import server/scenarios { wait }
+import ./conversation { Subject }
+import ./main { play }
+import ./office { Actor, everyone }
+
+with scenarios, test_tabs
+
+// ## A long conversation
+
+fn long_conversation(asker: Actor, owner: Actor, subject: Subject) -> Text {
+  id = asker.asks(owner, subject)
+  for number in 2..=32 { asker.replies(id, "Message {number}") }
+  id
+}
+
+fn message(text: Str) -> Text { css(".post p", text: text) }
+
+// Whether all of it is inside the window, clear of the bars, and inside each box that scrolls it.
+fn is_in_view(tab: BrowserTab, target: Str, window_height: Int, inside: [Str]) -> Bool {
+  it = tab.bounding_box(target)
+  it.y >= 0.0
+    and it.y + it.height <= F64(window_height)
+    and not it.overlaps(tab.bounding_box(css(".shell > header nav")))
+    and inside.all(selector => {
+      box = tab.bounding_box(css(selector))
+      box.y <= it.y and it.y + it.height <= box.y + box.height
+    })
+}
+
+fn shows_message(tab: BrowserTab, text: Str, window_height: Int) -> Bool {
+  is_in_view(tab, message(text), window_height, ["article", ".posts"])
+}
+
+test "on a phone, a long conversation opens at its newest message, and keeps up until it's scrolled" {
+  set_time_limit(2m)
+  play(() => {
+    (ann, _, _, kim, _) = everyone()
+    id = long_conversation(kim, ann, "Printer")
+    tab = ann.client.open_tab("/")
+    tab.resize(390, 844)
+    tab.click(css(".subject", text: "Printer"))
+    expect shows_message(tab, "Message 32", 844)
+    kim.replies(id, "Message 33")
+    wait(3s)
+    expect shows_message(tab, "Message 33", 844)
+
+    tab.scroll_by(css(".posts"), 0.0, -10_000.0)
+    wait(1s)
+    expect shows_message(tab, "About Printer", 844)
+    place = tab.bounding_box(message("About Printer"))
+    kim.replies(id, "Message 34")
+    wait(3s)
+    expect tab.is_visible("Message 34") and tab.bounding_box(message("About Printer")) == place
+    for target in [css("article h1"), "Message", "Reply", "← All conversations"] {
+      expect is_in_view(tab, target, 844, ["article"])
+    }
+  })
+}
