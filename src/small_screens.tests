@@ -58,3 +58,36 @@ test "on a phone, a long conversation opens at its newest message, and keeps up 
     }
   })
 }
+
+test "the newest message is in view in any window, however much is above it" {
+  set_time_limit(5m)
+  play(() => {
+    (ann, bo, _, kim, _) = everyone()
+    is_crowded = each(false, true)
+    id = long_conversation(kim, ann, if is_crowded { "Printer ".repeat(15) } else { "Printer" })
+    if is_crowded {
+      _ = ann.goes_away(1, 5, bo.id)
+      for _ in 0..10 { ann.leaves_note(id, "Chase the supplier.") }
+    }
+
+    tab = ann.client.open_tab("/")
+    for number, (width, height) in [(320, 568), (390, 844), (667, 375), (768, 1024), (1280, 720)] {
+      tab.resize(width, height)
+      tab.visit("/conversations/{id}")
+      wait(1s)
+      expect (width, shows_message(tab, "Message {32 + number}", height)) == (width, true)
+      kim.replies(id, "Message {33 + number}")
+      wait(3s)
+      expect (width, shows_message(tab, "Message {33 + number}", height)) == (width, true)
+
+      tab.scroll_by(css(".posts"), 0.0, -10_000.0)
+      wait(1s)
+      tab.focus("Message")
+      expect (width, is_in_view(tab, "Message", height, ["article"])) == (width, true)
+      tab.scroll_by("Reply", 0.0, -10_000.0)
+      wait(1s)
+      expect (width, is_in_view(tab, css("article h1"), height, ["article"])) == (width, true)
+      tab.visit("/")
+    }
+  })
+}
