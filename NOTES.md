@@ -48,6 +48,7 @@
 - A reply or a note that was typed and left is back in its box when its writer returns to the conversation. If it can't be, as when the handover form was open or the conversation is no longer with them, a notice there quotes it.
 - People can still read and answer their own conversations while they're away. That doesn't make them responsible.
 - A reply to a settled conversation reopens it.
+- On any screen, a conversation opens at its newest message, and keeps up with new ones unless the reader has scrolled up. If the window is too short for its heading as well, that's reached by scrolling up.
 - Whoever is responsible for a conversation reads "You are responsible" there, in place of their name.
 - A handover gives the new owner the conversation with all its messages and notes. It doesn't go back when an absence ends or a leaver rejoins. The new owner can be away, and the form says who would be responsible today.
 - Whoever hands over can add a note, unless they're the asker. They're then taken to their inbox. After a refusal, the form keeps what was typed.

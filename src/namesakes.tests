@@ -116,7 +116,9 @@ test "wherever someone is chosen or written to, their own address is there, and 
         expect not label.contains("{logins[1 - i]}@example.com")
       }
 
-      expect not tab.overflows_horizontally(css("html, article, dialog, .choice, td, h1, .about"))
+      expect not tab.overflows_horizontally(
+        css("html, article, .thread, dialog, .choice, td, h1, .about")
+      )
     }
   })
 }

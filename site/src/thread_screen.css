@@ -1,8 +1,13 @@
 /* This keeps what has been typed. The page takes a form that's `hidden` or `display: none` for one
    that was canceled, and drops its text when the screen is left. */
-.concealed { visibility: hidden; position: fixed }
+.concealed { visibility: hidden }
+form.concealed { position: fixed }
 
-.thread { display: contents }
+/* The messages scroll by themselves, in the height that the window has left. If that's too little,
+   all of this scrolls too. */
+.thread { flex: 1; display: flex; flex-direction: column; min-height: 12rem }
+@media screen { .thread { contain: size; overflow-y: auto } }
+
 header, .whereabouts, .posts, form { margin: 0; padding: 1rem clamp(1rem, 3vw, 2rem) }
 header { display: grid; gap: 0.4rem }
 h1 { margin: 0; font-size: 1.4rem; overflow-wrap: anywhere }

@@ -28,10 +28,13 @@ view ThreadScreen(id: Text) at "/conversations/{id}" in Mailbox {
 
   if @is_withheld { <connection.Withheld/> } else { <title>{@thread.subject}</title> }
 
-  <div class="thread" class.concealed={@is_withheld}>
+  <div class="thread" class.concealed={@is_withheld} follow={own_post_count(@thread)}>
     <Contents thread={@thread} my_id={@me.id}/>
   </div>
 }
+
+// A reader who has scrolled up is taken back to the end when they write.
+fn own_post_count(thread: Thread) -> Int { thread.posts.count(it => it.is_mine) }
 
 view Contents(thread: Thread, my_id: Str) {
   <header>
@@ -58,7 +61,7 @@ view Contents(thread: Thread, my_id: Str) {
     class="posts"
     aria-label="Messages"
     tabindex="0"
-    follow={thread.posts.count(it => it.is_mine)}
+    follow={own_post_count(thread)}
   >
     for i, post in thread.posts key i { <PostItem post={post}/> }
   </ol>
