@@ -1,5 +1,5 @@
 // What has to be in sight in a small window. These tests need Chromium's layout.
-import test_tabs { BrowserTab, css }
+import test_tabs { BoundingBox, BrowserTab, css }
 import server/scenarios { wait }
 import ./conversation { Subject }
 import ./main { play }
@@ -89,5 +89,34 @@ test "the newest message is in view in any window, however much is above it" {
       expect (width, is_in_view(tab, css("article h1"), height, ["article"])) == (width, true)
       tab.visit("/")
     }
+  })
+}
+
+// ## The Team table
+
+const warning = "Away too, so nobody is here"
+
+fn is_within_width(inner: BoundingBox, outer: BoundingBox) -> Bool {
+  outer.x <= inner.x and inner.x + inner.width <= outer.x + outer.width + 0.5
+}
+
+test "the warning in the Team table is whole, and its chain is short on a small laptop" {
+  set_time_limit(2m)
+  play(() => {
+    (_, _, _, _, sue) = everyone()
+    _ = sue.goes_away(1, 15, none)
+    tab = sue.client.open_tab("/team")
+    (badge, cell) = (css("td .badge", text: warning), css("td:has(.badge.danger)"))
+    for width in [390, 800, 1280, 1024] {
+      tab.resize(width, 1400)
+      wait(1s)
+      expect (width, is_within_width(tab.bounding_box(badge), tab.bounding_box(cell)))
+        == (width, true)
+      expect not tab.overflows_horizontally(badge)
+    }
+
+    // A line of a chain is at least 19 pixels high.
+    expect tab.bounding_box(css("td .chain:has(.danger)")).height < 5.0 * 19.0
+    expect tab.count(css("th")) == 6 and not tab.overflows_horizontally(css(":has(table), th"))
   })
 }
