@@ -1,9 +1,11 @@
 // What has to be in sight in a small window. These tests need Chromium's layout.
 import test_tabs { BoundingBox, BrowserTab, css }
+import time { Date }
 import server/scenarios { wait }
+import ./absences { Plan }
 import ./conversation { Subject }
 import ./main { play }
-import ./office { Actor, everyone }
+import ./office { Actor, everyone, plan, staff }
 
 with scenarios, test_tabs
 
@@ -117,6 +119,31 @@ test "the warning in the Team table is whole, and its chain is short on a small 
 
     // A line of a chain is at least 19 pixels high.
     expect tab.bounding_box(css("td .chain:has(.danger)")).height < 5.0 * 19.0
-    expect tab.count(css("th")) == 6 and not tab.overflows_horizontally(css(":has(table), th"))
+    expect tab.count(css("th")) == 6 and not tab.overflows_horizontally(css(":has(table), th *"))
+  })
+}
+
+test "nothing in the Team table or in any chain is cut off, at any width" {
+  set_time_limit(5m)
+  play(() => {
+    longest = staff("w".repeat(64))
+    (ann, _, _, kim, sue) = everyone()
+    _ = (ann.goes_away(1, 5, longest.id), longest.goes_away(1, 5, none))
+    next_year = Date.of(2028, 9, 26) else never
+    _ = sue.client.send(Server.absences.add(sue.id, Plan {
+      ..plan(1, 1, none),
+      last_day: next_year,
+    }))
+
+    id = kim.asks(ann, "VPN")
+
+    tab = sue.client.open_tab(each("/team", "/", "/conversations/{id}", "/absences/{ann.id}"))
+    for width in [320, 390, 600, 700, 800, 900, 1024, 1280, 1920] {
+      tab.resize(width, 1400)
+      wait(1s)
+      expect tab.is_visible(warning)
+      expect (width, tab.overflows_horizontally(css("html, th *, td, .chain, .badge")))
+        == (width, false)
+    }
   })
 }
