@@ -1,7 +1,7 @@
 # Notes
 
 ## Open questions
-- **Should "Longest wait" leave out personal conversations for everyone?** It was asked for as the longest among all that a person owns, shown to the whole team. That would tell the team of personal conversations, against rule 4. So a personal one counts only when one of its two people is looking. Someone's own row then agrees with their inbox, but can show a longer wait than the supervisor sees for them.
+None.
 
 ## Rules that must always hold
 1. Every open work conversation has exactly one responsible person. That's its owner, to whom it was sent or last handed over, or if they're away, the first person along their chain of stand-ins who is here.
@@ -65,7 +65,7 @@
 - A conversation is unread for someone if another person wrote last, and they haven't opened it since.
 - An open conversation is waiting if its last message is the asker's. The wait begins at the asker's first message since anyone else replied or it was last settled. Notes and handover lines aren't messages here, and an asker who is also the stand-in still writes as the asker. It's counted in whole days of 24 hours, rounded down, weekends included.
 - The inbox marks each conversation that has waited a day or more, as in "Waiting 2 days", whether it's the reader's own or one that they're covering. That includes their personal ones, even while those are held. Sent, Settled and search results have no such mark.
-- "Longest wait" in the Team table is the longest among the conversations that the person owns, whoever is covering them. A personal one counts only for its two people. It's empty if none has waited a day, and sorts by length, with empty as the shortest.
+- "Longest wait" in the Team table is the longest among the work that the person owns, whoever is covering it or looking. Personal conversations never count. It's empty if none has waited a day, and sorts by length, with empty as the shortest.
 - An account says how things stood when the absence ended, and marks what has been settled or reopened since. What's saved in that very millisecond counts as part of the absence, apart from a handover that's made once it's over, and whatever follows that. The account can be read from the absence's first day.
 - Work that was someone else's when the absence ended is under "Handed on", as it stood at the last handover that took it from them in that absence. That heading, and its figure in the welcome, appear only if there's any. An item under another heading that's someone else's by now is marked as handed on since.
 - An item in an account that the person can no longer open has no link, and no mark of being settled or reopened since.

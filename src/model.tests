@@ -257,11 +257,10 @@ fn Office.expect_same_lists(self, who: Name) {
 }
 
 fn Office.expect_same_longest_waits(self, who: Name) {
-  known = @requests.filter(it => it.kind is :work or @sees(who, it))
   members = @actor(who).client.send(Server.team.today())
   for owner in Name.all {
-    owned = known.filter(it => it.to == owner)
-    has_row = @team.has(owner) or owned.any(it => it.kind is :work and it.is_open)
+    owned = @requests.filter(it => it.to == owner and it.kind is :work)
+    has_row = @team.has(owner) or owned.any(it => it.is_open)
     longest = owned.map(it => @days_waited(it)).max() else 0
     expect members.first_where(it => it.id == @actor(owner).id)?.longest_wait
       == if has_row { some(longest) } else { none }

@@ -3,7 +3,7 @@ import calls
 import fields
 import time { Date }
 import server/backend { Now, ServerZone, User }
-import ./access { Opened, Viewer }
+import ./access { Viewer }
 import ./calendar { Days }
 import ./cover { Absence }
 import ./promises
@@ -32,7 +32,7 @@ export query directory(user: User, db: State, now: Now, zone: ServerZone) -> Lis
   })
 }
 
-// The counts are of open work conversations. Personal ones are never counted.
+// The counts and the wait are of open work conversations. Personal ones are never counted.
 pub data Member {
   id: Text,
   name: Text,
@@ -49,13 +49,12 @@ pub Member is fields.Fields
 
 export query today(user: User, db: State, now: Now, zone: ServerZone) -> List<Member> {
   claim if succeeds {
-    every it in result { is_longest_wait(db, user.id, it.id, now, it.longest_wait) }
+    every it in result { is_longest_wait(db, it.id, now, it.longest_wait) }
   }
 
   access.check_on_team(db, user)
   viewer = access.viewer_for(db, user, now)
   rota = viewer.rota
-  personal = own_personal(db, viewer)
   loads = db.owner_ids().map(id => (copy id, rota.chain(id, now), db.open_work_of(id).size))
   loads.map(((id, chain, count)) => Member {
     id,
@@ -70,29 +69,15 @@ export query today(user: User, db: State, now: Now, zone: ServerZone) -> List<Me
     } else {
       0
     }),
-    longest_wait: longest_wait(db, viewer, id, personal),
+    longest_wait: longest_wait(db, viewer, id),
   })
 }
 
-// Nobody else may learn of a personal conversation, so its wait counts only for its two people.
-fn own_personal(db: State, viewer: Viewer) -> List<Opened> {
-  claim are_own_personal(db, viewer.id, result)
-
-  db.open_for(viewer.id)
-    .filter_map(id => access.try_open(db, viewer, id))
-    .filter(it => it.conversation.kind is :personal)
-}
-
-fn longest_wait(db: State, viewer: Viewer, owner_id: Str, personal: [Opened]) -> Int {
-  proved require are_own_personal(db, viewer.id, personal)
-  claim is_longest_wait(db, viewer.id, owner_id, viewer.now, result)
+fn longest_wait(db: State, viewer: Viewer, owner_id: Str) -> Int {
+  proved require db.is_on_team(viewer.id)
+  claim is_longest_wait(db, owner_id, viewer.now, result)
 
   ids = db.open_work_of(owner_id)
-    + personal.filter(it => it.conversation.owner_id == owner_id).map(it => it.id)
-  prove every id: Text {
-    if counts(db, viewer.id, owner_id, id) and promises.is_open(db, id) { ids.has(id) }
-  }
-
   longest = ids.map(id => access.days_waiting(db, viewer, id)).max() else 0
   prove every id in ids {
     if promises.may_know_wait(db, id, viewer.id) {
@@ -103,33 +88,17 @@ fn longest_wait(db: State, viewer: Viewer, owner_id: Str, personal: [Opened]) ->
   longest
 }
 
-// Some conversation that counts has waited that many days, unless it's 0, and none a day more.
-spec fn is_longest_wait(db: State, viewer_id: Str, owner_id: Str, now: Moment, days: Int) -> Bool {
+// Some open work of theirs has waited that many days, unless it's 0, and none a day more.
+spec fn is_longest_wait(db: State, owner_id: Str, now: Moment, days: Int) -> Bool {
   is_reached = any id: Text {
-    counts(db, viewer_id, owner_id, id) and promises.has_waited(db, id, now, days)
+    promises.open_work_owner(db, id) == owner_id and promises.has_waited(db, id, now, days)
   }
 
   is_exceeded = any id: Text {
-    counts(db, viewer_id, owner_id, id) and promises.has_waited(db, id, now, days + 1)
+    promises.open_work_owner(db, id) == owner_id and promises.has_waited(db, id, now, days + 1)
   }
 
   (days == 0 or (days > 0 and is_reached)) and not is_exceeded
-}
-
-spec fn counts(db: State, viewer_id: Str, owner_id: Str, id: Str) -> Bool {
-  promises.conversation(db, id)?.owner_id == owner_id and promises.may_know_wait(db, id, viewer_id)
-}
-
-spec fn are_own_personal(db: State, viewer_id: Str, listed: [Opened]) -> Bool {
-  are_saved = every it in listed { promises.conversation(db, it.id) == it.conversation }
-  are_saved and every id: Text {
-    if promises.conversation(db, id) is some(saved)
-        and saved.kind is :personal
-        and saved.settled is none
-        and promises.may_know_wait(db, id, viewer_id) {
-      any it in listed { it.id == id }
-    }
-  }
 }
 
 pub data Lane { person: Named, spells: List<Spell> }

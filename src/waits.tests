@@ -208,7 +208,7 @@ test "a personal conversation is marked for its owner, even once she has left" w
   })
 }
 
-test "a personal conversation is in the table only for its two people" with test_tabs {
+test "a personal conversation isn't in the table, even for its two people" with test_tabs {
   play(() => {
     (ann, bo, cy, kim, sue) = everyone()
     _ = (ann.goes_away(1, 9, cy.id), kim.asks(ann, "Lunch", :personal))
@@ -218,10 +218,25 @@ test "a personal conversation is in the table only for its two people" with test
     _ = kim.asks(ann, "VPN")
 
     wait_until(4, 12h)
-    expect table_of(ann) == ["Ann: 3 days", "Bo:", "Cy:", "Sue:"]
-    expect table_of(bo) == ["Ann: 2 days", "Bo:", "Cy:", "Sue:"]
-    for other in [cy, sue] {
-      expect table_of(other) == ["Ann: 1 day", "Bo:", "Cy:", "Sue:"]
+    for reader in [ann, bo, cy, sue] {
+      expect table_of(reader) == ["Ann: 1 day", "Bo:", "Cy:", "Sue:"]
+    }
+  })
+}
+
+test "a personal conversation waits in the inbox, while the table goes by work" with test_tabs {
+  play(() => {
+    (_, _, cy, kim, sue) = everyone()
+    _ = kim.asks(cy, "About my pay", :personal)
+    wait_until(8, 12h)
+    expect table_of(cy) == nobody_waits and table_of(sue) == nobody_waits
+    expect inbox_of(cy) == ["About my pay", "Waiting 7 days"]
+
+    wait_until(9)
+    _ = kim.asks(cy, "Toner")
+    wait_until(11, 12h)
+    for reader in [cy, sue] {
+      expect table_of(reader) == ["Ann:", "Bo:", "Cy: 2 days", "Sue:"]
     }
   })
 }
