@@ -1,7 +1,7 @@
 # Notes
 
 ## Open questions
-None.
+- **Should someone be reminded of a reply that they left in a conversation that has since gone from them?** If it goes while it's on their screen, a notice quotes the reply. If they had moved to another screen first, it's quoted only when they return to its address, as by Back, since it's no longer in their list. Nothing on the other screens mentions it.
 
 ## Rules that must always hold
 1. Every open work conversation has exactly one responsible person. That's its owner, to whom it was sent or last handed over, or if they're away, the first person along their chain of stand-ins who is here.
@@ -45,7 +45,7 @@ None.
 - A former stand-in or owner sees how much open work the owner has, and its longest wait, like the rest of the team. From those they can tell that something was started, answered, settled or reopened, and when, but not what was written. Neither says which conversation it is, or who asked.
 - Someone who is away and only passes work along the chain doesn't see it.
 - While a page can't reach the server, it hides the conversations and briefings that its user only has as a stand-in, since it can't tell whether the absence has ended. It also does once it has had no news for 30 seconds, as behind a save that's very slow, or after the device has slept.
-- A reply or a note that was typed and left is back in its box when its writer returns to the conversation. If it can't be, as when the handover form was open or the conversation is no longer with them, a notice there quotes it.
+- A reply or a note that was typed and left is back in its box when its writer returns to the conversation. If it can't be, as when the handover form was open or the conversation is no longer with them, a notice there quotes it. It's kept for up to a day, and not past signing out.
 - People can still read and answer their own conversations while they're away. That doesn't make them responsible.
 - A reply to a settled conversation reopens it.
 - On any screen, a conversation opens at its newest message, and keeps up with new ones unless the reader has scrolled up. If the window is too short for its heading as well, that's reached by scrolling up.

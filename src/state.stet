@@ -357,7 +357,9 @@ pub fn State.open_work_of(self, owner_id: Str) -> List<Text> {
   }
 
   claim every id in result {
-    if promises.conversation(self, id) is some(saved) { saved.owner_id == owner_id and saved.kind is :work }
+    if promises.conversation(self, id) is some(saved) {
+      saved.owner_id == owner_id and saved.kind is :work
+    }
   }
 
   @conversations.all_with_key(it => it.open_work_of, owner_id).keys()

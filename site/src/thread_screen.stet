@@ -57,12 +57,7 @@ view Contents(thread: Thread, my_id: Str) {
   if thread.notes is some(notes) {
     <HandoverNotes id={thread.progress.id} listed={notes} requester={thread.requester.name}/>
   }
-  <ol
-    class="posts"
-    aria-label="Messages"
-    tabindex="0"
-    follow={own_post_count(thread)}
-  >
+  <ol class="posts" aria-label="Messages" tabindex="0" follow={own_post_count(thread)}>
     for i, post in thread.posts key i { <PostItem post={post}/> }
   </ol>
   <Composer thread={thread} my_id={my_id}/>
