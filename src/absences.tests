@@ -8,7 +8,7 @@ with scenarios
 
 test "a plan that makes no sense is refused, with the reason" {
   play(() => {
-    (ann, kim) = (staff("ann"), colleague("kim"))
+    (ann, kim) = (staff("Ann"), colleague("Kim"))
     _ = ann.goes_away(10, 12, none)
     wait_until(3)
     forever = Plan { ..plan(20, 20, none), last_day: Date.of(9999, 12, 31) else never }
@@ -33,7 +33,7 @@ test "a plan that makes no sense is refused, with the reason" {
 
 test "only the person or the supervisor manages an absence" {
   play(() => {
-    (ann, bo, kim) = (staff("ann"), staff("bo"), colleague("kim"))
+    (ann, bo, kim) = (staff("Ann"), staff("Bo"), colleague("Kim"))
     id = supervisor().client.send(Server.absences.add(ann.id, plan(1, 5, bo.id)))
     booking = ann.bookings()[0]
     longer = Edit.of(booking.plan, plan(1, 30, bo.id))
@@ -52,7 +52,7 @@ test "only the person or the supervisor manages an absence" {
 
 test "an absence that has begun keeps its start, and one that's over can't be revived" {
   play(() => {
-    ann = staff("ann")
+    ann = staff("Ann")
     id = ann.goes_away(2, 4, none)
     as_planned = ann.bookings()[0]
     wait_until(3)
@@ -72,7 +72,7 @@ test "an absence that has begun keeps its start, and one that's over can't be re
 
 test "an absence isn't canceled from a screen that shows an older plan" {
   play(() => {
-    ann = staff("ann")
+    ann = staff("Ann")
     id = ann.goes_away(2, 4, none)
     seen = ann.bookings()[0]
     _ = ann.client.send(Server.absences.change(id, Edit.of(seen.plan, plan(8, 9, none))))
@@ -87,7 +87,7 @@ test "an absence isn't canceled from a screen that shows an older plan" {
 
 test "if someone and the supervisor enter the same days at once, one of them is refused" {
   play(() => {
-    ann = staff("ann")
+    ann = staff("Ann")
     clients = [copy ann.client, supervisor().client]
     simulate(only: [], () => {
       replies = tasks.map_index(
@@ -102,7 +102,7 @@ test "if someone and the supervisor enter the same days at once, one of them is 
 test "days are the team's, even as the clocks change" {
   // Berlin is an hour ahead of UTC until March 28, and then two.
   play_in_zone("CET-1CEST,M3.5.0,M10.5.0/3", () => {
-    ann = staff("ann")
+    ann = staff("Ann")
     _ = ann.goes_away(27, 28, none)
     for (day, offset, phase) in [
       (27, -61m, Phase.planned),
@@ -134,8 +134,8 @@ test "someone sees who would cover each day, and saves, changes and cancels" wit
     tab.type("Last day away", "2027-03-12")
     expected: List<Text> = [
       "Mon, Mar 8 – Tue, Mar 9", "Ann", "Bo",
-      "Wed, Mar 10", "Ann", "Bo", "Ann", "Chain loops", "Admin (supervisor)",
-      "Thu, Mar 11", "Ann", "Bo", "Ann", "Chain loops", "Admin (supervisor)",
+      "Wed, Mar 10", "Ann", "Bo", "Ann", "Chain loops", "Sue (supervisor)",
+      "Thu, Mar 11", "Ann", "Bo", "Ann", "Chain loops", "Sue (supervisor)",
       "Away too, so nobody is here",
       "Fri, Mar 12", "Ann", "Bo",
     ]
@@ -148,7 +148,7 @@ test "someone sees who would cover each day, and saves, changes and cancels" wit
     tab.type("Last day away", "2027-03-08")
     tab.type("Stand-in", "Nobody (it goes to the supervisor)")
     tab.click("Save")
-    expect tab.texts(css(".card li")) == ["Ann", "Chain runs out", "Admin (supervisor)"]
+    expect tab.texts(css(".card li")) == ["Ann", "Chain runs out", "Sue (supervisor)"]
     tab.click("Cancel Mon, Mar 8")
     tab.click("Cancel it")
     expect tab.is_visible("No absence is planned.")
@@ -175,6 +175,6 @@ test "a return in another year says which" with test_tabs {
     long_leave = Plan { ..plan(1, 1, none), last_day: Date.of(2028, 3, 5) else never }
     _ = ann.client.send(Server.absences.add(ann.id, long_leave))
     expect ann.client.open_tab("/")
-      .is_visible("You're away, and back on Mon, Mar 6, 2028. Admin has your work today.")
+      .is_visible("You're away, and back on Mon, Mar 6, 2028. Sue has your work today.")
   })
 }

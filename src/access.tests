@@ -28,7 +28,7 @@ test "each route keeps users apart" with scenarios {
 test "staff can't tell the email address of someone who hasn't written to them" with scenarios {
   set_time_limit(5m)
   two_worlds.run(play, worlds => {
-    (admin, bo) = (signed_in("admin"), staff("bo"))
+    (admin, bo) = (signed_in("sue"), staff("Bo"))
     _ = worlds.secretly_either(
       owner: admin,
       outsiders: [bo.client, anonymous()],
@@ -37,12 +37,19 @@ test "staff can't tell the email address of someone who hasn't written to them" 
     )
     _ = bo.reads(bo.asks(supervisor(), "Who is new?"))
     previews_cover_by(bo, supervisor())
+
+    // Nor does two_worlds find these by itself.
+    (current_id, _) = (bo.goes_away(1, 1, none), bo.goes_away(8, 9, none))
+    planned = bo.bookings()[1]
+    _ = bo.client.send(Server.absences.change(planned.id, Edit.of(planned.plan, planned.plan)))
+    bo.client.send(Server.absences.cancel(Seen.of(planned)))
+    bo.client.send(Server.absences.end_now(current_id))
   })
 }
 
 // This is called twice on one server, and each customer is a member of staff.
 fn set_up_users(name: Str) -> Customer {
-  (owner, signed_out, admin) = (staff(name), joined("old-{name}"), signed_in("admin"))
+  (owner, signed_out, admin) = (staff(name), joined("old-{name}"), signed_in("sue"))
   expect signed_out.post("/_calls/sign_out", "").status() == 204
   leaver = staff("left-{name}")
   ended_id = owner.goes_away(1, 1, none)

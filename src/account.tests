@@ -29,7 +29,7 @@ pub fn mailed_code(name: Str, since: Checkpoint) -> Text {
   Text(line.cut('#').1 else line)
 }
 
-// The settings in `play` add an admin, who is `signed_in("admin")`.
+// The admin whom `play` adds is `signed_in("sue")`.
 pub fn signed_in(name: Str) -> TestClient {
   signing_in = Server.account.sign_in("{name}@example.com", "a-password")
   as_user(name).with_login(anonymous().post_call(signing_in))
@@ -84,7 +84,7 @@ test "nobody joins without the code that was mailed to their address" with scena
 
 test "someone changes the name that others see" with scenarios, test_tabs {
   play(() => {
-    tab = signed_in("admin").open_tab("/account")
+    tab = signed_in("sue").open_tab("/account")
     tab.type("Name", "Sue Park")
     tab.click("Change name")
     expect joined("kim").send(Server.team.directory()).map(it => it.name) == ["Sue Park"]

@@ -12,7 +12,7 @@ with scenarios
 const refusal = "Use an address with no accents or letters from other alphabets."
 
 fn listed_addresses() -> List<Text> {
-  signed_in("admin").send(Server.people.list()).map(it => it.email).sorted()
+  signed_in("sue").send(Server.people.list()).map(it => it.email).sorted()
 }
 
 // Chromium has its own ideas about what's typed in an email field. Asking for a box moves a test
@@ -34,7 +34,7 @@ fn begin_joining(address: Str) -> BrowserTab {
 }
 
 fn send_invitation(address: Str) -> BrowserTab {
-  tab = signed_in("admin").open_tab("/people")
+  tab = signed_in("sue").open_tab("/people")
   tab.click("Invite someone")
   tab.type("Their name", "Bo")
   tab.type("Their email", address)
@@ -51,7 +51,7 @@ test "nobody joins or is invited with what only looks like Bo's address" with te
     expect tab.texts(css(".field-error")) == [refusal]
     wait(20s)
     expect since.outgoing_calls("MAIL").is_empty()
-    expect listed_addresses() == ["admin@example.com", "bo@example.com"]
+    expect listed_addresses() == ["bo@example.com", "sue@example.com"]
   })
 }
 

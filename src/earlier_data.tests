@@ -4,7 +4,7 @@ import server/saved_state
 import server/scenarios { run_command, start, wait }
 import server/store
 import ./account { signed_in }
-import ./main { scene_settings }
+import ./main { name_sue, scene_settings }
 import ./office { Actor }
 import ./state { Person, UserName }
 
@@ -43,6 +43,7 @@ pub fn play_with_earlier(login: Str, name: UserName, scene: fn(Actor)) {
       expect run_command(joining, program: "earlier").exit_code == 0
       start([])
       wait(1s)
+      name_sue()
       client = signed_in(login)
       scene(Actor { id: client.send(Server.account.me()).id, client })
     },

@@ -14,7 +14,7 @@ fn outcomes(actor: Actor, absence_id: Str) -> List<Text> {
 
 test "only the person who was away gets the account, once there is one" {
   play(() => {
-    (ann, bo) = (staff("ann"), staff("bo"))
+    (ann, bo) = (staff("Ann"), staff("Bo"))
     id = ann.goes_away(2, 2, bo.id)
     expect outcomes(ann, id) fails e and e.message.contains("hasn't begun")
     wait_until(2)
@@ -30,7 +30,7 @@ test "only the person who was away gets the account, once there is one" {
 
 test "someone with several accounts waiting is offered each in turn" {
   play(() => {
-    ann = staff("ann")
+    ann = staff("Ann")
     ids = [ann.goes_away(1, 1, none), ann.goes_away(2, 2, none)]
     wait_until(3)
     for id in ids {
@@ -48,7 +48,7 @@ test "someone with several accounts waiting is offered each in turn" {
 test "whatever its history, a conversation is listed once if it was open during the absence" {
   set_time_limit(2m)
   play(() => {
-    (ann, bo, kim) = (staff("ann"), staff("bo"), colleague("kim"))
+    (ann, bo, kim) = (staff("Ann"), staff("Bo"), colleague("Kim"))
     (absence_id, kind) = (ann.goes_away(2, 2, bo.id), each(Kind.all))
     histories = List.filled_by(27, n => [n / 9, n / 3 % 3, n % 3])
     var ids = Map<Text, Text>(), expected = List<Text>()
@@ -101,7 +101,7 @@ test "an account leaves out the replies and notes from an earlier absence" {
 
 test "an account has what was done in the very millisecond that the absence ended" {
   play(() => {
-    (ann, bo, kim) = (staff("ann"), staff("bo"), colleague("kim"))
+    (ann, bo, kim) = (staff("Ann"), staff("Bo"), colleague("Kim"))
     absence_id = ann.goes_away(1, 1, bo.id)
     wait_until(1, 10h)
     id = kim.asks(ann, "Printer")

@@ -23,7 +23,7 @@ fn covered_subjects(actor: Actor) -> List<Text> {
 test "work moves along the chain day by day, and is with one stand-in at a time" {
   play(() => {
     (ann, bo, cy, kim, sue) =
-      (staff("ann"), staff("bo"), staff("cy"), colleague("kim"), supervisor())
+      (staff("Ann"), staff("Bo"), staff("Cy"), colleague("Kim"), supervisor())
     (work, personal) = (kim.asks(ann, "Printer"), kim.asks(ann, "Lunch", :personal))
     _ = (ann.goes_away(2, 6, bo.id), bo.goes_away(3, 5, cy.id))
     _ = (cy.goes_away(4, 4, ann.id), cy.goes_away(5, 5, none))
@@ -48,7 +48,7 @@ type Handback = at_midnight | while_server_is_down | early_return | new_stand_in
 
 test "a stand-in is shut out, however their cover ends" {
   play(() => {
-    (ann, bo, kim) = (staff("ann"), staff("bo"), colleague("kim"))
+    (ann, bo, kim) = (staff("Ann"), staff("Bo"), colleague("Kim"))
     absence = ann.goes_away(1, 1, bo.id)
     (open, settled) = (kim.asks(ann, "Printer"), kim.asks(ann, "Mouse"))
     bo.settles(settled)
@@ -67,7 +67,7 @@ test "a stand-in is shut out, however their cover ends" {
       :new_stand_in => _ = ann.client.send(
         Server.absences.change(absence, Edit.of(plan(1, 1, bo.id), plan(1, 1, none)))
       )
-      :demotion => supervisor().client.send(Server.people.set_role(bo.id, :colleague))
+      :demotion => bo.becomes(:colleague)
     }
 
     for id in [open, settled] { bo.expect_shut_out(id) }
@@ -79,7 +79,7 @@ test "a stand-in is shut out, however their cover ends" {
 
 test "setting the server's clock back doesn't undo an early return" {
   play(() => {
-    (ann, bo, kim) = (staff("ann"), staff("bo"), colleague("kim"))
+    (ann, bo, kim) = (staff("Ann"), staff("Bo"), colleague("Kim"))
     absence_id = ann.goes_away(1, 5, bo.id)
     wait_until(2)
     (open, settled) = (kim.asks(ann, "Printer"), kim.asks(ann, "Mouse"))
@@ -100,7 +100,7 @@ test "setting the server's clock back doesn't undo an early return" {
 
 test "a settling that crosses with the handback is either refused or in the account" {
   play(() => {
-    (ann, bo) = (staff("ann"), staff("bo"))
+    (ann, bo) = (staff("Ann"), staff("Bo"))
     (absence_id, id) = (ann.goes_away(1, 1, bo.id), supervisor().asks(ann, "Printer"))
     moves = [
       (copy bo.client, Server.threads.settle(Seen.of(bo.reads(id).progress), none)),
@@ -119,7 +119,7 @@ test "a settling that crosses with the handback is either refused or in the acco
 
 test "a stand-in doesn't get what was settled before this absence, unless it's reopened" {
   play(() => {
-    (ann, bo, kim) = (staff("ann"), staff("bo"), colleague("kim"))
+    (ann, bo, kim) = (staff("Ann"), staff("Bo"), colleague("Kim"))
     (by_ann, by_bo) = (kim.asks(ann, "Printer"), kim.asks(ann, "Mouse"))
     ann.settles(by_ann)
     _ = (ann.goes_away(1, 1, bo.id), ann.goes_away(3, 3, bo.id))
@@ -134,7 +134,7 @@ test "a stand-in doesn't get what was settled before this absence, unless it's r
 test "a leaver's work, and what they covered, goes to whoever is the supervisor" {
   play(() => {
     (ann, bo, cy, kim, sue) =
-      (staff("ann"), staff("bo"), staff("cy"), colleague("kim"), supervisor())
+      (staff("Ann"), staff("Bo"), staff("Cy"), colleague("Kim"), supervisor())
     _ = (ann.goes_away(1, 5, bo.id), kim.asks(ann, "Printer"), kim.asks(bo, "Mouse"))
     personal = kim.asks(bo, "Lunch", :personal)
     sue.client.send(Server.people.set_disabled(bo.id, true))
@@ -147,7 +147,7 @@ test "a leaver's work, and what they covered, goes to whoever is the supervisor"
 
 test "what the supervisor settled in an absence doesn't come back when its owner leaves" {
   play(() => {
-    (ann, kim, sue) = (staff("ann"), colleague("kim"), supervisor())
+    (ann, kim, sue) = (staff("Ann"), colleague("Kim"), supervisor())
     (handed_back, inherited) = (kim.asks(ann, "Printer"), kim.asks(ann, "Mouse"))
     _ = ann.goes_away(1, 1, none)
     sue.settles(handed_back)
@@ -161,7 +161,7 @@ test "what the supervisor settled in an absence doesn't come back when its owner
 
 test "a stand-in can settle their own request, but doesn't see its notes" {
   play(() => {
-    (ann, bo) = (staff("ann"), staff("bo"))
+    (ann, bo) = (staff("Ann"), staff("Bo"))
     id = bo.asks(ann, "Printer")
     ann.client.send(Server.notes.add(id, "He broke it himself."))
     expect bo.settles(id) fails e and e.kind is :forbidden
@@ -176,7 +176,7 @@ test "a stand-in can settle their own request, but doesn't see its notes" {
 test "neither a stand-in nor the supervisor can tell that a personal conversation exists" {
   set_time_limit(10m)
   two_worlds.run(play, worlds => {
-    (ann, bo, kim, sue) = (staff("ann"), staff("bo"), colleague("kim"), supervisor())
+    (ann, bo, kim, sue) = (staff("Ann"), staff("Bo"), colleague("Kim"), supervisor())
     _ = (ann.goes_away(1, 5, bo.id), kim.asks(ann, "Printer"))
     _ = worlds.secretly(owner: kim.client, outsiders: [bo.client, sue.client, anonymous()], () => {
       kim.client.post_call(Server.threads.start(ann.id, :personal, "Diagnosis", "Confidential"))

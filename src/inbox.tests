@@ -16,7 +16,7 @@ fn found_by(actor: Actor, words: Words) -> List<Text> {
 
 test "the inbox has what's open, latest first, and the archive has the rest" {
   play(() => {
-    (ann, bo, kim) = (staff("ann"), staff("bo"), colleague("kim"))
+    (ann, bo, kim) = (staff("Ann"), staff("Bo"), colleague("Kim"))
     ids = ["A", "B", "C", "D", "E"].map(subject => kim.asks(ann, subject))
     _ = ann.asks(bo, "F")
     for i in [3, 1, 2] { ann.settles(ids[i]) }
@@ -45,7 +45,7 @@ test "a stand-in keeps what they've settled, but doesn't get what another has" {
 
 test "a search needs every word, and finds only what the person may read" {
   play(() => {
-    (ann, bo, kim) = (staff("ann"), staff("bo"), colleague("kim"))
+    (ann, bo, kim) = (staff("Ann"), staff("Bo"), colleague("Kim"))
     ann.settles(kim.asks(ann, "Old laptop"), "It was the Café's wifi.")
     _ = (kim.asks(ann, "New laptop"), kim.asks(ann, "My own laptop", :personal))
     _ = ann.goes_away(1, 5, bo.id)
@@ -57,7 +57,7 @@ test "a search needs every word, and finds only what the person may read" {
 
 test "a message that comes after the screen was drawn stays unread" {
   play(() => {
-    (ann, kim) = (staff("ann"), colleague("kim"))
+    (ann, kim) = (staff("Ann"), colleague("Kim"))
     id = kim.asks(ann, "Printer")
     shown = Seen.of(ann.reads(id).progress)
     kim.replies(id, "And the scanner.")

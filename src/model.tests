@@ -8,11 +8,17 @@ import ./handback { Account }
 import ./inbox { Summary }
 import ./main { play }
 import ./office { Actor, colleague, march, plan, staff, supervisor, wait_until }
-import ./people
 import ./team
 
 // Sue is the supervisor, and Kim is a colleague.
-type Name = ann | bo | cy | sue | kim
+table Name | shown: Str {
+  ann      | "Ann"
+  bo       | "Bo"
+  cy       | "Cy"
+  sue      | "Sue"
+  kim      | "Kim"
+}
+
 type Few = Int where 0 <= it <= 2
 
 // A step's `Few` counts back from the newest conversation, or else is a number of days.
@@ -116,9 +122,7 @@ fn Office.take_step(edit self, step: Step) {
     }
     :leave_or_rejoin(who) => if who is not :sue {
       if @team.has(who) { @team.retain(it => it != who) } else { @team.push(who) }
-      change =
-        Server.people.set_role(@actor(who).id, if @team.has(who) { :staff } else { :colleague })
-      @actor(:sue).client.send(change)
+      @actor(who).becomes(if @team.has(who) { :staff } else { :colleague })
     }
     :next_day => {
       for who in Name.all {
@@ -285,8 +289,8 @@ fn Office.expect_same_notice(self, who: Name) {
   for day in @day + 1..=@day + 5 {
     (later, date) = (@on_day(day), march(1).plus_days(day - 1) else never)
     for owner in Name.all {
-      name = if owner is :sue { "Admin" } else { owner.name }
-      is_told = turns.any(it => it.owner == name and it.days.first <= date and date <= it.days.last)
+      is_told =
+        turns.any(it => it.owner == owner.shown and it.days.first <= date and date <= it.days.last)
       is_coming = @team.has(owner)
         and later.leave_of(owner) is not none
         and later.holder(owner) == who
@@ -342,7 +346,7 @@ fn compare(steps: List<Step>) {
   ]
   play(() => {
     var model = Office {
-      actors: [staff("ann"), staff("bo"), staff("cy"), supervisor(), colleague("kim")],
+      actors: [staff("Ann"), staff("Bo"), staff("Cy"), supervisor(), colleague("Kim")],
     }
 
     for step in opening + steps {

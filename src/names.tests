@@ -33,7 +33,7 @@ fn give(name: Str, form: Form) -> BrowserTab {
       tab
     }
     :inviting => {
-      tab = signed_in("admin").open_tab("/people")
+      tab = signed_in("sue").open_tab("/people")
       tab.click("Invite someone")
       tab.type("Their name", name)
       tab.type("Their email", "lee@example.com")
@@ -44,7 +44,7 @@ fn give(name: Str, form: Form) -> BrowserTab {
 }
 
 fn saved_names() -> List<Text> {
-  signed_in("admin").send(Server.people.list()).map(it => it.name).sorted()
+  signed_in("sue").send(Server.people.list()).map(it => it.name).sorted()
 }
 
 test "a name that could disguise an address is refused wherever it's given" with test_tabs {
@@ -59,7 +59,7 @@ test "a name that could disguise an address is refused wherever it's given" with
     )
     expect give(name, each(Form.all)).texts(css(".field-error, .form-error")) == [refusal]
     wait(20s)
-    expect saved_names() == ["Admin", "Kim"] and since.outgoing_calls("MAIL").is_empty()
+    expect saved_names() == ["Kim", "Sue"] and since.outgoing_calls("MAIL").is_empty()
   })
 }
 
@@ -86,7 +86,7 @@ test "someone whose name is already saved with such characters can still write, 
     tab = ann.client.open_tab("/conversations/{kim.asks(ann, "VPN")}")
     expect tab.is_visible("From Kim (kim@example.com) to Ann (ann@example.com)")
     _ = give("Kimberly", :renaming)
-    expect saved_names() == ["Admin", "Ann", "Kimberly"]
+    expect saved_names() == ["Ann", "Kimberly", "Sue"]
   })
 }
 

@@ -4,7 +4,7 @@ import test_tabs { BrowserTab, css }
 import server/scenarios
 import ./account
 import ./main { play }
-import ./office { Actor, colleague, staff, sue_takes_over, supervisor }
+import ./office { Actor, colleague, staff, supervisor }
 
 with scenarios
 
@@ -17,7 +17,7 @@ test "a stand-in who takes the owner's name can be told from her" with test_tabs
   play(() => {
     // Bo joins first, so that he'd be listed first if nothing else decided it.
     (bo, ann, kim) = (staff("Bo"), staff("Ann"), colleague("Kim"))
-    sue = sue_takes_over()
+    sue = supervisor()
     _ = ann.goes_away(1, 5, bo.id)
     rename(bo, "Ann")
 

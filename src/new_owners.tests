@@ -190,11 +190,11 @@ test "a leaver's work that's handed over doesn't come back when they rejoin" {
   play(() => {
     (ann, bo, _, kim, sue) = everyone()
     (refund, badge) = (kim.asks(ann, "Refund"), kim.asks(ann, "Badge"))
-    sue.client.send(Server.people.set_role(ann.id, :colleague))
+    ann.becomes(:colleague)
     sue.hands(refund, bo)
     kill()
     start([])
-    sue.client.send(Server.people.set_role(ann.id, :staff))
+    ann.becomes(:staff)
 
     expect own_subjects(ann) == ["Badge"] and own_subjects(bo) == ["Refund"]
     ann.expect_shut_out(refund)
@@ -264,7 +264,7 @@ test "only whoever is responsible reads that they are" with test_tabs {
   play(() => {
     (ann, bo, cy, kim, sue) = everyone()
     (id, _) = (kim.asks(ann, "Refund"), bo.goes_away(1, 5, cy.id))
-    sue.client.send(Server.people.set_role(ann.id, :colleague))
+    ann.becomes(:colleague)
     sue.hands(id, bo)
     [bos, cys] = [bo, cy].map(it => it.client.open_tab("/conversations/{id}")) else never
     expect bos.is_visible("Cy is responsible.") and cys.is_visible("You are responsible.")
@@ -376,7 +376,7 @@ test "a refused handover keeps its note, and can be sent again" with test_tabs {
     if mishap is :message_on_its_way | :message_just_drawn {
       kim.replies(id, "And the postage.")
     } else {
-      sue.client.send(Server.people.set_role(cy.id, :colleague))
+      cy.becomes(:colleague)
     }
 
     wait(5s)

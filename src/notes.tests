@@ -1,6 +1,7 @@
 import test_tabs { css }
 import server/scenarios
 import server/two_worlds
+import ./absences
 import ./busy_week { busy_week }
 import ./main { play }
 import ./office { colleague, previews_cover_by, staff, wait_until }
@@ -37,7 +38,7 @@ test "only someone who answers a work conversation can leave a note" {
 test "the colleague who asked can't tell that there's a note" {
   set_time_limit(10m)
   two_worlds.run(play, worlds => {
-    (ann, kim) = (staff("ann"), colleague("kim"))
+    (ann, kim) = (staff("Ann"), colleague("Kim"))
     id = kim.asks(ann, "Printer")
     _ = worlds.secretly(
       owner: ann.client,
@@ -45,5 +46,6 @@ test "the colleague who asked can't tell that there's a note" {
       () => ann.client.post_call(Server.notes.add(id, "Unplugged")),
     )
     previews_cover_by(kim, ann)
+    _ = kim.client.post_call(Server.absences.end_now(ann.goes_away(1, 1, none)))
   })
 }

@@ -21,30 +21,19 @@ fn actor(name: Str, role: Role) -> Actor {
 pub fn staff(name: Str) -> Actor { actor(name, :staff) }
 pub fn colleague(name: Str) -> Actor { actor(name, :colleague) }
 
-// The first admin, whose name is Admin.
+// Sue, who is there from the start, and is also the only admin.
 pub fn supervisor() -> Actor {
-  client = signed_in("admin")
+  client = signed_in("sue")
   Actor { id: client.send(Server.account.me()).id, client }
-}
-
-// Sue takes the first admin's place.
-pub fn sue_takes_over() -> Actor {
-  (first, sue) = (supervisor(), staff("Sue"))
-  sue.becomes(:admin)
-  first.client.send(Server.people.appoint_supervisor(sue.id))
-  sue.client.send(Server.people.set_disabled(first.id, true))
-  sue
 }
 
 // Ann, Bo and Cy, who are staff, Kim, who is a colleague, and Sue, who is the supervisor.
 pub fn everyone() -> (Actor, Actor, Actor, Actor, Actor) {
-  (staff("Ann"), staff("Bo"), staff("Cy"), colleague("Kim"), sue_takes_over())
+  (staff("Ann"), staff("Bo"), staff("Cy"), colleague("Kim"), supervisor())
 }
 
-// Has the first admin change their role.
-pub fn Actor.becomes(self, role: Role) {
-  signed_in("admin").send(Server.people.set_role(@id, role))
-}
+// Has Sue change their role.
+pub fn Actor.becomes(self, role: Role) { signed_in("sue").send(Server.people.set_role(@id, role)) }
 
 pub fn march(day: Int) -> Date { Date.of(2027, 3, day) else panic("March has no such day") }
 

@@ -11,8 +11,8 @@ with scenarios
 
 test "a search for thousands of words is refused" {
   play(() => {
-    kim = colleague("kim")
-    _ = kim.asks(staff("ann"), "Printer")
+    kim = colleague("Kim")
+    _ = kim.asks(staff("Ann"), "Printer")
     words = "printer ".repeat(5_000)
     expect kim.client.post("/_calls/inbox/search", "\{\"words\": \"{words}\", \"count\": 1}")
         .status()
@@ -32,7 +32,7 @@ test "no call takes a request that's much larger than the longest message" {
 // JSON has to spell out a control character in six bytes.
 test "the longest message and the longest briefing get through, whatever they're written in" {
   play(() => {
-    (ann, kim, letter) = (staff("ann"), colleague("kim"), each("😀", "\u{1}"))
+    (ann, kim, letter) = (staff("Ann"), colleague("Kim"), each("😀", "\u{1}"))
     id = kim.asks(ann, "Printer")
     kim.replies(id, letter.repeat(10_000))
     expect ann.reads(id).posts[1].text == letter.repeat(10_000)
@@ -45,13 +45,13 @@ test "the longest message and the longest briefing get through, whatever they're
 
 test "a colleague who has written too much is told so, and keeps their text" with test_tabs {
   play(() => {
-    kim = colleague("kim")
-    id = kim.asks(staff("ann"), "Printer")
+    kim = colleague("Kim")
+    id = kim.asks(staff("Ann"), "Printer")
     replying = Server.threads.reply(id, "😀".repeat(10_000))
     expect List.filled_by(30, _ => kim.client.post_call(replying).status()).last() == 409
 
     tab = kim.client.open_tab("/conversations/new")
-    for choice in ["ann (ann@example.com)", "Work"] { tab.click(choice) }
+    for choice in ["Ann (ann@example.com)", "Work"] { tab.click(choice) }
     tab.type("Subject", "More")
     tab.paste("Message", "😀".repeat(10_000))
     tab.click("Send")
@@ -65,7 +65,7 @@ test "a colleague who has written too much is told so, and keeps their text" wit
 test "however a colleague writes, they get their allowance for a day and no more" {
   set_time_limit(2m)
   play(() => {
-    (ann, kim) = (staff("ann"), colleague("kim"))
+    (ann, kim) = (staff("Ann"), colleague("Kim"))
     id = kim.client.send(Server.threads.start(ann.id, :work, "Printer", "Hello"))
     var sent: List<(Moment, Int)> = [(Clock.now(), 5)]
     starts_new = each(false, true)

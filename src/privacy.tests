@@ -44,7 +44,7 @@ type Owner = away | back | gone
 
 fn keep_personal_conversations_secret(owner_ends_up: Owner) {
   two_worlds.run(play, worlds => {
-    (ann, bo, kim, sue) = (staff("ann"), staff("bo"), colleague("kim"), supervisor())
+    (ann, bo, kim, sue) = (staff("Ann"), staff("Bo"), colleague("Kim"), supervisor())
     outsiders = [copy bo.client, copy sue.client]
     _ = (ann.goes_away(2, 2, bo.id), kim.asks(ann, "Printer"))
     _ = worlds.secretly(owner: kim.client, outsiders, () => converse(kim, ann, :personal))
@@ -81,7 +81,7 @@ test "personal conversations leave no trace once their owner has left the team" 
 test "personal conversations leave no trace when they've waited longer than any work" {
   set_time_limit(10m)
   two_worlds.run(play, worlds => {
-    (ann, bo, kim, sue) = (staff("ann"), staff("bo"), colleague("kim"), supervisor())
+    (ann, bo, kim, sue) = (staff("Ann"), staff("Bo"), colleague("Kim"), supervisor())
     outsiders = [copy bo.client, sue.client]
     _ = ann.goes_away(2, 9, bo.id)
     _ = worlds.secretly(owner: kim.client, outsiders, () => converse(kim, ann, :personal))
@@ -97,7 +97,7 @@ test "personal conversations leave no trace when they've waited longer than any 
 test "the team can't tell which request has waited longest, or who asked" {
   set_time_limit(10m)
   two_worlds.run(play, worlds => {
-    (ann, bo, kim, lee) = (staff("ann"), staff("bo"), colleague("kim"), colleague("lee"))
+    (ann, bo, kim, lee) = (staff("Ann"), staff("Bo"), colleague("Kim"), colleague("Lee"))
     (kims, lees) = (kim.asks(ann, "Printer"), lee.asks(ann, "Mouse"))
     _ = worlds.secretly_either(
       owner: ann.client,
@@ -115,7 +115,7 @@ test "the team can't tell which request has waited longest, or who asked" {
 // worlds, where nobody answers her oldest request.
 fn keep_handed_back_work_secret(for_time: Duration, except: List<Text>) {
   two_worlds.run(play, except: except, worlds => {
-    (ann, bo, kim) = (staff("ann"), staff("bo"), colleague("kim"))
+    (ann, bo, kim) = (staff("Ann"), staff("Bo"), colleague("Kim"))
     _ = kim.asks(ann, "Desk")
     absence_id = ann.goes_away(1, 1, bo.id)
     (left_open, settled) = (kim.asks(ann, "Printer"), kim.asks(ann, "Mouse"))
@@ -156,7 +156,7 @@ test "a former stand-in can't tell what became of the work that they handed back
 test "a stand-in can't tell what's in the owner's archive" {
   set_time_limit(10m)
   two_worlds.run(play, worlds => {
-    (ann, bo, kim) = (staff("ann"), staff("bo"), colleague("kim"))
+    (ann, bo, kim) = (staff("Ann"), staff("Bo"), colleague("Kim"))
     _ = worlds.secretly(owner: ann.client, outsiders: [copy bo.client], () => {
       id = kim.asks(ann, "Salary")
       ann.leaves_note(id, "Overpaid")
@@ -174,7 +174,7 @@ test "a stand-in can't tell what's in the owner's archive" {
 test "a leaver can't tell what work was sent to them, or what has become of it" {
   set_time_limit(10m)
   two_worlds.run(play, worlds => {
-    (ann, bo, kim, sue) = (staff("ann"), staff("bo"), colleague("kim"), supervisor())
+    (ann, bo, kim, sue) = (staff("Ann"), staff("Bo"), colleague("Kim"), supervisor())
     _ = (kim.asks(ann, "Lunch", :personal), ann.asks(bo, "Monitor"), ann.goes_away(1, 1, bo.id))
     inherited = kim.asks(ann, "Printer")
     _ = worlds.secretly(
@@ -202,7 +202,7 @@ test "a former owner and her stand-in can't tell what became of work that was ha
   set_time_limit(10m)
   two_worlds.run(play, worlds => {
     (ann, bo, cy, kim, sue) =
-      (staff("ann"), staff("bo"), staff("cy"), colleague("kim"), supervisor())
+      (staff("Ann"), staff("Bo"), staff("Cy"), colleague("Kim"), supervisor())
     outsiders = [copy ann.client, copy bo.client]
     _ = ann.goes_away(1, 1, bo.id)
     [during, later, _] = ["Printer", "Mouse", "Desk"].map(it => kim.asks(ann, it)) else never
@@ -241,10 +241,10 @@ test "a former owner and her stand-in can't tell what became of work that was ha
 test "a colleague can't tell the address of another, or of someone who has only been invited" {
   set_time_limit(10m)
   two_worlds.run(play, except: ["POST /_calls/account/sign_in"], worlds => {
-    (ann, kim, sue) = (staff("ann"), colleague("kim"), supervisor())
+    (ann, kim, sue) = (staff("Ann"), colleague("Kim"), supervisor())
     _ = (kim.asks(ann, "Printer"), ann.goes_away(1, 5, none))
     _ = worlds.secretly(owner: sue.client, outsiders: [copy kim.client], () => {
-      _ = colleague("lee").asks(ann, "Mouse")
+      _ = colleague("Lee").asks(ann, "Mouse")
       sue.client.post_call(Server.people.invite("Max", "max@example.com", :staff))
     })
 
@@ -257,7 +257,7 @@ test "a colleague can't tell the address of another, or of someone who has only 
 test "a stand-in can't tell that there are notes on their own request" {
   set_time_limit(10m)
   two_worlds.run(play, worlds => {
-    (ann, bo) = (staff("ann"), staff("bo"))
+    (ann, bo) = (staff("Ann"), staff("Bo"))
     (open, settled) = (bo.asks(ann, "Printer"), bo.asks(ann, "Mouse"))
 
     // The notes are left during an absence of Bo's, whose account he can then read.
@@ -276,7 +276,7 @@ test "a stand-in can't tell that there are notes on their own request" {
 test "the asker can't tell that a handover came with a note" {
   set_time_limit(10m)
   two_worlds.run(play, worlds => {
-    (ann, bo, kim) = (staff("ann"), staff("bo"), colleague("kim"))
+    (ann, bo, kim) = (staff("Ann"), staff("Bo"), colleague("Kim"))
     seen = Seen.of(ann.reads(kim.asks(ann, "Printer")).progress)
     _ = worlds.secretly_either(
       owner: bo.client,
@@ -294,7 +294,7 @@ test "the asker can't tell that a handover came with a note" {
 test "a colleague can't tell any more about absences than an out-of-office reply would say" {
   set_time_limit(10m)
   two_worlds.run(play, worlds => {
-    (ann, bo, kim) = (staff("ann"), staff("bo"), colleague("kim"))
+    (ann, bo, kim) = (staff("Ann"), staff("Bo"), colleague("Kim"))
     _ = kim.asks(ann, "Printer")
     current_id = ann.goes_away(3, 5, bo.id)
     planned = worlds.secretly(owner: ann.client, outsiders: [copy kim.client], () => {
@@ -312,7 +312,7 @@ test "a colleague can't tell any more about absences than an out-of-office reply
 test "a colleague can't tell how much work others have sent" {
   set_time_limit(10m)
   two_worlds.run(play, worlds => {
-    (ann, kim, lee) = (staff("ann"), colleague("kim"), colleague("lee"))
+    (ann, kim, lee) = (staff("Ann"), colleague("Kim"), colleague("Lee"))
     _ = (kim.asks(ann, "Printer"), ann.goes_away(1, 5, none))
     _ = worlds.secretly(owner: lee.client, outsiders: [kim.client], () => converse(lee, ann, :work))
     previews_cover_by(kim, ann)
@@ -324,7 +324,7 @@ test "a colleague can't tell how much work others have sent" {
 test "staff can't read a briefing unless the chain ends at them" {
   set_time_limit(10m)
   two_worlds.run(play, except: ["POST /_calls/absences/end_now"], worlds => {
-    (ann, bo) = (staff("ann"), staff("bo"))
+    (ann, bo) = (staff("Ann"), staff("Bo"))
     (past, current, planned) =
       (ann.goes_away(1, 1, bo.id), ann.goes_away(3, 5, bo.id), ann.goes_away(8, 9, bo.id))
     _ = (bo.goes_away(3, 3, none), bo.asks(ann, "Printer"))

@@ -12,29 +12,29 @@ with scenarios
 
 test "a colleague asks, the staff member answers and settles, and a reply reopens it" {
   play(() => {
-    (ann, kim) = (staff("ann"), colleague("kim"))
+    (ann, kim) = (staff("Ann"), colleague("Kim"))
     id = kim.asks(ann, "Printer")
     ann.replies(id, "Is it on?")
     expect kim.settles(id) fails e
       and e.message == "Only the person who is answering can settle this."
     ann.settles(id, "It is now.")
     expect kim.reads(id).is_settled
-    expect ann.settles(id) fails e and e.message == "ann has already settled this."
+    expect ann.settles(id) fails e and e.message == "Ann has already settled this."
 
     kim.replies(id, "It's off again.")
     expect not ann.reads(id).is_settled
     expect ann.reads(id).posts.map(it => "{it.author.name} {it.effect.name}: {it.text}") == [
-      "kim continues: About Printer",
-      "ann continues: Is it on?",
-      "ann settles: It is now.",
-      "kim reopens: It's off again.",
+      "Kim continues: About Printer",
+      "Ann continues: Is it on?",
+      "Ann settles: It is now.",
+      "Kim reopens: It's off again.",
     ]
   })
 }
 
 test "a conversation can only be started with someone else who is on the team" {
   play(() => {
-    (ann, kim) = (staff("ann"), colleague("kim"))
+    (ann, kim) = (staff("Ann"), colleague("Kim"))
     for owner in [copy ann, kim] {
       expect ann.asks(owner, "Hello") fails e
         and e.message == "Choose someone else who is on the team."
@@ -44,16 +44,16 @@ test "a conversation can only be started with someone else who is on the team" {
 
 test "while its owner is here, nobody else can read, answer or settle a conversation" {
   play(() => {
-    (ann, kim) = (staff("ann"), colleague("kim"))
+    (ann, kim) = (staff("Ann"), colleague("Kim"))
     id = kim.asks(ann, "Printer")
-    for other in [staff("bo"), colleague("lee"), supervisor()] { other.expect_shut_out(id) }
+    for other in [staff("Bo"), colleague("Lee"), supervisor()] { other.expect_shut_out(id) }
     expect anonymous().send(Server.threads.show(id)) fails e and e.kind is :signed_out
   })
 }
 
 test "a message that crosses with the settling always leaves the conversation open" {
   play(() => {
-    (ann, kim) = (staff("ann"), colleague("kim"))
+    (ann, kim) = (staff("Ann"), colleague("Kim"))
     id = kim.asks(ann, "Printer")
     settling = Server.threads.settle(Seen.of(ann.reads(id).progress), none)
     moves = [
@@ -73,7 +73,7 @@ test "a message that crosses with the settling always leaves the conversation op
 // This finds each call by itself, and gives it all that Ann's screen knows.
 test "no call settles a conversation, hands it over or marks it as read, past what the screen has shown" {
   play(() => {
-    (ann, kim) = (staff("ann"), colleague("kim"))
+    (ann, kim) = (staff("Ann"), colleague("Kim"))
     id = kim.asks(ann, "Printer")
     shown = ann.reads(id).progress
     ann.marks_read(id)
@@ -98,7 +98,7 @@ test "no call settles a conversation, hands it over or marks it as read, past wh
 
 test "a reply is saved once, even if the server crashes and it's sent again" {
   play(() => {
-    (ann, kim) = (staff("ann"), colleague("kim"))
+    (ann, kim) = (staff("Ann"), colleague("Kim"))
     id = kim.asks(ann, "Printer")
     (same_call, replying) =
       (ann.client.with_header("idempotency-key", "k1"), Server.threads.reply(id, "On it."))
@@ -174,7 +174,7 @@ test "a reply that arrives after the handback is refused, and the stand-in is to
 
 test "a reply is posted once, whatever the network does" with test_tabs {
   play(() => {
-    (ann, kim) = (staff("ann"), colleague("kim"))
+    (ann, kim) = (staff("Ann"), colleague("Kim"))
     tab = ann.client.open_tab("/conversations/{kim.asks(ann, "Printer")}")
     tab.type("Message", "On it.")
     tab.set_network(each(:lost_request(1), :lost_reply(1), :repeat(5s)))
@@ -190,7 +190,7 @@ test "a colleague joins, is told who will get a conversation, and starts it" wit
     join_by_form(tab, "lee")
     tab.click("New conversation")
     expect tab.texts(css("[name=owner_id] small:last-child"))
-      == ["Here today", "Back Sat, Mar 6", "Back Fri, Mar 5", "Here today"]
+      == ["Back Sat, Mar 6", "Back Fri, Mar 5", "Here today", "Here today"]
     tab.click("Ann (ann@example.com)")
     tab.type("Subject", "Birthday")
     tab.type("Message", "Will you sign the card?")
@@ -201,7 +201,7 @@ test "a colleague joins, is told who will get a conversation, and starts it" wit
     expect tab.is_visible("Ann is back on Sat, Mar 6, so this goes to Cy today.")
     _ = (week.cy.goes_away(3, 3, none), supervisor().goes_away(3, 3, none))
     wait(3s)
-    expect tab.is_visible("Ann is back on Sat, Mar 6. This goes to Admin, who is away too.")
+    expect tab.is_visible("Ann is back on Sat, Mar 6. This goes to Sue, who is away too.")
     tab.click("Personal")
     expect tab.is_visible("This will wait until Ann is back on Sat, Mar 6.")
     tab.click("Send")
@@ -213,7 +213,7 @@ test "a colleague joins, is told who will get a conversation, and starts it" wit
 
 test "settling is stopped once if a message has come while the screen was open" with test_tabs {
   play(() => {
-    (ann, kim) = (staff("ann"), colleague("kim"))
+    (ann, kim) = (staff("Ann"), colleague("Kim"))
     id = kim.asks(ann, "Printer")
     tab = ann.client.open_tab("/conversations/{id}")
     tab.type("Message", "Fixed.")

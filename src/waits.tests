@@ -4,7 +4,6 @@ import server/scenarios { becomes_true, kill, start, wait }
 import ./main { play }
 import ./office { Actor, everyone, wait_until }
 import ./inbox
-import ./people
 
 with scenarios
 
@@ -183,7 +182,7 @@ test "a leaver's work goes on waiting, and the table sorts by length" with test_
   play(() => {
     (ann, bo, _, kim, sue) = everyone()
     _ = kim.asks(ann, "Refund")
-    sue.client.send(Server.people.set_role(ann.id, :colleague))
+    ann.becomes(:colleague)
     wait_until(9)
     _ = kim.asks(bo, "Toner")
     wait_until(11, 12h)
@@ -203,7 +202,7 @@ test "a personal conversation is marked for its owner, even once she has left" w
     _ = kim.asks(ann, "Lunch", :personal)
     wait_until(3, 12h)
     expect inbox_of(ann) == ["Lunch", "Waiting 2 days"]
-    sue.client.send(Server.people.set_role(ann.id, :colleague))
+    ann.becomes(:colleague)
     expect inbox_of(ann) == ["Lunch", "Waiting 2 days"]
   })
 }
