@@ -1,4 +1,5 @@
-// Handing a work conversation to someone else.
+// Handing a work conversation to a new owner. src/handover_accounts.tests has what that does to an
+// account.
 import calls { Seen }
 import tasks
 import test_tabs { BrowserTab, css }
