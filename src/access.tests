@@ -1,16 +1,16 @@
 import calls { Edit, Seen }
 import server/access_test { Customer }
 import server/scenarios { anonymous }
-import server/two_worlds
 import ./account { joined, signed_in }
 import ./main { play }
-import ./office { colleague, previews_cover_by, staff, supervisor }
+import ./office { colleague, staff, supervisor }
 import ./people
 import ./absences
 import ./handback
 
 // This fails if a user can see or change what's another's, or use what's only for staff. It finds
-// each export by itself. What the app is meant to share is listed here.
+// each export by itself. What the app is meant to share is listed here. Such a route could
+// send anything, so src/privacy.tests checks that none gives away a secret.
 test "each route keeps users apart" with scenarios {
   set_time_limit(5m)
   access_test.run(play, set_up_users, [
@@ -21,30 +21,6 @@ test "each route keeps users apart" with scenarios {
     :shared_input("/_calls/threads/start", "owner_id"),  // Or written to.
     :shared_input("/_calls/threads/hand_over", "to_id"),  // Or handed work.
   ])
-}
-
-// The test above lets a `:shared` route send anything. This one plays a scene twice, changing only
-// a secret, and fails if any route then sends an outsider something different.
-test "staff can't tell the email address of someone who hasn't written to them" with scenarios {
-  set_time_limit(5m)
-  two_worlds.run(play, worlds => {
-    (admin, bo) = (signed_in("sue"), staff("Bo"))
-    _ = worlds.secretly_either(
-      owner: admin,
-      outsiders: [bo.client, anonymous()],
-      () => admin.post_call(Server.people.invite("Ann", "ann@example.com", :colleague)),
-      () => admin.post_call(Server.people.invite("Ann", "amy@example.com", :colleague)),
-    )
-    _ = bo.reads(bo.asks(supervisor(), "Who is new?"))
-    previews_cover_by(bo, supervisor())
-
-    // Nor does two_worlds find these by itself.
-    (current_id, _) = (bo.goes_away(1, 1, none), bo.goes_away(8, 9, none))
-    planned = bo.bookings()[1]
-    _ = bo.client.send(Server.absences.change(planned.id, Edit.of(planned.plan, planned.plan)))
-    bo.client.send(Server.absences.cancel(Seen.of(planned)))
-    bo.client.send(Server.absences.end_now(current_id))
-  })
 }
 
 // This is called twice on one server, and each customer is a member of staff.

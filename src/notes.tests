@@ -1,10 +1,9 @@
 import test_tabs { css }
 import server/scenarios
-import server/two_worlds
 import ./absences
 import ./busy_week { busy_week }
 import ./main { play }
-import ./office { colleague, previews_cover_by, staff, wait_until }
+import ./office { colleague, staff, wait_until }
 
 with scenarios
 
@@ -32,20 +31,5 @@ test "only someone who answers a work conversation can leave a note" {
     for (client, id) in [(week.kim.client, week.vpn_id), (week.ann.client, week.lunch_id)] {
       expect client.send(Server.notes.add(id, "Psst")) fails e and e.kind is :forbidden
     }
-  })
-}
-
-test "the colleague who asked can't tell that there's a note" {
-  set_time_limit(10m)
-  two_worlds.run(play, worlds => {
-    (ann, kim) = (staff("Ann"), colleague("Kim"))
-    id = kim.asks(ann, "Printer")
-    _ = worlds.secretly(
-      owner: ann.client,
-      outsiders: [kim.client],
-      () => ann.client.post_call(Server.notes.add(id, "Unplugged")),
-    )
-    previews_cover_by(kim, ann)
-    _ = kim.client.post_call(Server.absences.end_now(ann.goes_away(1, 1, none)))
   })
 }

@@ -78,11 +78,6 @@ pub fn Actor.hands(self, id: Str, to: Actor, note: Message? = none) {
   @client.send(Server.threads.hand_over(Seen.of(@reads(id).progress), to.id, note))
 }
 
-// This query has too many inputs for two_worlds to find a valid call by itself.
-pub fn previews_cover_by(outsider: Actor, stand_in: Actor) {
-  _ = outsider.client.post_call(Server.absences.preview(outsider.id, plan(1, 31, stand_in.id)))
-}
-
 // Expects the server to act as if there were no such conversation.
 pub fn Actor.expect_shut_out(self, id: Str) {
   expect @reads(id) fails e and e.kind is :not_found

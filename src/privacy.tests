@@ -2,14 +2,14 @@
 // call, including any that's added later, and the test fails if one of their replies differs. It
 // only finds a leak of what the scene has, so each secret is taken through all of its states.
 import calls { Edit, Seen }
-import server/scenarios { Reply, wait }
+import server/scenarios { Reply, anonymous, wait }
 import server/two_worlds
 import ./absences { Booking, Plan }
 import ./conversation { Kind, Progress }
 import ./handback
 import ./main { play }
 import ./notes
-import ./office { Actor, colleague, plan, previews_cover_by, staff, supervisor, wait_until }
+import ./office { Actor, colleague, plan, staff, supervisor, wait_until }
 import ./people
 import ./threads
 
@@ -30,7 +30,12 @@ fn converse(requester: Actor, owner: Actor, kind: Kind) -> Reply {
   requester.client.post_call(Server.threads.show(settled))
 }
 
-// This has too many inputs for two_worlds to find by itself. A wrong count has its own refusal.
+// This query has too many inputs for two_worlds to find a valid call by itself.
+fn previews_cover_by(outsider: Actor, stand_in: Actor) {
+  _ = outsider.client.post_call(Server.absences.preview(outsider.id, plan(1, 31, stand_in.id)))
+}
+
+// So has this call. A wrong count has its own refusal.
 fn tries_handing(outsider: Actor, id: Str, to: Actor) {
   for entry_count in 1..=3 {
     seen = Seen.of(Progress { id, entry_count })
@@ -39,6 +44,20 @@ fn tries_handing(outsider: Actor, id: Str, to: Actor) {
 }
 
 // ## Personal conversations
+
+test "neither a stand-in nor the supervisor can tell that a personal conversation exists" {
+  set_time_limit(10m)
+  two_worlds.run(play, worlds => {
+    (ann, bo, kim, sue) = (staff("Ann"), staff("Bo"), colleague("Kim"), supervisor())
+    _ = (ann.goes_away(1, 5, bo.id), kim.asks(ann, "Printer"))
+    _ = worlds.secretly(owner: kim.client, outsiders: [bo.client, sue.client, anonymous()], () => {
+      kim.client.post_call(Server.threads.start(ann.id, :personal, "Diagnosis", "Confidential"))
+    })
+
+    _ = kim.asks(ann, "Mouse")
+    for outsider in [bo, sue] { previews_cover_by(outsider, ann) }
+  })
+}
 
 type Owner = away | back | gone
 
@@ -252,7 +271,44 @@ test "a colleague can't tell the address of another, or of someone who has only 
   })
 }
 
+test "staff can't tell the email address of someone who hasn't written to them" {
+  set_time_limit(5m)
+  two_worlds.run(play, worlds => {
+    (bo, sue) = (staff("Bo"), supervisor())
+    _ = worlds.secretly_either(
+      owner: sue.client,
+      outsiders: [bo.client, anonymous()],
+      () => sue.client.post_call(Server.people.invite("Ann", "ann@example.com", :colleague)),
+      () => sue.client.post_call(Server.people.invite("Ann", "amy@example.com", :colleague)),
+    )
+    _ = bo.reads(bo.asks(sue, "Who is new?"))
+    previews_cover_by(bo, sue)
+
+    // Nor does two_worlds find these by itself.
+    (current_id, _) = (bo.goes_away(1, 1, none), bo.goes_away(8, 9, none))
+    planned = bo.bookings()[1]
+    _ = bo.client.send(Server.absences.change(planned.id, Edit.of(planned.plan, planned.plan)))
+    bo.client.send(Server.absences.cancel(Seen.of(planned)))
+    bo.client.send(Server.absences.end_now(current_id))
+  })
+}
+
 // ## Handover notes
+
+test "the colleague who asked can't tell that there's a note" {
+  set_time_limit(10m)
+  two_worlds.run(play, worlds => {
+    (ann, kim) = (staff("Ann"), colleague("Kim"))
+    id = kim.asks(ann, "Printer")
+    _ = worlds.secretly(
+      owner: ann.client,
+      outsiders: [kim.client],
+      () => ann.client.post_call(Server.notes.add(id, "Unplugged")),
+    )
+    previews_cover_by(kim, ann)
+    _ = kim.client.post_call(Server.absences.end_now(ann.goes_away(1, 1, none)))
+  })
+}
 
 test "a stand-in can't tell that there are notes on their own request" {
   set_time_limit(10m)

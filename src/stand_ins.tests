@@ -2,12 +2,11 @@
 import calls { Edit, Seen }
 import tasks
 import server/scenarios { anonymous, kill, start }
-import server/two_worlds
 import ./absences
 import ./handback
 import ./inbox
 import ./main { play }
-import ./office { Actor, colleague, plan, previews_cover_by, staff, supervisor, wait_until }
+import ./office { Actor, colleague, plan, staff, supervisor, wait_until }
 import ./people
 import ./threads
 import ./notes
@@ -168,21 +167,5 @@ test "a stand-in can settle their own request, but doesn't see its notes" {
     _ = ann.goes_away(1, 1, bo.id)
     expect covered_subjects(bo) == ["Printer"] and bo.reads(id).notes is none
     bo.settles(id)
-  })
-}
-
-// This plays the scene with the personal conversation and without it. The outsiders then make
-// every call, and the test fails if any of their replies differ.
-test "neither a stand-in nor the supervisor can tell that a personal conversation exists" {
-  set_time_limit(10m)
-  two_worlds.run(play, worlds => {
-    (ann, bo, kim, sue) = (staff("Ann"), staff("Bo"), colleague("Kim"), supervisor())
-    _ = (ann.goes_away(1, 5, bo.id), kim.asks(ann, "Printer"))
-    _ = worlds.secretly(owner: kim.client, outsiders: [bo.client, sue.client, anonymous()], () => {
-      kim.client.post_call(Server.threads.start(ann.id, :personal, "Diagnosis", "Confidential"))
-    })
-
-    _ = kim.asks(ann, "Mouse")
-    for outsider in [bo, sue] { previews_cover_by(outsider, ann) }
   })
 }
