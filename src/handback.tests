@@ -3,26 +3,21 @@ import server/scenarios
 import ./absences
 import ./busy_week { busy_week }
 import ./main { play }
-import ./office { Actor, colleague, staff, supervisor, wait_until }
+import ./office { colleague, outcomes, staff, supervisor, wait_until }
 
 with scenarios
-
-fn outcomes(actor: Actor, absence_id: Str) -> List<Text> {
-  actor.client.send(Server.handback.account(absence_id)).items
-    .map(it => "{it.subject}: {it.outcome.name}")
-}
 
 test "only the person who was away gets the account, once there is one" {
   play(() => {
     (ann, bo) = (staff("Ann"), staff("Bo"))
     id = ann.goes_away(2, 2, bo.id)
-    expect outcomes(ann, id) fails e and e.message.contains("hasn't begun")
+    expect ann.account(id) fails e and e.message.contains("hasn't begun")
     wait_until(2)
     expect ann.client.send(Server.handback.mark_reviewed(id)) fails e
       and e.message == "That absence isn't over yet."
     wait_until(3)
     for other in [bo, supervisor()] {
-      expect outcomes(other, id) fails e and e.kind is :not_found
+      expect other.account(id) fails e and e.kind is :not_found
       expect other.client.send(Server.handback.mark_reviewed(id)) fails e and e.kind is :not_found
     }
   })
@@ -84,7 +79,7 @@ test "whatever its history, a conversation is listed once if it was open during 
       expected.push("{before}{during}{after}: {outcome}")
     }
 
-    expect outcomes(ann, absence_id).sorted() == expected
+    expect outcomes(ann.account(absence_id)).sorted() == expected
   })
 }
 
@@ -93,7 +88,7 @@ test "an account leaves out the replies and notes from an earlier absence" {
     week = busy_week()
     week.cy.client.send(Server.notes.add(week.vpn_id, "Chase the network team."))
     wait_until(8)
-    second = week.ann.client.send(Server.handback.account(week.ann.goes_away(8, 9, none)))
+    second = week.ann.account(week.ann.goes_away(8, 9, none))
     expect second.items.map(it => it.subject) == ["VPN", "Lunch", "Badge"]
     expect second.helpers.is_empty() and second.items[0].notes.is_empty()
   })
@@ -115,8 +110,8 @@ test "an account has what was done in the very millisecond that the absence ende
     expect bo.replies(id, "Too late.") fails e and e.kind is :not_found
 
     wait_until(2)
-    expect outcomes(ann, absence_id).sorted() == ["Mouse: still_open", "Printer: settled"]
-    expect ann.client.send(Server.handback.account(absence_id)).items.sum(it => it.notes.size) == 1
+    expect outcomes(ann.account(absence_id)).sorted() == ["Mouse: still_open", "Printer: settled"]
+    expect ann.account(absence_id).items.sum(it => it.notes.size) == 1
   })
 }
 

@@ -6,21 +6,12 @@ import test_tabs { BrowserTab, css }
 import server/scenarios { kill, start, wait }
 import ./inbox
 import ./main { play }
-import ./office { Actor, everyone, wait_until }
+import ./office { Actor, everyone, subjects, wait_until }
 import ./people
 import ./team
 import ./threads
 
 with scenarios
-
-fn own_subjects(actor: Actor) -> List<Text> {
-  actor.client.send(Server.inbox.open()).own.map(it => it.subject)
-}
-
-fn covered(actor: Actor) -> List<Text> {
-  actor.client.send(Server.inbox.open()).covers
-    .flat_map(cover => cover.conversations.map(it => "{cover.owner.name}: {it.subject}"))
-}
 
 fn notes_on(id: Str, reader: Actor) -> List<Text> {
   (reader.reads(id).notes else []).map(it => "{it.author}: {it.text}")
@@ -35,24 +26,24 @@ test "a conversation that's handed over is the new owner's, and the former one i
     _ = kim.asks(cy, "Headset")
     ann.hands(id, cy, "Billing is yours")
 
-    expect own_subjects(cy) == ["Refund", "Headset"] and own_subjects(ann) == []
+    expect subjects(cy.inbox().own) == ["Refund", "Headset"] and subjects(ann.inbox().own) == []
     expect notes_on(id, cy) == ["Ann: Third time", "Ann: Billing is yours"]
     expect kim.reads(id).notes is none and kim.reads(id).owner_email == "cy@example.com"
     expect ann.client.send(Server.inbox.search("Refund", 9)).conversations.is_empty()
     expect cy.client.send(Server.inbox.search("Refund Cy", 9)).conversations.size == 1
     ann.expect_shut_out(id)
 
-    cy.settles(kim.client.send(Server.inbox.open()).sent[1].id)
+    cy.settles(kim.inbox().sent[1].id)
     expect sue.client.send(Server.team.today())
         .map(it => "{it.name} {it.sent_to_them} {it.responsible_for}")
       == ["Ann 0 0", "Bo 0 0", "Cy 1 1", "Sue 0 0"]
     cy.settles(id)
     kim.replies(id, "It hasn't come.")
-    expect own_subjects(cy) == ["Refund"]
+    expect subjects(cy.inbox().own) == ["Refund"]
     ann.expect_shut_out(id)
 
     cy.hands(id, ann)
-    expect own_subjects(ann) == ["Refund"]
+    expect subjects(ann.inbox().own) == ["Refund"]
     cy.expect_shut_out(id)
   })
 }
@@ -63,9 +54,9 @@ test "a handover is unread for everyone but whoever made it" {
     id = kim.asks(ann, "Refund")
     _ = cy.goes_away(1, 5, ann.id)
     ann.hands(id, cy)
-    expect kim.client.send(Server.inbox.open()).sent[0].is_unread
-    expect cy.client.send(Server.inbox.open()).own[0].is_unread
-    expect not ann.client.send(Server.inbox.open()).covers[0].conversations[0].is_unread
+    expect kim.inbox().sent[0].is_unread
+    expect cy.inbox().own[0].is_unread
+    expect not ann.inbox().covers[0].conversations[0].is_unread
   })
 }
 
@@ -79,10 +70,10 @@ test "work that's handed to someone who is away follows their chain until they'r
     ann.hands(id, cy)
 
     wait_until(6, -1s)
-    expect covered(holder) == ["Cy: Refund"] and kim.reads(id).route.responsible.id == holder.id
+    expect holder.covered() == ["Cy: Refund"] and kim.reads(id).route.responsible.id == holder.id
     wait_until(6, 0s)
     for other in [ann, bo, sue] { other.expect_shut_out(id) }
-    expect own_subjects(cy) == ["Refund"]
+    expect subjects(cy.inbox().own) == ["Refund"]
   })
 }
 
@@ -93,7 +84,7 @@ test "a stand-in can't take work, but can be given it" {
     for to in [copy bo, copy ann] { expect bo.hands(id, to) fails e and e.kind is :invalid }
     ann.hands(id, bo)
     wait_until(8)
-    expect own_subjects(bo) == ["VPN"]
+    expect subjects(bo.inbox().own) == ["VPN"]
     ann.expect_shut_out(id)
   })
 }
@@ -135,7 +126,7 @@ test "a handover that's refused saves nothing" {
     expect kim.client.send(to_cy) fails e and e.kind is :forbidden
     expect sue.client.send(to_cy) fails e and e.kind is :not_found
     expect saved.all(it => ann.reads(it.progress.id) == it)
-    expect ann.client.send(Server.inbox.open()).own.all(it => it.is_unread)
+    expect ann.inbox().own.all(it => it.is_unread)
   })
 }
 
@@ -197,7 +188,7 @@ test "a leaver's work that's handed over doesn't come back when they rejoin" {
     start([])
     ann.becomes(:staff)
 
-    expect own_subjects(ann) == ["Badge"] and own_subjects(bo) == ["Refund"]
+    expect subjects(ann.inbox().own) == ["Badge"] and subjects(bo.inbox().own) == ["Refund"]
     ann.expect_shut_out(refund)
     for id in [refund, badge] { sue.expect_shut_out(id) }
   })

@@ -4,15 +4,9 @@ import server/scenarios
 import ./absences
 import ./handback { Account }
 import ./main { play }
-import ./office { Actor, everyone, wait_until }
+import ./office { everyone, outcomes, wait_until }
 
 with scenarios
-
-fn account(actor: Actor, absence_id: Str) -> Account {
-  actor.client.send(Server.handback.account(absence_id))
-}
-
-fn outcomes(full: Account) -> List<Text> { full.items.map(it => "{it.subject}: {it.outcome.name}") }
 
 fn help(full: Account) -> List<Text> {
   full.helpers.map(it => "{it.name}: {it.replies} replies, {it.settled} settled")
@@ -88,7 +82,7 @@ test "an account has what was handed to the person during the absence, and not a
     ann.hands(refund, cy)
     wait_until(8)
     ann.hands(badge, cy)
-    full = account(cy, absence_id)
+    full = cy.account(absence_id)
     expect outcomes(full) == ["Refund: still_open"] and help(full) == []
     expect full.items[0].awaits_answer and full.items[0].last_author == "Kim"
   })
@@ -106,7 +100,7 @@ test "work that's handed on and back is listed once, without those who had it me
     expect kim.reads(id).route.responsible.id == bo.id
     wait_until(8)
 
-    expect help(account(ann, absence_id)) == []
+    expect help(ann.account(absence_id)) == []
     tab = ann.client.open_tab("/")
     expect tab.is_visible(
       "Welcome back. Mon, Mar 1 – Fri, Mar 5: 0 settled, 1 still open, 0 held as personal."
@@ -134,7 +128,7 @@ test "work that's handed on twice is shown at the last handover, even once it ha
 
     for may_open in [false, true] {
       if may_open { cy.hands(id, ann) }
-      full = account(ann, absence_id)
+      full = ann.account(absence_id)
       expect outcomes(full) == ["VPN: handed_on"] and help(full) == ["Bo: 1 replies, 0 settled"]
       item = full.items[0]
       expect item.handover?.to.id == sue.id and item.last_text == "Back with me."
@@ -153,13 +147,13 @@ test "settled work that's reopened and handed on stays under Settled, with no wo
     wait_until(2)
     kim.replies(id, "Again")
     ann.hands(id, cy)
-    full = account(ann, absence_id)
+    full = ann.account(absence_id)
     expect outcomes(full) == ["Toner: settled"]
     expect full.items[0].is_settled_now is none and full.items[0].is_handed_on_since
 
     // As Cy's stand-in she can open it again.
     _ = cy.goes_away(2, 2, ann.id)
-    item = account(ann, absence_id).items[0]
+    item = ann.account(absence_id).items[0]
     expect item.is_settled_now == false and item.is_handed_on_since
   })
 }
@@ -176,7 +170,7 @@ test "an account has nothing that was written in the very millisecond after a ha
     cy.leaves_note(id, "Secret")
     cy.settles(id, "Secret")
     wait_until(8)
-    [item] = account(ann, absence_id).items else panic("it's listed once")
+    [item] = ann.account(absence_id).items else panic("it's listed once")
     expect item.last_text == "Any news?" and item.notes.map(it => it.text) == ["Yours"]
     expect item.handover?.at == cy.reads(id).posts[3].at
   })
@@ -208,6 +202,6 @@ test "a handover just before the return is in the account, and one just after it
     cy.hands(incoming, ann)
     cy.settles(after)
     wait_until(8)
-    expect outcomes(account(ann, absence_id)) == ["Badge: still_open", "VPN: handed_on"]
+    expect outcomes(ann.account(absence_id)) == ["Badge: still_open", "VPN: handed_on"]
   })
 }

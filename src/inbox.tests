@@ -3,12 +3,10 @@ import test_tabs { css }
 import server/scenarios { becomes_true }
 import ./busy_week { busy_week }
 import ./main { play }
-import ./office { Actor, colleague, staff, wait_until }
+import ./office { Actor, colleague, staff, subjects, wait_until }
 import ./threads
 
 with scenarios
-
-fn subjects(listed: [Summary]) -> List<Text> { listed.map(it => it.subject) }
 
 fn found_by(actor: Actor, words: Words) -> List<Text> {
   subjects(actor.client.send(Server.inbox.search(words, 10)).conversations)
@@ -22,7 +20,7 @@ test "the inbox has what's open, latest first, and the archive has the rest" {
     for i in [3, 1, 2] { ann.settles(ids[i]) }
     kim.replies(ids[0], "Any news?")
 
-    inbox = ann.client.send(Server.inbox.open())
+    inbox = ann.inbox()
     expect subjects(inbox.own) == ["A", "E"] and subjects(inbox.sent) == ["F"]
     for client in [ann.client, kim.client] {
       (two, three) = (client.send(Server.inbox.settled(2)), client.send(Server.inbox.settled(3)))
@@ -62,11 +60,11 @@ test "a message that comes after the screen was drawn stays unread" {
     shown = Seen.of(ann.reads(id).progress)
     kim.replies(id, "And the scanner.")
     ann.client.send(Server.threads.mark_read(shown))
-    expect ann.client.send(Server.inbox.open()).own[0].is_unread
+    expect ann.inbox().own[0].is_unread
     ann.marks_read(id)
     ann.client.send(Server.threads.mark_read(shown))
-    expect not ann.client.send(Server.inbox.open()).own[0].is_unread
-    expect not kim.client.send(Server.inbox.open()).sent[0].is_unread
+    expect not ann.inbox().own[0].is_unread
+    expect not kim.inbox().sent[0].is_unread
   })
 }
 

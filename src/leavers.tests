@@ -4,15 +4,13 @@ import tasks
 import test_tabs { css }
 import server/scenarios { becomes_true, wait }
 import ./handback
-import ./inbox { Summary }
+import ./inbox
 import ./main { play }
-import ./office { colleague, staff, supervisor, wait_until }
+import ./office { colleague, staff, subjects, supervisor, wait_until }
 import ./threads
 import ./people
 
 with scenarios
-
-fn subjects(listed: [Summary]) -> List<Text> { listed.map(it => it.subject) }
 
 test "a leaver keeps only their personal conversations, and gets their work back on rejoining" {
   play(() => {
@@ -24,7 +22,7 @@ test "a leaver keeps only their personal conversations, and gets their work back
     sue.leaves_note(refund, "Ann got this wrong.")
 
     for id in [copy refund, badge] { ann.expect_shut_out(id) }
-    expect subjects(ann.client.send(Server.inbox.open()).own) == ["Lunch"]
+    expect subjects(ann.inbox().own) == ["Lunch"]
     expect subjects(ann.client.send(Server.inbox.settled(9)).conversations) == []
     expect subjects(ann.client.send(Server.inbox.search("Kim", 9)).conversations) == ["Lunch"]
     kept = sue.reads(refund)
@@ -36,7 +34,7 @@ test "a leaver keeps only their personal conversations, and gets their work back
     sue.expect_shut_out(lunch)
 
     ann.becomes(:staff)
-    expect subjects(ann.client.send(Server.inbox.open()).own) == ["Refund"]
+    expect subjects(ann.inbox().own) == ["Refund"]
     expect (ann.reads(refund).notes else []).map(it => it.text) == ["Ann got this wrong."]
     expect subjects(ann.client.send(Server.inbox.settled(9)).conversations) == ["Lunch", "Badge"]
     for id in [refund, lunch] { sue.expect_shut_out(id) }

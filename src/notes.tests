@@ -1,6 +1,5 @@
 import test_tabs { css }
 import server/scenarios
-import ./absences
 import ./busy_week { busy_week }
 import ./main { play }
 import ./office { colleague, staff, wait_until }

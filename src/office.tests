@@ -6,10 +6,14 @@ import server/scenarios { TestClient, wait }
 import ./absences { Booking, Plan }
 import ./account { signed_in }
 import ./conversation { Kind, Message, Progress, Subject }
+import ./handback { Account }
+import ./inbox { Inbox, Summary }
 import ./people { invited }
 import ./roles { Role }
 import ./threads { Thread }
 import ./notes
+
+// ## People
 
 pub data Actor { client: TestClient, id: Text }
 
@@ -35,6 +39,8 @@ pub fn everyone() -> (Actor, Actor, Actor, Actor, Actor) {
 // Has Sue change their role.
 pub fn Actor.becomes(self, role: Role) { signed_in("sue").send(Server.people.set_role(@id, role)) }
 
+// ## Days and absences
+
 pub fn march(day: Int) -> Date { Date.of(2027, 3, day) else panic("March has no such day") }
 
 // Lets time pass until `offset` after the midnight, in UTC, that begins this day of March.
@@ -54,6 +60,17 @@ pub fn Actor.goes_away(self, first: Int, last: Int, stand_in_id: Text?) -> Text 
 pub fn Actor.bookings(self) -> List<Booking> {
   @client.send(Server.absences.schedule(@id)).absences.map(it => it.booking)
 }
+
+pub fn Actor.account(self, absence_id: Str) -> Account {
+  @client.send(Server.handback.account(absence_id))
+}
+
+// Each item of an account, as in "VPN: still_open".
+pub fn outcomes(full: Account) -> List<Text> {
+  full.items.map(it => "{it.subject}: {it.outcome.name}")
+}
+
+// ## Conversations
 
 // Starts a conversation, and returns its id.
 pub fn Actor.asks(self, owner: Actor, subject: Subject, kind: Kind = :work) -> Text {
@@ -91,4 +108,16 @@ pub fn Actor.expect_shut_out(self, id: Str) {
   ] {
     expect @client.send(call) fails e and e.kind is :not_found
   }
+}
+
+// ## Lists
+
+pub fn Actor.inbox(self) -> Inbox { @client.send(Server.inbox.open()) }
+
+pub fn subjects(listed: [Summary]) -> List<Text> { listed.map(it => it.subject) }
+
+// The open work that they have for others, as in "Ann: VPN".
+pub fn Actor.covered(self) -> List<Text> {
+  @inbox().covers
+    .flat_map(cover => cover.conversations.map(it => "{cover.owner.name}: {it.subject}"))
 }

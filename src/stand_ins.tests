@@ -13,12 +13,6 @@ import ./notes
 
 with scenarios
 
-fn covered_subjects(actor: Actor) -> List<Text> {
-  actor.client.send(Server.inbox.open()).covers
-    .flat_map(it => it.conversations)
-    .map(it => it.subject)
-}
-
 test "work moves along the chain day by day, and is with one stand-in at a time" {
   play(() => {
     (ann, bo, cy, kim, sue) =
@@ -32,10 +26,10 @@ test "work moves along the chain day by day, and is with one stand-in at a time"
       for other in [copy bo, copy cy, copy sue] {
         other.expect_shut_out(personal)
         if other.id == holder_id {
-          expect covered_subjects(other) == ["Printer"]
+          expect other.covered() == ["Ann: Printer"]
           other.replies(work, "I have it today.")
         } else {
-          expect covered_subjects(other).is_empty()
+          expect other.covered().is_empty()
           other.expect_shut_out(work)
         }
       }
@@ -70,7 +64,7 @@ test "a stand-in is shut out, however their cover ends" {
     }
 
     for id in [open, settled] { bo.expect_shut_out(id) }
-    expect bo.client.send(Server.inbox.open()).covers.is_empty()
+    expect bo.inbox().covers.is_empty()
     expect bo.client.send(Server.inbox.settled(9)).conversations.is_empty()
     expect bo.client.send(Server.inbox.search("about", 9)).conversations.is_empty()
   })
@@ -92,7 +86,7 @@ test "setting the server's clock back doesn't undo an early return" {
     expect kim.reads(open).route.responsible.id == ann.id
     expect ann.bookings()[0].phase is :over
     expect ann.client.send(Server.handback.status()) is :here(_)
-    expect ann.client.send(Server.handback.account(absence_id)).is_over
+    expect ann.account(absence_id).is_over
     ann.client.send(Server.handback.mark_reviewed(absence_id))
   })
 }
@@ -107,8 +101,7 @@ test "a settling that crosses with the handback is either refused or in the acco
     ]
     simulate(only: [], () => {
       status = tasks.map_index(2, i => moves[i].0.post_call(moves[i].1))[0].status()
-      [item] =
-        ann.client.send(Server.handback.account(absence_id)).items else panic("it's listed once")
+      [item] = ann.account(absence_id).items else panic("it's listed once")
       expect (status, item.outcome, item.is_settled_now) is (200, :settled, some(true))
         | (404, :still_open, some(false))
       bo.expect_shut_out(id)
@@ -126,7 +119,7 @@ test "a stand-in doesn't get what was settled before this absence, unless it's r
     wait_until(3)
     for id in [copy by_ann, by_bo] { bo.expect_shut_out(id) }
     kim.replies(by_ann, "It's jammed again.")
-    expect covered_subjects(bo) == ["Printer"]
+    expect bo.covered() == ["Ann: Printer"]
   })
 }
 
@@ -137,10 +130,10 @@ test "a leaver's work, and what they covered, goes to whoever is the supervisor"
     _ = (ann.goes_away(1, 5, bo.id), kim.asks(ann, "Printer"), kim.asks(bo, "Mouse"))
     personal = kim.asks(bo, "Lunch", :personal)
     sue.client.send(Server.people.set_disabled(bo.id, true))
-    expect covered_subjects(sue) == ["Printer", "Mouse"]
+    expect sue.covered() == ["Ann: Printer", "Bo: Mouse"]
     sue.expect_shut_out(personal)
     sue.client.send(Server.people.appoint_supervisor(cy.id))
-    expect covered_subjects(cy) == ["Printer", "Mouse"] and covered_subjects(sue).is_empty()
+    expect cy.covered() == ["Ann: Printer", "Bo: Mouse"] and sue.covered().is_empty()
   })
 }
 
@@ -165,7 +158,7 @@ test "a stand-in can settle their own request, but doesn't see its notes" {
     ann.client.send(Server.notes.add(id, "He broke it himself."))
     expect bo.settles(id) fails e and e.kind is :forbidden
     _ = ann.goes_away(1, 1, bo.id)
-    expect covered_subjects(bo) == ["Printer"] and bo.reads(id).notes is none
+    expect bo.covered() == ["Ann: Printer"] and bo.reads(id).notes is none
     bo.settles(id)
   })
 }

@@ -6,7 +6,6 @@ import ./busy_week { busy_week }
 import ./main { play }
 import ./office { colleague, staff, supervisor, wait_until }
 import ./absences
-import ./inbox
 
 with scenarios
 
@@ -90,8 +89,7 @@ test "no call settles a conversation, hands it over or marks it as read, past wh
     for (method, path) in scenarios.served_routes() {
       if method != "POST" or path == "/_calls/sign_out" { continue }
       for body in bodies { _ = ann.client.post(path, body) }
-      expect (path, ann.client.send(Server.inbox.open()).own.map(it => it.is_unread))
-        == (path, [true])
+      expect (path, ann.inbox().own.map(it => it.is_unread)) == (path, [true])
     }
   })
 }

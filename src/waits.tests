@@ -3,7 +3,6 @@ import test_tabs { BrowserTab, css }
 import server/scenarios { becomes_true, kill, start, wait }
 import ./main { play }
 import ./office { Actor, everyone, wait_until }
-import ./inbox
 
 with scenarios
 
@@ -40,9 +39,9 @@ test "a wait comes to an open screen after 24 hours, though nothing is saved" wi
     (inbox, team) = (ann.client.open_tab("/"), sue.client.open_tab("/team"))
     wait(asked_at + 24h - 1s - Clock.now())
     expect listing(inbox) == ["VPN"] and figures(team) == nobody_waits
-    expect ann.client.send(Server.inbox.open()).own[0].days_waiting == 0
+    expect ann.inbox().own[0].days_waiting == 0
     wait(asked_at + 24h - Clock.now())
-    expect ann.client.send(Server.inbox.open()).own[0].days_waiting == 1
+    expect ann.inbox().own[0].days_waiting == 1
     expect becomes_true(3s, () => listing(inbox) == ["VPN", "Waiting 1 day"])
     expect becomes_true(3s, () => figures(team) == ["Ann: 1 day", "Bo:", "Cy:", "Sue:"])
   })
@@ -246,6 +245,6 @@ test "a message that's dated days ahead of the clock hasn't waited at all" {
     wait_until(4)
     _ = kim.asks(ann, "VPN")
     scenarios.move_clock(-50h)
-    expect ann.client.send(Server.inbox.open()).own[0].days_waiting == 0
+    expect ann.inbox().own[0].days_waiting == 0
   })
 }
