@@ -1,8 +1,9 @@
-// Scenes get their users from `joined`, `signed_in` and `join_by_form`, and from people.tests.
-import test_tabs { BrowserTab, open_tab }
+// Scenes get their users from src/office.tests, which builds on these helpers and on `invited`.
+import test_tabs { open_tab }
 import server/scenarios {
   Checkpoint, Reply, TestClient, anonymous, as_user, becomes_true, checkpoint, last_as_reply,
 }
+import ./forms { rename_by_form, sign_in_by_form }
 import ./main { play }
 import ./people { invited }
 import ./team
@@ -35,28 +36,6 @@ pub fn signed_in(name: Str) -> TestClient {
   as_user(name).with_login(anonymous().post_call(signing_in))
 }
 
-pub fn join_by_form(tab: BrowserTab, name: Str) {
-  if not anyone_may_join {
-    _ = invited(name)
-    return sign_in_by_form(tab, name, "a-password")
-  }
-
-  tab.click("Create an account")
-  tab.type("Email", "{name}@example.com")
-  tab.type("Name", name)
-  tab.type("Password", "a-password")
-  since = checkpoint()
-  tab.click("Join")
-  tab.type("Code", mailed_code(name, since))
-  tab.click("Join")
-}
-
-pub fn sign_in_by_form(tab: BrowserTab, name: Str, password: Str) {
-  tab.type("Email", "{name}@example.com")
-  tab.type("Password", password)
-  tab.click("Sign in")
-}
-
 test "signing in takes the right password, which its owner can change" with scenarios, test_tabs {
   play(() => {
     (_, tab) = (joined("ann"), open_tab("/"))
@@ -84,9 +63,7 @@ test "nobody joins without the code that was mailed to their address" with scena
 
 test "someone changes the name that others see" with scenarios, test_tabs {
   play(() => {
-    tab = signed_in("sue").open_tab("/account")
-    tab.type("Name", "Sue Park")
-    tab.click("Change name")
+    rename_by_form(signed_in("sue").open_tab("/account"), "Sue Park")
     expect joined("kim").send(Server.team.directory()).map(it => it.name) == ["Sue Park"]
   })
 }

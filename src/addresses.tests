@@ -1,8 +1,9 @@
 // An address is what tells namesakes apart, so it mustn't look just like another.
 import test_tabs { BrowserTab, css, open_tab }
 import server/scenarios { anonymous, checkpoint, last_as_reply, wait }
-import ./account { mailed_code, sign_in_by_form, signed_in }
+import ./account { mailed_code, signed_in }
 import ./earlier_data { play_with_earlier }
+import ./forms { begin_joining, finish_joining, invite_by_form, sign_in_by_form }
 import ./main { play }
 import ./office { staff }
 import ./people
@@ -23,31 +24,14 @@ fn open_in_chromium() -> BrowserTab {
   tab
 }
 
-fn begin_joining(address: Str) -> BrowserTab {
-  tab = open_in_chromium()
-  tab.click("Create an account")
-  tab.type("Email", address)
-  tab.type("Name", "Bo")
-  tab.type("Password", "a-password")
-  tab.click("Join")
-  tab
-}
-
-fn send_invitation(address: Str) -> BrowserTab {
-  tab = signed_in("sue").open_tab("/people")
-  tab.click("Invite someone")
-  tab.type("Their name", "Bo")
-  tab.type("Their email", address)
-  tab.click("Invite")
-  tab
-}
-
 test "nobody joins or is invited with what only looks like Bo's address" with test_tabs {
   set_time_limit(2m)
   play(() => {
     _ = staff("Bo")
     (address, since) = (each("bo@\u{435}xample.com", "b\u{43e}@example.com"), checkpoint())
-    tab = if each(true, false) { begin_joining(address) } else { send_invitation(address) }
+    is_joining = each(true, false)
+    tab = if is_joining { open_in_chromium() } else { signed_in("sue").open_tab("/people") }
+    if is_joining { begin_joining(tab, "Bo", address) } else { invite_by_form(tab, "Bo", address) }
     expect tab.texts(css(".field-error")) == [refusal]
     wait(20s)
     expect since.outgoing_calls("MAIL").is_empty()
@@ -57,12 +41,11 @@ test "nobody joins or is invited with what only looks like Bo's address" with te
 
 test "an address whose domain is spelled in ASCII can join, and is shown just so" with test_tabs {
   play(() => {
-    (ann, since) = (staff("Ann"), checkpoint())
-    tab = begin_joining(each("bo@xn--xample-2of.com", " bo@xn--xample-2of.com "))
+    (ann, tab, since) = (staff("Ann"), open_in_chromium(), checkpoint())
+    begin_joining(tab, "Bo", each("bo@xn--xample-2of.com", " bo@xn--xample-2of.com "))
     wait(20s)
     mail = last_as_reply(since.outgoing_calls("MAIL bo@xn--xample-2of.com"))
-    tab.type("Code", mail.body.lines()[0])
-    tab.click("Join")
+    finish_joining(tab, mail.body.lines()[0])
     tab.click("New conversation")
     for choice in ["Ann (ann@example.com)", "Personal"] { tab.click(choice) }
     tab.type("Subject", "Payroll")

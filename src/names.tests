@@ -3,6 +3,7 @@ import test_tabs { BrowserTab, css, open_tab }
 import server/scenarios { checkpoint, wait }
 import ./account { mailed_code, signed_in }
 import ./earlier_data { play_with_earlier }
+import ./forms { begin_joining, finish_joining, invite_by_form, rename_by_form }
 import ./main { play }
 import ./office { colleague, staff, supervisor }
 import ./people
@@ -16,31 +17,19 @@ type Form = renaming | joining | inviting
 
 // Fills in that form with this name, and sends it.
 fn give(name: Str, form: Form) -> BrowserTab {
-  match form {
-    :renaming => {
-      tab = signed_in("kim").open_tab("/account")
-      tab.type("Name", name)
-      tab.click("Change name")
-      tab
-    }
-    :joining => {
-      tab = open_tab("/")
-      tab.click("Create an account")
-      tab.type("Email", "lee@example.com")
-      tab.type("Name", name)
-      tab.type("Password", "a-password")
-      tab.click("Join")
-      tab
-    }
-    :inviting => {
-      tab = signed_in("sue").open_tab("/people")
-      tab.click("Invite someone")
-      tab.type("Their name", name)
-      tab.type("Their email", "lee@example.com")
-      tab.click("Invite")
-      tab
-    }
+  tab = match form {
+    :renaming => signed_in("kim").open_tab("/account")
+    :joining => open_tab("/")
+    :inviting => signed_in("sue").open_tab("/people")
   }
+
+  match form {
+    :renaming => rename_by_form(tab, name)
+    :joining => begin_joining(tab, name, "lee@example.com")
+    :inviting => invite_by_form(tab, name, "lee@example.com")
+  }
+
+  tab
 }
 
 fn saved_names() -> List<Text> {
@@ -69,11 +58,7 @@ test "a name can be in any script" with test_tabs {
     _ = colleague("Kim")
     (name, form, since) = (each("Zoë O'Neil", "ليلى", "李明"), each(Form.all), checkpoint())
     tab = give(name, form)
-    if form is :joining {
-      tab.type("Code", mailed_code("lee", since))
-      tab.click("Join")
-    }
-
+    if form is :joining { finish_joining(tab, mailed_code("lee", since)) }
     expect saved_names().has(name)
   })
 }

@@ -2,6 +2,7 @@ import test_tabs { BrowserTab }
 import server/scenarios { TestClient, anonymous, checkpoint }
 import ./account { mailed_code, signed_in }
 import ./absences
+import ./forms { invite_by_form }
 import ./main { play }
 import ./office { everyone }
 import ./people
@@ -37,11 +38,7 @@ test "someone is on the team from accepting until they're demoted or disabled"
     _ = invited("Kim")
     (tab, since) = (signed_in("sue").open_tab("/account"), checkpoint())
     tab.click("People")
-    tab.click("Invite someone")
-    tab.type("Their name", "Ann")
-    tab.type("Their email", "ann@example.com")
-    tab.type("Their role", "staff")
-    tab.click("Invite")
+    invite_by_form(tab, "Ann", "ann@example.com", role: :staff)
     expect team_names() == ["Sue"]
     anonymous().send(Server.reset.set_password(mailed_code("ann", since), "a-password"))
     ann = signed_in("ann")

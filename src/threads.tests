@@ -1,8 +1,8 @@
 import tasks
 import test_tabs { css, open_tab }
 import server/scenarios { anonymous, kill, wait }
-import ./account { join_by_form }
 import ./busy_week { busy_week }
+import ./forms { join_by_form }
 import ./main { play }
 import ./office { colleague, staff, supervisor, wait_until }
 import ./absences

@@ -1,8 +1,9 @@
 // What someone has typed and not sent, when something hides its box.
 import test_tabs { BrowserTab, css }
 import server/scenarios { becomes_true, wait }
-import ./account { sign_in_by_form, signed_in }
+import ./account { signed_in }
 import ./first_week { FirstWeek, first_week }
+import ./forms { sign_in_by_form }
 import ./main { play }
 import ./absences
 import ./people
