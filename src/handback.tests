@@ -3,7 +3,7 @@ import server/scenarios
 import ./absences
 import ./busy_week { busy_week }
 import ./main { play }
-import ./office { colleague, outcomes, staff, supervisor, wait_until }
+import ./office { colleague, everyone, outcomes, staff, supervisor, wait_until }
 
 with scenarios
 
@@ -165,5 +165,46 @@ test "someone who is away is told who has their work, and can come back early" w
       "Welcome back. Tue, Mar 2 – Wed, Mar 3: 1 settled, 2 still open, 1 held as personal."
     )
     week.cy.expect_shut_out(week.vpn_id)
+  })
+}
+
+test "someone whose work has nobody is told so, and can read the account so far" with test_tabs {
+  play(() => {
+    (ann, _, _, kim, sue) = everyone()
+    _ = (ann.goes_away(1, 5, none), sue.goes_away(1, 5, none), kim.asks(ann, "VPN"))
+    tab = ann.client.open_tab("/")
+    expect tab.is_visible(
+      "You're away, and back on Sat, Mar 6. Nobody is here to cover your work today."
+    )
+    tab.click("See what's happened so far")
+    expect tab.texts(css("h1, h2, h3, .badge")) == [
+      "Your absence so far",
+      "1 Still open",
+      "VPN",
+      "Left unanswered",
+      "0 Held as personal",
+      "0 Settled",
+    ]
+    expect not tab.is_visible("I'm caught up")
+  })
+}
+
+test "coming back early ends only the first of two absences that touch" with test_tabs {
+  play(() => {
+    (ann, bo, cy, kim, _) = everyone()
+    _ = (ann.goes_away(1, 5, bo.id), ann.goes_away(6, 12, cy.id))
+    id = kim.asks(ann, "VPN")
+    wait_until(3)
+    tab = ann.client.open_tab("/")
+    expect tab.is_visible("You're away, and back on Sat, Mar 13. Bo has your work today.")
+    tab.click("I'm back")
+    tab.click("End it")
+    tab.close()
+    expect kim.reads(id).route.responsible.id == ann.id
+    bo.expect_shut_out(id)
+    expect ann.bookings().map(it => it.phase) == [:over, :planned]
+
+    wait_until(8)
+    expect kim.reads(id).route.responsible.id == cy.id
   })
 }

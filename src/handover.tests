@@ -5,8 +5,8 @@ import tasks
 import test_tabs { BrowserTab, css }
 import server/scenarios { kill, start, wait }
 import ./inbox
-import ./main { play }
-import ./office { Actor, everyone, subjects, wait_until }
+import ./main { play, play_on_new_server }
+import ./office { Actor, colleague, everyone, subjects, supervisor, wait_until }
 import ./people
 import ./team
 import ./threads
@@ -347,6 +347,25 @@ test "the form says who would be responsible for someone who is away" with test_
     tab.click("Hand it over")
     expect cy.reads(id).notes?.size == 0
     expect tab.is_visible("Covering for Cy") == (stand_in_id == ann.id)
+  })
+}
+
+test "a team of one has nobody to write to or to hand over to" with test_tabs {
+  play_on_new_server(() => {
+    kims = colleague("Kim").client.open_tab("/conversations/new")
+    admins = supervisor().client.open_tab("/conversations/new")
+    expect admins.is_visible("There's nobody to write to yet. An admin adds people to the team.")
+    for choice in ["Admin (sue@example.com)", "Work"] { kims.click(choice) }
+    expect kims.is_visible("This goes straight to Admin.")
+    kims.type("Subject", "VPN")
+    kims.type("Message", "It's down.")
+    kims.click("Send")
+
+    admins.visit(kims.address())
+    admins.click("Hand over")
+    expect admins.is_visible("There's nobody else on the team to hand this to.")
+    admins.click("Hand it over")
+    expect admins.is_visible("Choose someone else who is on the team.")
   })
 }
 

@@ -1,9 +1,10 @@
 import calls { Seen }
 import test_tabs { css }
-import server/scenarios { becomes_true }
+import server/scenarios { becomes_true, wait }
+import ./account { signed_in }
 import ./busy_week { busy_week }
 import ./main { play }
-import ./office { Actor, colleague, staff, subjects, wait_until }
+import ./office { Actor, colleague, everyone, staff, subjects, wait_until }
 import ./threads
 
 with scenarios
@@ -107,6 +108,43 @@ test "a colleague sees who has each conversation, and an answer until they've re
     expect tab.texts(css(".unread .subject")) == ["VPN"]
     tab.click(css("[role=tab]", text: "Settled"))
     expect tab.texts(css(".subject")) == ["Toner", "Keyboard"]
+  })
+}
+
+test "an answer that's never read leaves Sent after 30 days, and stays in Settled" with test_tabs {
+  play(() => {
+    (ann, _, _, kim, _) = everyone()
+    wait_until(1, 10h)
+    ann.settles(kim.asks(ann, "Toner"), "I've replaced it.")
+
+    wait_until(31, 10h - 1m)
+    tab = signed_in("kim").open_tab("/")
+    expect tab.is_visible("Sent 1") and tab.texts(css(".unread .subject")) == ["Toner"]
+    wait(2m)
+    expect tab.count(css(".subject")) == 0
+    tab.click(css("[role=tab]", text: "Settled"))
+    expect tab.texts(css(".unread .subject")) == ["Toner"]
+  })
+}
+
+test "Settled and a search show the latest 30, and older ones when asked" with test_tabs {
+  set_time_limit(2m)
+  play(() => {
+    (ann, _, _, kim, _) = everyone()
+    for number in 1..=31 { ann.settles(kim.asks(ann, "Job {number}")) }
+    latest_first = List.filled_by(31, i => "Job {31 - i}")
+
+    tab = ann.client.open_tab("/")
+    tab.click(css("[role=tab]", text: "Settled"))
+    for is_searching in [false, true] {
+      if is_searching { tab.type("Search", "job") }
+      expect tab.texts(css(".subject")) == latest_first[..30]
+      tab.click("Show older")
+      expect tab.texts(css(".subject")) == latest_first and not tab.is_visible("Show older")
+    }
+
+    tab.type("Search", "zebra")
+    expect tab.is_visible("Nothing matches.")
   })
 }
 

@@ -6,7 +6,7 @@ import server/scenarios { becomes_true, wait }
 import ./handback
 import ./inbox
 import ./main { play }
-import ./office { colleague, staff, subjects, supervisor, wait_until }
+import ./office { colleague, everyone, staff, subjects, supervisor, wait_until }
 import ./threads
 import ./people
 
@@ -38,6 +38,24 @@ test "a leaver keeps only their personal conversations, and gets their work back
     expect (ann.reads(refund).notes else []).map(it => it.text) == ["Ann got this wrong."]
     expect subjects(ann.client.send(Server.inbox.settled(9)).conversations) == ["Lunch", "Badge"]
     for id in [refund, lunch] { sue.expect_shut_out(id) }
+  })
+}
+
+test "the asker and the supervisor are told that the owner has left" with test_tabs {
+  play(() => {
+    (ann, _, _, kim, sue) = everyone()
+    (refund, lunch) = (kim.asks(ann, "Refund"), kim.asks(ann, "Lunch", :personal))
+    sue.client.send(Server.people.set_disabled(ann.id, true))
+
+    tab = kim.client.open_tab("/conversations/{refund}")
+    expect tab.texts(css(".whereabouts p, .whereabouts li"))
+      == ["Sue is responsible. Ann has left the team.", "Ann", "Chain runs out", "Sue (supervisor)"]
+    tab.visit("/conversations/{lunch}")
+    expect tab.is_visible(
+      "Only you two can see this. Ann has left the team, and it won't be passed on."
+    )
+    expect sue.client.open_tab("/").texts(css(".covering h2, .covering small, .subject"))
+      == ["Covering for Ann", "Has left the team", "Refund"]
   })
 }
 

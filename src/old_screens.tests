@@ -100,6 +100,26 @@ test "an outage hides nobody's own conversations, and a stand-in's typing outlas
   })
 }
 
+test "an outage doesn't hide a stand-in's own request to the owner" with test_tabs {
+  play(() => {
+    week = first_week()
+    _ = week.bo.asks(week.ann, "Monitor")
+    tab = week.bo.client.open_tab("/")
+    tab.click(css(".subject", text: "Monitor"))
+    expect anns_words_on(tab) == ["VPN", "Badge", "Spare toner"]
+    tab.set_network(:offline)
+    wait(40s)
+    expect tab.texts(css(".subject")) == ["Own", "Monitor"] and anns_words_on(tab) == []
+    expect tab.title() == "Monitor"
+      and tab.is_visible("About Monitor")
+      and tab.is_visible("Message")
+    expect tab.texts(css(".post p, .listing .empty")) == [
+      "What you're covering is hidden until this page reaches the server again.",
+      "About Monitor",
+    ]
+  })
+}
+
 // ## An outage that catches a save on its way
 
 // Five minutes before Ann's absence ends, the server goes down just as Bo presses Reply.

@@ -209,6 +209,27 @@ test "a colleague joins, is told who will get a conversation, and starts it" wit
   })
 }
 
+test "a subject or a reply that's too long is refused, and what was written stays" with test_tabs {
+  play(() => {
+    (ann, kim) = (staff("Ann"), colleague("Kim"))
+    tab = kim.client.open_tab("/conversations/new")
+    for choice in ["Ann (ann@example.com)", "Work"] { tab.click(choice) }
+    tab.type("Subject", "s".repeat(121))
+    tab.type("Message", "Hello")
+    tab.click("Send")
+    expect tab.is_visible("Enter a subject of up to 120 characters.")
+    expect tab.value("Message") == "Hello"
+    tab.type("Subject", "s".repeat(120))
+    tab.click("Send")
+
+    tab.paste("Message", "m".repeat(10_001))
+    tab.click("Reply")
+    expect tab.is_visible("Write something, in up to 10,000 characters.")
+    expect tab.value("Message") == "m".repeat(10_001)
+    expect ann.inbox().own.map(it => (it.subject.size, it.preview)) == [(120, "Hello")]
+  })
+}
+
 test "settling is stopped once if a message has come while the screen was open" with test_tabs {
   play(() => {
     (ann, kim) = (staff("Ann"), colleague("Kim"))
