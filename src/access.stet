@@ -217,15 +217,15 @@ pub fn days_waiting(db: State, viewer: Viewer, id: Str) -> Int {
 }
 
 // Open screens keep asking for this, so it reads back no further than the last answer.
-fn waiting_since(db: State, id: Str, reader: Reader, asker_id: Str) -> Moment? {
+fn waiting_since(db: State, id: Str, reader: Reader, requester_id: Str) -> Moment? {
   proved require reader.owner == id
   claim if result is some(since) {
     any position: Int {
-      promises.begins_wait(db, id, asker_id, position)
+      promises.begins_wait(db, id, requester_id, position)
         and promises.entry(db, (id, position))?.at == since
     }
   } else {
-    every position: Int { not promises.is_unanswered(db, id, asker_id, position) }
+    every position: Int { not promises.is_unanswered(db, id, requester_id, position) }
   }
 
   var since: Moment? = none
@@ -233,37 +233,37 @@ fn waiting_since(db: State, id: Str, reader: Reader, asker_id: Str) -> Moment? {
     // The entries that have been read come after the rest, and none of them is an answer.
     invariant every done: Int, left: Int {
       if db.entries.row((id, done)) is not none and not _rest.rows_left().has((id, done)) {
-        not promises.is_answer(db, id, asker_id, done)
+        not promises.is_answer(db, id, requester_id, done)
           and (left < done or not _rest.rows_left().has((id, left)))
       }
     }
 
     invariant if since is some(at) {
       any first: Int {
-        promises.is_unanswered(db, id, asker_id, first)
+        promises.is_unanswered(db, id, requester_id, first)
           and promises.entry(db, (id, first))?.at == at
           and not _rest.rows_left().has((id, first))
           and every earlier: Int {
             earlier >= first
               or _rest.rows_left().has((id, earlier))
-              or not promises.is_unanswered(db, id, asker_id, earlier)
+              or not promises.is_unanswered(db, id, requester_id, earlier)
           }
       }
     } else {
       every position: Int {
         _rest.rows_left().has((id, position))
-          or not promises.is_unanswered(db, id, asker_id, position)
+          or not promises.is_unanswered(db, id, requester_id, position)
       }
     }
 
-    change = row.read(stored => stored.read(reader)?.wait_change(asker_id))
+    change = row.read(stored => stored.read(reader)?.wait_change(requester_id))
       else panic("an entry belongs to its conversation")
     match change {
       :asks(at) => since = at
       :ends => {
-        prove promises.is_answer(db, id, asker_id, row.key().1)
+        prove promises.is_answer(db, id, requester_id, row.key().1)
         prove every position: Int {
-          position > row.key().1 or not promises.is_unanswered(db, id, asker_id, position)
+          position > row.key().1 or not promises.is_unanswered(db, id, requester_id, position)
         }
 
         return since

@@ -37,10 +37,10 @@ fn set_up_users(name: Str) -> Customer {
   _ = owner.client.send(Server.absences.change(changed.id, Edit.of(changed.plan, changed.plan)))
   owner.client.send(Server.absences.cancel(Seen.of(canceled)))
   admin.send(Server.people.invite("late-{name}", "late-{name}@example.com", :staff))
-  asker = colleague("asker-{name}")
-  _ = asker.asks(owner, "Open for {name}")
-  owner.settles(asker.asks(owner, "Settled by {name}"))
-  owner.hands(asker.asks(owner, "Handed over by {name}"), leaver)
+  requester = colleague("asker-{name}")
+  _ = requester.asks(owner, "Open for {name}")
+  owner.settles(requester.asks(owner, "Settled by {name}"))
+  owner.hands(requester.asks(owner, "Handed over by {name}"), leaver)
   Customer {
     people: [owner.client],
     staff: [copy admin],

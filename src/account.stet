@@ -3,10 +3,8 @@ import calls { Edit }
 import server/backend { Password, Session, User }
 import ../share/joining { anyone_may_join }
 import ./account_mail
-import ./names
+import ./names { UserName }
 import ./state { database, Person, State }
-
-pub type UserName = state.UserName
 
 pub data Me { id: Text, name: UserName, is_on_team: Bool, is_admin: Bool, is_supervisor: Bool }
 
@@ -30,9 +28,8 @@ export mutation rename(user: User, edit db: State, name: Edit<UserName>) -> User
 }
 
 // The page calls this twice: the first call mails a code, and the second brings it. Without that, a
-// stranger could take someone's address, and be given their records by staff who go by it. The
-// function that's passed last runs in the transaction that adds the user. It can refuse them or
-// save rows.
+// stranger could join with someone else's address, which is all that tells namesakes apart. Their
+// row in `people` is saved in the same transaction as their account.
 export mutation join(
   edit session: Session,
   name: UserName,

@@ -14,8 +14,8 @@ pub type Kind = work | personal
 
 pub data Settlement { by_id: Text, at: Moment }
 
-// The requester started it, and the owner is the staff member to whom it was sent or last handed
-// over.
+// The requester, whom prose calls its asker, started it. The owner is the member of the team to
+// whom it was sent or last handed over.
 pub data Conversation {
   requester_id: Text,
   owner_id: Text,
@@ -79,9 +79,9 @@ pub fn Entry.is_handover_after(self, absence_id: Str, absence: Absence) -> Bool 
 pub type WaitChange = asks(at: Moment) | ends | neither
 
 // An asker who is also the stand-in can settle their own request, or hand it over.
-pub fn Entry.wait_change(self, asker_id: Str) -> WaitChange {
+pub fn Entry.wait_change(self, requester_id: Str) -> WaitChange {
   if @handover is not none { return :neither }
-  if @effect is :settles or @author_id != asker_id { :ends } else { :asks(@at) }
+  if @effect is :settles or @author_id != requester_id { :ends } else { :asks(@at) }
 }
 
 pub data EntryIndexes { handed_from: store.Index<Text> }

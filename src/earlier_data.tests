@@ -5,8 +5,9 @@ import server/scenarios { run_command, start, wait }
 import server/store
 import ./account { signed_in }
 import ./main { name_sue, scene_settings }
+import ./names { UserName }
 import ./office { Actor }
-import ./state { Person, UserName }
+import ./state { Person }
 
 // This has none of State's rules.
 type EarlierState { people: store.Table<Text, Person> = store.Table() }

@@ -1,5 +1,11 @@
-// People are told apart by the address beside their name, so a name mustn't change how that reads.
+// What a name can be, and how it's shown. People are told apart by the address beside their name,
+// so a name mustn't change how that reads.
 import calls
+
+// A form shows the message that follows the `where`. `check` refuses more, but that can't be part
+// of this type, since names that were saved earlier have to load.
+pub type UserName = Text
+  where not it.is_blank() and it.char_count() <= 100, "Enter a name of up to 100 characters."
 
 fn sets_direction(c: Char) -> Bool {
   c is '\u{61c}' | '\u{200e}' | '\u{200f}' | '\u{202a}'..='\u{202e}' | '\u{2066}'..='\u{2069}'

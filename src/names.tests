@@ -7,7 +7,6 @@ import ./forms { begin_joining, finish_joining, invite_by_form, rename_by_form }
 import ./main { play }
 import ./office { colleague, staff, supervisor }
 import ./people
-import ./state { UserName }
 
 with scenarios
 

@@ -8,9 +8,8 @@ import fields
 import server/backend { After, Staff, Tx }
 import server/members
 import server/password_reset
-import ./account { UserName }
 import ./account_mail
-import ./names
+import ./names { UserName }
 import ./roles { Role }
 import ./state { database, State }
 

@@ -117,22 +117,22 @@ pub spec fn writer(db: State, id: Str, position: Int) -> Text? {
 }
 
 // Whether the entry settles its conversation, or is a message from someone other than the asker.
-pub spec fn is_answer(db: State, id: Str, asker_id: Str, position: Int) -> Bool {
+pub spec fn is_answer(db: State, id: Str, requester_id: Str, position: Int) -> Bool {
   entry(db, (id, position)) is some(it)
-    and (it.effect is :settles or (it.text is not none and it.author_id != asker_id))
+    and (it.effect is :settles or (it.text is not none and it.author_id != requester_id))
 }
 
 // Whether it's a message of the asker's, with no answer from there on.
-pub spec fn is_unanswered(db: State, id: Str, asker_id: Str, position: Int) -> Bool {
+pub spec fn is_unanswered(db: State, id: Str, requester_id: Str, position: Int) -> Bool {
   entry(db, (id, position)) is some(it)
-    and it.author_id == asker_id
+    and it.author_id == requester_id
     and it.text is not none
-    and every later: Int { later < position or not is_answer(db, id, asker_id, later) }
+    and every later: Int { later < position or not is_answer(db, id, requester_id, later) }
 }
 
-pub spec fn begins_wait(db: State, id: Str, asker_id: Str, position: Int) -> Bool {
-  is_unanswered(db, id, asker_id, position) and every earlier: Int {
-    earlier >= position or not is_unanswered(db, id, asker_id, earlier)
+pub spec fn begins_wait(db: State, id: Str, requester_id: Str, position: Int) -> Bool {
+  is_unanswered(db, id, requester_id, position) and every earlier: Int {
+    earlier >= position or not is_unanswered(db, id, requester_id, earlier)
   }
 }
 
@@ -167,19 +167,19 @@ pub proof fn only_an_answer_shortens_a_wait(
   before: State,
   after: State,
   id: Str,
-  asker_id: Str,
+  requester_id: Str,
   count: Int,
   now: Moment,
   later: Moment,
   days: Int,
 ) {
-  require conversation(before, id)?.requester_id == asker_id
-  require conversation(after, id)?.requester_id == asker_id and is_open(after, id)
+  require conversation(before, id)?.requester_id == requester_id
+  require conversation(after, id)?.requester_id == requester_id and is_open(after, id)
   require every position: Int {
     if position < count {
       entry(after, (id, position)) == entry(before, (id, position))
     } else {
-      entry(before, (id, position)) is none and not is_answer(after, id, asker_id, position)
+      entry(before, (id, position)) is none and not is_answer(after, id, requester_id, position)
     }
   }
 

@@ -11,9 +11,9 @@ with scenarios, test_tabs
 
 // ## A long conversation
 
-fn long_conversation(asker: Actor, owner: Actor, subject: Subject) -> Text {
-  id = asker.asks(owner, subject)
-  for number in 2..=32 { asker.replies(id, "Message {number}") }
+fn long_conversation(requester: Actor, owner: Actor, subject: Subject) -> Text {
+  id = requester.asks(owner, subject)
+  for number in 2..=32 { requester.replies(id, "Message {number}") }
   id
 }
 

@@ -8,14 +8,10 @@ import server/saved_state
 import server/store
 import ./conversation { Conversation, ConversationIndexes, Entry, EntryIndexes, Note, Progress }
 import ./cover { Absence, Rota }
-import ./names
+import ./names { UserName }
 import ./promises
 import ./roles { Role }
 import ./rules
-
-// A form shows the message that follows each `where`.
-pub type UserName = Text
-  where not it.is_blank() and it.char_count() <= 100, "Enter a name of up to 100 characters."
 
 // All but the name repeats their account, so that queries and rules need only the State.
 pub data Person {

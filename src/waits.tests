@@ -94,10 +94,10 @@ test "settling ends a wait, and only the asker's reopening begins another" with 
     tab.close()
 
     wait_until(4)
-    is_by_asker = each(true, false)
-    (if is_by_asker { kim } else { copy ann }).replies(id, "It's empty again.")
+    is_by_requester = each(true, false)
+    (if is_by_requester { kim } else { copy ann }).replies(id, "It's empty again.")
     wait_until(5, 12h)
-    expect inbox_of(ann) == if is_by_asker { ["Toner", "Waiting 1 day"] } else { ["Toner"] }
+    expect inbox_of(ann) == if is_by_requester { ["Toner", "Waiting 1 day"] } else { ["Toner"] }
   })
 }
 
