@@ -1,9 +1,9 @@
 // Who may see and do what. Queries and mutations get their rows from these functions, and don't
-// test the user themselves.
+// test the user themselves. src/history.stet decides how much of a conversation an account may use.
 import calls { Seen }
 import server/backend { Now, User }
 import server/private_rows { Reader }
-import ./conversation { Conversation, Entry, Kind, Note, Part, Progress, Settlement }
+import ./conversation { Conversation, Entry, Note, Part, Progress, Settlement }
 import ./cover { Absence, Rota }
 import ./promises
 import ./state { State }
@@ -18,7 +18,7 @@ pub fn viewer_for(db: State, user: User, now: Now) -> Viewer {
   Viewer { id: user.id, now, rota: db.rota(now) }
 }
 
-// A conversation that the viewer may read. Only this and `Recalled` lead to what's written
+// A conversation that the viewer may read. Only this and `history.Recalled` lead to what's written
 // there.
 pub check Opened {
   pub readonly id: Text,
@@ -71,7 +71,7 @@ pub fn Opened.entries(self, db: State) -> List<Entry> {
   entries_of(db, @id, @reader)
 }
 
-fn entries_of(db: State, id: Str, reader: Reader) -> List<Entry> {
+pub fn entries_of(db: State, id: Str, reader: Reader) -> List<Entry> {
   claim if reader.owner == id { result == promises.entries(db, id) }
   claim if reader.owner == id {
     every it in result {
@@ -101,6 +101,14 @@ pub fn Viewer.may_settle(self, opened: Opened) -> Bool {
 
 pub fn Viewer.may_hand_over(self, opened: Opened) -> Bool {
   opened.conversation.kind is :work and @may_settle(opened)
+}
+
+// The whole team may know how long work has waited, even without opening it.
+pub fn Viewer.may_know_wait(self, db: State, saved: Conversation) -> Bool {
+  match saved.kind {
+    :work => db.is_on_team(@id)
+    :personal => @id == saved.requester_id or @id == saved.owner_id
+  }
 }
 
 pub fn conversation_to_settle(db: State, viewer: Viewer, seen: Seen<Progress>) -> Conversation {
@@ -181,100 +189,6 @@ fn check_not_settled(db: State, opened: Opened) {
   }
 }
 
-// ## Waits
-
-// How many whole days the asker has waited for an answer, or 0 if they aren't waiting. The whole
-// team may know that of work, even without opening it, but only its two people of a personal one.
-pub fn days_waiting(db: State, viewer: Viewer, id: Str) -> Int {
-  claim if promises.may_know_wait(db, id, viewer.id) {
-    promises.is_wait(db, id, viewer.now, result)
-  } else {
-    result == 0
-  }
-
-  // Nothing shows as waiting if it's settled, or if someone else's message is its last.
-  claim if result > 0 {
-    promises.is_open(db, id) and every position: Int {
-      if promises.writer(db, id, position) is some(writer_id)
-          and writer_id != promises.conversation(db, id)?.requester_id {
-        any later: Int {
-          later > position and promises.writer(db, id, later) is not none
-        }
-      }
-    }
-  }
-
-  (stored, reader) = (db.conversations.get(id) else return 0, private_rows.read_as(id))
-  Conversation { requester_id, owner_id, kind, settled, .. } = stored.read(reader) else return 0
-  may_know = match kind {
-    :work => db.is_on_team(viewer.id)
-    :personal => viewer.id == requester_id or viewer.id == owner_id
-  }
-
-  if not may_know or settled is not none { return 0 }
-  since = waiting_since(db, id, reader, requester_id) else return 0
-  max(viewer.now - since, 0s) / 24h  // The clock may have been set back.
-}
-
-// Open screens keep asking for this, so it reads back no further than the last answer.
-fn waiting_since(db: State, id: Str, reader: Reader, requester_id: Str) -> Moment? {
-  proved require reader.owner == id
-  claim if result is some(since) {
-    any position: Int {
-      promises.begins_wait(db, id, requester_id, position)
-        and promises.entry(db, (id, position))?.at == since
-    }
-  } else {
-    every position: Int { not promises.is_unanswered(db, id, requester_id, position) }
-  }
-
-  var since: Moment? = none
-  for row in db.entries.all().under(id).reversed() {
-    // The entries that have been read come after the rest, and none of them is an answer.
-    invariant every done: Int, left: Int {
-      if db.entries.row((id, done)) is not none and not _rest.rows_left().has((id, done)) {
-        not promises.is_answer(db, id, requester_id, done)
-          and (left < done or not _rest.rows_left().has((id, left)))
-      }
-    }
-
-    invariant if since is some(at) {
-      any first: Int {
-        promises.is_unanswered(db, id, requester_id, first)
-          and promises.entry(db, (id, first))?.at == at
-          and not _rest.rows_left().has((id, first))
-          and every earlier: Int {
-            earlier >= first
-              or _rest.rows_left().has((id, earlier))
-              or not promises.is_unanswered(db, id, requester_id, earlier)
-          }
-      }
-    } else {
-      every position: Int {
-        _rest.rows_left().has((id, position))
-          or not promises.is_unanswered(db, id, requester_id, position)
-      }
-    }
-
-    change = row.read(stored => stored.read(reader)?.wait_change(requester_id))
-      else panic("an entry belongs to its conversation")
-    match change {
-      :asks(at) => since = at
-      :ends => {
-        prove promises.is_answer(db, id, requester_id, row.key().1)
-        prove every position: Int {
-          position > row.key().1 or not promises.is_unanswered(db, id, requester_id, position)
-        }
-
-        return since
-      }
-      :neither => {}
-    }
-  }
-
-  since
-}
-
 // ## Absences
 
 pub fn check_on_team(db: State, user: User) {
@@ -293,76 +207,6 @@ pub fn absence_to_change(db: State, user: User, id: Str) -> Absence {
   absence = db.absences.get(id) else fail calls.not_found("That absence has been canceled.")
   check_may_plan_for(db, user, absence.person_id)
   absence
-}
-
-// A conversation as its owner had it in an absence, which they may since have lost. It stops at a
-// handover that took it from them, if there's one, so it has nothing that was written afterward.
-pub check Recalled {
-  pub readonly id: Text,
-  pub readonly requester_id: Text,
-  pub readonly kind: Kind,
-  pub readonly subject: Text,
-  pub readonly entries: List<Entry>,
-  pub readonly handed_on: Entry?,  // The handover that follows those, if it was in the absence.
-  note_count: Int,
-  reader: Reader,
-}
-
-// Returns none unless it was the viewer's when the absence ended, or was handed from them in it.
-pub fn recall(db: State, viewer: Viewer, absence_id: Str, absence: Absence, id: Str) -> Recalled? {
-  // Whoever has lost it is given nothing from after a handover that took it from them.
-  spec all = promises.entries(db, id)
-  claim if result is some(past) {
-    past.entries.size <= all.size
-      and past.entries == all[..past.entries.size]
-      and if all.get(past.entries.size) is some(next) {
-        next.handover is some(it) and it.from_id == viewer.id and past.note_count == it.note_count
-      } else {
-        promises.conversation(db, id)?.owner_id == viewer.id
-      }
-  }
-
-  claim if result is not none {
-    promises.conversation(db, id)?.owner_id == viewer.id
-      or promises.was_handed_from(db, id, viewer.id)
-  }
-
-  (stored, reader) = (try db.conversations.get(id), private_rows.read_as(id))
-  Conversation { requester_id, owner_id, kind, subject, .. } = try stored.read(reader)
-  if viewer.id == requester_id or not db.is_on_team(viewer.id) { return none }
-
-  var entries = entries_of(db, id, reader)
-  end = entries.find_where(it => it.is_handover_after(absence_id, absence)) else entries.size
-  was_kept = (entries.get(end)?.handover?.from_id else owner_id) == viewer.id
-  count = if was_kept {
-    end
-  } else {
-    try entries[..end].find_last_where(
-      it => it.handover?.from_id == viewer.id and it.at >= absence.starts
-    )
-  }
-
-  next = copy entries.get(count)
-  note_count = next?.handover?.note_count else db.notes.count_under(id)
-  entries.truncate(count)
-  Recalled {
-    id,
-    requester_id,
-    kind,
-    subject,
-    entries,
-    handed_on: if was_kept { none } else { next },
-    note_count,
-    reader,
-  }
-}
-
-pub fn Recalled.notes(self, db: State) -> List<Note> {
-  db.notes.all()
-    .under(@id)
-    .limit(@note_count)
-    .values()
-    .filter_map(stored => copy stored.read(@reader))
 }
 
 // An absence's account names personal conversations, so not even the supervisor gets it.

@@ -3,10 +3,11 @@
 import calls
 import time { Date }
 import server/backend { Now, ServerZone, Tx, User }
-import ./access { Recalled, Viewer }
+import ./access { Viewer }
 import ./calendar { Days }
 import ./conversation { Entry, Kind }
 import ./cover { Absence }
+import ./history { Recalled }
 import ./notes { SignedNote }
 import ./promises
 import ./routing { HandoverLine, Route }
@@ -234,7 +235,7 @@ fn history_of(
       )
   }
 
-  past = try access.recall(db, viewer, absence_id, absence, id)
+  past = try history.recall(db, viewer, absence_id, absence, id)
   if past.handed_on is not none { return (past, past.entries) }
 
   // An entry that's saved just before an early return can have the same time as it.

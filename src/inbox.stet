@@ -7,6 +7,7 @@ import ./cover { Rota }
 import ./promises
 import ./routing { Availability, HandoverLine, Named, Route }
 import ./state { State }
+import ./waits
 
 pub data Summary {
   key id: Text,
@@ -197,7 +198,7 @@ fn with_waits(db: State, viewer: Viewer, listed: [Summary]) -> List<Summary> {
     }
   }
 
-  listed.map(it => Summary { ..it, days_waiting: access.days_waiting(db, viewer, it.id) })
+  listed.map(it => Summary { ..it, days_waiting: waits.days_waiting(db, viewer, it.id) })
 }
 
 // Leaves out any that the viewer may not see, and puts the latest first.

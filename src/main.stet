@@ -15,15 +15,17 @@ import server/password_reset
 import server/private_rows
 import server/saved_state
 import ./access
+import ./history
 import ./people
 import ./routes
 import ./state { database }
+import ./waits
 
-// Only these can look inside a saved conversation, so no query can show one without asking access.
+// Only these can look inside a saved conversation, and the first three each ask who is looking.
 claim never uses private_rows.read_as except [
   access.try_open,
-  access.recall,
-  access.days_waiting,
+  history.recall,
+  waits.days_waiting,
   state.State.rules,
   state.State.invariants,
 ]

@@ -9,6 +9,7 @@ import ./cover { Absence }
 import ./promises
 import ./routing { Availability, Named, Route, Spell }
 import ./state { State }
+import ./waits
 
 // This is no more than an out-of-office reply would say, since every colleague gets it.
 pub data Contact { key id: Text, name: Text, email: Text, availability: Availability, route: Route }
@@ -78,7 +79,7 @@ fn longest_wait(db: State, viewer: Viewer, owner_id: Str) -> Int {
   claim is_longest_wait(db, owner_id, viewer.now, result)
 
   ids = db.open_work_of(owner_id)
-  longest = ids.map(id => access.days_waiting(db, viewer, id)).max() else 0
+  longest = ids.map(id => waits.days_waiting(db, viewer, id)).max() else 0
   prove every id in ids {
     if promises.may_know_wait(db, id, viewer.id) {
       not promises.has_waited(db, id, viewer.now, longest + 1)
