@@ -162,9 +162,9 @@ fn account_of(
       }
     }
 
-    (past, entries) = history_of(db, viewer, absence_id, absence, id) else continue
-    items.push(item_of(db, viewer, past, entries, absence))
-    add_help(edit helpers, db, past, entries, absence)
+    past = recall_if_due(db, viewer, absence_id, absence, id) else continue
+    items.push(item_of(db, viewer, past, absence))
+    add_help(edit helpers, db, past, absence)
   }
 
   Account {
@@ -215,46 +215,46 @@ fn candidates(db: State, absence_id: Str, absence: Absence) -> List<Text> {
   kept + handed.keys()
 }
 
-// The entries that the account goes by. Returns none if the conversation doesn't belong there.
-fn history_of(
+// Returns none if the conversation doesn't belong in the account.
+fn recall_if_due(
   db: State,
   viewer: Viewer,
   absence_id: Str,
   absence: Absence,
   id: Str,
-) -> (Recalled, List<Entry>)? {
+) -> Recalled? {
   proved require viewer.id == absence.person_id and db.is_on_team(viewer.id)
   spec due = due_outcome(db, absence_id, absence, id)
   claim (result is none) == (due is none)
-  claim if result is some((past, shown)) {
+  claim if result is some(past) {
     past.id == id
       and due == outcome_of(
         past.kind,
-        last_message(shown)?.effect == :settles,
+        last_message(past.entries)?.effect == :settles,
         past.handed_on is not none,
       )
   }
 
   past = try history.recall(db, viewer, absence_id, absence, id)
-  if past.handed_on is not none { return (past, past.entries) }
-
-  // An entry that's saved just before an early return can have the same time as it.
-  entries = past.entries.filter(entry => entry.at <= absence.ends)
-  last = try last_message(entries)
+  if past.handed_on is not none { return past }
+  last = try last_message(past.entries)
   if last.effect is :settles and last.at < absence.starts { return none }
-  (past, entries)
+  past
 }
 
 fn last_message(entries: [Entry]) -> Entry? { entries.last_where(it => it.handover is none) }
 
-fn item_of(db: State, viewer: Viewer, past: Recalled, entries: [Entry], absence: Absence) -> Item {
+fn item_of(db: State, viewer: Viewer, past: Recalled, absence: Absence) -> Item {
   claim result.id == past.id
-  claim result.outcome
-    == outcome_of(past.kind, last_message(entries)?.effect == :settles, past.handed_on is not none)
+  claim result.outcome == outcome_of(
+    past.kind,
+    last_message(past.entries)?.effect == :settles,
+    past.handed_on is not none,
+  )
   claim (result.is_settled_now is not none)
     == promises.may_open(db, viewer.rota, past.id, viewer.id, viewer.now)
 
-  last = last_message(entries) else panic("it begins with a message")
+  last = last_message(past.entries) else panic("it begins with a message")
   was_settled = last.effect is :settles
   opened = access.try_open(db, viewer, past.id)
   Item {
@@ -262,12 +262,12 @@ fn item_of(db: State, viewer: Viewer, past: Recalled, entries: [Entry], absence:
     outcome: outcome_of(past.kind, was_settled, past.handed_on is not none),
     subject: past.subject,
     requester: db.name_of(past.requester_id),
-    is_new: entries[0].at >= absence.starts,
+    is_new: past.entries[0].at >= absence.starts,
     last_author: db.name_of(last.author_id),
     last_text: last.text else "",
     last_at: last.at,
     handover: if past.handed_on is some(entry) { routing.handover_line(db, entry) } else { none },
-    changed_at: past.handed_on?.at else entries[entries.size - 1].at,
+    changed_at: past.handed_on?.at else past.entries[past.entries.size - 1].at,
     notes: past.notes(db)
       .filter(note => absence.starts <= note.at and note.at <= absence.ends)
       .map(note => notes.signed(db, note)),
@@ -286,15 +286,9 @@ table outcome_of(kind: Kind, was_settled: Bool, was_handed_on: Bool) -> Outcome 
 }
 
 // A stand-in who started the conversation is only counted for settling it.
-fn add_help(
-  edit helpers: Map<Text, Helper>,
-  db: State,
-  past: Recalled,
-  entries: [Entry],
-  absence: Absence,
-) {
-  owner_ids = conversation.owners_at(entries, absence.person_id)
-  for i, Entry { author_id: id, at, effect, text, handover } in entries {
+fn add_help(edit helpers: Map<Text, Helper>, db: State, past: Recalled, absence: Absence) {
+  owner_ids = conversation.owners_at(past.entries, absence.person_id)
+  for i, Entry { author_id: id, at, effect, text, handover } in past.entries {
     if at < absence.starts or owner_ids[i] != absence.person_id { continue }
     is_asking = id == past.requester_id and effect is not :settles
     if id == absence.person_id or is_asking or handover is not none { continue }
