@@ -187,8 +187,7 @@ fn candidates(db: State, absence_id: Str, absence: Absence) -> List<Text> {
   }
 
   id = absence.person_id
-  settled =
-    db.conversations.all_by(it => it.settled_for).under(id).from((id, absence.starts)).keys()
+  settled = db.settled_since(id, absence.starts)
 
   // So no conversation is in both lists.
   prove every due: Text {

@@ -101,8 +101,7 @@ export query open(user: User, db: State, now: Now, zone: ServerZone) -> Inbox {
 }
 
 fn unread_answers(db: State, viewer: Viewer) -> List<Summary> {
-  since = (copy viewer.id, viewer.now - unread_answers_stay)
-  ids = db.conversations.all_by(it => it.settled_for).under(viewer.id).from(since).keys()
+  ids = db.settled_since(viewer.id, viewer.now - unread_answers_stay)
   summaries(db, viewer, ids).filter(it => it.requester.id == viewer.id and it.is_unread)
 }
 
@@ -113,7 +112,7 @@ export query settled(user: User, db: State, now: Now, count: u16) -> Found {
 
   viewer = access.viewer_for(db, user, now)
   var found = Found { conversations: [], has_more: false }
-  for row in db.conversations.all_by(it => it.settled_for).under(user.id).reversed() {
+  for row in db.settled_for(user.id).reversed() {
     opened = access.try_open(db, viewer, row.key()) else continue
     if found.conversations.size == count { return Found { ..found, has_more: true } }
     found.conversations.push(summary(db, viewer, opened))
@@ -128,8 +127,7 @@ export query search(user: User, db: State, now: Now, words: Words, count: u16) -
   claim succeeds and have_no_waits(result.conversations)
 
   viewer = access.viewer_for(db, user, now)
-  var ids = db.open_for(user.id)
-  ids += db.conversations.all_by(it => it.settled_for).under(user.id).keys()
+  var ids = db.open_for(user.id) + db.settled_for(user.id).keys()
   for owner_id in covered_ids(db, viewer) { ids += db.open_work_of(owner_id) }
 
   wanted = text_search.fold(words)

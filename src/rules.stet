@@ -249,9 +249,9 @@ pub fn colleagues_keep_to_allowance(before: State, after: State, tx: Tx) -> Bool
 
 // A conversation that has been written in since then is open, was settled since or was handed on.
 fn sizes_written(db: State, author_id: Str, since: Moment) -> List<Int> {
-  settled = db.conversations.all_by(it => it.settled_for).under(author_id).from((author_id, since))
+  settled = db.settled_since(author_id, since)
   var sizes = List<Int>()
-  for id in Set.of(db.open_for(author_id) + settled.keys()).union(db.handed_from(author_id)) {
+  for id in Set.of(db.open_for(author_id) + settled).union(db.handed_from(author_id)) {
     for row in db.entries.all().under(id).reversed() {
       entry = row.value().read(private_rows.read_as(id)) else panic("it's in its conversation")
       if entry.at <= since { break }

@@ -347,6 +347,21 @@ pub fn State.open_for(self, person_id: Str) -> List<Text> {
   @conversations.all_with_key(it => it.open_for, person_id).keys()
 }
 
+// The settled conversations that the person started, owns or settled, in the order of settling.
+pub fn State.settled_for(
+  self,
+  person_id: Str,
+) -> store.Iter<Text, Private<Conversation>, store.InMemory, store.ByIndex<(Text, Moment)>> {
+  from self
+
+  @conversations.all_by(it => it.settled_for).under(person_id)
+}
+
+// Those of them that were settled at that moment or later.
+pub fn State.settled_since(self, person_id: Str, since: Moment) -> List<Text> {
+  @settled_for(person_id).from((person_id, since)).keys()
+}
+
 pub fn State.open_work_of(self, owner_id: Str) -> List<Text> {
   claim every id: Text {
     if promises.open_work_owner(self, id) == owner_id { result.has(id) }
