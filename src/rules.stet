@@ -105,7 +105,7 @@ pub fn only_absentees_review(before: State, after: State, tx: Tx) -> Bool {
   })
 }
 
-// ## Conversations
+// ## Starting and handing over
 
 // A conversation is started in its requester's own name. It's never removed, and all that changes
 // is its owner and whether it's settled.
@@ -154,6 +154,8 @@ pub fn owners_begin_on_team(before: State, after: State) -> Bool {
     old_row is not none or after.is_on_team(saved.owner_id)
   })
 }
+
+// ## Writing and settling
 
 pub fn only_answerers_settle(before: State, after: State, tx: Tx) -> Bool {
   after.conversations.all_changes(before.conversations, (id, _, new_row) => {
@@ -236,34 +238,6 @@ fn is_others_work(db: State, id: Str, tx: Tx) -> Bool {
     and it.requester_id != tx.user_id
 }
 
-const messages_a_day = 300
-const bytes_a_day = 1_000_000
-
-// Anyone may join, and nothing that's said is ever removed. Without this, one stranger could write
-// more in a minute than its reader's screens can load.
-pub fn colleagues_keep_to_allowance(before: State, after: State, tx: Tx) -> Bool {
-  if before.is_on_team(tx.user_id) or after.entries.size() == before.entries.size() { return true }
-  sizes = sizes_written(after, tx.user_id, tx.now - 24h)
-  sizes.size <= messages_a_day and sizes.sum() <= bytes_a_day
-}
-
-// A conversation that has been written in since then is open, was settled since or was handed on.
-fn sizes_written(db: State, author_id: Str, since: Moment) -> List<Int> {
-  settled = db.settled_since(author_id, since)
-  var sizes = List<Int>()
-  for id in Set.of(db.open_for(author_id) + settled).union(db.handed_from(author_id)) {
-    for row in db.entries.all().under(id).reversed() {
-      entry = row.value().read(private_rows.read_as(id)) else panic("it's in its conversation")
-      if entry.at <= since { break }
-      if entry.author_id == author_id and entry.handover is none {
-        sizes.push(entry.text?.size else 0)
-      }
-    }
-  }
-
-  sizes
-}
-
 // ## Reading
 
 pub fn deciders_have_read(before: State, after: State) -> Bool {
@@ -315,6 +289,38 @@ fn matches_last_entry(db: State, id: Str) -> Bool {
   if last.effect is not :settles { return saved.settled is none }
   saved.settled == Settlement { by_id: last.author_id, at: last.at }
 }
+
+// ## The daily allowance
+
+const messages_a_day = 300
+const bytes_a_day = 1_000_000
+
+// Anyone may join, and nothing that's said is ever removed. Without this, one stranger could write
+// more in a minute than its reader's screens can load.
+pub fn colleagues_keep_to_allowance(before: State, after: State, tx: Tx) -> Bool {
+  if before.is_on_team(tx.user_id) or after.entries.size() == before.entries.size() { return true }
+  sizes = sizes_written(after, tx.user_id, tx.now - 24h)
+  sizes.size <= messages_a_day and sizes.sum() <= bytes_a_day
+}
+
+// A conversation that has been written in since then is open, was settled since or was handed on.
+fn sizes_written(db: State, author_id: Str, since: Moment) -> List<Int> {
+  settled = db.settled_since(author_id, since)
+  var sizes = List<Int>()
+  for id in Set.of(db.open_for(author_id) + settled).union(db.handed_from(author_id)) {
+    for row in db.entries.all().under(id).reversed() {
+      entry = row.value().read(private_rows.read_as(id)) else panic("it's in its conversation")
+      if entry.at <= since { break }
+      if entry.author_id == author_id and entry.handover is none {
+        sizes.push(entry.text?.size else 0)
+      }
+    }
+  }
+
+  sizes
+}
+
+// ## Private rows
 
 fn inside<T: Copy + Owned>(row: Private<T>?, conversation_id: Str) -> T? {
   stored = try row

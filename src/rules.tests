@@ -80,6 +80,8 @@ fn broken_in(before: State, user_id: Str, at: Moment = now, make_edit: fn(edit S
   if tx.broken_rule is some(rule) { "{rule.text()}" } else { "" }
 }
 
+// ## People
+
 test "only an admin changes someone else" {
   renamed = Person { name: "Kimberly" }
   expect broken_by(each("kim", "sue"), db => db.people.put("kim", renamed)) == ""
@@ -131,6 +133,8 @@ test "a team never loses its supervisor" {
   expect broken_by("sue", db => db.people.put("sue", disabled)) == rule
   expect broken_by("sue", db => db.people.remove("sue")) == rule
 }
+
+// ## Absences
 
 test "only the person or the supervisor changes an absence" {
   rule = "only the person or the supervisor changes an absence"
@@ -189,6 +193,8 @@ test "only the person who is back puts their account away" {
     _ = db.absences.update("past", it => { it.is_reviewed = true })
   }) == rule
 }
+
+// ## Starting and handing over
 
 test "a conversation keeps its asker and its kind" {
   rule = "a conversation keeps its asker and its kind"
@@ -285,6 +291,8 @@ test "a conversation is started with someone on the team" {
     == "a conversation is started with someone on the team"
 }
 
+// ## Writing and settling
+
 test "only the owner or whoever is responsible settles" {
   rule = "only the owner or whoever is responsible settles"
   for id in ["ann", "bo"] { expect broken_by(id, db => settle(edit db, :work, id)) == "" }
@@ -379,29 +387,7 @@ test "nothing that was said is changed" {
   expect broken_by("kim", db => db.entries.remove(("work", 0))) == rule
 }
 
-test "a colleague writes no more than a day's allowance" {
-  var db = sample()  // Kim has two messages there.
-  for position in 1..298 { write(edit db, "work", "kim", position: position) }
-  expect broken_in(db, "kim", it => write(edit it, "personal", "kim")) == ""
-
-  write(edit db, "work", "kim", position: 298)
-  settled: Settlement? = each(none, some(Settlement { by_id: "ann", at: now }))
-  put(edit db, "work", Conversation { ..kims_request(:work), settled })
-  expect broken_in(db, "kim", it => write(edit it, "personal", "kim")).contains("in a day")
-  tomorrow = now + 24h
-  expect broken_in(db, "kim", at: tomorrow, it => write(edit it, "personal", "kim", at: tomorrow))
-    == ""
-}
-
-test "a handover's line isn't counted in the allowance" {
-  var db = after_ann_left()
-  for position in 1..300 { write(edit db, "work", "ann", position: position) }
-  hand_over(edit db, "ann", "cy")
-  expect broken_in(db, "ann", it => write(edit it, "personal", "ann")) == ""
-  write(edit db, "personal", "ann")
-  expect broken_in(db, "ann", it => write(edit it, "personal", "ann", position: 2))
-    .contains("in a day")
-}
+// ## Reading
 
 test "nobody settles or hands over with a message unread" {
   is_settling = each(true, false)
@@ -417,6 +403,8 @@ test "people only mark as read what's there, and only for themselves" {
   expect broken_by("ann", db => put_read_count(edit db, "ann", "work", 2)) == rule
   expect broken_by("kim", db => put_read_count(edit db, "ann", "work", 1)) == rule
 }
+
+// ## History
 
 test "what's written is dated when it's saved" {
   (rule, at) = ("what's written is dated when it's saved", now + each(-48h, -1ms, 1ms))
@@ -458,4 +446,30 @@ test "a conversation is settled or open as its last entry says" {
   }) == rule
 
   expect broken_by("kim", db => put(edit db, "empty", kims_request(:work))) == rule
+}
+
+// ## The daily allowance
+
+test "a colleague writes no more than a day's allowance" {
+  var db = sample()  // Kim has two messages there.
+  for position in 1..298 { write(edit db, "work", "kim", position: position) }
+  expect broken_in(db, "kim", it => write(edit it, "personal", "kim")) == ""
+
+  write(edit db, "work", "kim", position: 298)
+  settled: Settlement? = each(none, some(Settlement { by_id: "ann", at: now }))
+  put(edit db, "work", Conversation { ..kims_request(:work), settled })
+  expect broken_in(db, "kim", it => write(edit it, "personal", "kim")).contains("in a day")
+  tomorrow = now + 24h
+  expect broken_in(db, "kim", at: tomorrow, it => write(edit it, "personal", "kim", at: tomorrow))
+    == ""
+}
+
+test "a handover's line isn't counted in the allowance" {
+  var db = after_ann_left()
+  for position in 1..300 { write(edit db, "work", "ann", position: position) }
+  hand_over(edit db, "ann", "cy")
+  expect broken_in(db, "ann", it => write(edit it, "personal", "ann")) == ""
+  write(edit db, "personal", "ann")
+  expect broken_in(db, "ann", it => write(edit it, "personal", "ann", position: 2))
+    .contains("in a day")
 }

@@ -70,7 +70,8 @@ pub State is saved_state.Stored {
   staff_role = Role.admin.rank()
 
   // This runs after every change, and if a rule is broken, nothing is saved. Those with a
-  // `proved require` are also proved for every mutation, including any that's added later.
+  // `proved require` are also proved for every mutation, including any that's added later. Those
+  // with `guard_rule` are only checked. src/rules.stet has the checks, under the same headings.
   fn rules(before: State, after: State, edit tx: saved_state.Tx) {
     // A new table won't compile until it's listed here, as a reminder to give it rules.
     State {
@@ -83,118 +84,180 @@ pub State is saved_state.Stored {
       supervisor_id: _,
     } = after
 
-    kept_people = tx.keeps_rule(
+    // ## People
+
+    only_admins_change_others = tx.keeps_rule(
       "only an admin changes someone else",
       rules.only_admins_change_others(before, after, tx),
     )
-    proved require kept_people
-    kept_appointers = tx.keeps_rule(
+    proved require only_admins_change_others
+
+    only_admins_appoint = tx.keeps_rule(
       "only an admin appoints the supervisor",
       rules.only_admins_appoint(before, after, tx),
     )
-    proved require kept_appointers
+    proved require only_admins_appoint
+
+    // This and the rule on removing someone depend on the accounts library, so they aren't proved.
     tx.guard_rule("nobody changes their own role", rules.own_role_is_fixed(before, after, tx))
-    kept_joiners = tx.keeps_rule(
+
+    joiners_are_colleagues = tx.keeps_rule(
       "nobody joins the team by themselves",
       rules.joiners_are_colleagues(before, after, tx),
     )
-    proved require kept_joiners
-    kept_supervisor = tx.keeps_rule(
+    proved require joiners_are_colleagues
+
+    team_keeps_supervisor = tx.keeps_rule(
       "a team never loses its supervisor",
       after.has_supervisor() or not before.has_supervisor(),
     )
-    proved require kept_supervisor
+    proved require team_keeps_supervisor
+
     tx.guard_rule("nobody who has joined is removed", rules.members_keep_rows(before, after))
-    kept_names = tx.keeps_rule(
+
+    new_names_are_allowed = tx.keeps_rule(
       "nobody is given a name that could disguise an address",
       rules.new_names_are_allowed(before, after),
     )
-    proved require kept_names
+    proved require new_names_are_allowed
 
-    kept_planners = tx.keeps_rule(
+    // ## Absences
+
+    only_planners_change_absences = tx.keeps_rule(
       "only the person or the supervisor changes an absence",
       rules.only_planners_change_absences(before, after, tx),
     )
-    proved require kept_planners
-    kept_past = tx.keeps_rule(
+    proved require only_planners_change_absences
+
+    past_is_fixed = tx.keeps_rule(
       "time that has passed isn't rewritten",
       rules.past_is_fixed(before, after, tx.now),
     )
-    proved require kept_past
-    kept_returns = tx.keeps_rule(
+    proved require past_is_fixed
+
+    early_returns_are_final = tx.keeps_rule(
       "an early return is final, whatever the clock says",
       rules.early_returns_are_final(before, after, tx.now),
     )
-    proved require kept_returns
-    kept_apart =
+    proved require early_returns_are_final
+
+    absences_are_apart =
       tx.keeps_rule("nobody has two absences at once", rules.absences_are_apart(before, after))
-    proved require kept_apart
+    proved require absences_are_apart
+
+    // That check looks only at the rows that changed, and this proves that it's enough for them
+    // all. The `if` lets off a test that breaks a rule on purpose, as `keeps_rule` does by itself.
+    // No mutation is let off, by a claim in src/main.stet.
     if not tx.skips_proof {
       proved require if promises.has_no_overlap(before) { promises.has_no_overlap(after) }
     }
 
-    kept_reviewers = tx.keeps_rule(
+    only_absentees_review = tx.keeps_rule(
       "only the person who is back puts their account away",
       rules.only_absentees_review(before, after, tx),
     )
-    proved require kept_reviewers
+    proved require only_absentees_review
 
-    kept_terms = tx.keeps_rule(
+    // ## Starting and handing over
+
+    conversations_keep_terms = tx.keeps_rule(
       "a conversation keeps its asker and its kind",
       rules.conversations_keep_terms(before, after, tx),
     )
-    proved require kept_terms
-    kept_lines = tx.keeps_rule(
+    proved require conversations_keep_terms
+
+    owners_change_by_handover = tx.keeps_rule(
       "a conversation changes hands just as a handover's line says",
       rules.owners_change_by_handover(before, after, tx.now),
     )
-    proved require kept_lines
-    kept_handovers = tx.keeps_rule(
+    proved require owners_change_by_handover
+
+    only_answerers_hand_over = tx.keeps_rule(
       "only open work is handed over, by someone who answers for it, to another on the team",
       rules.only_answerers_hand_over(before, after, tx),
     )
-    proved require kept_handovers
-    kept_owners = tx.keeps_rule(
+    proved require only_answerers_hand_over
+
+    owners_begin_on_team = tx.keeps_rule(
       "a conversation is started with someone on the team",
       rules.owners_begin_on_team(before, after),
     )
-    proved require kept_owners
-    kept_settlers = tx.keeps_rule(
+    proved require owners_begin_on_team
+
+    // ## Writing and settling
+
+    only_answerers_settle = tx.keeps_rule(
       "only the owner or whoever is responsible settles",
       rules.only_answerers_settle(before, after, tx),
     )
-    proved require kept_settlers
-    kept_reopeners = tx.keeps_rule(
+    proved require only_answerers_settle
+
+    only_parties_reopen = tx.keeps_rule(
       "only its two people, or the stand-in who settled it in this cover, reopen a conversation",
       rules.only_parties_reopen(before, after, tx),
     )
-    proved require kept_reopeners
-    kept_writers = tx.keeps_rule(
+    proved require only_parties_reopen
+
+    only_parties_write = tx.keeps_rule(
       "only its two people or today's stand-in write in a conversation",
       rules.only_parties_write(before, after, tx),
     )
-    proved require kept_writers
-    kept_notes = tx.keeps_rule(
+    proved require only_parties_write
+
+    only_answerers_leave_notes = tx.keeps_rule(
       "only the owner or today's stand-in leaves a note",
       rules.only_answerers_leave_notes(before, after, tx),
     )
-    proved require kept_notes
-    kept_archive = tx.keeps_rule(
+    proved require only_answerers_leave_notes
+
+    archive_is_closed = tx.keeps_rule(
       "a stand-in adds nothing to the owner's archive",
       rules.archive_is_closed(before, after, tx),
     )
-    proved require kept_archive
-    kept_work = tx.keeps_rule(
+    proved require archive_is_closed
+
+    work_stays_with_team = tx.keeps_rule(
       "someone who is off the team changes no work but their own requests",
       rules.work_stays_with_team(before, after, tx),
     )
-    proved require kept_work
-    kept_entries = tx.keeps_rule(
+    proved require work_stays_with_team
+
+    writing_is_never_changed = tx.keeps_rule(
       "nothing that was said is changed",
       entries.all_old_rows(before.entries, _ => false)
         and notes.all_old_rows(before.notes, _ => false),
     )
-    proved require kept_entries
+    proved require writing_is_never_changed
+
+    // ## Reading
+
+    deciders_have_read = tx.keeps_rule(
+      "nobody settles or hands over with a message unread",
+      rules.deciders_have_read(before, after),
+    )
+    proved require deciders_have_read
+
+    reads_are_own_and_real = tx.keeps_rule(
+      "people only mark as read what's there, and only for themselves",
+      rules.reads_are_own_and_real(before, after, tx),
+    )
+    proved require reads_are_own_and_real
+
+    // ## History
+
+    writing_is_dated_now = tx.keeps_rule(
+      "what's written is dated when it's saved",
+      rules.writing_is_dated_now(before, after, tx.now),
+    )
+    proved require writing_is_dated_now
+
+    reopening_is_marked = tx.keeps_rule(
+      "an entry reopens a conversation just if that was settled",
+      rules.reopening_is_marked(before, after),
+    )
+    proved require reopening_is_marked
+
+    // ## The daily allowance
 
     // An honest request can break this one, so it has a message, and mutations needn't test it.
     tx.guard_rule(
@@ -202,42 +265,21 @@ pub State is saved_state.Stored {
       rules.colleagues_keep_to_allowance(before, after, tx),
       message: "You've written as much as anyone can in a day. Please try again later.",
     )
-
-    kept_seen = tx.keeps_rule(
-      "nobody settles or hands over with a message unread",
-      rules.deciders_have_read(before, after),
-    )
-    proved require kept_seen
-    kept_reads = tx.keeps_rule(
-      "people only mark as read what's there, and only for themselves",
-      rules.reads_are_own_and_real(before, after, tx),
-    )
-    proved require kept_reads
-
-    kept_dates = tx.keeps_rule(
-      "what's written is dated when it's saved",
-      rules.writing_is_dated_now(before, after, tx.now),
-    )
-    proved require kept_dates
-    kept_effects = tx.keeps_rule(
-      "an entry reopens a conversation just if that was settled",
-      rules.reopening_is_marked(before, after),
-    )
-    proved require kept_effects
   }
 
   // These are kept in the same way. A new release also tests them on the rows that it starts with.
   fn invariants(before: State, after: State, edit checks: saved_state.Checks) {
-    kept_positions = checks.keeps_rule(
+    positions_have_no_gaps = checks.keeps_rule(
       "entries and notes are numbered without gaps",
       rules.positions_have_no_gaps(before, after),
     )
-    proved require kept_positions
-    kept_settlements = checks.keeps_rule(
+    proved require positions_have_no_gaps
+
+    settlements_match_entries = checks.keeps_rule(
       "a conversation is settled or open as its last entry says",
       rules.settlements_match_entries(before, after),
     )
-    proved require kept_settlements
+    proved require settlements_match_entries
   }
 }
 
