@@ -33,7 +33,7 @@ pub data Thread {
   owner_email: Text,
   owner_is: Availability,
   is_settled: Bool,
-  is_covered: Bool,  // Whether the user only has it as a stand-in.
+  is_covered: Bool,  // Whether the user only has it as a stand-in. Earlier pages go by this.
   may_settle: Bool,
   may_hand_over: Bool,
   route: Route,  // Where the owner's work goes today.

@@ -3,9 +3,16 @@
 import notices { Notice, Notices }
 import tab
 import ../../src/pulse
+import ../../src/routing { Named }
+
+// Whether to hide something that belongs to these people. A conversation belongs to its two, and a
+// briefing to whoever is away. If the user isn't one of them, they only have it as a stand-in.
+pub fn hides(belongs_to: [Named], my_id: Str) -> Bool {
+  @is_lost and not belongs_to.any(it => it.id == my_id)
+}
 
 // Stet's notice is often quicker, but doesn't come while an unanswered save holds up the queries.
-pub live is_lost = @is_silent or notices.all.any(says_lost)
+live is_lost = @is_silent or notices.all.any(says_lost)
 
 const longest_silence = 30s
 

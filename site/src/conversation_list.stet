@@ -8,8 +8,7 @@ import ./connection
 import ./wording
 
 pub view ConversationList(listed: [Summary], my_id: Str, empty: Str) {
-  live shown =
-    listed.filter(it => not connection.is_lost or it.owner.id == my_id or it.requester.id == my_id)
+  live shown = listed.filter(it => not connection.hides([it.requester, it.owner], my_id))
 
   if listed.is_empty() { <p class="none">{empty}</p> }
   <ul>

@@ -108,20 +108,20 @@ view InboxFolder(open: Inbox, my_id: Str) {
   if not open.covers.is_empty() { <div class="group"><h2>"Sent to you"</h2></div> }
   <ConversationList listed={open.own} my_id={my_id} empty="Nothing of yours is open."/>
   for cover in open.covers key cover.owner.id {
-    <CoverHeading cover={cover}/>
+    <CoverHeading cover={cover} my_id={my_id}/>
     <ConversationList listed={cover.conversations} my_id={my_id} empty="No open work to cover."/>
   }
   <UpcomingCover/>
 }
 
-view CoverHeading(cover: Cover) {
+view CoverHeading(cover: Cover, my_id: Str) {
   <div class="group covering">
     <h2>"Covering for {cover.owner.name}"</h2>
     <small>{wording.availability(cover.owner_is)}</small>
     if cover.route.passed.size > 1 or cover.route.reason is not :standing_in {
       <Chain route={cover.route}/>
     }
-    if not cover.briefing.is_blank() and not connection.is_lost {
+    if not cover.briefing.is_blank() and not connection.hides([cover.owner], my_id) {
       <blockquote>{cover.briefing}</blockquote>
     }
   </div>

@@ -16,7 +16,7 @@ import ./wording
 view ThreadScreen(id: Text) at "/conversations/{id}" in Mailbox {
   live me = await Server.account.me()
   live thread = await Server.threads.show(id)
-  live is_withheld = @thread.is_covered and connection.is_lost
+  live is_withheld = connection.hides([@thread.requester, @thread.owner], @me.id)
 
   task mark_read {
     restart on @thread.progress
