@@ -7,6 +7,7 @@ import ../../src/routing { Spell }
 import ../../src/team { Member }
 import ./chain { Chain }
 import ./layout { Field }
+import ./person_field { Candidate, PersonField }
 import ./wording
 
 pub view NewAbsence(person_id: Text, members: [Member], on.close) {
@@ -64,6 +65,9 @@ view PlanFields(
   has_begun: Bool,
   on.close,
 ) {
+  live choices = members.filter(it => it.id != person_id and it.availability is not :left_team)
+  live chosen = members.first_where(it => it.id == @plan.stand_in_id.value())
+
   <div class="dates">
     <Field
       label="First day away"
@@ -74,23 +78,13 @@ view PlanFields(
     />
     <Field label="Last day away" type="date" value={edit @plan.last_day} required/>
   </div>
-  <div>
-    <label>
-      "Stand-in"
-      <select value={edit @plan.stand_in_id}>
-        <option value="">"Nobody (it goes to the supervisor)"</option>
-        for person in members.filter(it => it.id != person_id and it.availability is not :left_team)
-            key person.id {
-          <option value={person.id}>{wording.with_address(person.name, person.email)}</option>
-        }
-      </select>
-    </label>
-
-    // A select cuts off what doesn't fit on its one line.
-    if members.first_where(it => it.id == @plan.stand_in_id.value()) is some(chosen) {
-      <div class="addressed"><small>{chosen.email}</small></div>
-    }
-  </div>
+  <PersonField
+    label="Stand-in"
+    nobody="Nobody (it goes to the supervisor)"
+    people={@choices.map(it => Candidate { id: it.id, name: it.name, email: it.email })}
+    chosen_email={@chosen?.email}
+    value={edit @plan.stand_in_id}
+  />
   if @plan.first_day.value() is some(first_day) and @plan.last_day.value() is some(last_day) {
     <Preview
       person_id={person_id}

@@ -5,6 +5,7 @@ import widgets/toasts
 import ../../src/conversation { Message, Progress }
 import ../../src/team { Contact }
 import ../../src/threads { Thread }
+import ./person_field { Candidate, PersonField }
 import ./wording
 
 pub view HandoverForm(thread: Thread, seen: Seen<Progress>, my_id: Str, on.cancel) {
@@ -22,20 +23,14 @@ pub view HandoverForm(thread: Thread, seen: Seen<Progress>, my_id: Str, on.cance
   }
 
   <form key={thread.progress.id} aria-label="Handover" on.submit={await send(form)}>
-    <div>
-      <label>
-        "New owner"
-        <select value={edit @to_id} autofocus>
-          <option value="">"Choose someone"</option>
-          for person in @choices {
-            <option value={person.id}>{wording.with_address(person.name, person.email)}</option>
-          }
-        </select>
-      </label>
-
-      // A select cuts off what doesn't fit on its one line.
-      if @chosen is some(person) { <div class="addressed"><small>{person.email}</small></div> }
-    </div>
+    <PersonField
+      label="New owner"
+      nobody="Choose someone"
+      people={@choices.map(it => Candidate { id: it.id, name: it.name, email: it.email })}
+      chosen_email={@chosen?.email}
+      value={edit @to_id}
+      autofocus
+    />
     if @chosen is some(person) {
       <p class="alert" class.warning={person.availability is not :here} role="status">
         {consequence(person, my_id)}
