@@ -27,11 +27,12 @@ pub fn recall(db: State, viewer: Viewer, absence_id: Str, absence: Absence, id: 
   claim if result is some(past) {
     any stop: Int {
       0 <= stop <= all.size
-        and past.entries == if past.handed_on is none {
-          all[..stop].filter(it => it.at <= absence.ends)
-        } else {
-          all[..stop]
-        }
+        and past.entries
+          == if past.handed_on is none {
+            all[..stop].filter(it => it.at <= absence.ends)
+          } else {
+            all[..stop]
+          }
         and if all.get(stop) is some(next) {
           next.handover is some(it) and it.from_id == viewer.id and past.note_count == it.note_count
         } else {
@@ -52,7 +53,8 @@ pub fn recall(db: State, viewer: Viewer, absence_id: Str, absence: Absence, id: 
 
   // The first handover after the absence says whose it was when that ended. If there's none, it's
   // still that person's.
-  first_later = entries.find_where(it => it.is_handover_after(absence_id, absence)) else entries.size
+  first_later =
+    entries.find_where(it => it.is_handover_after(absence_id, absence)) else entries.size
   was_theirs_at_return = (entries.get(first_later)?.handover?.from_id else owner_id) == viewer.id
 
   // This is the position of the handover that took it from them, or the end if none did.

@@ -127,7 +127,9 @@ pub spec fn is_unanswered(db: State, id: Str, requester_id: Str, position: Int) 
   entry(db, (id, position)) is some(it)
     and it.author_id == requester_id
     and it.text is not none
-    and every later: Int { later < position or not is_answer(db, id, requester_id, later) }
+    and every later: Int {
+      later < position or not is_answer(db, id, requester_id, later)
+    }
 }
 
 pub spec fn begins_wait(db: State, id: Str, requester_id: Str, position: Int) -> Bool {

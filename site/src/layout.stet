@@ -80,17 +80,3 @@ view AccountMenu(me: Me) {
 // An input and its label. If what's typed is refused, Stet puts the reason after the label, inside
 // the div.
 pub view Field(label: Str, ...input) {<div><label>{label} <input .../></label></div>}
-
-// For joining and inviting. With type="email", a browser may respell a domain in ASCII before the
-// server can refuse it, or refuse an accent in words of its own.
-pub view NewAddressField(label: Str, ...input) {
-  <Field
-    label={label}
-    name="email"
-    inputmode="email"
-    autocapitalize="none"
-    spellcheck="false"
-    required
-    ...
-  />
-}

@@ -1,19 +1,15 @@
 // A form that asks for a link by email, and the form that a reset link or an invitation opens.
-import calls
 import router
 import ../../src/reset
+import ./email_fields { AccountAddressField }
 import ./layout { Field, Layout }
 
 view ForgotPassword() at "/forgot-password" in Layout {
   var is_sent = false
 
-  // The browser's own test would refuse an earlier account's address if it has an accent.
   fn send(email: Text) {
     @is_sent = false
-    if not email.has('@') {
-      fail calls.invalid("Enter an email address.", field: "email")
-    }
-
+    email_fields.check_is_address(email)
     await Server.reset.send_link(email)
     @is_sent = true
   }
@@ -22,7 +18,7 @@ view ForgotPassword() at "/forgot-password" in Layout {
   <main class="flow narrow">
     <h1>"Forgot your password?"</h1>
     <form class="card" novalidate on.submit={await send(form)}>
-      <Field label="Email" name="email" type="email" required autocomplete="email" autofocus/>
+      <AccountAddressField autocomplete="email" autofocus/>
       <button class="primary">"Send a link"</button>
       <p role="status">
         if @is_sent {

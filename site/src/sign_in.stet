@@ -3,7 +3,8 @@ import calls
 import ../../share/joining { anyone_may_join }
 import ../../src/account
 import ../../src/names { UserName }
-import ./layout { Field, NewAddressField }
+import ./email_fields { AccountAddressField, NewAddressField }
+import ./layout { Field }
 
 pub view SignInForm() {
   var is_joining = false
@@ -13,9 +14,8 @@ pub view SignInForm() {
     if @is_joining {
       <JoinForm/>
     } else {
-      // A browser would refuse an earlier account's address if it has an accent.
       <form novalidate on.submit={await Server.account.sign_in(form)}>
-        <Field label="Email" name="email" type="email" required autocomplete="username"/>
+        <AccountAddressField autocomplete="username"/>
         <Field
           label="Password"
           name="password"
