@@ -37,13 +37,14 @@ view TeamScreen(edit page: u8 = 0) at "/team" in Shell {
 }
 
 view MemberTable(members: List<Member>, may_plan: Bool) {
+  // Their widths depend on the window, so team_screen.css sets them all, by these labels.
   live columns = [
-    data_table.column("name", "Name", width: 270, cell_class: "wrap"),
-    data_table.column("status", "Status", width: 160, cell_class: "wrap", has_data: false),
+    data_table.column("name", "Name", cell_class: "wrap"),
+    data_table.column("status", "Status", cell_class: "wrap", has_data: false),
     data_table.column("chain", "Who has their work", cell_class: "wrap", has_data: false),
-    data_table.column("sent_to_them", "Sent to them", width: 120),
-    data_table.column("responsible_for", "Responsible for", width: 140),
-    data_table.column("longest_wait", "Longest wait", width: 120),
+    data_table.column("sent_to_them", "Sent to them"),
+    data_table.column("responsible_for", "Responsible for"),
+    data_table.column("longest_wait", "Longest wait"),
   ]
   live table = data_table.table(members, member => member.id, @columns, is_paged: false)
 
